@@ -1,0 +1,83 @@
+// The eel's store of pulses. A tickle spends one to make a spark, and an empty eel has to nap.
+
+pub const capacity = 5
+
+// These are in milliseconds, like every time in this file.
+pub const spark_length = 6000
+pub const fade_length = 800
+pub const nap_length = 5000
+
+pub type Percent = Int where 0 <= it <= 100
+pub type Mood = ready | sparking | napping
+
+pub type Battery {
+  pub readonly pulses: Int,
+  pub readonly spark_left: Int,
+  pub readonly nap_left: Int,
+}
+  claim 0 <= @pulses <= capacity
+  claim 0 <= @spark_left <= spark_length and 0 <= @nap_left <= nap_length
+  // An eel has a nap ahead of it just when it's empty, so it can't stay empty for good.
+  claim (@pulses == 0) == (@nap_left > 0)
+  // Sparking isn't resting, so none of the nap passes until the last spark is over.
+  claim if @pulses == 0 and @spark_left > 0 { @nap_left == nap_length }
+
+pub fn Battery.new() -> Battery {
+  claim result.pulses == capacity and result.spark_left == 0
+
+  Battery { pulses: capacity, spark_left: 0, nap_left: 0 }
+}
+
+// Returns false if the eel is empty. A tickle during a spark starts that spark afresh.
+pub fn Battery.tickle(edit self) -> ignorable Bool {
+  claim result == (old @pulses > 0)
+  claim if result { @pulses == old @pulses - 1 and @spark_left == spark_length }
+  claim if not result { identical(self, old self) }
+
+  if @pulses == 0 { return false }
+  @pulses -= 1
+  @spark_left = spark_length
+  if @pulses == 0 { @nap_left = nap_length }
+  true
+}
+
+pub fn Battery.wait(edit self, time: Size) {
+  // Waiting never starts a spark or stretches one.
+  claim @spark_left == max(0, old @spark_left - time)
+
+  // It never costs a pulse, and it brings them back only after the whole nap.
+  spec has_rested = old @pulses == 0 and time >= old @spark_left + old @nap_left
+  claim @pulses == if has_rested { capacity } else { old @pulses }
+  claim if @pulses == 0 {
+    @spark_left + @nap_left == old @spark_left + old @nap_left - time
+  }
+
+  sparking = min(time, @spark_left)
+  @spark_left -= sparking
+  if @pulses > 0 { return }
+  @nap_left -= min(time - sparking, @nap_left)
+  if @nap_left == 0 { @pulses = capacity }
+}
+
+// How much of its full voltage the eel is giving. A spark holds steady, and fades at its end.
+pub fn Battery.strength(self) -> Percent {
+  claim (result == 0) == (@spark_left == 0)
+  claim if @spark_left >= fade_length { result == 100 }
+
+  min(100, (@spark_left * 100).ceil_div(fade_length))
+}
+
+pub fn Battery.mood(self) -> Mood {
+  if @spark_left > 0 { :sparking } else if @pulses == 0 { :napping } else { :ready }
+}
+
+// A slow screen and a fast one give the eel the same sparks and the same naps.
+pub proof fn frame_rate_does_not_matter(battery: Battery, first: u32, second: u32) {
+  claim after_waiting(after_waiting(battery, first), second)
+    == after_waiting(battery, Int(first) + second)
+}
+
+fn after_waiting(take battery: Battery, time: Size) -> Battery {
+  battery.wait(time)
+  battery
+}
