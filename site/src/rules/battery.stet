@@ -71,13 +71,12 @@ pub fn Battery.mood(self) -> Mood {
   if @spark_left > 0 { :sparking } else if @pulses == 0 { :napping } else { :ready }
 }
 
-// A slow screen and a fast one give the eel the same sparks and the same naps.
-pub proof fn frame_rate_does_not_matter(battery: Battery, first: u32, second: u32) {
-  claim after_waiting(after_waiting(battery, first), second)
-    == after_waiting(battery, Int(first) + second)
+pub fn Battery.after(take self, time: Size) -> Battery {
+  @wait(time)
+  self
 }
 
-fn after_waiting(take battery: Battery, time: Size) -> Battery {
-  battery.wait(time)
-  battery
+// A slow screen and a fast one give the eel the same sparks and the same naps.
+pub proof fn frame_rate_does_not_matter(battery: Battery, first: u32, second: u32) {
+  claim battery.after(first).after(second) == battery.after(Int(first) + second)
 }

@@ -1,0 +1,37 @@
+// Where the eel and the toys are, and the circuit that they make.
+import ./circuit { Circuit, Grid, pole_volts }
+import ./eel { Eel, tail_joint }
+import ./toy { Kind, Toy }
+
+pub const tank_grid = Grid { columns: 120, rows: 75 }
+
+// The head and the tail are bare. The skin covers all but this many links at each end.
+const bare_links = 2
+
+pub data Layout { eel: Eel, toys: List<Toy> = [] }
+
+pub fn Layout.all(self, kind: Kind) -> List<Toy> { @toys.filter(toy => toy.kind == kind) }
+
+// The eel is passed in, since it may be wriggling. A spoon carries current under the eel's body,
+// and bulbs draw too little to matter.
+pub fn circuit_of(eel: Eel, toys: [Toy]) -> Circuit {
+  claim result.grid == tank_grid
+
+  var circuit = Circuit.of_water(tank_grid)
+  for joint in bare_links..tail_joint - bare_links { circuit.fill(eel.link(joint), :skin) }
+  for toy in toys {
+    if toy.kind == :spoon {
+      for shape in toy.shapes() { circuit.fill(shape, :metal) }
+    }
+  }
+
+  for toy in toys {
+    if toy.kind == :marble {
+      for shape in toy.shapes() { circuit.fill(shape, :glass) }
+    }
+  }
+
+  circuit.connect(eel.head_pole(), pole_volts)
+  circuit.connect(eel.tail_pole(), -pole_volts)
+  circuit
+}

@@ -1,0 +1,76 @@
+// The whole tank: what's in it, the eel's battery, and the field that they make.
+import ./battery { Battery }
+import ./eel { Eel }
+import ./field { Field }
+import ./glow { Decivolts, Reading }
+import ./layout { Layout, circuit_of, tank_grid }
+import ./plane { Point }
+import ./toy { Toy }
+
+// A tickled eel squirms for this many milliseconds.
+const wriggle_length = 1100
+
+pub type Tank {
+  pub layout: Layout,
+  pub readonly battery: Battery,
+  // This is kept up to date only while the eel sparks.
+  pub readonly field: Field,
+  pub readonly seconds: F64,
+}
+
+pub fn Tank.new(take layout: Layout) -> Tank {
+  Tank { layout, battery: Battery(), field: Field.still(tank_grid), seconds: 0.0 }
+}
+
+// Returns false if the eel is empty.
+pub fn Tank.tickle(edit self) -> ignorable Bool {
+  claim result == (old @battery.pulses > 0)
+  claim if result {
+    @battery.pulses == old @battery.pulses - 1 and @battery.strength() == 100
+  }
+
+  claim if not result { identical(self, old self) }
+
+  if not @battery.tickle() { return false }
+  @update_field()
+  true
+}
+
+// Moves everything on by this many milliseconds.
+pub fn Tank.advance(edit self, time: Size) {
+  claim @battery == (old @battery).after(time)
+
+  @battery.wait(time)
+  @seconds += F64(time) / 1000.0
+  if @battery.spark_left > 0 { @update_field() }
+}
+
+fn Tank.update_field(edit self) { @field.follow(circuit_of(@eel(), @layout.toys)) }
+
+// How hard the eel is laughing, from 1 as it's tickled down to 0.
+pub fn Tank.giggle(self) -> F64 {
+  since_tickle = battery.spark_length - @battery.spark_left
+  max(0.0, 1.0 - F64(since_tickle) / wriggle_length)
+}
+
+// The eel as it lies just now, with any wriggle.
+pub fn Tank.eel(self) -> Eel {
+  giggle = @giggle()
+  @layout.eel.wriggled(44.0 * giggle * (1.0 - giggle), @seconds * 20.0)
+}
+
+pub fn Tank.voltage_at(self, at: Point) -> Decivolts {
+  if @battery.spark_left == 0 { return 0 }
+  volts = @field.volts_at(at) * F64(@battery.strength()) / 100.0
+  (volts * 10.0).round().to_int_clamped(-1000, 1000)
+}
+
+pub fn Tank.reading(self, bulb: Toy) -> Reading {
+  claim (result.glow() == 0) == (@voltage_at(bulb.ends().0) == @voltage_at(bulb.ends().1))
+
+  // There's no light without a spark, and so none that a pulse hasn't paid for.
+  claim if @battery.spark_left == 0 { result.glow() == 0 }
+
+  (first, second) = bulb.ends()
+  Reading { first: @voltage_at(first), second: @voltage_at(second) }
+}
