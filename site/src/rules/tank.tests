@@ -6,7 +6,7 @@ import ./toy { Kind }
 fn straight() -> Eel { Eel.posed(point(688.0, 300.0), pi) }
 
 fn toy_at(kind: Kind, x: F64, y: F64, angle: F64 = 0.0) -> Toy {
-  Toy { id: 0, kind, center: point(x, y), angle }
+  Toy { kind, center: point(x, y), angle }
 }
 
 // The bulb's glow, once the eel has been tickled and has stopped squirming.

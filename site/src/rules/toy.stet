@@ -11,7 +11,34 @@ pub table Kind | title: Str | reach: F64 | most: Int {
 
 pub const globe_radius = 17.0
 
-pub data Toy { key id: Int, kind: Kind, center: Point, angle: F64 = 0.0 }
+// Each kind of toy is numbered from zero.
+pub data ToyId { kind: Kind, number: Int }
+
+pub data Toy { kind: Kind, number: Int = 0, center: Point, angle: F64 = 0.0 }
+
+pub fn Toy.id(self) -> ToyId { ToyId { kind: @kind, number: @number } }
+
+// Every bulb in the toy box has a color of its own, by which it's known.
+pub table Tint | title: Str | hue: Int {
+  lemon        | "Lemon"    | 52
+  rose         | "Rose"     | 335
+  mint         | "Mint"     | 150
+  peach        | "Peach"    | 24
+  grape        | "Grape"    | 275
+  sky          | "Sky"      | 198
+  cherry       | "Cherry"   | 0
+  lime         | "Lime"     | 95
+  orchid       | "Orchid"   | 305
+  lagoon       | "Lagoon"   | 175
+  honey        | "Honey"    | 38
+  iris         | "Iris"     | 235
+}
+
+pub fn Toy.tint(self) -> Tint { Tint.all[@number % Tint.all.size] }
+
+pub fn Toy.title(self) -> Text {
+  if @kind == :bulb { "{@tint().title} bulb" } else { "{@kind.title} {@number + 1}" }
+}
 
 // A bulb's two whisker tips, or a spoon's bowl and the end of its handle.
 pub fn Toy.ends(self) -> (Point, Point) {

@@ -1,0 +1,47 @@
+// The eel's stored pulses, and the button that spends one.
+import icons { Icon }
+import ../play
+import ../rules/battery { Battery, capacity, nap_length, spark_length }
+
+pub view Tickler() {
+  live store = play.tank.battery
+  live pulses = @store.pulses
+
+  <section class="panel tickler" aria-label="The eel">
+    <div class="charge">
+      <div class="pulses" role="img" aria-label="{@pulses} of {capacity} pulses">
+        for pulse in 0..capacity {
+          <span class.stored={pulse < @pulses}><Icon name={icons.zap}/></span>
+        }
+      </div>
+      <div class="timer {@store.mood().name}">
+        <div style.width="{timer_percent(@store)}%"></div>
+      </div>
+      <p role="status">{describe(@store)}</p>
+    </div>
+    // It isn't `disabled`, which would take the keyboard's focus away at every nap.
+    <button class="primary tickle" aria-disabled={@pulses == 0} on.click={play.tickle()}>
+      <Icon name={icons.feather}/>
+      "Tickle"
+    </button>
+  </section>
+}
+
+// The bar runs down with a spark, and fills up with a nap.
+fn timer_percent(store: Battery) -> Int {
+  match store.mood() {
+    :ready => 0
+    :sparking => store.spark_left * 100 / spark_length
+    :napping => 100 - store.nap_left * 100 / nap_length
+  }
+}
+
+fn describe(store: Battery) -> Text {
+  left = "{store.pulses.with_noun("pulse", "pulses")} left."
+  match store.mood() {
+    :ready => left
+    :sparking if store.pulses == 0 => "Last spark! Then a nap."
+    :sparking => "Sparking! {left}"
+    :napping => "Empty. The eel must rest."
+  }
+}
