@@ -104,3 +104,8 @@ button.tickle {
 button.tickle:hover { filter: brightness(1.06); }
 button.tickle:active { translate: 0 3px; box-shadow: 0 1px 0 #b57c12; }
 button.tickle[aria-disabled="true"] { background: var(--groove); box-shadow: none; color: var(--soft); }
+
+/* The controls under the tank */
+
+.play { display: grid; gap: 0.9rem; }
+.tray { display: flex; flex-wrap: wrap; align-items: center; justify-content: space-between; gap: 0.6rem 1rem; }

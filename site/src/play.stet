@@ -1,4 +1,5 @@
 // What the page knows, and the ways in which it changes.
+import ./paint/electricity { Lens }
 import ./rules/party { party }
 import ./rules/tank { Tank }
 
@@ -6,8 +7,11 @@ import ./rules/tank { Tank }
 const longest_frame = 100
 
 pub var tank = Tank(party())
+pub var lens = Lens.current
 
 pub fn tickle() { @tank.tickle() }
+
+pub fn look_through(lens: Lens) { @lens = lens }
 
 task keep_time {
   var last_frame = (await Window.next_frame()).to_int_clamped()

@@ -1,20 +1,9 @@
 import math { pi }
+import ./helpers { sparking, straight, toy_at }
 import ./plane { point }
-import ./toy { Kind }
 
-// Its head is at (688, 300), and its tail is at (272, 300).
-fn straight() -> Eel { Eel.posed(point(688.0, 300.0), pi) }
-
-fn toy_at(kind: Kind, x: F64, y: F64, angle: F64 = 0.0) -> Toy {
-  Toy { kind, center: point(x, y), angle }
-}
-
-// The bulb's glow, once the eel has been tickled and has stopped squirming.
 fn glow_of(bulb: Toy, eel: Eel = straight(), toys: List<Toy> = []) -> Int {
-  var tank = Tank(Layout { eel, toys })
-  tank.tickle()
-  tank.advance(2000)
-  tank.reading(bulb).glow()
+  sparking(toys: toys, eel: eel).reading(bulb).glow()
 }
 
 test "a bulb is lit only while the eel sparks" {
@@ -40,9 +29,7 @@ test "a bulb fades as its whiskers swing from along the current to across it" {
 
   // The eel tapers, which tilts its field a little. One degree is worth more than a tenth of a
   // volt here, so this looks for the dark angle in tenths of a degree.
-  var tank = Tank(Layout { eel: straight() })
-  tank.tickle()
-  tank.advance(2000)
+  tank = sparking()
   turned =
     List.filled_by(60, i => toy_at(:bulb, 480.0, 130.0, angle: (87.0 + F64(i) / 10.0).to_radians()))
   expect turned.any(bulb => tank.reading(bulb).glow() == 0)

@@ -1,6 +1,6 @@
 // The canvas that shows the tank.
 import browser
-import ../paint/scene
+import ../paint/scene { Easel }
 import ../play
 import ../rules/frame { Frame }
 
@@ -15,10 +15,11 @@ pub view Stage() {
 
 fn paint(canvas: HTMLCanvasElement) {
   pen = canvas.get_context("2d") else return
+  easel = Easel(pen)
   loop {
     _ = await Window.next_frame()
     fit(canvas)
-    scene.draw(pen, Frame { width: F64(canvas.width), height: F64(canvas.height) }, play.tank)
+    easel.draw(Frame { width: F64(canvas.width), height: F64(canvas.height) }, play.tank, play.lens)
   }
 }
 

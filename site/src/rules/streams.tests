@@ -1,0 +1,25 @@
+import ./helpers { sparking, straight, toy_at }
+import ./toy { Toy }
+
+fn streams_past(toys: List<Toy>) -> List<List<Point>> {
+  streams(sparking(toys: toys).field, straight())
+}
+
+fn count_near(lines: [List<Point>], place: Point, radius: F64) -> Int {
+  lines.count(line => line.any(at => at.distance_to(place) < radius))
+}
+
+test "every stream runs from the head to the tail, and half go down each side" {
+  lines = streams_past([])
+  expect count_near(lines, straight().head(), 29.0) == 22
+  expect count_near(lines, straight().tail(), 22.0) == 22
+  expect lines.count(line => line[line.size / 2].y < 300.0) == 11
+}
+
+test "the streams go around a marble, and crowd into a spoon" {
+  place = point(480.0, 220.0)
+  in_water = count_near(streams_past([]), place, 20.0)
+  expect in_water >= 1
+  expect count_near(streams_past([toy_at(:marble, 480.0, 220.0)]), place, 20.0) == 0
+  expect count_near(streams_past([toy_at(:spoon, 480.0, 220.0)]), place, 20.0) >= in_water + 4
+}

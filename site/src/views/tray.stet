@@ -1,0 +1,15 @@
+// The controls under the tank.
+import ../paint/electricity { Lens }
+import ../play
+
+pub view Tray() {
+  <div class="tray">
+    <div class="segmented" role="group" aria-label="What to show">
+      for lens in Lens.all {
+        <button aria-pressed={play.lens == lens} on.click={play.look_through(lens)}>
+          {lens.title}
+        </button>
+      }
+    </div>
+  </div>
+}
