@@ -13,6 +13,8 @@ pub fn tickle() { @tank.tickle() }
 
 pub fn look_through(lens: Lens) { @lens = lens }
 
+pub fn set_swimming(is_swimming: Bool) { @tank.is_swimming = is_swimming }
+
 task keep_time {
   var last_frame = (await Window.next_frame()).to_int_clamped()
   loop {

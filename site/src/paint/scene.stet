@@ -34,6 +34,10 @@ pub fn Easel.draw(self, frame: Frame, tank: Tank, lens: Lens) {
   for spoon in tank.layout.all(:spoon) { toys.draw_spoon(pen, spoon) }
   if lens == :current { electricity.draw_current(pen, tank, tank.seconds) }
   for marble in tank.layout.all(:marble) { toys.draw_marble(pen, marble) }
+  water.draw_ripples(pen, tank.wake)
   creature.draw(pen, frame, tank, tank.seconds)
-  for (bulb, glow) in bulbs { toys.draw_bulb(pen, bulb, glow) }
+  for (bulb, glow) in bulbs {
+    idle_bob = 0.25 * (tank.seconds * 1.8 + F64(bulb.number) * 2.0).sin()
+    toys.draw_bulb(pen, bulb, glow, tank.wake.swell_at(bulb.center) + idle_bob)
+  }
 }

@@ -76,32 +76,31 @@ pub fn draw_light(pen: Pen, bulb: Toy, glow: F64) {
   }
 }
 
-pub fn draw_bulb(pen: Pen, bulb: Toy, glow: F64) {
+// A bulb that's lifted by a ripple looks nearer, and so larger.
+pub fn draw_bulb(pen: Pen, bulb: Toy, glow: F64, lift: F64) {
+  radius = globe_radius * (1.0 + 0.14 * lift)
   hue = bulb.tint().hue
-  brush.dot(pen, bulb.center + point(6.0, 11.0), globe_radius * (1.0 - glow), "rgb(0 5 20 / 0.22)")
+  brush.dot(
+    pen,
+    bulb.center + point(6.0, 11.0 + 5.0 * lift),
+    radius * (1.0 - glow),
+    "rgb(0 5 20 / 0.22)",
+  )
   brush.placed(pen, bulb.center, bulb.angle, () => {
     draw_whiskers(pen, bulb.kind.reach)
     draw_cap(pen)
-    globe = pen.create_radial_gradient(0, 0, 2, 0, 0, globe_radius)
+    globe = pen.create_radial_gradient(0, 0, 2, 0, 0, radius)
     globe.add_color_stop(0, "hsl({hue} {shade(45, 100, glow)}% {shade(20, 100, glow)}%)")
     globe.add_color_stop(1, "hsl({hue} {shade(50, 100, glow)}% {shade(32, 70, glow)}%)")
     pen.fill_style = globe
-    brush.fill_circle(pen, Point {}, globe_radius)
+    brush.fill_circle(pen, Point {}, radius)
     brush.stroke(pen, 1.5, "hsl({hue} 80% {shade(60, 88, glow)}%)")
     filament = [point(-3.0, 14.0), point(-7.0, 2.0), point(-3.5, 7.0), point(0.0, 3.0)]
     mirrored = filament.reversed().map(at => point(-at.x, at.y))
     brush.line(pen, filament.list() + mirrored, 1.4, "hsl(45 90% {shade(55, 100, glow)}% / 0.8)")
   })
 
-  brush.arc(
-    pen,
-    bulb.center,
-    globe_radius - 4.5,
-    1.12 * pi,
-    1.42 * pi,
-    2.5,
-    "rgb(255 255 255 / 0.55)",
-  )
+  brush.arc(pen, bulb.center, radius - 4.5, 1.12 * pi, 1.42 * pi, 2.5, "rgb(255 255 255 / 0.55)")
 }
 
 fn shade(dark: Int, bright: Int, glow: F64) -> Text {

@@ -1,6 +1,8 @@
 // The bottom of the tank, and the light that plays on it.
 import browser
+import math { tau }
 import ../rules/plane { Point, point, tank_height, tank_width }
+import ../rules/wake { Wake }
 import ./brush { Pen, scatter }
 
 pub fn draw(pen: Pen, seconds: F64) {
@@ -11,6 +13,13 @@ pub fn draw(pen: Pen, seconds: F64) {
   pen.fill_rect(0, 0, tank_width, tank_height)
   draw_sand(pen)
   draw_shimmer(pen, seconds)
+}
+
+pub fn draw_ripples(pen: Pen, wake: Wake) {
+  for swirl in wake.swirls {
+    color = "rgb(180 235 255 / {(0.16 * swirl.vigor()).to_fixed(3)})"
+    brush.arc(pen, swirl.center, swirl.radius(), 0.0, tau, 2.5, color)
+  }
 }
 
 fn draw_sand(pen: Pen) {

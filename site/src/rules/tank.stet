@@ -3,15 +3,23 @@ import ./battery { Battery }
 import ./eel { Eel }
 import ./field { Field }
 import ./glow { Decivolts, Reading }
+import ./jostle
 import ./layout { Layout, circuit_of, tank_grid }
 import ./plane { Point }
+import ./swim { swim }
 import ./toy { Toy }
+import ./wake { Wake }
 
 // A tickled eel squirms for this many milliseconds.
 const wriggle_length = 1100
 
+// Things move in steps of at most this many milliseconds, however slow the screen is.
+const longest_step = 20
+
 pub type Tank {
   pub layout: Layout,
+  pub is_swimming: Bool = false,
+  pub readonly wake: Wake,
   pub readonly battery: Battery,
   // This is kept up to date only while the eel sparks.
   pub readonly field: Field,
@@ -19,7 +27,7 @@ pub type Tank {
 }
 
 pub fn Tank.new(take layout: Layout) -> Tank {
-  Tank { layout, battery: Battery(), field: Field.still(tank_grid), seconds: 0.0 }
+  Tank { layout, wake: Wake(), battery: Battery(), field: Field.still(tank_grid), seconds: 0.0 }
 }
 
 // Returns false if the eel is empty.
@@ -40,9 +48,38 @@ pub fn Tank.tickle(edit self) -> ignorable Bool {
 pub fn Tank.advance(edit self, time: Size) {
   claim @battery == (old @battery).after(time)
 
-  @battery.wait(time)
-  @seconds += F64(time) / 1000.0
+  var left = time
+  while left > 0 {
+    invariant 0 <= left <= time and @battery == (old @battery).after(time - left)
+
+    step = min(left, longest_step)
+    @take_step(step)
+    left -= step
+  }
+
   if @battery.spark_left > 0 { @update_field() }
+}
+
+fn Tank.take_step(edit self, time: Size) {
+  claim @battery == (old @battery).after(time)
+
+  before = @eel()
+  seconds = F64(time) / 1000.0
+  @battery.wait(time)
+  @seconds += seconds
+  if @is_swimming and @battery.mood() != :napping { swim(edit @layout.eel, @seconds, seconds) }
+  @wake.stir(before, @eel(), seconds)
+  @move_toys(seconds)
+}
+
+fn Tank.move_toys(edit self, seconds: F64) {
+  for i in 0..@layout.toys.size {
+    if @layout.toys[i].kind == :bulb {
+      jostle.float(edit @layout.toys[i], @wake, @seconds, seconds)
+    }
+
+    jostle.bump(edit @layout.toys, i, @layout.eel)
+  }
 }
 
 fn Tank.update_field(edit self) { @field.follow(circuit_of(@eel(), @layout.toys)) }

@@ -51,3 +51,49 @@ test "a spoon that points at a bulb feeds it, and a marble in the same place sha
   expect glow_of(bulb, toys: [toy_at(:spoon, 610.0, 130.0)]) > glow_of(bulb) + 10
   expect glow_of(bulb, toys: [toy_at(:marble, 550.0, 130.0)]) < glow_of(bulb) - 5
 }
+
+// Where the first toy is after the eel has swum, or lain still, for three seconds.
+fn after_three_seconds(take toy: Toy, is_swimming: Bool) -> Toy {
+  var tank = Tank(Layout { eel: straight(), toys: [toy] })
+  tank.is_swimming = is_swimming
+  tank.advance(3000)
+  tank.layout.toys[0]
+}
+
+test "a bulb drifts a little by itself, and is carried and turned by the eel's wake" {
+  bulb = toy_at(:bulb, 640.0, 220.0)
+  (calm, stirred) = (after_three_seconds(bulb, false), after_three_seconds(bulb, true))
+  expect 0.5 < calm.center.distance_to(bulb.center) < 10.0 and calm.angle.abs() < 0.1
+  expect stirred.center.distance_to(bulb.center) > 40.0 and stirred.angle.abs() > 0.3
+}
+
+test "the wake doesn't move what lies on the bottom" {
+  for toy in [toy_at(:spoon, 640.0, 300.0), toy_at(:marble, 400.0, 220.0)] {
+    expect after_three_seconds(toy, true) == toy
+  }
+}
+
+test "a marble rolls out from under the eel, and off a spoon" {
+  toys: List<Toy> = [
+    toy_at(:marble, 500.0, 305.0), toy_at(:marble, 500.0, 103.0), toy_at(:spoon, 480.0, 100.0),
+  ]
+  moved = sparking(toys: toys).layout.toys
+  expect moved[0].center.y > 340.0 and moved[1].center.y > 133.0
+}
+
+test "a swimming eel gets all round the tank, and stops to nap" {
+  var tank = Tank(Layout { eel: straight() })
+  tank.is_swimming = true
+  var quarters = Set<(Bool, Bool)>()
+  for _ in 0..40 {
+    tank.advance(1000)
+    quarters.add((tank.eel().head().x < 480.0, tank.eel().head().y < 300.0))
+  }
+
+  expect quarters.size == 4
+  for _ in 0..5 { tank.tickle() }
+  tank.advance(6100)
+  asleep = tank.eel()
+  tank.advance(4000)
+  expect tank.eel() == asleep
+}

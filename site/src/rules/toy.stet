@@ -14,7 +14,14 @@ pub const globe_radius = 17.0
 // Each kind of toy is numbered from zero.
 pub data ToyId { kind: Kind, number: Int }
 
-pub data Toy { kind: Kind, number: Int = 0, center: Point, angle: F64 = 0.0 }
+pub data Toy {
+  kind: Kind,
+  number: Int = 0,
+  center: Point,
+  angle: F64 = 0.0,
+  velocity: Point = Point {},
+  spin: F64 = 0.0,
+}
 
 pub fn Toy.id(self) -> ToyId { ToyId { kind: @kind, number: @number } }
 
