@@ -71,7 +71,7 @@ canvas {
   width: 100%;
   aspect-ratio: 8 / 5;
   border-radius: 20px;
-  background: #081c38;
+  background: radial-gradient(circle at 50% 48%, #0f4259 8%, #081c38);
   touch-action: none;
 }
 

@@ -1,7 +1,11 @@
 // The Eel's Party Lights: bend an electric eel through a tank of bulbs that glow in its field.
+import site
 import ./views/stage { Stage }
 import ./views/tickler { Tickler }
 import ./views/tray { Tray }
+
+// The solver runs in every frame of a spark, and is several times faster as Wasm.
+const config = site.Config { base: "./", wasm: ["site/src/rules/solver"] }
 
 view Page() {
   <div class="page dark">

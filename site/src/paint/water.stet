@@ -5,12 +5,9 @@ import ../rules/plane { Point, point, tank_height, tank_width }
 import ../rules/wake { Wake }
 import ./brush { Pen, scatter }
 
+// The water's own color is the canvas's background, which the browser needn't paint again.
 pub fn draw(pen: Pen, seconds: F64) {
-  depth = pen.create_radial_gradient(480, 280, 60, 480, 300, 600)
-  depth.add_color_stop(0, "#0f4259")
-  depth.add_color_stop(1, "#081c38")
-  pen.fill_style = depth
-  pen.fill_rect(0, 0, tank_width, tank_height)
+  pen.clear_rect(-1, -1, tank_width + 2.0, tank_height + 2.0)
   draw_sand(pen)
   draw_shimmer(pen, seconds)
 }

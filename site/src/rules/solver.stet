@@ -5,11 +5,12 @@
 import math
 import ./circuit { Circuit }
 
-// The search ends when no more current than this is unaccounted for, in all the cells together. A
-// volt between two cells of water drives a current of 100.
-const tolerance = 0.05
+// The search ends when a typical cell has no more current than this unaccounted for. A volt between
+// two cells of water drives a current of 100.
+const tolerance = 0.005
 
-// A tank takes about fifty rounds from cold, so this only guards against a frame that never ends.
+// A tank takes under a hundred rounds from cold, so this only guards against a frame that never
+// ends.
 const most_rounds = 500
 
 // Every cell leaks a trace of current to zero volts. Without that, glass and any water that it
@@ -27,7 +28,7 @@ data Equations {
 }
 
 // `guess` has a voltage for each cell. The nearer it is, the sooner this ends.
-pub fn solve(circuit: Circuit, guess: [F64]) -> List<F64> {
+export fn solve(circuit: Circuit, guess: [F64]) -> List<F64> {
   equations = equations_of(circuit)
   spare = List.filled(equations.columns, 0.0)
   var volts = spare + guess + spare
@@ -63,7 +64,7 @@ fn Equations.improve(self, edit volts: [F64]) {
   pivots = @pivots()
   var last_progress = F64.infinity()
   for _ in 0..most_rounds {
-    if math.dot(imbalance, imbalance) < tolerance * tolerance { return }
+    if math.dot(imbalance, imbalance) < tolerance * tolerance * F64(size) { return }
     @precondition(pivots, imbalance, edit hint)
     progress = math.dot(hint, imbalance)
     carried = progress / last_progress
@@ -93,7 +94,7 @@ fn Equations.find_outflow(self, volts: [F64], edit outflow: [F64]) {
 // One over each diagonal entry of the incomplete factor.
 fn Equations.pivots(self) -> List<F64> {
   // Most of what the factor leaves out is moved to its diagonal. All of it would be unstable.
-  moved = 0.99
+  moved = 0.999
   var pivots = List.filled(@total.size, 0.0)
   for at in @columns..@total.size - @columns {
     (west, north) = (at - 1, at - @columns)
@@ -108,12 +109,17 @@ fn Equations.pivots(self) -> List<F64> {
 
 // Guesses the change of voltages that would cancel `imbalance`, by a sweep each way.
 fn Equations.precondition(self, pivots: [F64], imbalance: [F64], edit hint: [F64]) {
+  // Each cell waits for the one before it, so that's kept at hand, and used as late as possible.
+  var last = 0.0
   for at in @columns..hint.size - @columns {
-    (west, north) = (at - 1, at - @columns)
-    hint[at] = (imbalance[at] + @south[north] * hint[north] + @east[west] * hint[west]) * pivots[at]
+    from_north = (imbalance[at] + @south[at - @columns] * hint[at - @columns]) * pivots[at]
+    last = from_north + @east[at - 1] * pivots[at] * last
+    hint[at] = last
   }
 
   for at in reverse @columns..hint.size - @columns {
-    hint[at] += (@south[at] * hint[at + @columns] + @east[at] * hint[at + 1]) * pivots[at]
+    from_south = hint[at] + @south[at] * pivots[at] * hint[at + @columns]
+    last = from_south + @east[at] * pivots[at] * last
+    hint[at] = last
   }
 }

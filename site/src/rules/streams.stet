@@ -37,15 +37,14 @@ fn springs(field: Field, eel: Eel) -> List<Point> {
   starts
 }
 
+// No current crosses a wall.
 fn flows_in(field: Field, cell: Int) -> (Flow, Flow) {
-  grid = field.circuit.grid
-  center = grid.center_of(cell)
-
-  // At a wall, the cell beyond is the cell itself, and so no current crosses.
-  beyond = [point(-1.0, 0.0), point(1.0, 0.0), point(0.0, -1.0), point(0.0, 1.0)].map(
-    way => F64(field.current(cell, grid.cell_at(center + way * cell_size)))
-  )
-  (Flow { near: -beyond[0], far: beyond[1] }, Flow { near: -beyond[2], far: beyond[3] })
+  (columns, size) = (field.circuit.grid.columns, field.circuit.grid.size())
+  west = if cell % columns > 0 { field.current(cell - 1, cell) } else { 0 }
+  east = if (cell + 1) % columns > 0 { field.current(cell, cell + 1) } else { 0 }
+  north = if cell >= columns { field.current(cell - columns, cell) } else { 0 }
+  south = if cell + columns < size { field.current(cell, cell + columns) } else { 0 }
+  (Flow { near: F64(west), far: F64(east) }, Flow { near: F64(north), far: F64(south) })
 }
 
 fn current_at(field: Field, at: Point) -> Point {
