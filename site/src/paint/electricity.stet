@@ -1,11 +1,15 @@
 // What can't be seen in a real tank: the current, and the voltage.
 import browser
+import math
 import ../rules/field { Field }
 import ../rules/levels { levels }
-import ../rules/plane { Point, tank_height, tank_width }
+import ../rules/plane { Point, point, tank_height, tank_width }
 import ../rules/streams { streams }
 import ../rules/tank { Tank }
 import ./brush { Pen }
+
+const spark_gap = 46.0
+const spark_speed = 70.0
 
 // The ways to look at the tank.
 pub table Lens | title: Str {
@@ -25,27 +29,41 @@ pub fn draw_voltage(pen: Pen, tank: Tank, wash: OffscreenCanvas) {
 // This is drawn over the spoons, so that the current can be seen to run along them.
 pub fn draw_current(pen: Pen, tank: Tank, seconds: F64) {
   if tank.battery.spark_left == 0 { return }
-  pen.save()
   pen.global_alpha = F64(tank.battery.strength()) / 100.0
+  pen.fill_style = "#ffcd46"
   for i, stream in streams(tank.field, tank.eel()) {
-    pen.begin_path()
-    brush.add_line(pen, smoothed(stream))
-    pen.set_line_dash(List<F64>())
-    brush.stroke(pen, 1.4, "rgb(255 225 130 / 0.24)")
-    pen.set_line_dash([3.0, 43.0])
-    pen.line_dash_offset = 46.0 * brush.scatter(i) - seconds * 70.0
-    brush.stroke(pen, 3.2, "rgb(255 205 70 / 0.9)")
+    points = smoothed(stream)
+    brush.line(pen, points, 1.0, "rgb(255 225 130 / 0.33)")
+    draw_sparks(
+      pen,
+      points,
+      (seconds * spark_speed + spark_gap * brush.scatter(i)).floor_mod(spark_gap),
+    )
   }
 
-  pen.restore()
+  pen.global_alpha = 1
 }
 
-// Hides the steps from cell to cell.
+// Hides the steps from cell to cell, and halves the points that there are to draw.
 fn smoothed(points: [Point]) -> List<Point> {
-  List.filled_by(points.size, i => {
-    (before, after) = (points[max(i - 1, 0)], points[min(i + 1, points.size - 1)])
-    (before + points[i] + after) / 3.0
+  List.filled_by(points.size / 2 + 1, i => {
+    near = points[max(2 * i - 1, 0)..min(2 * i + 2, points.size)]
+    point(math.sum_of(near, at => at.x), math.sum_of(near, at => at.y)) / F64(near.size)
   })
+}
+
+// Beads a line with sparks, the first of which is `start` along it. Dashes are far slower to paint.
+fn draw_sparks(pen: Pen, points: [Point], start: F64) {
+  var ahead = start
+  for i in 1..points.size {
+    step = points[i] - points[i - 1]
+    if ahead < step.length() {
+      brush.fill_circle(pen, points[i - 1] + step.direction() * ahead, 2.0)
+      ahead += spark_gap
+    }
+
+    ahead -= step.length()
+  }
 }
 
 // Tints the water coral where it's above zero volts, and blue where it's below. The wash has one
