@@ -75,6 +75,9 @@ canvas {
   touch-action: none;
 }
 
+canvas.can-grab { cursor: grab; }
+canvas.grabbing { cursor: grabbing; }
+
 /* The eel's pulses */
 
 .tickler { display: grid; gap: 0.7rem; }

@@ -1,14 +1,7 @@
-import test_tabs { BrowserTab, css, open_tab, wait }
+import test_tabs { css, wait }
+import ./helpers { drag, is_head_at, open_page, pixel, point_at, status }
 
 with test_tabs
-
-fn open_page() -> BrowserTab {
-  tab = open_tab("/")
-  tab.set_frame_rate(10)
-  tab
-}
-
-fn status(tab: BrowserTab) -> Text { tab.texts(css(".tickler p")).join("") }
 
 test "each tickle spends one pulse, and an empty eel has to rest before the next" {
   tab = open_page()
@@ -28,4 +21,49 @@ test "each tickle spends one pulse, and an empty eel has to rest before the next
   expect status(tab) == "Empty. The eel must rest."
   wait(1s)
   expect status(tab) == "5 pulses left." and tab.count(css(".pulses .stored")) == 5
+}
+
+test "a tap on the eel tickles it, but a drag only bends it" {
+  tab = open_page()
+  drag(tab, (660, 290), (500, 330))
+  expect is_head_at(tab, 500, 330) and not is_head_at(tab, 660, 290)
+  drag(tab, (900, 550), (900, 550))
+  expect status(tab) == "5 pulses left."
+  drag(tab, (500, 330), (502, 331))
+  expect status(tab) == "Sparking! 4 pulses left."
+}
+
+test "a drag that comes back to where it began isn't a tap" {
+  tab = open_page()
+  point_at(tab, 660, 290)
+  tab.pointer_down()
+  point_at(tab, 600, 330)
+  point_at(tab, 660, 290)
+  tab.pointer_up()
+  expect status(tab) == "5 pulses left."
+}
+
+test "a second finger can't steal the eel, and an interrupted touch spends nothing" {
+  tab = open_page()
+  (head, bulb, away) = (pixel(tab, 660, 290), pixel(tab, 480, 190), pixel(tab, 560, 330))
+  tab.finger_down(css("canvas"), head.0, head.1)
+  tab.cancel_touch()
+  expect status(tab) == "5 pulses left."
+
+  tab.finger_down(css("canvas"), head.0, head.1)
+  tab.finger_down(css("canvas"), bulb.0, bulb.1, finger: 2)
+  tab.finger_move(css("canvas"), 20.0, 20.0, finger: 2)
+  tab.finger_up(finger: 2)
+  tab.finger_move(css("canvas"), away.0, away.1)
+  wait(300ms)
+  expect is_head_at(tab, 560, 330)
+}
+
+test "the eel swims off when it's told to" {
+  tab = open_page()
+  wait(1s)
+  expect is_head_at(tab, 660, 290)
+  tab.click("Swim")
+  wait(1s)
+  expect not is_head_at(tab, 660, 290)
 }

@@ -1,7 +1,8 @@
 // Where the eel and the toys are, and the circuit that they make.
 import ./circuit { Circuit, Grid, pole_volts }
 import ./eel { Eel, tail_joint }
-import ./toy { Kind, Toy }
+import ./plane { Point }
+import ./toy { Kind, Toy, ToyId }
 
 pub const tank_grid = Grid { columns: 120, rows: 75 }
 
@@ -11,6 +12,20 @@ const bare_links = 2
 pub data Layout { eel: Eel, toys: List<Toy> = [] }
 
 pub fn Layout.all(self, kind: Kind) -> List<Toy> { @toys.filter(toy => toy.kind == kind) }
+
+pub fn Layout.find(self, id: ToyId) -> Toy? { @toys.first_where(toy => toy.id() == id) }
+
+pub fn Layout.move(edit self, id: ToyId, center: Point) {
+  edit toy = @toys[@toys.find_where(toy => toy.id() == id) else return]
+  toy.center = center
+  toy.come_to_rest()
+}
+
+pub fn Layout.turn(edit self, id: ToyId, angle: F64) {
+  edit toy = @toys[@toys.find_where(toy => toy.id() == id) else return]
+  toy.angle = angle
+  toy.come_to_rest()
+}
 
 // The eel is passed in, since it may be wriggling. A spoon carries current under the eel's body,
 // and bulbs draw too little to matter.

@@ -3,6 +3,7 @@ import ./battery { Battery }
 import ./eel { Eel }
 import ./field { Field }
 import ./glow { Decivolts, Reading }
+import ./hand { Grip }
 import ./jostle
 import ./layout { Layout, circuit_of, tank_grid }
 import ./plane { Point }
@@ -18,6 +19,7 @@ const longest_step = 20
 
 pub type Tank {
   pub layout: Layout,
+  pub grip: Grip? = none,
   pub is_swimming: Bool = false,
   pub readonly wake: Wake,
   pub readonly battery: Battery,
@@ -44,6 +46,13 @@ pub fn Tank.tickle(edit self) -> ignorable Bool {
   true
 }
 
+// What was held catches up with the hand first, so a quick flick isn't lost between two frames.
+pub fn Tank.let_go(edit self) -> Grip? {
+  grip = try @grip.take()
+  for _ in 0..40 { grip.pull(edit @layout, F64(longest_step) / 1000.0) }
+  grip
+}
+
 // Moves everything on by this many milliseconds.
 pub fn Tank.advance(edit self, time: Size) {
   claim @battery == (old @battery).after(time)
@@ -67,13 +76,20 @@ fn Tank.take_step(edit self, time: Size) {
   seconds = F64(time) / 1000.0
   @battery.wait(time)
   @seconds += seconds
-  if @is_swimming and @battery.mood() != :napping { swim(edit @layout.eel, @seconds, seconds) }
+  if @grip is some(grip) { grip.pull(edit @layout, seconds) }
+  if @is_swimming and @is_free_to_swim() { swim(edit @layout.eel, @seconds, seconds) }
   @wake.stir(before, @eel(), seconds)
   @move_toys(seconds)
 }
 
+fn Tank.is_free_to_swim(self) -> Bool {
+  @battery.mood() != :napping and @grip?.part is not some(:joint(_))
+}
+
+// A toy that's held is lifted clear of everything else.
 fn Tank.move_toys(edit self, seconds: F64) {
   for i in 0..@layout.toys.size {
+    if @grip is some(grip) and grip.part.toy() == @layout.toys[i].id() { continue }
     if @layout.toys[i].kind == :bulb {
       jostle.float(edit @layout.toys[i], @wake, @seconds, seconds)
     }

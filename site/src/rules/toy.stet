@@ -1,6 +1,6 @@
 // The things that can be dropped in the tank. Bulbs float, and spoons and marbles lie on the
 // bottom.
-import ./plane { Capsule, Point, disc, toward }
+import ./plane { Capsule, Point, disc, tank_height, tank_width, toward }
 
 // `reach` is how far a toy sticks out from its center, and `most` is how many the toy box has.
 pub table Kind | title: Str | reach: F64 | most: Int {
@@ -67,13 +67,20 @@ pub fn Toy.shapes(self) -> List<Capsule> {
 }
 
 pub fn Toy.keep_in_tank(edit self) {
-  if @kind == :marble {
-    @center = @center.inside_tank(@kind.reach)
-    return
+  (arm, margin) = match @kind {
+    :bulb => (toward(@angle) * @kind.reach, 4.0)
+    :spoon => (toward(@angle) * @kind.reach, 12.0)
+    :marble => (Point {}, @kind.reach)
   }
 
-  margin = if @kind == :spoon { 12.0 } else { 4.0 }
-  (first, second) = @ends()
-  @center += first.inside_tank(margin) - first + second.inside_tank(margin) - second
-  @center = @center.inside_tank(globe_radius + 4.0)
+  across = max(arm.x.abs() + margin, globe_radius + 4.0)
+  down = max(arm.y.abs() + margin, globe_radius + 4.0)
+  @center.x = @center.x.clamp(across, tank_width - across)
+  @center.y = @center.y.clamp(down, tank_height - down)
+}
+
+pub fn Toy.come_to_rest(edit self) {
+  @velocity = Point {}
+  @spin = 0.0
+  @keep_in_tank()
 }

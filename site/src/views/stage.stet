@@ -3,13 +3,71 @@ import browser
 import ../paint/scene { Easel }
 import ../play
 import ../rules/frame { Frame }
+import ../rules/hand
+import ../rules/plane { Point, point }
 
 // More pixels than this cost time, and can't be seen.
 const sharpest_ratio = 2.0
 
+// A press that strays further than this many pixels is a drag, and not a tap.
+const tap_slack = 7.0
+
+// The one pointer that's holding something. Any other finger is ignored until it's lifted.
+data Press { pointer: Int, start: Point, is_tap: Bool = true }
+
+var press: Press? = none
+var is_over_something = false
+
+fn place_of(event: PointerEvent) -> Point {
+  Frame { width: event.width, height: event.height }.to_tank(point(event.x, event.y))
+}
+
+fn begin_press(event: PointerEvent) {
+  if event.button != 0 or @press is some(press) and press.pointer != event.id { return }
+  if play.take_hold(place_of(event)) {
+    @press = Press { pointer: event.id, start: point(event.x, event.y) }
+  }
+}
+
+fn move_pointer(event: PointerEvent) {
+  if edit @press is some(press) {
+    if press.pointer != event.id { return }
+    if press.start.distance_to(point(event.x, event.y)) > tap_slack { press.is_tap = false }
+    if not press.is_tap { play.move_hand(place_of(event)) }
+  } else {
+    @is_over_something = hand.grab(play.tank.layout, place_of(event)) is not none
+  }
+}
+
+fn end_press(event: PointerEvent, is_canceled: Bool) {
+  if @press is some(press) and press.pointer == event.id {
+    play.let_go(press.is_tap and not is_canceled)
+    @press = none
+  }
+}
+
+// A button that's let go in another window is never reported.
+task let_go_on_leaving {
+  loop {
+    await Window.wait_for(["blur"])
+    play.let_go(false)
+    @press = none
+  }
+}
+
 pub view Stage() {
   <div class="stage">
-    <canvas role="img" aria-label="The tank" on.mount={await paint(element)}></canvas>
+    <canvas
+      role="img"
+      aria-label="The tank"
+      class.can-grab={@is_over_something}
+      class.grabbing={@press is not none}
+      on.mount={await paint(element)}
+      on.pointerdown={begin_press(event)}
+      on.pointermove={move_pointer(event)}
+      on.pointerup={end_press(event, false)}
+      on.pointercancel={end_press(event, true)}
+    ></canvas>
   </div>
 }
 

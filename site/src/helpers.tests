@@ -1,0 +1,42 @@
+import test_tabs { BrowserTab, TestColor, css, open_tab, wait }
+
+pub fn open_page() -> BrowserTab {
+  tab = open_tab("/")
+  tab.set_frame_rate(10)
+  tab
+}
+
+pub fn status(tab: BrowserTab) -> Text { tab.texts(css(".tickler p")).join("") }
+
+// The canvas's pixel for a point of the tank, which is 960 by 600.
+pub fn pixel(tab: BrowserTab, x: Int, y: Int) -> (F64, F64) {
+  box = tab.bounding_box(css("canvas"))
+  if box.height > box.width {
+    (F64(600 - y) * box.width / 600.0, F64(x) * box.height / 960.0)
+  } else {
+    (F64(x) * box.width / 960.0, F64(y) * box.height / 600.0)
+  }
+}
+
+pub fn point_at(tab: BrowserTab, x: Int, y: Int) {
+  (left, top) = pixel(tab, x, y)
+  tab.point_at(css("canvas"), left, top)
+}
+
+pub fn color_at(tab: BrowserTab, x: Int, y: Int) -> TestColor {
+  (left, top) = pixel(tab, x, y)
+  tab.color_at(css("canvas"), left, top)
+}
+
+pub fn drag(tab: BrowserTab, from: (Int, Int), to: (Int, Int)) {
+  point_at(tab, from.0, from.1)
+  tab.pointer_down()
+  point_at(tab, to.0, to.1)
+  tab.pointer_up()
+  wait(200ms)
+}
+
+// Looks for the coral of the eel's chin.
+pub fn is_head_at(tab: BrowserTab, x: Int, y: Int) -> Bool {
+  color_at(tab, x, y + 21) == TestColor { r: 255, g: 138, b: 107, a: 255 }
+}

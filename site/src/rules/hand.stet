@@ -1,0 +1,77 @@
+// Taking hold of things in the tank, and moving them.
+import math { pi }
+import ./eel { tail_joint }
+import ./layout { Layout }
+import ./plane { Point, wrapped }
+import ./toy { Kind, Toy, ToyId }
+
+// How far from a thing a press may land and still catch it.
+const slack = 12.0
+
+// The eel is rubbery and a little heavy, so it follows a hand at this many units a second.
+const eel_speed = 1500.0
+
+// A toy is carried by its middle, and turned by an end. `is_first` says which of `Toy.ends`.
+pub type Part = joint(Int) | middle(ToyId) | end(ToyId, is_first: Bool)
+
+pub fn Part.toy(self) -> ToyId? {
+  match self {
+    :joint(_) => none
+    :middle(id) | :end(id, _) => id
+  }
+}
+
+// `offset` is from the hand to the part, so that nothing jumps as it's picked up.
+pub data Grip { part: Part, hand: Point, offset: Point }
+
+// Takes hold of the topmost thing at a point.
+pub fn grab(layout: Layout, at: Point) -> Grip? {
+  if grab_toy(layout, :bulb, at) is some(grip) { return grip }
+  if grab_eel(layout, at) is some(grip) { return grip }
+  if grab_toy(layout, :marble, at) is some(grip) { return grip }
+  grab_toy(layout, :spoon, at)
+}
+
+fn grab_eel(layout: Layout, at: Point) -> Grip? {
+  nearest = layout.eel.nearest_joint(at)
+
+  // A press near an end is meant for that end, whose hat or fin sticks out.
+  joint = if nearest <= 2 { 0 } else if nearest >= tail_joint - 2 { tail_joint } else { nearest }
+  reach = if joint == nearest and 0 < joint < tail_joint { 20.0 } else { 34.0 }
+  if layout.eel.joints[nearest].distance_to(at) > reach + slack { return none }
+  Grip { part: :joint(joint), hand: at, offset: layout.eel.joints[joint] - at }
+}
+
+fn grab_toy(layout: Layout, kind: Kind, at: Point) -> Grip? {
+  toy = try layout.all(kind).min_by(toy => gap_to(toy, at))
+  if gap_to(toy, at) > slack { return none }
+  (first, second) = toy.ends()
+  if kind == :bulb and first.distance_to(at) < 18.0 {
+    Grip { part: :end(toy.id(), true), hand: at, offset: first - at }
+  } else if kind != :marble and second.distance_to(at) < 18.0 {
+    Grip { part: :end(toy.id(), false), hand: at, offset: second - at }
+  } else {
+    Grip { part: :middle(toy.id()), hand: at, offset: toy.center - at }
+  }
+}
+
+fn gap_to(toy: Toy, at: Point) -> F64 {
+  (first, second) = toy.ends()
+  var gap = min(first.distance_to(at), second.distance_to(at)) - 6.0
+  if toy.kind == :marble { gap = F64.infinity() }
+  for shape in toy.shapes() { gap = min(gap, shape.gap_to(at)) }
+  gap
+}
+
+// Brings what's held to the hand.
+pub fn Grip.pull(self, edit layout: Layout, seconds: F64) {
+  target = @hand + @offset
+  match @part {
+    :joint(joint) => layout.eel.pull(joint, target, eel_speed * seconds)
+    :middle(id) => layout.move(id, target)
+    :end(id, is_first) => {
+      toy = layout.find(id) else return
+      layout.turn(id, wrapped((target - toy.center).angle() + (if is_first { pi } else { 0.0 })))
+    }
+  }
+}
