@@ -108,6 +108,46 @@ button.tickle:hover { filter: brightness(1.06); }
 button.tickle:active { translate: 0 3px; box-shadow: 0 1px 0 #b57c12; }
 button.tickle[aria-disabled="true"] { background: var(--groove); box-shadow: none; color: var(--soft); }
 
+/* The bulb meter */
+
+.meter { display: grid; gap: 0.5rem; }
+.meter h2 { padding-top: 0.55rem; border-top: 1px solid #ffffff18; font-size: 1rem; }
+.meter p { color: var(--soft); font-size: 0.9rem; }
+
+.lamps { display: grid; grid-template-columns: repeat(6, 1fr); margin: 0 -0.4rem; padding: 0; list-style: none; }
+.lamps:empty { display: none; }
+.lamps li { margin: 0; }
+
+button.lamp {
+  display: grid;
+  justify-items: center;
+  gap: 0.2rem;
+  width: 100%;
+  padding: 0.4rem 0 0.2rem;
+  border-radius: 10px;
+  color: var(--soft);
+  font-size: 0.75rem;
+  font-variant-numeric: tabular-nums;
+}
+
+button.lamp[aria-pressed="true"] { background: var(--groove); color: white; }
+
+.lamp i {
+  width: 1.2rem;
+  height: 1.2rem;
+  border: 1.5px solid hsl(var(--hue) 80% 65%);
+  border-radius: 50%;
+  background: hsl(var(--hue) calc(45% + 55% * var(--glow)) calc(22% + 58% * var(--glow)));
+  box-shadow: 0 0 12px 2px hsl(var(--hue) 100% 60% / var(--glow));
+}
+
+.whiskers { display: grid; grid-template-columns: repeat(3, 1fr); gap: 0.25rem; margin: 0; }
+.whiskers dt { color: var(--soft); font-size: 0.75rem; }
+.whiskers dd { margin: 0; font-weight: 700; font-variant-numeric: tabular-nums; white-space: nowrap; }
+.plus { color: var(--plus); }
+.minus { color: var(--minus); }
+.gap { color: var(--spark); }
+
 /* The controls under the tank */
 
 .play { display: grid; gap: 0.9rem; }

@@ -1,5 +1,6 @@
 // The Eel's Party Lights: bend an electric eel through a tank of bulbs that glow in its field.
 import site
+import ./views/meter { Meter }
 import ./views/stage { Stage }
 import ./views/tickler { Tickler }
 import ./views/tray { Tray }
@@ -12,7 +13,7 @@ view Page() {
     <header><h1>"The Eel’s " <span>"Party Lights"</span></h1></header>
     <main>
       <div class="play"><Stage/><Tray/></div>
-      <aside><Tickler/></aside>
+      <aside><Tickler/><Meter/></aside>
     </main>
   </div>
 }

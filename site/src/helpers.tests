@@ -40,3 +40,7 @@ pub fn drag(tab: BrowserTab, from: (Int, Int), to: (Int, Int)) {
 pub fn is_head_at(tab: BrowserTab, x: Int, y: Int) -> Bool {
   color_at(tab, x, y + 21) == TestColor { r: 255, g: 138, b: 107, a: 255 }
 }
+
+pub fn glow_of(tab: BrowserTab, color: Str) -> Int {
+  tab.texts("{color} bulb").join("").replace("%", "").to_int() else panic("no glow is shown")
+}

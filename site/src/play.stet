@@ -13,7 +13,8 @@ pub var tank = Tank(party())
 pub var lens = Lens.current
 
 // The toy that was touched last, which the meter and the keys act on.
-pub var chosen: ToyId? = none
+pub var chosen: ToyId? = ToyId { kind: :bulb, number: 0 }
+pub live chosen_toy = if @chosen is some(id) { @tank.layout.find(id) } else { none }
 
 pub fn tickle() { @tank.tickle() }
 

@@ -30,8 +30,11 @@ pub fn Point.limited_to(self, length: F64) -> Point {
 }
 
 // The nearest point that's at least `margin` from every wall.
-pub fn Point.inside_tank(self, margin: F64) -> Point {
-  point(@x.clamp(margin, tank_width - margin), @y.clamp(margin, tank_height - margin))
+pub fn Point.inside_tank(self, margin: F64) -> Point { @with_room(point(margin, margin)) }
+
+// The same, with one margin across and another down.
+pub fn Point.with_room(self, room: Point) -> Point {
+  point(@x.clamp(room.x, tank_width - room.x), @y.clamp(room.y, tank_height - room.y))
 }
 
 // The same angle, between -pi and pi.

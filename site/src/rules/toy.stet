@@ -1,6 +1,6 @@
 // The things that can be dropped in the tank. Bulbs float, and spoons and marbles lie on the
 // bottom.
-import ./plane { Capsule, Point, disc, tank_height, tank_width, toward }
+import ./plane { Capsule, Point, disc, point, toward }
 
 // `reach` is how far a toy sticks out from its center, and `most` is how many the toy box has.
 pub table Kind | title: Str | reach: F64 | most: Int {
@@ -73,10 +73,8 @@ pub fn Toy.keep_in_tank(edit self) {
     :marble => (Point {}, @kind.reach)
   }
 
-  across = max(arm.x.abs() + margin, globe_radius + 4.0)
-  down = max(arm.y.abs() + margin, globe_radius + 4.0)
-  @center.x = @center.x.clamp(across, tank_width - across)
-  @center.y = @center.y.clamp(down, tank_height - down)
+  room = point(arm.x.abs(), arm.y.abs()) + margin
+  @center = @center.with_room(room).inside_tank(globe_radius + 4.0)
 }
 
 pub fn Toy.come_to_rest(edit self) {

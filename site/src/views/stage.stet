@@ -1,6 +1,6 @@
 // The canvas that shows the tank.
 import browser
-import ../paint/scene { Easel }
+import ../paint/scene { Easel, Look }
 import ../play
 import ../rules/frame { Frame }
 import ../rules/hand
@@ -77,7 +77,8 @@ fn paint(canvas: HTMLCanvasElement) {
   loop {
     _ = await Window.next_frame()
     fit(canvas)
-    easel.draw(Frame { width: F64(canvas.width), height: F64(canvas.height) }, play.tank, play.lens)
+    frame = Frame { width: F64(canvas.width), height: F64(canvas.height) }
+    easel.draw(play.tank, Look { frame, lens: play.lens, chosen: play.chosen_toy })
   }
 }
 

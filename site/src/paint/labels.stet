@@ -1,0 +1,49 @@
+// Marks and words that lie over the tank.
+import browser
+import math { tau }
+import ../rules/frame { Frame }
+import ../rules/glow { Decivolts, Reading }
+import ../rules/plane { Point, point }
+import ../rules/toy { Toy }
+import ../rules/wording
+import ./brush { Pen, minus_color, plus_color }
+
+// Rings the chosen toy, and the ends by which it can be turned.
+pub fn draw_handles(pen: Pen, toy: Toy) {
+  (first, second) = toy.ends()
+  rings: List<(Point, F64)> = match toy.kind {
+    :bulb => [(first, 10.0), (second, 10.0)]
+    :spoon => [(second, 17.0)]
+    :marble => [(toy.center, toy.kind.reach + 6.0)]
+  }
+
+  for (center, radius) in rings { brush.arc(pen, center, radius, 0.0, tau, 2.0, "#ffffffcc") }
+}
+
+// Writes each whisker's voltage just beyond its tip.
+pub fn draw_voltages(pen: Pen, frame: Frame, bulb: Toy, reading: Reading) {
+  (first, second) = bulb.ends()
+  draw_voltage(pen, frame, first, bulb.center, reading.first)
+  draw_voltage(pen, frame, second, bulb.center, reading.second)
+}
+
+fn draw_voltage(pen: Pen, frame: Frame, tip: Point, center: Point, tenths: Decivolts) {
+  outward = (tip - center).direction()
+  clearance = 28.0 + 24.0 * outward.dot(frame.turned(point(1.0, 0.0))).abs()
+  color = if tenths > 0 { plus_color } else if tenths < 0 { minus_color } else { "white" }
+  draw_tag(pen, frame, wording.signed_volts(tenths), tip + outward * clearance, color)
+}
+
+// Words on a dark pill, which is kept inside the tank.
+pub fn draw_tag(pen: Pen, frame: Frame, text: Str, center: Point, color: Str) {
+  size = if frame.is_upright() { 20.0 } else { 15.0 }
+  half = point(F64(text.char_count()) * size * 0.3 + 9.0, size * 0.82)
+  room = if frame.is_upright() { point(half.y, half.x) } else { half }
+  brush.placed(pen, center.with_room(room + 4.0), brush.level(frame), () => {
+    pen.fill_style = "rgb(12 10 36 / 0.85)"
+    pen.begin_path()
+    pen.round_rect(-half.x, -half.y, 2.0 * half.x, 2.0 * half.y, half.y)
+    pen.fill()
+    brush.write(pen, text, point(0.0, 1.0), size, color)
+  })
+}

@@ -1,0 +1,64 @@
+import test_tabs { BrowserTab, css, wait }
+import ../helpers { color_at, drag, glow_of, open_page, point_at }
+
+with test_tabs
+
+// The meter's three figures, in tenths of a volt.
+fn figures(tab: BrowserTab) -> List<Int> {
+  tab.texts(css(".whiskers dd")).map(text => {
+    text.replace("−", "-").replace(".", "").replace(" V", "").to_int() else panic("not a voltage")
+  })
+}
+
+test "every bulb is dark until the eel is tickled, and again when its spark is over" {
+  tab = open_page()
+  dark = List.filled(8, Text("0%"))
+  expect tab.texts(css(".lamp")) == dark and figures(tab) == [0, 0, 0]
+  tab.click("Tickle")
+  expect tab.count(css(".lamp", text: "0%")) < 2
+  wait(6200ms)
+  expect tab.texts(css(".lamp")) == dark and tab.is_visible("No spark, so no difference.")
+}
+
+test "each bulb's glow is its whiskers' difference, as a share of twelve volts" {
+  tab = open_page()
+  tab.click("Tickle")
+  for color in ["Lemon", "Rose", "Mint", "Peach", "Grape", "Sky", "Cherry", "Lime"] {
+    tab.click("{color} bulb")
+    expect tab.texts(css(".meter h2")) == ["{color} bulb"]
+    [first, second, difference] = figures(tab) else panic("the meter has three figures")
+    expect difference == (first - second).abs()
+    expect F64(glow_of(tab, color)) == min(100.0, (F64(difference) / 1.2).round())
+
+    // Rose is beyond the head, and Mint is beyond the tail.
+    if color == "Rose" { expect first > second > 0 }
+    if color == "Mint" { expect first < 0 and second < 0 }
+  }
+}
+
+test "a bulb that's turned across the current fades, in the meter and in the picture" {
+  tab = open_page()
+  tab.click("Just lights")
+  drag(tab, (620, 460), (820, 550))
+  drag(tab, (420, 440), (470, 470))
+  tab.click("Tickle")
+  expect glow_of(tab, "Peach") > 70 and color_at(tab, 470, 465).b > 160
+
+  point_at(tab, 507, 462)
+  tab.pointer_down()
+  point_at(tab, 480, 570)
+  wait(1500ms)
+  expect glow_of(tab, "Peach") < 25 and color_at(tab, 475, 470).b < 70
+}
+
+test "the lenses show the voltage in color, or leave the water clear" {
+  tab = open_page()
+  tab.click("Tickle")
+  tab.click("Voltage")
+  wait(200ms)
+  (by_head, by_tail) = (color_at(tab, 930, 560), color_at(tab, 30, 30))
+  expect by_head.r > 200 and by_head.a > 60 and by_tail.b > 200 and by_tail.a > 60
+  tab.click("Just lights")
+  wait(200ms)
+  expect color_at(tab, 930, 560).a < 30
+}
