@@ -111,7 +111,7 @@ button.tickle[aria-disabled="true"] { background: var(--groove); box-shadow: non
 /* The bulb meter */
 
 .meter { display: grid; gap: 0.5rem; }
-.meter h2 { padding-top: 0.55rem; border-top: 1px solid #ffffff18; font-size: 1rem; }
+.meter h2 { margin: 0; padding-top: 0.55rem; border-top: 1px solid #ffffff18; font-size: 1rem; }
 .meter p { color: var(--soft); font-size: 0.9rem; }
 
 .lamps { display: grid; grid-template-columns: repeat(6, 1fr); margin: 0 -0.4rem; padding: 0; list-style: none; }
@@ -151,4 +151,11 @@ button.lamp[aria-pressed="true"] { background: var(--groove); color: white; }
 /* The controls under the tank */
 
 .play { display: grid; gap: 0.9rem; }
+.tools { display: flex; align-items: center; gap: 0.35rem; }
+.tray button:not(.segmented *) { border-color: transparent; background: var(--panel); box-shadow: inset 0 0 0 1px #ffffff1c; }
+.tray button:not(.segmented *):hover:enabled { background: var(--groove); }
+.segmented { background: var(--panel); }
+.segmented button { color: var(--soft); }
+.segmented button[aria-pressed="true"] { background: var(--groove); color: white; }
+.swim { margin-inline: 0.4rem; }
 .tray { display: flex; flex-wrap: wrap; align-items: center; justify-content: space-between; gap: 0.6rem 1rem; }

@@ -1,5 +1,6 @@
 // The Eel's Party Lights: bend an electric eel through a tank of bulbs that glow in its field.
 import site
+import widgets/tooltips { Tooltips }
 import ./views/meter { Meter }
 import ./views/stage { Stage }
 import ./views/tickler { Tickler }
@@ -15,5 +16,6 @@ view Page() {
       <div class="play"><Stage/><Tray/></div>
       <aside><Tickler/><Meter/></aside>
     </main>
+    <Tooltips/>
   </div>
 }

@@ -1,7 +1,7 @@
 // Where the eel and the toys are, and the circuit that they make.
 import ./circuit { Circuit, Grid, pole_volts }
 import ./eel { Eel, tail_joint }
-import ./plane { Point }
+import ./plane { Point, point }
 import ./toy { Kind, Toy, ToyId }
 
 pub const tank_grid = Grid { columns: 120, rows: 75 }
@@ -25,6 +25,36 @@ pub fn Layout.turn(edit self, id: ToyId, angle: F64) {
   edit toy = @toys[@toys.find_where(toy => toy.id() == id) else return]
   toy.angle = angle
   toy.come_to_rest()
+}
+
+// Returns none if the toy box has no more of that kind.
+pub fn Layout.add(edit self, kind: Kind) -> ToyId? {
+  for number in 0..kind.most {
+    if @find(ToyId { kind, number }) is not none { continue }
+    toy = Toy { kind, number, center: @open_spot() }
+    @toys.push(toy)
+    return toy.id()
+  }
+
+  none
+}
+
+pub fn Layout.remove(edit self, id: ToyId) { @toys.retain(toy => toy.id() != id) }
+
+// The spot that has the most room, or of those that have plenty, the nearest to the eel's middle.
+fn Layout.open_spot(self) -> Point {
+  spots = List.filled_by(20 * 12, i => point(F64(100 + i % 20 * 40), F64(80 + i / 20 * 40)))
+  middle = @eel.joints[tail_joint / 2]
+  spots.max_by(spot => min(@room_at(spot), 85.0) - spot.distance_to(middle) / 100.0) else middle
+}
+
+fn Layout.room_at(self, spot: Point) -> F64 {
+  var room = @eel.joints[@eel.nearest_joint(spot)].distance_to(spot) - 20.0
+  for toy in @toys {
+    for shape in toy.shapes() { room = min(room, shape.gap_to(spot)) }
+  }
+
+  room
 }
 
 // The eel is passed in, since it may be wriggling. A spoon carries current under the eel's body,

@@ -29,7 +29,24 @@ pub type Tank {
 }
 
 pub fn Tank.new(take layout: Layout) -> Tank {
-  Tank { layout, wake: Wake(), battery: Battery(), field: Field.still(tank_grid), seconds: 0.0 }
+  Tank {
+    layout,
+    wake: Wake(layout.eel),
+    battery: Battery(),
+    field: Field.still(tank_grid),
+    seconds: 0.0,
+  }
+}
+
+// It's still the same eel, so this is no way round a nap.
+pub fn Tank.rearrange(edit self, take layout: Layout) {
+  claim @battery == old @battery
+
+  @layout = layout
+  @grip = none
+  @is_swimming = false
+  @wake = Wake(@eel())
+  @update_field()
 }
 
 // Returns false if the eel is empty.
@@ -66,19 +83,18 @@ pub fn Tank.advance(edit self, time: Size) {
     left -= step
   }
 
-  if @battery.spark_left > 0 { @update_field() }
+  @update_field()
 }
 
 fn Tank.take_step(edit self, time: Size) {
   claim @battery == (old @battery).after(time)
 
-  before = @eel()
   seconds = F64(time) / 1000.0
   @battery.wait(time)
   @seconds += seconds
   if @grip is some(grip) { grip.pull(edit @layout, seconds) }
   if @is_swimming and @is_free_to_swim() { swim(edit @layout.eel, @seconds, seconds) }
-  @wake.stir(before, @eel(), seconds)
+  @wake.stir(@eel(), seconds)
   @move_toys(seconds)
 }
 
@@ -98,7 +114,9 @@ fn Tank.move_toys(edit self, seconds: F64) {
   }
 }
 
-fn Tank.update_field(edit self) { @field.follow(circuit_of(@eel(), @layout.toys)) }
+fn Tank.update_field(edit self) {
+  if @battery.spark_left > 0 { @field.follow(circuit_of(@eel(), @layout.toys)) }
+}
 
 // How hard the eel is laughing, from 1 as it's tickled down to 0.
 pub fn Tank.giggle(self) -> F64 {

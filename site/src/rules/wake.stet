@@ -26,20 +26,21 @@ fn Swirl.strength_at(self, at: Point) -> F64 {
   @vigor() * (-(@center.distance_to(at) / (1.3 * @radius())).powi(2)).exp()
 }
 
-pub type Wake { pub readonly swirls: List<Swirl>, since_last: F64 }
+pub type Wake { pub readonly swirls: List<Swirl>, last_eel: Eel, since_last: F64 }
 
-pub fn Wake.new() -> Wake { Wake { swirls: [], since_last: 0.0 } }
+pub fn Wake.new(take eel: Eel) -> Wake { Wake { swirls: [], last_eel: eel, since_last: 0.0 } }
 
-// The eel has moved from `before` to `after` in this many seconds.
-pub fn Wake.stir(edit self, before: Eel, after: Eel, seconds: F64) {
+// The eel has got to where it is in this many seconds.
+pub fn Wake.stir(edit self, eel: Eel, seconds: F64) {
+  before = replace(edit @last_eel, eel)
   for edit swirl in @swirls { swirl.age += seconds }
   @swirls.retain(swirl => swirl.age < swirl_life)
   @since_last += seconds
   if @since_last < time_between_swirls { return }
   for joint in stirring_joints {
-    velocity = (after.joints[joint] - before.joints[joint]) / seconds
+    velocity = (eel.joints[joint] - before.joints[joint]) / seconds
     if velocity.length() < slowest_stir { continue }
-    @swirls.push(Swirl { center: after.joints[joint], push: velocity.limited_to(fastest_stir) })
+    @swirls.push(Swirl { center: eel.joints[joint], push: velocity.limited_to(fastest_stir) })
     @since_last = 0.0
   }
 }

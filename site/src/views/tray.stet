@@ -1,9 +1,37 @@
 // The controls under the tank.
+import icons { Icon }
 import ../paint/electricity { Lens }
 import ../play
+import ../rules/toy { Kind }
+
+const degrees_a_click = 15.0
 
 pub view Tray() {
   <div class="tray">
+    <ToyBox/>
+    <ChosenTools/>
+    <div class="segmented" role="group" aria-label="What to show">
+      for lens in Lens.all {
+        <button aria-pressed={play.lens == lens} on.click={play.look_through(lens)}>
+          {lens.title}
+        </button>
+      }
+    </div>
+  </div>
+}
+
+view ToyBox() {
+  <div class="tools" role="group" aria-label="Toy box">
+    for kind in Kind.all {
+      <button
+        aria-label="Add a {kind.name}"
+        disabled={play.tank.layout.all(kind).size >= kind.most}
+        on.click={play.add_toy(kind)}
+      >
+        <Icon name={icons.plus}/>
+        {kind.title}
+      </button>
+    }
     <label class="swim">
       <input
         type="checkbox"
@@ -13,12 +41,36 @@ pub view Tray() {
       />
       "Swim"
     </label>
-    <div class="segmented" role="group" aria-label="What to show">
-      for lens in Lens.all {
-        <button aria-pressed={play.lens == lens} on.click={play.look_through(lens)}>
-          {lens.title}
-        </button>
-      }
-    </div>
   </div>
+}
+
+view ChosenTools() {
+  live can_turn = play.chosen_toy is some(toy) and toy.kind != :marble
+
+  <div class="tools" role="group" aria-label={play.chosen_toy?.title() else "No toy is picked"}>
+    <Tool
+      label="Turn left"
+      icon={icons.rotate_ccw}
+      disabled={not @can_turn}
+      on.click={play.turn_chosen(-degrees_a_click)}
+    />
+    <Tool
+      label="Turn right"
+      icon={icons.rotate_cw}
+      disabled={not @can_turn}
+      on.click={play.turn_chosen(degrees_a_click)}
+    />
+    <Tool
+      label="Take it out"
+      icon={icons.trash_2}
+      disabled={play.chosen_toy is none}
+      on.click={play.remove_chosen()}
+    />
+    <button on.click={play.start_over()}>"Start over"</button>
+  </div>
+}
+
+// A button that shows only its icon, and has its label as a tooltip.
+pub view Tool(label: Str, icon: icons.Drawing, ...button) {
+  <button class="icon" aria-label={label} data-tip={label} ...><Icon name={icon}/></button>
 }
