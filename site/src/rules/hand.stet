@@ -3,7 +3,7 @@ import math { pi }
 import ./eel { tail_joint }
 import ./layout { Layout }
 import ./plane { Point, wrapped }
-import ./toy { Kind, Toy, ToyId }
+import ./toy { Toy, ToyId }
 
 // How far from a thing a press may land and still catch it.
 const slack = 12.0
@@ -24,12 +24,14 @@ pub fn Part.toy(self) -> ToyId? {
 // `offset` is from the hand to the part, so that nothing jumps as it's picked up.
 pub data Grip { part: Part, hand: Point, offset: Point }
 
-// Takes hold of the topmost thing at a point.
+// Takes hold of the topmost thing at a point. A bulb that's tied gives way to whatever is under it.
 pub fn grab(layout: Layout, at: Point) -> Grip? {
-  if grab_toy(layout, :bulb, at) is some(grip) { return grip }
+  bulbs = layout.all(:bulb)
+  if grab_toy(bulbs.filter(bulb => bulb.tether != :tied), at) is some(grip) { return grip }
   if grab_eel(layout, at) is some(grip) { return grip }
-  if grab_toy(layout, :marble, at) is some(grip) { return grip }
-  grab_toy(layout, :spoon, at)
+  if grab_toy(layout.all(:marble), at) is some(grip) { return grip }
+  if grab_toy(layout.all(:spoon), at) is some(grip) { return grip }
+  grab_toy(bulbs, at)
 }
 
 fn grab_eel(layout: Layout, at: Point) -> Grip? {
@@ -42,13 +44,13 @@ fn grab_eel(layout: Layout, at: Point) -> Grip? {
   Grip { part: :joint(joint), hand: at, offset: layout.eel.joints[joint] - at }
 }
 
-fn grab_toy(layout: Layout, kind: Kind, at: Point) -> Grip? {
-  toy = try layout.all(kind).min_by(toy => gap_to(toy, at))
+fn grab_toy(toys: [Toy], at: Point) -> Grip? {
+  toy = try toys.min_by(toy => gap_to(toy, at))
   if gap_to(toy, at) > slack { return none }
   (first, second) = toy.ends()
-  if kind == :bulb and first.distance_to(at) < 18.0 {
+  if toy.kind == :bulb and first.distance_to(at) < 18.0 {
     Grip { part: :end(toy.id(), true), hand: at, offset: first - at }
-  } else if kind != :marble and second.distance_to(at) < 18.0 {
+  } else if toy.kind != :marble and second.distance_to(at) < 18.0 {
     Grip { part: :end(toy.id(), false), hand: at, offset: second - at }
   } else {
     Grip { part: :middle(toy.id()), hand: at, offset: toy.center - at }
@@ -67,7 +69,7 @@ fn gap_to(toy: Toy, at: Point) -> F64 {
 pub fn Grip.pull(self, edit layout: Layout, seconds: F64) {
   target = @hand + @offset
   match @part {
-    :joint(joint) => layout.eel.pull(joint, target, eel_speed * seconds)
+    :joint(joint) => layout.pull_eel(joint, target, eel_speed * seconds)
     :middle(id) => layout.move(id, target)
     :end(id, is_first) => {
       toy = layout.find(id) else return

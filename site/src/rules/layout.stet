@@ -1,7 +1,7 @@
 // Where the eel and the toys are, and the circuit that they make.
 import ./circuit { Circuit, Grid, pole_volts }
 import ./eel { Eel, tail_joint }
-import ./plane { Point, point }
+import ./plane { Point, disc, point }
 import ./toy { Kind, Toy, ToyId }
 
 pub const tank_grid = Grid { columns: 120, rows: 75 }
@@ -9,20 +9,30 @@ pub const tank_grid = Grid { columns: 120, rows: 75 }
 // The head and the tail are bare. The skin covers all but this many links at each end.
 const bare_links = 2
 
-pub data Layout { eel: Eel, toys: List<Toy> = [] }
+// A marble fills a little more than its own size. Otherwise the grid would leave a cell of water
+// between two that touch.
+const marble_seal = 3.0
+
+pub data Layout { eel: Eel, toys: List<Toy> = [], is_eel_tied: Bool = false }
 
 pub fn Layout.all(self, kind: Kind) -> List<Toy> { @toys.filter(toy => toy.kind == kind) }
 
 pub fn Layout.find(self, id: ToyId) -> Toy? { @toys.first_where(toy => toy.id() == id) }
 
+pub fn Layout.pull_eel(edit self, joint: Int, target: Point, reach: F64) {
+  if not @is_eel_tied { @eel.pull(joint, target, reach) }
+}
+
 pub fn Layout.move(edit self, id: ToyId, center: Point) {
   edit toy = @toys[@toys.find_where(toy => toy.id() == id) else return]
+  if toy.tether != :loose { return }
   toy.center = center
   toy.come_to_rest()
 }
 
 pub fn Layout.turn(edit self, id: ToyId, angle: F64) {
   edit toy = @toys[@toys.find_where(toy => toy.id() == id) else return]
+  if toy.tether == :tied { return }
   toy.angle = angle
   toy.come_to_rest()
 }
@@ -72,7 +82,7 @@ pub fn circuit_of(eel: Eel, toys: [Toy]) -> Circuit {
 
   for toy in toys {
     if toy.kind == :marble {
-      for shape in toy.shapes() { circuit.fill(shape, :glass) }
+      circuit.fill(disc(toy.center, toy.kind.reach + marble_seal), :glass)
     }
   }
 

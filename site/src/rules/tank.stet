@@ -105,6 +105,7 @@ fn Tank.is_free_to_swim(self) -> Bool {
 // A toy that's held is lifted clear of everything else.
 fn Tank.move_toys(edit self, seconds: F64) {
   for i in 0..@layout.toys.size {
+    if @layout.toys[i].tether != :loose { continue }
     if @grip is some(grip) and grip.part.toy() == @layout.toys[i].id() { continue }
     if @layout.toys[i].kind == :bulb {
       jostle.float(edit @layout.toys[i], @wake, @seconds, seconds)

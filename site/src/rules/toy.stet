@@ -11,6 +11,12 @@ pub table Kind | title: Str | reach: F64 | most: Int {
 
 pub const globe_radius = 17.0
 
+// In a party trick, a bulb may be tied in place, or tied so that it can only turn.
+pub type Tether = loose | swivels | tied
+
+// What a bulb in a party trick wants to be.
+pub type Wish = bright | dark
+
 // Each kind of toy is numbered from zero.
 pub data ToyId { kind: Kind, number: Int }
 
@@ -21,6 +27,8 @@ pub data Toy {
   angle: F64 = 0.0,
   velocity: Point = Point {},
   spin: F64 = 0.0,
+  tether: Tether = :loose,
+  wish: Wish? = none,
 }
 
 pub fn Toy.id(self) -> ToyId { ToyId { kind: @kind, number: @number } }

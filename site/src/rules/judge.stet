@@ -1,0 +1,45 @@
+// Decides when a trick has been done.
+import ./battery { Percent }
+import ./tank { Tank }
+import ./toy { Toy, Wish }
+
+pub const bright_enough = 60
+pub const dark_enough = 10
+
+// Every wish has to hold for this many milliseconds together, so a lucky flicker doesn't count.
+pub const hold_length = 1000
+
+table is_granted(wish: Wish, glow: Percent) -> Bool {
+  :bright | _ => glow >= bright_enough
+  :dark   | _ => glow <= dark_enough
+}
+
+// Only a spark at full strength counts. Otherwise a sleepy bulb could be pleased by doing nothing.
+pub fn is_happy(tank: Tank, bulb: Toy) -> Bool {
+  claim if result { tank.battery.strength() == 100 }
+  claim if tank.battery.strength() == 100 {
+    result
+      == (bulb.wish == :bright and tank.reading(bulb).glow() >= 60
+        or bulb.wish == :dark and tank.reading(bulb).glow() <= 10)
+  }
+
+  wish = bulb.wish else return false
+  tank.battery.strength() == 100 and is_granted(wish, tank.reading(bulb).glow())
+}
+
+pub fn wishers(tank: Tank) -> List<Toy> { tank.layout.toys.filter(toy => toy.wish is not none) }
+
+pub type Attempt { pub readonly held: Int = 0 }
+  claim 0 <= @held <= hold_length
+
+pub fn Attempt.new() -> Attempt { Attempt {} }
+
+pub fn Attempt.is_won(self) -> Bool { @held == hold_length }
+
+// Counts this many milliseconds in which the tank was as it is. A trick that's won stays won.
+pub fn Attempt.watch(edit self, tank: Tank, time: Size) {
+  if @is_won() { return }
+  bulbs = wishers(tank)
+  are_all_happy = not bulbs.is_empty() and bulbs.all(bulb => is_happy(tank, bulb))
+  @held = if are_all_happy { min(@held + time, hold_length) } else { 0 }
+}
