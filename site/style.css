@@ -12,6 +12,7 @@
   --spark: #ffe066;
   --plus: #ff8a6b;
   --minus: #62b8ff;
+  --happy: #6df0a8;
   --soft: #c3bce8;
 }
 
@@ -37,10 +38,11 @@ body {
   padding: 1rem 0;
 }
 
-h1 { font-size: 1.6rem; font-weight: 800; }
+h1 { margin: 0; font-size: 1.5rem; font-weight: 800; }
 h1 span { color: var(--spark); text-shadow: 0 0 18px #ffc933aa; }
 
-main {
+.room {
+  padding: 0;
   display: grid;
   grid-template-columns: minmax(0, 1fr) var(--side);
   gap: 0.9rem 1.1rem;
@@ -107,6 +109,38 @@ button.tickle {
 button.tickle:hover { filter: brightness(1.06); }
 button.tickle:active { translate: 0 3px; box-shadow: 0 1px 0 #b57c12; }
 button.tickle[aria-disabled="true"] { background: var(--groove); box-shadow: none; color: var(--soft); }
+
+/* The tricks */
+
+[role="tablist"] { flex: 1; gap: 0.15rem; min-width: 0; border: 0; box-shadow: none; }
+
+[role="tab"] {
+  gap: 0.3rem;
+  margin: 0;
+  padding: 0.4rem 0.7rem;
+  border: 0;
+  border-radius: 999px;
+  box-shadow: none;
+  color: var(--soft);
+  white-space: nowrap;
+  outline-offset: -2px;
+}
+
+[role="tab"]:hover { color: white; }
+[role="tab"][aria-selected="true"] { background: #6f4fe0; color: white; }
+.star { width: 0.85rem; height: 0.85rem; color: var(--spark); fill: var(--spark); }
+
+.trick { display: grid; gap: 0.55rem; }
+.trick h2 { margin: 0 0 0.25rem; font-size: 1.1rem; }
+.trick p { font-size: 0.92rem; line-height: 1.4; }
+.trick.won { background: #16423f; box-shadow: inset 0 0 0 2px var(--happy); }
+.trick.won h2 { color: var(--happy); }
+
+.wishes { display: flex; gap: 1rem; margin: 0; padding: 0; color: var(--soft); font-size: 0.85rem; }
+.wishes li { display: flex; align-items: center; gap: 0.35rem; margin: 0; }
+.score { display: grid; grid-template-columns: auto 1fr; align-items: center; gap: 0.7rem; }
+.score span { color: var(--happy); font-size: 0.85rem; font-weight: 700; }
+.score .timer div { background: var(--happy); }
 
 /* The bulb meter */
 

@@ -1,20 +1,27 @@
 // The Eel's Party Lights: bend an electric eel through a tank of bulbs that glow in its field.
 import site
+import widgets/tabs
 import widgets/tooltips { Tooltips }
 import ./views/meter { Meter }
 import ./views/stage { Stage }
 import ./views/tickler { Tickler }
 import ./views/tray { Tray }
+import ./views/trick_card { TrickCard, TrickTabs }
 
 // The solver runs in every frame of a spark, and is several times faster as Wasm.
 const config = site.Config { base: "./", wasm: ["site/src/rules/solver"] }
 
 view Page() {
   <div class="page dark">
-    <header><h1>"The Eel’s " <span>"Party Lights"</span></h1></header>
+    <header>
+      <h1>"The Eel’s " <span>"Party Lights"</span></h1>
+      <TrickTabs/>
+    </header>
     <main>
-      <div class="play"><Stage/><Tray/></div>
-      <aside><Tickler/><Meter/></aside>
+      <tabs.Panel id="tricks" class="room">
+        <div class="play"><Stage/><Tray/></div>
+        <aside><Tickler/><TrickCard/><Meter/></aside>
+      </tabs.Panel>
     </main>
     <Tooltips/>
   </div>

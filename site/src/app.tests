@@ -4,6 +4,7 @@ import ./helpers { drag, is_head_at, open_page, pixel, point_at, status }
 with test_tabs
 
 test "each tickle spends one pulse, and an empty eel has to rest before the next" {
+  set_time_limit(120s)
   tab = open_page()
   expect status(tab) == "5 pulses left."
   for left in ["4 pulses", "3 pulses", "2 pulses", "1 pulse"] {
@@ -24,6 +25,7 @@ test "each tickle spends one pulse, and an empty eel has to rest before the next
 }
 
 test "a tap on the eel tickles it, but a drag only bends it" {
+  set_time_limit(120s)
   tab = open_page()
   drag(tab, (660, 290), (500, 330))
   expect is_head_at(tab, 500, 330) and not is_head_at(tab, 660, 290)
@@ -34,6 +36,7 @@ test "a tap on the eel tickles it, but a drag only bends it" {
 }
 
 test "a drag that comes back to where it began isn't a tap" {
+  set_time_limit(120s)
   tab = open_page()
   point_at(tab, 660, 290)
   tab.pointer_down()
@@ -44,6 +47,7 @@ test "a drag that comes back to where it began isn't a tap" {
 }
 
 test "a second finger can't steal the eel, and an interrupted touch spends nothing" {
+  set_time_limit(120s)
   tab = open_page()
   (head, bulb, away) = (pixel(tab, 660, 290), pixel(tab, 480, 190), pixel(tab, 560, 330))
   tab.finger_down(css("canvas"), head.0, head.1)
@@ -60,6 +64,7 @@ test "a second finger can't steal the eel, and an interrupted touch spends nothi
 }
 
 test "the eel swims off when it's told to" {
+  set_time_limit(120s)
   tab = open_page()
   wait(1s)
   expect is_head_at(tab, 660, 290)

@@ -1,24 +1,41 @@
 // What the page knows, and the ways in which it changes.
 import ./paint/electricity { Lens }
+import ./progress
 import ./rules/hand
-import ./rules/party { party }
+import ./rules/judge { Attempt }
+import ./rules/layout { Layout }
 import ./rules/plane { Point, wrapped }
 import ./rules/tank { Tank }
 import ./rules/toy { Kind, ToyId }
+import ./rules/tricks { Trick }
 
 // A hidden tab gets no frames, so a longer gap than this counts as this many milliseconds.
 const longest_frame = 100
 
 const first_bulb = ToyId { kind: :bulb, number: 0 }
 
-pub var tank = Tank(party())
+pub var trick = Trick.party
+pub var tank = Tank(Trick.party.layout())
+pub var attempt = Attempt()
+
+// When the trick was won, on the tank's clock.
+pub var won_at: F64? = none
+
+// The eel asks to be tickled until it has been.
+pub var has_tickled = false
+
+// Free play is left as it was, while a trick is tried.
+var party_layout = Trick.party.layout()
+
 pub var lens = Lens.current
 
 // The toy that was touched last, which the meter and the keys act on.
 pub var chosen: ToyId? = first_bulb
 pub live chosen_toy = if @chosen is some(id) { @tank.layout.find(id) } else { none }
 
-pub fn tickle() { @tank.tickle() }
+pub fn tickle() {
+  if @tank.tickle() { @has_tickled = true }
+}
 
 pub fn look_through(lens: Lens) { @lens = lens }
 
@@ -39,8 +56,22 @@ pub fn turn_chosen(degrees: F64) {
   @tank.layout.turn(toy.id(), wrapped(toy.angle + degrees.to_radians()))
 }
 
-pub fn start_over() {
-  @tank.rearrange(party())
+pub fn begin(trick: Trick) {
+  if trick == @trick { return }
+  if @trick == :party { @party_layout = @tank.layout }
+  @trick = trick
+  lay_out(if trick == :party { @party_layout } else { trick.layout() })
+
+  // The lullaby is easiest with the lines of equal voltage in sight.
+  @lens = if trick == :lullaby { :voltage } else { :current }
+}
+
+pub fn start_over() { lay_out(@trick.layout()) }
+
+fn lay_out(take layout: Layout) {
+  @tank.rearrange(layout)
+  @attempt = Attempt()
+  @won_at = none
   @chosen = first_bulb
 }
 
@@ -62,11 +93,20 @@ pub fn let_go(is_tap: Bool) {
   if is_tap and grip.part is :joint(_) { tickle() }
 }
 
+fn advance(time: Size) {
+  @tank.advance(time)
+  @attempt.watch(@tank, time)
+  if @attempt.is_won() and @won_at is none {
+    @won_at = @tank.seconds
+    progress.mark_done(@trick)
+  }
+}
+
 task keep_time {
   var last_frame = (await Window.next_frame()).to_int_clamped()
   loop {
     now = (await Window.next_frame()).to_int_clamped()
-    @tank.advance((now - last_frame).clamp(0, longest_frame))
+    advance((now - last_frame).clamp(0, longest_frame))
     last_frame = now
   }
 }

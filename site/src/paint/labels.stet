@@ -6,10 +6,11 @@ import ../rules/glow { Decivolts, Reading }
 import ../rules/plane { Point, point }
 import ../rules/toy { Toy }
 import ../rules/wording
-import ./brush { Pen, minus_color, plus_color }
+import ./brush { Pen, ink, minus_color, plus_color }
 
 // Rings the chosen toy, and the ends by which it can be turned.
 pub fn draw_handles(pen: Pen, toy: Toy) {
+  if toy.tether == :tied { return }
   (first, second) = toy.ends()
   rings: List<(Point, F64)> = match toy.kind {
     :bulb => [(first, 10.0), (second, 10.0)]
@@ -29,18 +30,34 @@ pub fn draw_voltages(pen: Pen, frame: Frame, bulb: Toy, reading: Reading) {
 
 fn draw_voltage(pen: Pen, frame: Frame, tip: Point, center: Point, tenths: Decivolts) {
   outward = (tip - center).direction()
-  clearance = 28.0 + 24.0 * outward.dot(frame.turned(point(1.0, 0.0))).abs()
+
+  // An upright tank is on a small screen, where words have to be larger to be read.
+  size = if frame.is_upright() { 21.0 } else { 15.0 }
+  clearance = 14.0 + size + 1.6 * size * outward.dot(frame.turned(point(1.0, 0.0))).abs()
   color = if tenths > 0 { plus_color } else if tenths < 0 { minus_color } else { "white" }
-  draw_tag(pen, frame, wording.signed_volts(tenths), tip + outward * clearance, color)
+  draw_tag(
+    pen,
+    frame,
+    wording.signed_volts(tenths),
+    tip + outward * clearance,
+    size,
+    color,
+    "#0c0a24d9",
+  )
 }
 
-// Words on a dark pill, which is kept inside the tank.
-pub fn draw_tag(pen: Pen, frame: Frame, text: Str, center: Point, color: Str) {
-  size = if frame.is_upright() { 20.0 } else { 15.0 }
+pub fn draw_speech(pen: Pen, frame: Frame, text: Str, center: Point) {
+  brush.dot(pen, center + frame.turned(point(-32.0, 30.0)), 6.0, "white")
+  brush.dot(pen, center + frame.turned(point(-42.0, 45.0)), 3.5, "white")
+  draw_tag(pen, frame, text, center, 22.0, ink, "white")
+}
+
+// Words on a pill, which is kept inside the tank.
+fn draw_tag(pen: Pen, frame: Frame, text: Str, center: Point, size: F64, color: Str, paper: Str) {
   half = point(F64(text.char_count()) * size * 0.3 + 9.0, size * 0.82)
   room = if frame.is_upright() { point(half.y, half.x) } else { half }
   brush.placed(pen, center.with_room(room + 4.0), brush.level(frame), () => {
-    pen.fill_style = "rgb(12 10 36 / 0.85)"
+    pen.fill_style = paper
     pen.begin_path()
     pen.round_rect(-half.x, -half.y, 2.0 * half.x, 2.0 * half.y, half.y)
     pen.fill()

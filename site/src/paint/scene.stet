@@ -1,13 +1,16 @@
 // Paints a whole frame, from the bottom of the tank up to the surface.
 import browser
 import ../rules/frame { Frame }
+import ../rules/judge
 import ../rules/layout { tank_grid }
+import ../rules/plane { point }
 import ../rules/tank { Tank }
 import ../rules/toy { Toy }
 import ./brush { Pen }
 import ./creature
 import ./electricity { Lens }
 import ./labels
+import ./party_favors
 import ./toys
 import ./water
 
@@ -19,7 +22,7 @@ pub fn Easel.new(pen: Pen) -> Easel {
 }
 
 // How the tank is to be shown.
-pub data Look { frame: Frame, lens: Lens, chosen: Toy? }
+pub data Look { frame: Frame, lens: Lens, chosen: Toy?, won_at: F64?, is_inviting: Bool }
 
 pub fn Easel.draw(self, tank: Tank, look: Look) {
   set_up(@pen, look.frame)
@@ -32,12 +35,15 @@ pub fn Easel.draw(self, tank: Tank, look: Look) {
   for marble in tank.layout.all(:marble) { toys.draw_marble(@pen, marble) }
   water.draw_ripples(@pen, tank.wake)
   creature.draw(@pen, look.frame, tank, tank.seconds)
+  if tank.layout.is_eel_tied { party_favors.draw_ribbons(@pen, tank.eel()) }
   for (bulb, glow) in bulbs {
+    party_favors.draw_tether(@pen, bulb)
     idle_bob = 0.25 * (tank.seconds * 1.8 + F64(bulb.number) * 2.0).sin()
     toys.draw_bulb(@pen, bulb, glow, tank.wake.swell_at(bulb.center) + idle_bob)
   }
 
   draw_labels(@pen, tank, look)
+  if look.won_at is some(time) { party_favors.draw_confetti(@pen, tank.seconds - time) }
 }
 
 // From here on, the pen draws in the tank's own units.
@@ -54,6 +60,16 @@ fn set_up(pen: Pen, frame: Frame) {
 }
 
 fn draw_labels(pen: Pen, tank: Tank, look: Look) {
+  for bulb in tank.layout.toys {
+    wish = bulb.wish else continue
+    party_favors.draw_wish(pen, look.frame, bulb, wish, judge.is_happy(tank, bulb))
+  }
+
+  if look.is_inviting {
+    above = look.frame.turned(point(78.0, -84.0 + 3.0 * (tank.seconds * 3.0).sin()))
+    labels.draw_speech(pen, look.frame, "Tickle me!", tank.eel().head() + above)
+  }
+
   toy = look.chosen else return
   labels.draw_handles(pen, toy)
   if toy.kind == :bulb and tank.battery.spark_left > 0 and look.lens != :lights {

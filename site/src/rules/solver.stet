@@ -38,8 +38,9 @@ export fn solve(circuit: Circuit, guess: [F64]) -> List<F64> {
 
 fn equations_of(circuit: Circuit) -> Equations {
   (columns, size) = (circuit.grid.columns, circuit.grid.size())
-  zeros = List.filled(size + 2 * columns, 0.0)
-  var east = copy zeros, south = copy zeros, total = copy zeros, supply = copy zeros
+  length = size + 2 * columns
+  var east = List.filled(length, 0.0), south = List.filled(length, 0.0)
+  var total = List.filled(length, 0.0), supply = List.filled(length, 0.0)
   for cell in 0..size {
     at = cell + columns
     if (cell + 1) % columns != 0 { east[at] = F64(circuit.link(cell, cell + 1)) }

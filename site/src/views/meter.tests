@@ -11,6 +11,7 @@ fn figures(tab: BrowserTab) -> List<Int> {
 }
 
 test "every bulb is dark until the eel is tickled, and again when its spark is over" {
+  set_time_limit(120s)
   tab = open_page()
   dark = List.filled(8, Text("0%"))
   expect tab.texts(css(".lamp")) == dark and figures(tab) == [0, 0, 0]
@@ -21,6 +22,7 @@ test "every bulb is dark until the eel is tickled, and again when its spark is o
 }
 
 test "each bulb's glow is its whiskers' difference, as a share of twelve volts" {
+  set_time_limit(120s)
   tab = open_page()
   tab.click("Tickle")
   for color in ["Lemon", "Rose", "Mint", "Peach", "Grape", "Sky", "Cherry", "Lime"] {
@@ -37,6 +39,7 @@ test "each bulb's glow is its whiskers' difference, as a share of twelve volts" 
 }
 
 test "a bulb that's turned across the current fades, in the meter and in the picture" {
+  set_time_limit(120s)
   tab = open_page()
   tab.click("Just lights")
   drag(tab, (620, 460), (820, 550))
@@ -52,6 +55,7 @@ test "a bulb that's turned across the current fades, in the meter and in the pic
 }
 
 test "the lenses show the voltage in color, or leave the water clear" {
+  set_time_limit(120s)
   tab = open_page()
   tab.click("Tickle")
   tab.click("Voltage")

@@ -78,7 +78,13 @@ fn paint(canvas: HTMLCanvasElement) {
     _ = await Window.next_frame()
     fit(canvas)
     frame = Frame { width: F64(canvas.width), height: F64(canvas.height) }
-    easel.draw(play.tank, Look { frame, lens: play.lens, chosen: play.chosen_toy })
+    easel.draw(play.tank, Look {
+      frame,
+      lens: play.lens,
+      chosen: play.chosen_toy,
+      won_at: play.won_at,
+      is_inviting: not play.has_tickled,
+    })
   }
 }
 

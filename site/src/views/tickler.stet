@@ -20,7 +20,12 @@ pub view Tickler() {
       <p role="status">{describe(@store)}</p>
     </div>
     // It isn't `disabled`, which would take the keyboard's focus away at every nap.
-    <button class="primary tickle" aria-disabled={@pulses == 0} on.click={play.tickle()}>
+    <button
+      id="tickle"
+      class="primary tickle"
+      aria-disabled={@pulses == 0}
+      on.click={play.tickle()}
+    >
       <Icon name={icons.feather}/>
       "Tickle"
     </button>

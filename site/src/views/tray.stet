@@ -8,7 +8,7 @@ const degrees_a_click = 15.0
 
 pub view Tray() {
   <div class="tray">
-    <ToyBox/>
+    if play.trick == :party { <ToyBox/> }
     <ChosenTools/>
     <div class="segmented" role="group" aria-label="What to show">
       for lens in Lens.all {
@@ -45,7 +45,7 @@ view ToyBox() {
 }
 
 view ChosenTools() {
-  live can_turn = play.chosen_toy is some(toy) and toy.kind != :marble
+  live can_turn = play.chosen_toy is some(toy) and toy.kind != :marble and toy.tether != :tied
 
   <div class="tools" role="group" aria-label={play.chosen_toy?.title() else "No toy is picked"}>
     <Tool
@@ -60,12 +60,14 @@ view ChosenTools() {
       disabled={not @can_turn}
       on.click={play.turn_chosen(degrees_a_click)}
     />
-    <Tool
-      label="Take it out"
-      icon={icons.trash_2}
-      disabled={play.chosen_toy is none}
-      on.click={play.remove_chosen()}
-    />
+    if play.trick == :party {
+      <Tool
+        label="Take it out"
+        icon={icons.trash_2}
+        disabled={play.chosen_toy is none}
+        on.click={play.remove_chosen()}
+      />
+    }
     <button on.click={play.start_over()}>"Start over"</button>
   </div>
 }

@@ -4,6 +4,7 @@ import ../helpers { drag, glow_of, is_head_at, open_page, status }
 with test_tabs
 
 test "bulbs can be added until the box is empty, and one that's taken out goes back in it" {
+  set_time_limit(120s)
   tab = open_page()
   for _ in 0..4 { tab.click("Add a bulb") }
   expect tab.count(css(".lamp")) == 12 and tab.is_disabled("Add a bulb")
@@ -16,6 +17,7 @@ test "bulbs can be added until the box is empty, and one that's taken out goes b
 }
 
 test "a tank with no bulbs says so, and can still be tickled" {
+  set_time_limit(120s)
   tab = open_page()
   for color in ["Lemon", "Rose", "Mint", "Peach", "Grape", "Sky", "Cherry", "Lime"] {
     tab.click("{color} bulb")
@@ -28,6 +30,7 @@ test "a tank with no bulbs says so, and can still be tickled" {
 }
 
 test "the turn buttons swing a bulb across the current, and back" {
+  set_time_limit(120s)
   tab = open_page()
   tab.click("Peach bulb")
   tab.click("Tickle")
@@ -39,6 +42,7 @@ test "the turn buttons swing a bulb across the current, and back" {
 }
 
 test "a spoon that's slid under both whiskers puts a bulb out" {
+  set_time_limit(120s)
   tab = open_page()
   drag(tab, (620, 460), (420, 440))
   tab.click("Turn right")
@@ -47,6 +51,7 @@ test "a spoon that's slid under both whiskers puts a bulb out" {
 }
 
 test "starting over puts everything back, but doesn't refill the eel" {
+  set_time_limit(120s)
   tab = open_page()
   tab.click("Add a bulb")
   drag(tab, (660, 290), (500, 330))

@@ -1,0 +1,69 @@
+// The row of tricks, and the card that says what the chosen one asks for.
+import icons { Icon }
+import widgets/tabs { Tabs }
+import ../play
+import ../progress
+import ../rules/judge { bright_enough, dark_enough, hold_length }
+import ../rules/tricks { Trick, lesson_of, task_of }
+
+pub view TrickTabs() {
+  <Tabs
+    id="tricks"
+    aria-label="Party tricks"
+    items={Trick.all}
+    selected={play.trick}
+    on.select={play.begin(value)}
+  >
+    view label(trick) {
+      {trick.title}
+      if progress.is_done(trick) { <Icon name={icons.star} class="star" aria-label="done"/> }
+    }
+  </Tabs>
+}
+
+pub view TrickCard() {
+  live is_won = play.attempt.is_won()
+
+  <section class="panel trick" class.won={@is_won} aria-label="What to do">
+    <div aria-live="polite">
+      <h2>
+        if @is_won { "You did it!" } else { {play.trick.title} }
+      </h2>
+      <p>
+        {if @is_won { lesson_of(play.trick) } else { task_of(play.trick) }}
+      </p>
+    </div>
+    if @is_won {
+      <button class="primary" on.click={go_on()}>
+        "Next: {play.trick.next().title}"
+        <Icon name={icons.arrow_right}/>
+      </button>
+    } else if play.trick != :party {
+      <Wishes/>
+    }
+  </section>
+}
+
+// The button that was pressed is about to go, so the focus moves to the one that's needed next.
+fn go_on() {
+  play.begin(play.trick.next())
+  Window.focus("tickle")
+}
+
+view Wishes() {
+  live bulbs = judge.wishers(play.tank)
+  live happy = @bulbs.count(bulb => judge.is_happy(play.tank, bulb))
+
+  <ul class="wishes">
+    if @bulbs.any(bulb => bulb.wish == :bright) {
+      <li><Icon name={icons.sun}/>"{bright_enough}% or more"</li>
+    }
+    if @bulbs.any(bulb => bulb.wish == :dark) {
+      <li><Icon name={icons.moon}/>"{dark_enough}% or less"</li>
+    }
+  </ul>
+  <div class="score">
+    <span>"{@happy} of {@bulbs.size} happy"</span>
+    <div class="timer"><div style.width="{play.attempt.held * 100 / hold_length}%"></div></div>
+  </div>
+}
