@@ -74,6 +74,7 @@ canvas {
   aspect-ratio: 8 / 5;
   border-radius: 20px;
   background: radial-gradient(circle at 50% 48%, #0f4259 8%, #081c38);
+  outline: none;
   touch-action: none;
 }
 
@@ -112,7 +113,8 @@ button.tickle[aria-disabled="true"] { background: var(--groove); box-shadow: non
 
 /* The tricks */
 
-[role="tablist"] { flex: 1; gap: 0.15rem; min-width: 0; border: 0; box-shadow: none; }
+.tricks { flex: 1; min-width: 0; }
+[role="tablist"] { gap: 0.15rem; margin: 0; border: 0; box-shadow: none; }
 
 [role="tab"] {
   gap: 0.3rem;
@@ -193,3 +195,14 @@ button.lamp[aria-pressed="true"] { background: var(--groove); color: white; }
 .segmented button[aria-pressed="true"] { background: var(--groove); color: white; }
 .swim { margin-inline: 0.4rem; }
 .tray { display: flex; flex-wrap: wrap; align-items: center; justify-content: space-between; gap: 0.6rem 1rem; }
+
+/* Help */
+
+.page > header button.icon { border-color: transparent; background: var(--panel); }
+dialog.help { width: min(50rem, 100vw - 2rem); max-width: none; background: var(--panel); }
+.help header { display: flex; align-items: center; justify-content: space-between; }
+.help h2 { margin: 0; }
+.help .columns { --column-width: 13rem; margin-top: 1rem; }
+.help ul { display: grid; gap: 0.8rem; margin: 0; padding: 0; color: var(--soft); list-style: none; }
+.help li { margin: 0; }
+.help b:first-child { color: white; }

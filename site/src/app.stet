@@ -2,6 +2,8 @@
 import site
 import widgets/tabs
 import widgets/tooltips { Tooltips }
+import ./keys
+import ./views/help { Help }
 import ./views/meter { Meter }
 import ./views/stage { Stage }
 import ./views/tickler { Tickler }
@@ -12,10 +14,11 @@ import ./views/trick_card { TrickCard, TrickTabs }
 const config = site.Config { base: "./", wasm: ["site/src/rules/solver"] }
 
 view Page() {
-  <div class="page dark">
+  <div class="page dark" on.keydown={keys.press(event)}>
     <header>
       <h1>"The Eel’s " <span>"Party Lights"</span></h1>
       <TrickTabs/>
+      <div class="tools"><Help/></div>
     </header>
     <main>
       <tabs.Panel id="tricks" class="room">

@@ -1,7 +1,8 @@
 // What the page knows, and the ways in which it changes.
 import ./paint/electricity { Lens }
 import ./progress
-import ./rules/hand
+import ./rules/frame { Frame }
+import ./rules/hand 
 import ./rules/judge { Attempt }
 import ./rules/layout { Layout }
 import ./rules/plane { Point, wrapped }
@@ -29,9 +30,15 @@ var party_layout = Trick.party.layout()
 
 pub var lens = Lens.current
 
-// The toy that was touched last, which the meter and the keys act on.
+// The canvas's size, in its own pixels.
+pub var frame = Frame { width: 0.0, height: 0.0 }
+
+// The toy that was touched last, which the meter and the buttons act on.
 pub var chosen: ToyId? = first_bulb
 pub live chosen_toy = if @chosen is some(id) { @tank.layout.find(id) } else { none }
+
+// While one of the eel's joints is picked, the arrow keys move that and not the toy.
+pub var chosen_joint: Int? = none
 
 pub fn tickle() {
   if @tank.tickle() { @has_tickled = true }
@@ -41,7 +48,30 @@ pub fn look_through(lens: Lens) { @lens = lens }
 
 pub fn set_swimming(is_swimming: Bool) { @tank.is_swimming = is_swimming }
 
-pub fn choose(id: ToyId) { @chosen = id }
+pub fn resize(frame: Frame) { @frame = frame }
+
+pub fn choose(id: ToyId) {
+  @chosen = id
+  @chosen_joint = none
+}
+
+pub fn choose_joint(joint: Int) { @chosen_joint = joint }
+
+pub fn choose_next_toy() {
+  ids = @tank.layout.toys.map(toy => toy.id())
+  if ids.is_empty() { return }
+  last = ids.find_where(id => @chosen == id) else -1
+  choose(ids[(last + 1) % ids.size])
+}
+
+pub fn move_chosen(step: Point) {
+  if @chosen_joint is some(joint) {
+    target = @tank.layout.eel.joints[joint] + step
+    @tank.layout.pull_eel(joint, target, step.length())
+  } else if @chosen_toy is some(toy) {
+    @tank.layout.move(toy.id(), toy.center + step)
+  }
+}
 
 pub fn add_toy(kind: Kind) {
   if @tank.layout.add(kind) is some(id) { choose(id) }
@@ -72,7 +102,7 @@ fn lay_out(take layout: Layout) {
   @tank.rearrange(layout)
   @attempt = Attempt()
   @won_at = none
-  @chosen = first_bulb
+  choose(first_bulb)
 }
 
 // Returns false if there's nothing there to hold.

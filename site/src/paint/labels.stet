@@ -12,13 +12,15 @@ import ./brush { Pen, ink, minus_color, plus_color }
 pub fn draw_handles(pen: Pen, toy: Toy) {
   if toy.tether == :tied { return }
   (first, second) = toy.ends()
-  rings: List<(Point, F64)> = match toy.kind {
-    :bulb => [(first, 10.0), (second, 10.0)]
-    :spoon => [(second, 17.0)]
-    :marble => [(toy.center, toy.kind.reach + 6.0)]
+  match toy.kind {
+    :bulb => for tip in [first, second] { draw_ring(pen, tip, 10.0) }
+    :spoon => draw_ring(pen, second, 17.0)
+    :marble => draw_ring(pen, toy.center, toy.kind.reach + 6.0)
   }
+}
 
-  for (center, radius) in rings { brush.arc(pen, center, radius, 0.0, tau, 2.0, "#ffffffcc") }
+pub fn draw_ring(pen: Pen, center: Point, radius: F64) {
+  brush.arc(pen, center, radius, 0.0, tau, 2.0, "#ffffffcc")
 }
 
 // Writes each whisker's voltage just beyond its tip.

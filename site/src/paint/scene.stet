@@ -22,7 +22,7 @@ pub fn Easel.new(pen: Pen) -> Easel {
 }
 
 // How the tank is to be shown.
-pub data Look { frame: Frame, lens: Lens, chosen: Toy?, won_at: F64?, is_inviting: Bool }
+pub data Look { frame: Frame, lens: Lens, chosen: Toy?, chosen_joint: Int?, won_at: F64?, is_inviting: Bool }
 
 pub fn Easel.draw(self, tank: Tank, look: Look) {
   set_up(@pen, look.frame)
@@ -70,8 +70,9 @@ fn draw_labels(pen: Pen, tank: Tank, look: Look) {
     labels.draw_speech(pen, look.frame, "Tickle me!", tank.eel().head() + above)
   }
 
+  if look.chosen_joint is some(joint) { labels.draw_ring(pen, tank.eel().joints[joint], 38.0) }
   toy = look.chosen else return
-  labels.draw_handles(pen, toy)
+  if look.chosen_joint is none { labels.draw_handles(pen, toy) }
   if toy.kind == :bulb and tank.battery.spark_left > 0 and look.lens != :lights {
     labels.draw_voltages(pen, look.frame, toy, tank.reading(toy))
   }

@@ -58,6 +58,8 @@ task let_go_on_leaving {
 pub view Stage() {
   <div class="stage">
     <canvas
+      id="tank"
+      tabindex="-1"
       role="img"
       aria-label="The tank"
       class.can-grab={@is_over_something}
@@ -77,11 +79,11 @@ fn paint(canvas: HTMLCanvasElement) {
   loop {
     _ = await Window.next_frame()
     fit(canvas)
-    frame = Frame { width: F64(canvas.width), height: F64(canvas.height) }
     easel.draw(play.tank, Look {
-      frame,
+      frame: play.frame,
       lens: play.lens,
       chosen: play.chosen_toy,
+      chosen_joint: play.chosen_joint,
       won_at: play.won_at,
       is_inviting: not play.has_tickled,
     })
@@ -95,4 +97,5 @@ fn fit(canvas: HTMLCanvasElement) {
   if canvas.width == width and canvas.height == height { return }
   canvas.width = width
   canvas.height = height
+  play.resize(Frame { width: F64(width), height: F64(height) })
 }

@@ -25,6 +25,7 @@ pub view Tickler() {
       class="primary tickle"
       aria-disabled={@pulses == 0}
       on.click={play.tickle()}
+      on.keydown={if event.key == "Enter" and event.repeat { event.prevent_default() }}
     >
       <Icon name={icons.feather}/>
       "Tickle"

@@ -6,19 +6,22 @@ import ../progress
 import ../rules/judge { bright_enough, dark_enough, hold_length }
 import ../rules/tricks { Trick, lesson_of, task_of }
 
+// The arrow keys go from tab to tab here, so they mustn't also reach the tank.
 pub view TrickTabs() {
-  <Tabs
-    id="tricks"
-    aria-label="Party tricks"
-    items={Trick.all}
-    selected={play.trick}
-    on.select={play.begin(value)}
-  >
-    view label(trick) {
-      {trick.title}
-      if progress.is_done(trick) { <Icon name={icons.star} class="star" aria-label="done"/> }
-    }
-  </Tabs>
+  <div class="tricks" on.keydown={if event.key.starts_with("Arrow") { event.stop_propagation() }}>
+    <Tabs
+      id="tricks"
+      aria-label="Party tricks"
+      items={Trick.all}
+      selected={play.trick}
+      on.select={play.begin(value)}
+    >
+      view label(trick) {
+        {trick.title}
+        if progress.is_done(trick) { <Icon name={icons.star} class="star" aria-label="done"/> }
+      }
+    </Tabs>
+  </div>
 }
 
 pub view TrickCard() {

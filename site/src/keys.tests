@@ -1,0 +1,58 @@
+import test_tabs { css, role, wait }
+import ./helpers { glow_of, is_head_at, open_page, status }
+
+with test_tabs
+
+test "a key that's held down tickles the eel just once" {
+  set_time_limit(120s)
+  tab = open_page()
+  tab.key_down("t")
+  for _ in 0..3 { tab.key_repeat("t") }
+  tab.key_up("t")
+  expect status(tab) == "Sparking! 4 pulses left."
+
+  tab.focus("Tickle")
+  tab.key_down("enter")
+  for _ in 0..3 { tab.key_repeat("enter") }
+  tab.key_up("enter")
+  expect status(tab) == "Sparking! 3 pulses left."
+}
+
+test "the arrow keys move the head once it's picked, and go on while they're held" {
+  set_time_limit(120s)
+  tab = open_page()
+  tab.click("Free play")
+  tab.press("h")
+  tab.key_down("down")
+  for _ in 0..7 { tab.key_repeat("down") }
+  tab.key_up("down")
+  wait(200ms)
+  expect is_head_at(tab, 660, 370)
+  tab.press("right")
+  expect tab.texts(css(".trick h2")) == ["Free play"]
+}
+
+test "a trick can be won with the keys alone" {
+  set_time_limit(120s)
+  tab = open_page()
+  tab.press_in("Free play", "right")
+  expect tab.texts(css(".trick h2")) == ["Twist"]
+  for (key, presses) in [("q", 15), ("q", 16), ("q", 15)] {
+    for _ in 0..presses { tab.press(key) }
+    tab.press("n")
+  }
+
+  tab.press("t")
+  wait(2500ms)
+  expect tab.is_visible("You did it!") and glow_of(tab, "Mint") >= 60
+}
+
+test "the help lists the keys, which do nothing while it's open" {
+  set_time_limit(120s)
+  tab = open_page()
+  tab.click("How it works")
+  expect tab.has_text(role(:dialog), "Tickle the eel")
+  tab.press("t")
+  tab.press("escape")
+  expect tab.count(role(:dialog)) == 0 and status(tab) == "5 pulses left."
+}
