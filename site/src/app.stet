@@ -1,13 +1,15 @@
 // The Eel's Party Lights: bend an electric eel through a tank of bulbs that glow in its field.
+import icons
 import site
 import widgets/tabs
 import widgets/tooltips { Tooltips }
 import ./keys
+import ./sound
 import ./views/help { Help }
 import ./views/meter { Meter }
 import ./views/stage { Stage }
 import ./views/tickler { Tickler }
-import ./views/tray { Tray }
+import ./views/tray { Tool, Tray }
 import ./views/trick_card { TrickCard, TrickTabs }
 
 // The solver runs in every frame of a spark, and is several times faster as Wasm.
@@ -18,7 +20,7 @@ view Page() {
     <header>
       <h1>"The Eel’s " <span>"Party Lights"</span></h1>
       <TrickTabs/>
-      <div class="tools"><Help/></div>
+      <div class="tools"><SoundSwitch/><Help/></div>
     </header>
     <main>
       <tabs.Panel id="tricks" class="room">
@@ -28,4 +30,12 @@ view Page() {
     </main>
     <Tooltips/>
   </div>
+}
+
+view SoundSwitch() {
+  <Tool
+    label={if sound.is_muted { "Turn the sound on" } else { "Turn the sound off" }}
+    icon={if sound.is_muted { icons.volume_x } else { icons.volume_2 }}
+    on.click={sound.toggle()}
+  />
 }

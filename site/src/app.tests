@@ -72,3 +72,25 @@ test "the eel swims off when it's told to" {
   wait(1s)
   expect not is_head_at(tab, 660, 290)
 }
+
+test "the eel asks for a tickle, and says why when it can't oblige" {
+  set_time_limit(120s)
+  tab = open_page()
+  expect tab.has_text(css(".speech"), "Tickle me!")
+  tab.click("Twist")
+  drag(tab, (683, 300), (800, 300))
+  expect tab.has_text(css(".speech"), "I’m tied up!")
+  for _ in 0..6 { tab.press("t") }
+  expect tab.has_text(css(".speech"), "I need a rest!")
+  wait(2s)
+  expect not tab.has_text(css(".stage"), "I need a rest!")
+}
+
+test "the sound stays off after a reload" {
+  set_time_limit(120s)
+  tab = open_page()
+  tab.click("Turn the sound off")
+  tab.reload()
+  tab.click("Turn the sound on")
+  expect tab.is_visible("Turn the sound off")
+}

@@ -1,14 +1,16 @@
 // What the page knows, and the ways in which it changes.
 import ./paint/electricity { Lens }
 import ./progress
+import ./rules/flares { Flares }
 import ./rules/frame { Frame }
-import ./rules/hand 
+import ./rules/hand
 import ./rules/judge { Attempt }
 import ./rules/layout { Layout }
 import ./rules/plane { Point, wrapped }
 import ./rules/tank { Tank }
 import ./rules/toy { Kind, ToyId }
 import ./rules/tricks { Trick }
+import ./sound
 
 // A hidden tab gets no frames, so a longer gap than this counts as this many milliseconds.
 const longest_frame = 100
@@ -22,8 +24,10 @@ pub var attempt = Attempt()
 // When the trick was won, on the tank's clock.
 pub var won_at: F64? = none
 
-// The eel asks to be tickled until it has been.
-pub var has_tickled = false
+// What the eel is saying. It asks to be tickled until it has been.
+pub var speech: Text? = "Tickle me!"
+
+var flares = Flares {}
 
 // Free play is left as it was, while a trick is tried.
 var party_layout = Trick.party.layout()
@@ -41,7 +45,22 @@ pub live chosen_toy = if @chosen is some(id) { @tank.layout.find(id) } else { no
 pub var chosen_joint: Int? = none
 
 pub fn tickle() {
-  if @tank.tickle() { @has_tickled = true }
+  if @tank.tickle() {
+    say.stop()
+    @speech = none
+    sound.giggle()
+  } else {
+    say("I need a rest!")
+    sound.snore()
+  }
+}
+
+action say(words: Text) {
+  restart if running
+
+  @speech = words
+  await sleep(1800ms)
+  @speech = none
 }
 
 pub fn look_through(lens: Lens) { @lens = lens }
@@ -115,6 +134,7 @@ pub fn take_hold(at: Point) -> Bool {
 
 pub fn move_hand(at: Point) {
   if edit @tank.grip is some(grip) { grip.hand = at }
+  if @tank.layout.is_eel_tied and @tank.grip?.part is some(:joint(_)) { say("I’m tied up!") }
 }
 
 // A tap on the eel tickles it.
@@ -125,10 +145,13 @@ pub fn let_go(is_tap: Bool) {
 
 fn advance(time: Size) {
   @tank.advance(time)
+  glows = @tank.layout.all(:bulb).map(bulb => (bulb.number, @tank.reading(bulb).glow()))
+  sound.chime(@flares.watch(glows))
   @attempt.watch(@tank, time)
   if @attempt.is_won() and @won_at is none {
     @won_at = @tank.seconds
     progress.mark_done(@trick)
+    sound.fanfare()
   }
 }
 

@@ -22,7 +22,14 @@ pub fn Easel.new(pen: Pen) -> Easel {
 }
 
 // How the tank is to be shown.
-pub data Look { frame: Frame, lens: Lens, chosen: Toy?, chosen_joint: Int?, won_at: F64?, is_inviting: Bool }
+pub data Look {
+  frame: Frame,
+  lens: Lens,
+  chosen: Toy?,
+  chosen_joint: Int?,
+  won_at: F64?,
+  speech: Text?,
+}
 
 pub fn Easel.draw(self, tank: Tank, look: Look) {
   set_up(@pen, look.frame)
@@ -65,9 +72,9 @@ fn draw_labels(pen: Pen, tank: Tank, look: Look) {
     party_favors.draw_wish(pen, look.frame, bulb, wish, judge.is_happy(tank, bulb))
   }
 
-  if look.is_inviting {
+  if look.speech is some(words) {
     above = look.frame.turned(point(78.0, -84.0 + 3.0 * (tank.seconds * 3.0).sin()))
-    labels.draw_speech(pen, look.frame, "Tickle me!", tank.eel().head() + above)
+    labels.draw_speech(pen, look.frame, words, tank.eel().head() + above)
   }
 
   if look.chosen_joint is some(joint) { labels.draw_ring(pen, tank.eel().joints[joint], 38.0) }

@@ -70,6 +70,7 @@ pub view Stage() {
       on.pointerup={end_press(event, false)}
       on.pointercancel={end_press(event, true)}
     ></canvas>
+    <p class="sr-only speech" aria-live="polite">{play.speech else ""}</p>
   </div>
 }
 
@@ -85,7 +86,7 @@ fn paint(canvas: HTMLCanvasElement) {
       chosen: play.chosen_toy,
       chosen_joint: play.chosen_joint,
       won_at: play.won_at,
-      is_inviting: not play.has_tickled,
+      speech: play.speech,
     })
   }
 }
