@@ -16,6 +16,8 @@
   --soft: #c3bce8;
 }
 
+html { background: var(--night); color-scheme: dark; }
+
 body {
   min-height: 100dvh;
   background: radial-gradient(120% 80% at 30% 0%, #261c57, var(--night) 70%) var(--night);
@@ -26,7 +28,7 @@ body {
   --side: 19.5rem;
   max-width: max(60rem, (100dvh - 12rem) * 1.6 + var(--side) + 4.5rem);
   margin: 0 auto;
-  padding: 0 1.25rem 1rem;
+  padding: clamp(0rem, (100dvh - 62vw) / 3, 2rem) 1.25rem 1rem;
   background: none;
 }
 
@@ -75,6 +77,8 @@ canvas {
   border-radius: 20px;
   background: radial-gradient(circle at 50% 48%, #0f4259 8%, #081c38);
   outline: none;
+  user-select: none;
+  -webkit-tap-highlight-color: transparent;
   touch-action: none;
 }
 
@@ -118,8 +122,11 @@ button.tickle[aria-disabled="true"] { background: var(--groove); box-shadow: non
 
 [role="tab"] {
   gap: 0.3rem;
+  height: 2.25rem;
+  min-height: 0;
   margin: 0;
-  padding: 0.4rem 0.7rem;
+  padding: 0 0.75rem;
+  font-size: 0.9rem;
   border: 0;
   border-radius: 999px;
   box-shadow: none;
@@ -187,7 +194,7 @@ button.lamp[aria-pressed="true"] { background: var(--groove); color: white; }
 /* The controls under the tank */
 
 .play { display: grid; gap: 0.9rem; }
-.tools { display: flex; align-items: center; gap: 0.35rem; }
+.tools { display: flex; flex-wrap: wrap; justify-content: center; align-items: center; gap: 0.35rem; }
 .tray button:not(.segmented *) { border-color: transparent; background: var(--panel); box-shadow: inset 0 0 0 1px #ffffff1c; }
 .tray button:not(.segmented *):hover:enabled { background: var(--groove); }
 .segmented { background: var(--panel); }
@@ -206,3 +213,61 @@ dialog.help { width: min(50rem, 100vw - 2rem); max-width: none; background: var(
 .help ul { display: grid; gap: 0.8rem; margin: 0; padding: 0; color: var(--soft); list-style: none; }
 .help li { margin: 0; }
 .help b:first-child { color: white; }
+
+/* A window that's too narrow for two columns stacks everything, and keeps Tickle in reach. */
+@media (max-width: 62rem) and (orientation: portrait), (max-width: 38rem) {
+  .page { padding: 0 0.6rem; }
+  .page > header { justify-content: space-between; gap: 0.3rem; padding: 0.5rem 0; }
+  h1 { font-size: 1.2rem; }
+  .tricks { order: 1; flex-basis: 100%; }
+
+  .room { display: flex; flex-direction: column; align-items: stretch; gap: 0.55rem; }
+  .play, aside { display: contents; }
+  .panel { padding: 0.6rem 0.8rem; }
+  .tray { justify-content: center; }
+  .tray button:not(.icon) { gap: 0.2rem; padding-inline: 0.5rem; font-size: 0.85rem; }
+  .swim { margin-inline: 0.2rem 0; font-size: 0.85rem; }
+
+  /* The card keeps its height when a trick is won, so that the tank doesn't jump under a finger. */
+  .trick { order: -1; grid-template-columns: auto 1fr; align-content: space-between; gap: 0.3rem 0.8rem; }
+  .trick.has-goal { min-height: 7.2rem; }
+  .trick > :first-child, .trick > button { grid-column: 1 / -1; }
+  .trick h2 { display: inline; margin-right: 0.4em; font-size: 0.9rem; }
+  .trick p { display: inline; font-size: 0.85rem; }
+  .trick > div:first-child { line-height: 1.15; }
+  .trick > button { min-height: 2rem; height: 2rem; }
+  .wishes { gap: 0.6rem; font-size: 0.72rem; }
+  .score { grid-template-columns: none; gap: 0.1rem; }
+  .score span { font-size: 0.72rem; }
+
+  .tickler {
+    position: sticky;
+    bottom: 0;
+    order: 1;
+    margin: 0 -0.6rem;
+    border-radius: 18px 18px 0 0;
+    grid-template-columns: 1fr 8.5rem;
+    align-items: center;
+    box-shadow: inset 0 0 0 1px #ffffff22, 0 0 18px #000a;
+  }
+
+  .charge { gap: 0.25rem; }
+  .charge p { font-size: 0.8rem; }
+  .pulses svg { width: 1.3rem; height: 1.3rem; }
+}
+
+/* On a phone the tank stands upright. */
+@media (max-width: 38rem) and (orientation: portrait) {
+  .stage { align-self: center; width: clamp(16rem, (100svh - 18.5rem) * 5 / 8, 100%); padding: 5px; }
+  canvas { aspect-ratio: 5 / 8; }
+}
+
+/* A phone on its side has little height to spare. */
+@media (max-height: 32rem) and (min-width: 38.01rem) {
+  .page { --side: 16rem; padding-inline: 0.6rem; }
+  .page > header { gap: 0.75rem; padding: 0.3rem 0; }
+  h1 { font-size: 1rem; }
+  [role="tab"] { padding: 0 0.5rem; font-size: 0.8rem; }
+  .wishes { font-size: 0.72rem; }
+  .stage { justify-self: center; width: min(100%, (100svh - 4.2rem) * 1.6); }
+}

@@ -1,4 +1,4 @@
-import test_tabs { css, wait }
+import test_tabs { css, open_blank_tab, wait }
 import ./helpers { drag, is_head_at, open_page, pixel, point_at, status }
 
 with test_tabs
@@ -93,4 +93,25 @@ test "the sound stays off after a reload" {
   tab.reload()
   tab.click("Turn the sound on")
   expect tab.is_visible("Turn the sound off")
+}
+
+test "on a phone the tank stands upright, and the pointer and the arrows still go the right way" {
+  set_time_limit(120s)
+  tab = open_blank_tab()
+  tab.add_touch_screen()
+  tab.resize(390, 800)
+  tab.visit("/")
+  tab.set_frame_rate(10)
+  wait(200ms)
+  (tank, button) = (tab.bounding_box(css("canvas")), tab.bounding_box("Tickle"))
+  expect tank.height > tank.width and not tab.overflows_horizontally(css("html"))
+  expect button.y + button.height < 800.0 and not button.overlaps(tank)
+  drag(tab, (660, 290), (500, 330))
+  expect is_head_at(tab, 500, 330)
+
+  // Down the screen is along the tank.
+  tab.press("h")
+  for _ in 0..8 { tab.press("down") }
+  wait(200ms)
+  expect is_head_at(tab, 580, 330)
 }

@@ -38,7 +38,10 @@ pub fn drag(tab: BrowserTab, from: (Int, Int), to: (Int, Int)) {
 
 // Looks for the coral of the eel's chin.
 pub fn is_head_at(tab: BrowserTab, x: Int, y: Int) -> Bool {
-  color_at(tab, x, y + 21) == TestColor { r: 255, g: 138, b: 107, a: 255 }
+  (left, top) = pixel(tab, x, y)
+  box = tab.bounding_box(css("canvas"))
+  chin = top + 21.0 * max(box.width, box.height) / 960.0
+  tab.color_at(css("canvas"), left, chin) == TestColor { r: 255, g: 138, b: 107, a: 255 }
 }
 
 pub fn glow_of(tab: BrowserTab, color: Str) -> Int {

@@ -125,8 +125,8 @@ fn lay_out(take layout: Layout) {
 }
 
 // Returns false if there's nothing there to hold.
-pub fn take_hold(at: Point) -> Bool {
-  @tank.grip = hand.grab(@tank.layout, at)
+pub fn take_hold(at: Point, is_finger: Bool) -> Bool {
+  @tank.grip = hand.grab(@tank.layout, at, is_finger: is_finger)
   grip = @tank.grip else return false
   if grip.part.toy() is some(id) { choose(id) }
   true

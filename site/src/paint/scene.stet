@@ -29,28 +29,33 @@ pub data Look {
   chosen_joint: Int?,
   won_at: F64?,
   speech: Text?,
+  // For someone who has asked for less motion, whatever is only decoration holds still.
+  is_calm: Bool,
 }
 
 pub fn Easel.draw(self, tank: Tank, look: Look) {
+  clock = if look.is_calm { 0.0 } else { tank.seconds }
   set_up(@pen, look.frame)
-  water.draw(@pen, tank.seconds)
+  water.draw(@pen, clock)
   if look.lens == :voltage { electricity.draw_voltage(@pen, tank, @wash) }
   bulbs = tank.layout.all(:bulb).map(bulb => (bulb, F64(tank.reading(bulb).glow()) / 100.0))
   for (bulb, glow) in bulbs { toys.draw_light(@pen, bulb, glow) }
   for spoon in tank.layout.all(:spoon) { toys.draw_spoon(@pen, spoon) }
-  if look.lens == :current { electricity.draw_current(@pen, tank, tank.seconds) }
+  if look.lens == :current { electricity.draw_current(@pen, tank, clock) }
   for marble in tank.layout.all(:marble) { toys.draw_marble(@pen, marble) }
   water.draw_ripples(@pen, tank.wake)
-  creature.draw(@pen, look.frame, tank, tank.seconds)
+  creature.draw(@pen, look.frame, tank, clock)
   if tank.layout.is_eel_tied { party_favors.draw_ribbons(@pen, tank.eel()) }
   for (bulb, glow) in bulbs {
     party_favors.draw_tether(@pen, bulb)
-    idle_bob = 0.25 * (tank.seconds * 1.8 + F64(bulb.number) * 2.0).sin()
+    idle_bob = 0.25 * (clock * 1.8 + F64(bulb.number) * 2.0).sin()
     toys.draw_bulb(@pen, bulb, glow, tank.wake.swell_at(bulb.center) + idle_bob)
   }
 
   draw_labels(@pen, tank, look)
-  if look.won_at is some(time) { party_favors.draw_confetti(@pen, tank.seconds - time) }
+  if look.won_at is some(time) and not look.is_calm {
+    party_favors.draw_confetti(@pen, tank.seconds - time)
+  }
 }
 
 // From here on, the pen draws in the tank's own units.
@@ -73,7 +78,7 @@ fn draw_labels(pen: Pen, tank: Tank, look: Look) {
   }
 
   if look.speech is some(words) {
-    above = look.frame.turned(point(78.0, -84.0 + 3.0 * (tank.seconds * 3.0).sin()))
+    above = look.frame.turned(point(78.0, -84.0))
     labels.draw_speech(pen, look.frame, words, tank.eel().head() + above)
   }
 

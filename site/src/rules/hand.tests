@@ -28,6 +28,8 @@ expect part_at(442.0, 100.0) == some(:end(bulb, true))
 expect part_at(410.0, 100.0) == some(:middle(spoon))
 expect part_at(565.0, 100.0) == some(:end(spoon, false))
 expect part_at(480.0, 400.0) is none
+expect part_at(100.0, 445.0) is none
+expect grab(layout(), point(100.0, 445.0), is_finger: true)?.part is some(:middle(_))
 
 test "a toy keeps its place under the hand, and can't be carried out of the tank" {
   expect dragged(point(410.0, 105.0), point(310.0, 205.0), spoon).center == point(380.0, 200.0)

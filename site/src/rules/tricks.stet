@@ -72,7 +72,7 @@ pub fn Trick.layout(self) -> Layout {
       loose(:marble, 560.0, 470.0),
       loose(:marble, 640.0, 450.0),
     ])
-    :finale => arranged(Eel.posed(point(440.0, 540.0), pi, wave: 0.3), :loose, [
+    :finale => arranged(Eel.posed(point(490.0, 530.0), pi, wave: 0.3), :loose, [
       bulb(:bright, :tied, 370.0, 200.0, -25.0),
       bulb(:bright, :tied, 590.0, 200.0, 25.0),
       bulb(:bright, :tied, 370.0, 400.0, 25.0),
@@ -80,8 +80,8 @@ pub fn Trick.layout(self) -> Layout {
       bulb(:dark, :tied, 480.0, 110.0, 0.0),
       loose(:spoon, 820.0, 490.0),
       loose(:spoon, 820.0, 550.0),
-      loose(:marble, 590.0, 545.0),
-      loose(:marble, 660.0, 545.0),
+      loose(:marble, 600.0, 530.0),
+      loose(:marble, 670.0, 530.0),
     ])
   }
 }

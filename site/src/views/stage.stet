@@ -24,7 +24,7 @@ fn place_of(event: PointerEvent) -> Point {
 
 fn begin_press(event: PointerEvent) {
   if event.button != 0 or @press is some(press) and press.pointer != event.id { return }
-  if play.take_hold(place_of(event)) {
+  if play.take_hold(place_of(event), event.touch) {
     @press = Press { pointer: event.id, start: point(event.x, event.y) }
   }
 }
@@ -87,6 +87,7 @@ fn paint(canvas: HTMLCanvasElement) {
       chosen_joint: play.chosen_joint,
       won_at: play.won_at,
       speech: play.speech,
+      is_calm: Window.matches_media("(prefers-reduced-motion: reduce)"),
     })
   }
 }

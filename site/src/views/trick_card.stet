@@ -27,7 +27,12 @@ pub view TrickTabs() {
 pub view TrickCard() {
   live is_won = play.attempt.is_won()
 
-  <section class="panel trick" class.won={@is_won} aria-label="What to do">
+  <section
+    class="panel trick"
+    class.has-goal={play.trick != :party}
+    class.won={@is_won}
+    aria-label="What to do"
+  >
     <div aria-live="polite">
       <h2>
         if @is_won { "You did it!" } else { {play.trick.title} }
