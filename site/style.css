@@ -137,7 +137,7 @@ button.tickle[aria-disabled="true"] { background: var(--groove); box-shadow: non
 
 [role="tab"]:hover { color: white; }
 [role="tab"][aria-selected="true"] { background: #6f4fe0; color: white; }
-.star { width: 0.85rem; height: 0.85rem; color: var(--spark); fill: var(--spark); }
+.star { margin-left: 0.2rem; width: 0.85rem; height: 0.85rem; color: var(--spark); fill: var(--spark); }
 
 .trick { display: grid; gap: 0.55rem; }
 .trick h2 { margin: 0 0 0.25rem; font-size: 1.1rem; }

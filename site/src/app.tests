@@ -80,6 +80,11 @@ test "the eel asks for a tickle, and says why when it can't oblige" {
   tab.click("Twist")
   drag(tab, (683, 300), (800, 300))
   expect tab.has_text(css(".speech"), "I’m tied up!")
+  drag(tab, (480, 160), (600, 100))
+  expect tab.has_text(css(".speech"), "Turn it by a whisker!")
+  tab.click("Hug")
+  drag(tab, (760, 300), (600, 100))
+  expect tab.has_text(css(".speech"), "That bulb is tied down!")
   for _ in 0..6 { tab.press("t") }
   expect tab.has_text(css(".speech"), "I need a rest!")
   wait(2s)

@@ -11,6 +11,7 @@ import ./rules/tank { Tank }
 import ./rules/toy { Kind, ToyId }
 import ./rules/tricks { Trick }
 import ./sound
+import ./speech
 
 // A hidden tab gets no frames, so a longer gap than this counts as this many milliseconds.
 const longest_frame = 100
@@ -24,9 +25,6 @@ pub var attempt = Attempt()
 // When the trick was won, on the tank's clock.
 pub var won_at: F64? = none
 
-// What the eel is saying. It asks to be tickled until it has been.
-pub var speech: Text? = "Tickle me!"
-
 var flares = Flares {}
 
 // Free play is left as it was, while a trick is tried.
@@ -37,30 +35,25 @@ pub var lens = Lens.current
 // The canvas's size, in its own pixels.
 pub var frame = Frame { width: 0.0, height: 0.0 }
 
-// The toy that was touched last, which the meter and the buttons act on.
+// The toy that was touched last, which the buttons and the keys act on.
 pub var chosen: ToyId? = first_bulb
 pub live chosen_toy = if @chosen is some(id) { @tank.layout.find(id) } else { none }
+
+// The bulb that was touched last. The meter stays on it while a spoon or a marble is moved.
+var metered = first_bulb
+pub live metered_bulb = @tank.layout.find(@metered)
 
 // While one of the eel's joints is picked, the arrow keys move that and not the toy.
 pub var chosen_joint: Int? = none
 
 pub fn tickle() {
   if @tank.tickle() {
-    say.stop()
-    @speech = none
+    speech.hush()
     sound.giggle()
   } else {
-    say("I need a rest!")
+    speech.say("I need a rest!")
     sound.snore()
   }
-}
-
-action say(words: Text) {
-  restart if running
-
-  @speech = words
-  await sleep(1800ms)
-  @speech = none
 }
 
 pub fn look_through(lens: Lens) { @lens = lens }
@@ -71,6 +64,7 @@ pub fn resize(frame: Frame) { @frame = frame }
 
 pub fn choose(id: ToyId) {
   @chosen = id
+  if id.kind == :bulb { @metered = id }
   @chosen_joint = none
 }
 
@@ -134,7 +128,7 @@ pub fn take_hold(at: Point, is_finger: Bool) -> Bool {
 
 pub fn move_hand(at: Point) {
   if edit @tank.grip is some(grip) { grip.hand = at }
-  if @tank.layout.is_eel_tied and @tank.grip?.part is some(:joint(_)) { say("I’m tied up!") }
+  if @tank.grip is some(grip) and grip.objection(@tank.layout) is some(words) { speech.say(words) }
 }
 
 // A tap on the eel tickles it.

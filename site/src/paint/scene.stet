@@ -27,6 +27,7 @@ pub data Look {
   lens: Lens,
   chosen: Toy?,
   chosen_joint: Int?,
+  metered: Toy?,
   won_at: F64?,
   speech: Text?,
   // For someone who has asked for less motion, whatever is only decoration holds still.
@@ -77,15 +78,18 @@ fn draw_labels(pen: Pen, tank: Tank, look: Look) {
     party_favors.draw_wish(pen, look.frame, bulb, wish, judge.is_happy(tank, bulb))
   }
 
+  if look.chosen_joint is some(joint) {
+    labels.draw_ring(pen, tank.eel().joints[joint], 38.0)
+  } else if look.chosen is some(toy) {
+    labels.draw_handles(pen, toy)
+  }
+
+  if look.metered is some(bulb) and tank.battery.spark_left > 0 and look.lens != :lights {
+    labels.draw_voltages(pen, look.frame, bulb, tank.reading(bulb))
+  }
+
   if look.speech is some(words) {
     above = look.frame.turned(point(78.0, -84.0))
     labels.draw_speech(pen, look.frame, words, tank.eel().head() + above)
-  }
-
-  if look.chosen_joint is some(joint) { labels.draw_ring(pen, tank.eel().joints[joint], 38.0) }
-  toy = look.chosen else return
-  if look.chosen_joint is none { labels.draw_handles(pen, toy) }
-  if toy.kind == :bulb and tank.battery.spark_left > 0 and look.lens != :lights {
-    labels.draw_voltages(pen, look.frame, toy, tank.reading(toy))
   }
 }

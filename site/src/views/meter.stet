@@ -11,8 +11,8 @@ pub view Meter() {
     <ul class="lamps">
       for bulb in @bulbs key bulb.number { <li><Lamp bulb={bulb}/></li> }
     </ul>
-    if play.chosen_toy is some(toy) and toy.kind == :bulb {
-      <Whiskers title={toy.title()} reading={play.tank.reading(toy)}/>
+    if play.metered_bulb is some(bulb) {
+      <Whiskers title={bulb.title()} reading={play.tank.reading(bulb)}/>
     } else if @bulbs.is_empty() {
       <p>"There are no bulbs in the tank. Drop one in!"</p>
     } else {
@@ -27,7 +27,7 @@ view Lamp(bulb: Toy) {
   <button
     class="plain lamp"
     aria-label={bulb.title()}
-    aria-pressed={play.chosen == bulb.id()}
+    aria-pressed={play.metered_bulb?.id() == bulb.id()}
     style.--hue={bulb.tint().hue}
     style.--glow={F64(@glow) / 100.0}
     on.click={play.choose(bulb.id())}

@@ -5,6 +5,7 @@ import ../play
 import ../rules/frame { Frame }
 import ../rules/hand
 import ../rules/plane { Point, point }
+import ../speech
 
 // More pixels than this cost time, and can't be seen.
 const sharpest_ratio = 2.0
@@ -70,7 +71,7 @@ pub view Stage() {
       on.pointerup={end_press(event, false)}
       on.pointercancel={end_press(event, true)}
     ></canvas>
-    <p class="sr-only speech" aria-live="polite">{play.speech else ""}</p>
+    <p class="sr-only speech" aria-live="polite">{speech.words else ""}</p>
   </div>
 }
 
@@ -80,15 +81,20 @@ fn paint(canvas: HTMLCanvasElement) {
   loop {
     _ = await Window.next_frame()
     fit(canvas)
-    easel.draw(play.tank, Look {
-      frame: play.frame,
-      lens: play.lens,
-      chosen: play.chosen_toy,
-      chosen_joint: play.chosen_joint,
-      won_at: play.won_at,
-      speech: play.speech,
-      is_calm: Window.matches_media("(prefers-reduced-motion: reduce)"),
-    })
+    easel.draw(play.tank, look())
+  }
+}
+
+fn look() -> Look {
+  Look {
+    frame: play.frame,
+    lens: play.lens,
+    chosen: play.chosen_toy,
+    metered: play.metered_bulb,
+    chosen_joint: play.chosen_joint,
+    won_at: play.won_at,
+    speech: speech.words,
+    is_calm: Window.matches_media("(prefers-reduced-motion: reduce)"),
   }
 }
 

@@ -4,7 +4,7 @@ import ../paint/electricity { Lens }
 import ../play
 import ../rules/toy { Kind }
 
-const degrees_a_click = 15.0
+const degrees_a_click = 10.0
 
 pub view Tray() {
   <div class="tray">

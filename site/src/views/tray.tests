@@ -35,9 +35,9 @@ test "the turn buttons swing a bulb across the current, and back" {
   tab.click("Peach bulb")
   tab.click("Tickle")
   along = glow_of(tab, "Peach")
-  for _ in 0..7 { tab.click("Turn right") }
+  for _ in 0..10 { tab.click("Turn right") }
   expect along > 80 and glow_of(tab, "Peach") < 30
-  for _ in 0..7 { tab.click("Turn left") }
+  for _ in 0..10 { tab.click("Turn left") }
   expect glow_of(tab, "Peach") > 80
 }
 
@@ -45,9 +45,10 @@ test "a spoon that's slid under both whiskers puts a bulb out" {
   set_time_limit(120s)
   tab = open_page()
   drag(tab, (620, 460), (420, 440))
-  tab.click("Turn right")
+  for _ in 0..2 { tab.click("Turn right") }
   tab.click("Tickle")
   expect glow_of(tab, "Peach") < 15
+  expect tab.texts(css(".meter h2")) == ["Lemon bulb"]
 }
 
 test "starting over puts everything back, but doesn't refill the eel" {
