@@ -120,3 +120,11 @@ test "on a phone the tank stands upright, and the pointer and the arrows still g
   wait(200ms)
   expect is_head_at(tab, 580, 330)
 }
+
+test "nothing that's pressed at random breaks the page" {
+  set_time_limit(300s)
+  tab = open_page()
+  tab.set_frame_rate(2)
+  tab.run_random_steps(60)
+  expect tab.is_visible("The tank")
+}

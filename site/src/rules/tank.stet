@@ -65,6 +65,8 @@ pub fn Tank.tickle(edit self) -> ignorable Bool {
 
 // What was held catches up with the hand first, so a quick flick isn't lost between two frames.
 pub fn Tank.let_go(edit self) -> Grip? {
+  claim @battery == old @battery
+
   grip = try @grip.take()
   for _ in 0..40 { grip.pull(edit @layout, F64(longest_step) / 1000.0) }
   grip
@@ -138,7 +140,7 @@ pub fn Tank.voltage_at(self, at: Point) -> Decivolts {
 }
 
 pub fn Tank.reading(self, bulb: Toy) -> Reading {
-  claim (result.glow() == 0) == (@voltage_at(bulb.ends().0) == @voltage_at(bulb.ends().1))
+  claim result.first == @voltage_at(bulb.ends().0) and result.second == @voltage_at(bulb.ends().1)
 
   // There's no light without a spark, and so none that a pulse hasn't paid for.
   claim if @battery.spark_left == 0 { result.glow() == 0 }

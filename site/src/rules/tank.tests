@@ -1,6 +1,9 @@
 import math { pi }
 import ./helpers { sparking, straight, toy_at }
+import ./party
 import ./plane { point }
+import ./streams
+import ./toy { Kind }
 
 fn glow_of(bulb: Toy, eel: Eel = straight(), toys: List<Toy> = []) -> Int {
   sparking(toys: toys, eel: eel).reading(bulb).glow()
@@ -96,4 +99,76 @@ test "a swimming eel gets all round the tank, and stops to nap" {
   asleep = tank.eel()
   tank.advance(4000)
   expect tank.eel() == asleep
+}
+
+type Step = tickle | swim | add(Kind) | drag(from: u8, x: u8, y: u8) | wait
+
+fn take_step(edit tank: Tank, step: Step) {
+  match step {
+    :tickle => tank.tickle()
+    :swim => tank.is_swimming = not tank.is_swimming
+    :add(kind) => _ = tank.layout.add(kind)
+    :drag(from, x, y) => {
+      places = [tank.eel().head(), tank.eel().tail()] + tank.layout.toys.map(toy => toy.center)
+      tank.grip = hand.grab(tank.layout, places[from % places.size])
+      if edit tank.grip is some(grip) { grip.hand = point(F64(x), F64(y) * 0.7) * 4.5 - 100.0 }
+    }
+    :wait => _ = tank.let_go()
+  }
+
+  tank.advance(300)
+}
+
+// All that leaves the head arrives at the tail, and no stream is drawn through glass.
+fn expect_sound_field(tank: Tank) {
+  made = tank.field.circuit
+  flows = made.contacts
+    .filter(contact => made.materials[contact.cell].conductivity > 0)
+    .map(
+      contact => F64(contact.conductance) * (F64(contact.volts) - tank.field.volts_of(contact.cell))
+    )
+  expect math.sum(flows).abs() <= 2.0 + 0.001 * math.sum_of(flows, flow => flow.abs())
+  for stream in streams.streams(tank.field, tank.eel()) {
+    for i in 1..stream.size {
+      middle = (stream[i - 1] + stream[i]) / 2.0
+      if stream[i - 1].distance_to(stream[i]) < 0.01 { continue }
+      expect made.materials[made.grid.cell_at(middle)] != :glass
+    }
+  }
+}
+
+test "whatever is done, the toys stay in the tank and the current adds up" (steps: [Step; 5]) {
+  set_time_limit(300s)
+  var tank = Tank(party.party())
+  tank.tickle()
+  for step in steps {
+    take_step(edit tank, step)
+    expect_sound_field(tank)
+    for toy in tank.layout.toys {
+      expect 0.0 < toy.center.x < 960.0 and 0.0 < toy.center.y < 600.0 and toy.angle.is_finite()
+    }
+  }
+}
+
+test "the current adds up with the whole toy box in the tank" {
+  var tank = Tank(party.party())
+  for kind in Kind.all {
+    for _ in 0..kind.most { _ = tank.layout.add(kind) }
+  }
+
+  tank.is_swimming = true
+  tank.tickle()
+  for _ in 0..50 {
+    tank.advance(100)
+    expect_sound_field(tank)
+  }
+}
+
+test "a spoon from the head to the tail is a short circuit, which dims the bulbs" {
+  curled = Eel.posed(point(400.0, 300.0), -2.3, curl: 4.6)
+  middle = (curled.head() + curled.tail()) / 2.0
+  (bulb, spoon) = (toy_at(:bulb, middle.x, 360.0), toy_at(:spoon, middle.x, 300.0))
+  (open, shorted) = (sparking(eel: curled), sparking(toys: [spoon], eel: curled))
+  expect shorted.reading(bulb).difference() * 2 < open.reading(bulb).difference()
+  expect_sound_field(shorted)
 }

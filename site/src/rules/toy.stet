@@ -61,7 +61,8 @@ pub fn Toy.ends(self) -> (Point, Point) {
   (@center - arm, @center + arm)
 }
 
-// The room that the toy takes up. A bulb's whiskers are too thin to count.
+// The room that the toy takes up. A bulb's whiskers are too thin to count. A spoon's handle is
+// always two cells wide or more, or it would conduct much worse in some places than in others.
 pub fn Toy.shapes(self) -> List<Capsule> {
   along = toward(@angle)
   match @kind {
@@ -69,7 +70,7 @@ pub fn Toy.shapes(self) -> List<Capsule> {
     :marble => [disc(@center, @kind.reach)]
     :spoon => [
       Capsule { from: @center - along * 68.0, to: @center - along * 50.0, radius: 20.0 },
-      Capsule { from: @center - along * 50.0, to: @center + along * 81.0, radius: 7.0 },
+      Capsule { from: @center - along * 50.0, to: @center + along * 80.0, radius: 8.5 },
     ]
   }
 }
