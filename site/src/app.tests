@@ -20,6 +20,11 @@ test "each tickle spends one pulse, and an empty eel has to rest before the next
   expect status(tab) == "Empty. The eel must rest." and tab.count(css(".pulses .stored")) == 0
   wait(4s)
   expect status(tab) == "Empty. The eel must rest."
+
+  // Four and a half of the nap's five seconds have gone.
+  (bar, track) =
+    (tab.bounding_box(css(".tickler .timer div")), tab.bounding_box(css(".tickler .timer")))
+  expect (bar.width / track.width).is_near(0.9, 0.05)
   wait(1s)
   expect status(tab) == "5 pulses left." and tab.count(css(".pulses .stored")) == 5
 }

@@ -1,4 +1,4 @@
-import test_tabs { BrowserTab, css, wait }
+import test_tabs { BrowserTab, TestColor, css, wait }
 import ../helpers { color_at, drag, glow_of, open_page, point_at }
 
 with test_tabs
@@ -65,4 +65,45 @@ test "the lenses show the voltage in color, or leave the water clear" {
   tab.click("Just lights")
   wait(200ms)
   expect color_at(tab, 930, 560).a < 30
+}
+
+// Whether any of these points of the tank, in one row, has just this color.
+fn has_ink(tab: BrowserTab, from: Int, to: Int, y: Int, ink: TestColor) -> Bool {
+  List.filled_by(to - from, i => from + i).any(x => color_at(tab, x, y) == ink)
+}
+
+test "the tag beside each whisker has the color of that whisker's own voltage" {
+  set_time_limit(120s)
+  tab = open_page()
+  tab.click("Marble dam")
+  tab.click("Tickle")
+  wait(1500ms)
+  (coral, blue) =
+    (TestColor { r: 255, g: 138, b: 107, a: 255 }, TestColor { r: 98, g: 184, b: 255, a: 255 })
+  expect figures(tab)[0] < 0 and figures(tab)[1] > 0
+  expect has_ink(tab, 365, 420, 52, blue) and has_ink(tab, 540, 595, 52, coral)
+}
+
+// How many streams cross the water between the dam trick's eel and its second bulb.
+fn count_streams(tab: BrowserTab) -> Int {
+  is_gold = List.filled_by(70, i => {
+    color = color_at(tab, 400, 170 + i)
+    color.a > 25 and color.g > color.b + 40
+  })
+
+  List.filled_by(69, i => is_gold[i + 1] and not is_gold[i]).count(begins => begins)
+}
+
+test "the current is drawn only during a spark, and only through its own lens" {
+  set_time_limit(120s)
+  tab = open_page()
+  tab.click("Marble dam")
+  wait(200ms)
+  expect count_streams(tab) == 0
+  tab.click("Tickle")
+  wait(1500ms)
+  expect count_streams(tab) >= 2
+  tab.click("Just lights")
+  wait(200ms)
+  expect count_streams(tab) == 0
 }
