@@ -93,7 +93,12 @@ canvas.grabbing { cursor: grabbing; }
 
 .pulses { display: flex; justify-content: center; gap: 0.7rem; color: #6a61a8; }
 .pulses svg { display: block; width: 1.9rem; height: 1.9rem; fill: transparent; transition: 0.25s; }
-.pulses .stored svg { color: var(--spark); fill: var(--spark); filter: drop-shadow(0 0 6px #ffc93399); }
+
+.pulses .stored svg {
+  color: var(--spark);
+  fill: var(--spark);
+  filter: drop-shadow(0 0 6px #ffc93399);
+}
 
 .timer { height: 5px; border-radius: 3px; background: var(--groove); overflow: hidden; }
 .timer div { height: 100%; background: var(--spark); }
@@ -113,7 +118,12 @@ button.tickle {
 
 button.tickle:hover { filter: brightness(1.06); }
 button.tickle:active { translate: 0 3px; box-shadow: 0 1px 0 #b57c12; }
-button.tickle[aria-disabled="true"] { background: var(--groove); box-shadow: none; color: var(--soft); }
+
+button.tickle[aria-disabled="true"] {
+  background: var(--groove);
+  box-shadow: none;
+  color: var(--soft);
+}
 
 /* The tricks */
 
@@ -137,7 +147,14 @@ button.tickle[aria-disabled="true"] { background: var(--groove); box-shadow: non
 
 [role="tab"]:hover { color: white; }
 [role="tab"][aria-selected="true"] { background: #6f4fe0; color: white; }
-.star { margin-left: 0.2rem; width: 0.85rem; height: 0.85rem; color: var(--spark); fill: var(--spark); }
+
+.star {
+  margin-left: 0.2rem;
+  width: 0.85rem;
+  height: 0.85rem;
+  color: var(--spark);
+  fill: var(--spark);
+}
 
 .trick { display: grid; gap: 0.55rem; }
 .trick h2 { margin: 0 0 0.25rem; font-size: 1.1rem; }
@@ -157,7 +174,14 @@ button.tickle[aria-disabled="true"] { background: var(--groove); box-shadow: non
 .meter h2 { margin: 0; padding-top: 0.55rem; border-top: 1px solid #ffffff18; font-size: 1rem; }
 .meter p { color: var(--soft); font-size: 0.9rem; }
 
-.lamps { display: grid; grid-template-columns: repeat(6, 1fr); margin: 0 -0.4rem; padding: 0; list-style: none; }
+.lamps {
+  display: grid;
+  grid-template-columns: repeat(6, 1fr);
+  margin: 0 -0.4rem;
+  padding: 0;
+  list-style: none;
+}
+
 .lamps:empty { display: none; }
 .lamps li { margin: 0; }
 
@@ -186,7 +210,14 @@ button.lamp[aria-pressed="true"] { background: var(--groove); color: white; }
 
 .whiskers { display: grid; grid-template-columns: repeat(3, 1fr); gap: 0.25rem; margin: 0; }
 .whiskers dt { color: var(--soft); font-size: 0.75rem; }
-.whiskers dd { margin: 0; font-weight: 700; font-variant-numeric: tabular-nums; white-space: nowrap; }
+
+.whiskers dd {
+  margin: 0;
+  font-weight: 700;
+  font-variant-numeric: tabular-nums;
+  white-space: nowrap;
+}
+
 .plus { color: var(--plus); }
 .minus { color: var(--minus); }
 .gap { color: var(--spark); }
@@ -194,14 +225,34 @@ button.lamp[aria-pressed="true"] { background: var(--groove); color: white; }
 /* The controls under the tank */
 
 .play { display: grid; gap: 0.9rem; }
-.tools { display: flex; flex-wrap: wrap; justify-content: center; align-items: center; gap: 0.35rem; }
-.tray button:not(.segmented *) { border-color: transparent; background: var(--panel); box-shadow: inset 0 0 0 1px #ffffff1c; }
+
+.tools {
+  display: flex;
+  flex-wrap: wrap;
+  justify-content: center;
+  align-items: center;
+  gap: 0.35rem;
+}
+
+.tray button:not(.segmented *) {
+  border-color: transparent;
+  background: var(--panel);
+  box-shadow: inset 0 0 0 1px #ffffff1c;
+}
+
 .tray button:not(.segmented *):hover:enabled { background: var(--groove); }
 .segmented { background: var(--panel); }
 .segmented button { color: var(--soft); }
 .segmented button[aria-pressed="true"] { background: var(--groove); color: white; }
 .swim { margin-inline: 0.4rem; }
-.tray { display: flex; flex-wrap: wrap; align-items: center; justify-content: space-between; gap: 0.6rem 1rem; }
+
+.tray {
+  display: flex;
+  flex-wrap: wrap;
+  align-items: center;
+  justify-content: space-between;
+  gap: 0.6rem 1rem;
+}
 
 /* Help */
 
@@ -210,7 +261,16 @@ dialog.help { width: min(50rem, 100vw - 2rem); max-width: none; background: var(
 .help header { display: flex; align-items: center; justify-content: space-between; }
 .help h2 { margin: 0; }
 .help .columns { --column-width: 13rem; margin-top: 1rem; }
-.help ul { display: grid; gap: 0.8rem; margin: 0; padding: 0; color: var(--soft); list-style: none; }
+
+.help ul {
+  display: grid;
+  gap: 0.8rem;
+  margin: 0;
+  padding: 0;
+  color: var(--soft);
+  list-style: none;
+}
+
 .help li { margin: 0; }
 .help b:first-child { color: white; }
 
@@ -229,7 +289,13 @@ dialog.help { width: min(50rem, 100vw - 2rem); max-width: none; background: var(
   .swim { margin-inline: 0.2rem 0; font-size: 0.85rem; }
 
   /* The card keeps its height when a trick is won, so that the tank doesn't jump under a finger. */
-  .trick { order: -1; grid-template-columns: auto 1fr; align-content: space-between; gap: 0.3rem 0.8rem; }
+  .trick {
+    order: -1;
+    grid-template-columns: auto 1fr;
+    align-content: space-between;
+    gap: 0.3rem 0.8rem;
+  }
+
   .trick.has-goal { min-height: 7.2rem; }
   .trick > :first-child, .trick > button { grid-column: 1 / -1; }
   .trick h2 { display: inline; margin-right: 0.4em; font-size: 0.9rem; }
@@ -258,7 +324,13 @@ dialog.help { width: min(50rem, 100vw - 2rem); max-width: none; background: var(
 
 /* On a phone the tank stands upright. */
 @media (max-width: 38rem) and (orientation: portrait) {
-  .stage { align-self: center; width: clamp(16rem, (100svh - 18.5rem) * 5 / 8, 100%); padding: 5px; }
+
+  .stage {
+    align-self: center;
+    width: clamp(16rem, (100svh - 18.5rem) * 5 / 8, 100%);
+    padding: 5px;
+  }
+
   canvas { aspect-ratio: 5 / 8; }
 }
 

@@ -22,7 +22,9 @@ test "the arrow keys move the head once it's picked, and go on while they're hel
   set_time_limit(120s)
   tab = open_page()
   tab.click("Free play")
+  expect tab.is_enabled("Take it out")
   tab.press("h")
+  expect tab.is_disabled("Take it out")
   tab.key_down("down")
   for _ in 0..7 { tab.key_repeat("down") }
   tab.key_up("down")

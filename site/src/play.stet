@@ -43,7 +43,7 @@ pub live chosen_toy = if @chosen is some(id) { @tank.layout.find(id) } else { no
 var metered = first_bulb
 pub live metered_bulb = @tank.layout.find(@metered)
 
-// While one of the eel's joints is picked, the arrow keys move that and not the toy.
+// The keys can pick one of the eel's joints in place of a toy.
 pub var chosen_joint: Int? = none
 
 pub fn tickle() {
@@ -68,7 +68,10 @@ pub fn choose(id: ToyId) {
   @chosen_joint = none
 }
 
-pub fn choose_joint(joint: Int) { @chosen_joint = joint }
+pub fn choose_joint(joint: Int) {
+  @chosen_joint = joint
+  @chosen = none
+}
 
 pub fn choose_next_toy() {
   ids = @tank.layout.toys.map(toy => toy.id())
