@@ -74,12 +74,21 @@ pub fn Eel.pull(edit self, held: Int, target: Point, reach: F64) {
   if step.length() < 0.01 { return }
   place = @joints[held] + step
   if held == 0 or held == tail_joint { @bow(held, place) } else { @drag_middle(held, place) }
+  @slide_into_tank()
 }
 
 // Moves the head, and has the body follow in its track.
 pub fn Eel.lead(edit self, head: Point) {
   @joints[0] = head.inside_tank(wall_margin)
   @trail(0, tail_joint)
+  @slide_into_tank()
+}
+
+// Where the body can't bend enough to clear a wall, all of it slides back, so it never crumples.
+fn Eel.slide_into_tank(edit self) {
+  var shift = Point {}
+  for joint in @joints { shift = (joint + shift).inside_tank(wall_margin) - joint }
+  for edit joint in @joints { joint += shift }
 }
 
 fn Eel.bow(edit self, held: Int, place: Point) {
@@ -98,26 +107,30 @@ fn Eel.bow(edit self, held: Int, place: Point) {
   @trail(held, other)
 }
 
-// Held by the middle, the eel is carried along, and sags a little behind the hand.
-fn Eel.drag_middle(edit self, held: Int, place: Point) {
-  step = place - @joints[held]
-  for edit joint in @joints { joint += step * 0.7 }
+// Held by the middle, the eel is carried as far as the walls allow, and sags behind the hand.
+fn Eel.drag_middle(edit self, held: Int, wanted: Point) {
+  start = @joints[held]
+  for edit joint in @joints { joint += wanted - start }
+  @slide_into_tank()
+  place = @joints[held]
+  for edit joint in @joints { joint -= (place - start) * 0.2 }
   @joints[held] = place
   @trail(held, 0)
   @trail(held, tail_joint, heading: (place - @joints[held - 1]).angle())
 }
 
 // Works along the body from one joint, putting each of the others a link's length from the last,
-// without too sharp a bend. `heading` is that of the link before the first.
+// without too sharp a bend, and steering away from the walls. `heading` is that of the link before
+// the first.
 fn Eel.trail(edit self, from: Int, to: Int, heading: F64? = none) {
   way = if to > from { 1 } else { -1 }
   var last_heading = heading
   for count in 0..(to - from).abs() {
     (leader, follower) = (from + count * way, from + (count + 1) * way)
-    wanted = (@joints[follower] - @joints[leader]).angle()
+    wanted = (@joints[follower].inside_tank(wall_margin) - @joints[leader]).angle()
     before = last_heading else wanted
     allowed = before + wrapped(wanted - before).clamp(-sharpest_bend, sharpest_bend)
-    @joints[follower] = (@joints[leader] + toward(allowed) * link_length).inside_tank(wall_margin)
+    @joints[follower] = @joints[leader] + toward(allowed) * link_length
     last_heading = allowed
   }
 }

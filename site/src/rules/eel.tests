@@ -48,7 +48,7 @@ test "a wriggle moves the middle and not the ends" {
 
 type Joint = Int where 0 <= it < joint_count
 
-test "however it's dragged, the eel stays in the tank and never stretches" (
+test "however it's dragged, the eel stays in the tank and never stretches or crumples" (
   drags: List<(Joint, u8, u8)>,
 ) {
   var eel = level_eel()
@@ -59,8 +59,10 @@ test "however it's dragged, the eel stays in the tank and never stretches" (
 
     for place in eel.joints { expect 0.0 < place.x < 960.0 and 0.0 < place.y < 600.0 }
     for link in 0..tail_joint {
-      expect eel.joints[link].distance_to(eel.joints[link + 1]) <= link_length + 1e-6
+      expect eel.joints[link].distance_to(eel.joints[link + 1]).is_near(link_length, 1e-6)
     }
+
+    expect sharpest(eel) <= sharpest_bend + 1e-6
   }
 }
 
@@ -68,4 +70,20 @@ test "even an eel that's dead straight bows when it's pushed" {
   var eel = Eel.posed(point(680.0, 300.0), pi)
   drag(edit eel, tail_joint, point(560.0, 300.0))
   expect eel.head().distance_to(point(680.0, 300.0)) < 20.0
+}
+
+test "the head can be pulled right into a corner, and then holds still" {
+  var eel = level_eel()
+  drag(edit eel, 0, point(2000.0, 2000.0))
+  expect eel.head().distance_to(point(938.0, 578.0)) < 1.0
+  drag(edit eel, 0, point(700.0, 578.0))
+  expect eel.head().distance_to(point(700.0, 578.0)) < 1.0
+}
+
+test "an eel that's shoved into a corner by its middle doesn't shake" {
+  var eel = level_eel()
+  drag(edit eel, 13, point(2000.0, 2000.0))
+  settled = copy eel
+  eel.pull(13, point(2000.0, 2000.0), 14.0)
+  for joint, place in eel.joints { expect place.distance_to(settled.joints[joint]) < 1.0 }
 }
