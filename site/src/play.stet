@@ -83,23 +83,26 @@ pub fn choose_next_toy() {
 pub fn move_chosen(step: Point) {
   if @chosen_joint is some(joint) {
     target = @tank.layout.eel.joints[joint] + step
-    @tank.layout.pull_eel(joint, target, step.length())
+    @tank.adjust((edit layout) => layout.pull_eel(joint, target, step.length()))
   } else if @chosen_toy is some(toy) {
-    @tank.layout.move(toy.id(), toy.center + step)
+    @tank.adjust((edit layout) => layout.move(toy.id(), toy.center + step))
   }
 }
 
 pub fn add_toy(kind: Kind) {
-  if @tank.layout.add(kind) is some(id) { choose(id) }
+  var added: ToyId? = none
+  @tank.adjust((edit layout) => added = layout.add(kind))
+  if added is some(id) { choose(id) }
 }
 
 pub fn remove_chosen() {
-  if @chosen.take() is some(id) { @tank.layout.remove(id) }
+  if @chosen.take() is some(id) { @tank.adjust((edit layout) => layout.remove(id)) }
 }
 
 pub fn turn_chosen(degrees: F64) {
   toy = @chosen_toy else return
-  @tank.layout.turn(toy.id(), wrapped(toy.angle + degrees.to_radians()))
+  angle = wrapped(toy.angle + degrees.to_radians())
+  @tank.adjust((edit layout) => layout.turn(toy.id(), angle))
 }
 
 pub fn begin(trick: Trick) {

@@ -1,5 +1,5 @@
 // The whole tank: what's in it, the eel's battery, and the field that they make.
-import ./battery { Battery }
+import ./battery { Battery, spark_length }
 import ./eel { Eel }
 import ./field { Field }
 import ./glow { Decivolts, Reading }
@@ -18,15 +18,19 @@ const wriggle_length = 1100
 const longest_step = 20
 
 pub type Tank {
-  pub layout: Layout,
+  pub readonly layout: Layout,
   pub grip: Grip? = none,
   pub is_swimming: Bool = false,
   pub readonly wake: Wake,
   pub readonly battery: Battery,
-  // This is kept up to date only while the eel sparks.
   pub readonly field: Field,
   pub readonly seconds: F64,
 }
+  claim @field.circuit.grid == tank_grid
+  // While the eel sparks, the field is that of the tank as it lies now, wriggle and all.
+  claim if @battery.spark_left > 0 {
+    @field.circuit == circuit_of(squirming(@layout.eel, @battery, @seconds), @layout.toys)
+  }
 
 pub fn Tank.new(take layout: Layout) -> Tank {
   Tank {
@@ -45,8 +49,16 @@ pub fn Tank.rearrange(edit self, take layout: Layout) {
   @layout = layout
   @grip = none
   @is_swimming = false
-  @wake = Wake(@eel())
-  @update_field()
+  @wake = Wake(squirming(@layout.eel, @battery, @seconds))
+  update(edit @field, @layout, @battery, @seconds)
+}
+
+// Adds, moves or takes out things between two frames. The current is reshaped at once.
+pub fn Tank.adjust(edit self, change: fn(edit Layout)) {
+  claim @battery == old @battery
+
+  change(edit @layout)
+  update(edit @field, @layout, @battery, @seconds)
 }
 
 // Returns false if the eel is empty.
@@ -59,7 +71,7 @@ pub fn Tank.tickle(edit self) -> ignorable Bool {
   claim if not result { identical(self, old self) }
 
   if not @battery.tickle() { return false }
-  @update_field()
+  update(edit @field, @layout, @battery, @seconds)
   true
 }
 
@@ -69,6 +81,7 @@ pub fn Tank.let_go(edit self) -> Grip? {
 
   grip = try @grip.take()
   for _ in 0..40 { grip.pull(edit @layout, F64(longest_step) / 1000.0) }
+  update(edit @field, @layout, @battery, @seconds)
   grip
 }
 
@@ -81,56 +94,62 @@ pub fn Tank.advance(edit self, time: Size) {
     invariant 0 <= left <= time and @battery == (old @battery).after(time - left)
 
     step = min(left, longest_step)
-    @take_step(step)
+    seconds = F64(step) / 1000.0
+    @battery.wait(step)
+    @seconds += seconds
+    if @grip is some(grip) { grip.pull(edit @layout, seconds) }
+    if @is_swimming and is_free_to_swim(@battery, @grip) {
+      swim(edit @layout.eel, @seconds, seconds)
+    }
+
+    @wake.stir(squirming(@layout.eel, @battery, @seconds), seconds)
+    move_toys(edit @layout, @grip, @wake, @seconds, seconds)
     left -= step
   }
 
-  @update_field()
+  update(edit @field, @layout, @battery, @seconds)
 }
 
-fn Tank.take_step(edit self, time: Size) {
-  claim @battery == (old @battery).after(time)
+// These helpers run while the field is behind, so they take the tank's parts and not the tank.
 
-  seconds = F64(time) / 1000.0
-  @battery.wait(time)
-  @seconds += seconds
-  if @grip is some(grip) { grip.pull(edit @layout, seconds) }
-  if @is_swimming and @is_free_to_swim() { swim(edit @layout.eel, @seconds, seconds) }
-  @wake.stir(@eel(), seconds)
-  @move_toys(seconds)
-}
-
-fn Tank.is_free_to_swim(self) -> Bool {
-  @battery.mood() != :napping and @grip?.part is not some(:joint(_))
+fn is_free_to_swim(battery: Battery, grip: Grip?) -> Bool {
+  battery.mood() != :napping and grip?.part is not some(:joint(_))
 }
 
 // A toy that's held is lifted clear of everything else.
-fn Tank.move_toys(edit self, seconds: F64) {
-  for i in 0..@layout.toys.size {
-    if @layout.toys[i].tether != :loose { continue }
-    if @grip is some(grip) and grip.part.toy() == @layout.toys[i].id() { continue }
-    if @layout.toys[i].kind == :bulb {
-      jostle.float(edit @layout.toys[i], @wake, @seconds, seconds)
-    }
-
-    jostle.bump(edit @layout.toys, i, @layout.eel)
+fn move_toys(edit layout: Layout, grip: Grip?, wake: Wake, clock: F64, seconds: F64) {
+  for i in 0..layout.toys.size {
+    if layout.toys[i].tether != :loose { continue }
+    if grip is some(held) and held.part.toy() == layout.toys[i].id() { continue }
+    if layout.toys[i].kind == :bulb { jostle.float(edit layout.toys[i], wake, clock, seconds) }
+    jostle.bump(edit layout.toys, i, layout.eel)
   }
 }
 
-fn Tank.update_field(edit self) {
-  if @battery.spark_left > 0 { @field.follow(circuit_of(@eel(), @layout.toys)) }
+// Nothing reads the field between sparks, so it isn't solved then.
+fn update(edit field: Field, layout: Layout, battery: Battery, clock: F64) {
+  if battery.spark_left == 0 { return }
+  field.follow(circuit_of(squirming(layout.eel, battery, clock), layout.toys))
 }
 
-// How hard the eel is laughing, from 1 as it's tickled down to 0.
-pub fn Tank.giggle(self) -> F64 {
-  since_tickle = battery.spark_length - @battery.spark_left
+fn giggle_of(battery: Battery) -> F64 {
+  since_tickle = spark_length - battery.spark_left
   max(0.0, 1.0 - F64(since_tickle) / wriggle_length)
 }
 
+fn squirming(eel: Eel, battery: Battery, clock: F64) -> Eel {
+  giggle = giggle_of(battery)
+  eel.wriggled(44.0 * giggle * (1.0 - giggle), clock * 20.0)
+}
+
+// How hard the eel is laughing, from 1 as it's tickled down to 0.
+pub fn Tank.giggle(self) -> F64 { giggle_of(@battery) }
+
 // The eel as it lies just now, with any wriggle.
 pub fn Tank.eel(self) -> Eel {
-  giggle = @giggle()
-  @layout.eel.wriggled(44.0 * giggle * (1.0 - giggle), @seconds * 20.0)
+  claim if @battery.spark_left > 0 { @field.circuit == circuit_of(result, @layout.toys) }
+
+  squirming(@layout.eel, @battery, @seconds)
 }
 
 pub fn Tank.voltage_at(self, at: Point) -> Decivolts {

@@ -55,6 +55,42 @@ test "a spoon that points at a bulb feeds it, and a marble in the same place sha
   expect glow_of(bulb, toys: [toy_at(:marble, 550.0, 130.0)]) < glow_of(bulb) - 5
 }
 
+// Takes hold of what's at one point, and has the hand at the other by the next frame.
+fn hold(edit tank: Tank, from: Point, to: Point) {
+  tank.grip = hand.grab(tank.layout, from)
+  if edit tank.grip is some(grip) { grip.hand = to }
+}
+
+test "bending the eel during a spark reshapes the current, while it's still held" {
+  bulb = toy_at(:bulb, 760.0, 130.0, angle: pi / 2.0)
+  var tank = sparking()
+  before = tank.reading(bulb).glow()
+  hold(edit tank, straight().head(), point(760.0, 220.0))
+  tank.advance(200)
+  expect before < 30 and tank.reading(bulb).glow() > 70
+}
+
+test "a spoon or a marble that's moved during a spark reshapes the current, however it's moved" {
+  bulb = toy_at(:bulb, 480.0, 132.0)
+  (kind, place, most) = each((Kind.spoon, bulb.center, 10), (Kind.marble, point(550.0, 132.0), 90))
+  toy = toy_at(kind, 150.0, 520.0)
+  var tank = sparking(toys: [toy])
+  before = tank.reading(bulb).glow()
+  match each("drag", "flick", "key") {
+    "drag" => {
+      hold(edit tank, toy.center, place)
+      tank.advance(16)
+    }
+    "flick" => {
+      hold(edit tank, toy.center, place)
+      _ = tank.let_go()
+    }
+    else => tank.adjust((edit layout) => layout.move(toy.id(), place))
+  }
+
+  expect before > 40 and tank.reading(bulb).glow() * 100 < before * most
+}
+
 // Where the first toy is after the eel has swum, or lain still, for three seconds.
 fn after_three_seconds(take toy: Toy, is_swimming: Bool) -> Toy {
   var tank = Tank(Layout { eel: straight(), toys: [toy] })
@@ -107,7 +143,7 @@ fn take_step(edit tank: Tank, step: Step) {
   match step {
     :tickle => tank.tickle()
     :swim => tank.is_swimming = not tank.is_swimming
-    :add(kind) => _ = tank.layout.add(kind)
+    :add(kind) => tank.adjust((edit layout) => _ = layout.add(kind))
     :drag(from, x, y) => {
       places = [tank.eel().head(), tank.eel().tail()] + tank.layout.toys.map(toy => toy.center)
       tank.grip = hand.grab(tank.layout, places[from % places.size])
@@ -153,7 +189,7 @@ test "whatever is done, the toys stay in the tank and the current adds up" (step
 test "the current adds up with the whole toy box in the tank" {
   var tank = Tank(party.party())
   for kind in Kind.all {
-    for _ in 0..kind.most { _ = tank.layout.add(kind) }
+    for _ in 0..kind.most { tank.adjust((edit layout) => _ = layout.add(kind)) }
   }
 
   tank.is_swimming = true

@@ -1,5 +1,5 @@
 import test_tabs { css, wait }
-import ../helpers { drag, glow_of, is_head_at, open_page, status }
+import ../helpers { drag, glow_of, is_head_at, open_page, point_at, status }
 
 with test_tabs
 
@@ -49,6 +49,23 @@ test "a spoon that's slid under both whiskers puts a bulb out" {
   tab.click("Tickle")
   expect glow_of(tab, "Peach") < 15
   expect tab.texts(css(".meter h2")) == ["Lemon bulb"]
+}
+
+test "a spoon dims a bulb as it's slid under it during a spark, until it's taken out" {
+  set_time_limit(120s)
+  tab = open_page()
+  drag(tab, (620, 460), (820, 520))
+  for _ in 0..2 { tab.click("Turn right") }
+  tab.click("Tickle")
+  expect glow_of(tab, "Peach") > 60
+  point_at(tab, 820, 520)
+  tab.pointer_down()
+  point_at(tab, 420, 440)
+  wait(200ms)
+  expect glow_of(tab, "Peach") < 15
+  tab.pointer_up()
+  tab.click("Take it out")
+  expect glow_of(tab, "Peach") > 60
 }
 
 test "starting over puts everything back, but doesn't refill the eel" {
