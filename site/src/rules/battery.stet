@@ -64,6 +64,9 @@ pub fn Battery.strength(self) -> Percent {
   claim (result == 0) == (@spark_left == 0)
   claim if @spark_left >= fade_length { result == 100 }
 
+  // The fade is even, to within one percent.
+  claim if @spark_left < fade_length { 0 <= result * fade_length - @spark_left * 100 < fade_length }
+
   min(100, (@spark_left * 100).ceil_div(fade_length))
 }
 

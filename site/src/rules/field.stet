@@ -98,3 +98,6 @@ pub fn Field.volts_at(self, at: Point) -> F64 {
 
   volts
 }
+
+// The same, in whole numbers.
+pub fn Field.microvolts_at(self, at: Point) -> Microvolts { rounded(@volts_at(at)) }

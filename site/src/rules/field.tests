@@ -37,6 +37,22 @@ test "a row of cells divides the voltage as resistors in series do" {
 
   // This is a quarter of the way from the first cell's center to the second's.
   expect field.volts_at(point(6.0, 4.0)).is_near(35.0, 0.001)
+  expect (field.microvolts_at(point(6.0, 4.0)) - 35_000_000).abs() < 1000
+}
+
+test "a whisker between cells reads a slope of voltage exactly, both across and down" (
+  x: u8,
+  y: u8,
+) {
+  // It rises by a volt for each cell across, and by two for each cell down.
+  grid = Grid { columns: 8, rows: 6 }
+  voltages = List.filled_by(48, cell => rounded(F64(cell % 8 + 2 * (cell / 8))))
+  field = Field { circuit: Circuit.of_water(grid), voltages }
+  at = point(F64(x) / 4.0, F64(y) / 4.0)
+
+  // Past the outermost cells' centers, it's level.
+  expected = ((at.x - 4.0) / 8.0).clamp(0.0, 7.0) + 2.0 * ((at.y - 4.0) / 8.0).clamp(0.0, 5.0)
+  expect field.volts_at(at).is_near(expected, 1e-9)
 }
 
 test "the line halfway between the poles is at zero volts, and the two sides mirror each other" {

@@ -9,7 +9,11 @@ pub const full_difference = 120
 
 pub data Reading { first: Decivolts = 0, second: Decivolts = 0 }
 
-pub fn Reading.difference(self) -> Size { (@first - @second).abs() }
+pub fn Reading.difference(self) -> Size {
+  claim result == max(@first, @second) - min(@first, @second)
+
+  (@first - @second).abs()
+}
 
 pub fn Reading.glow(self) -> Percent {
   claim (result == 0) == (@first == @second)

@@ -1,7 +1,7 @@
 // The whole tank: what's in it, the eel's battery, and the field that they make.
-import ./battery { Battery, spark_length }
+import ./battery { Battery, Percent, spark_length }
 import ./eel { Eel }
-import ./field { Field }
+import ./field { Field, Microvolts }
 import ./glow { Decivolts, Reading }
 import ./hand { Grip }
 import ./jostle
@@ -16,6 +16,8 @@ const wriggle_length = 1100
 
 // Things move in steps of at most this many milliseconds, however slow the screen is.
 const longest_step = 20
+
+const microvolts_in_a_tenth = 100_000
 
 pub type Tank {
   pub readonly layout: Layout,
@@ -153,9 +155,18 @@ pub fn Tank.eel(self) -> Eel {
 }
 
 pub fn Tank.voltage_at(self, at: Point) -> Decivolts {
+  // It's the spark's share of the field's voltage there, to the nearest tenth of a volt.
+  claim (result * 100_000 * 100 - @field.microvolts_at(at) * @battery.strength()).abs()
+    <= 50_000 * 100
+
   if @battery.spark_left == 0 { return 0 }
-  volts = @field.volts_at(at) * F64(@battery.strength()) / 100.0
-  (volts * 10.0).round().to_int_clamped(-1000, 1000)
+  weakened(@field.microvolts_at(at), @battery.strength())
+}
+
+// Halves round away from zero, so that the head's side and the tail's are treated alike.
+fn weakened(full: Microvolts, strength: Percent) -> Decivolts {
+  tenths = (full.abs() * strength / 100 + microvolts_in_a_tenth / 2) / microvolts_in_a_tenth
+  if full < 0 { -tenths } else { tenths }
 }
 
 pub fn Tank.reading(self, bulb: Toy) -> Reading {
@@ -163,6 +174,9 @@ pub fn Tank.reading(self, bulb: Toy) -> Reading {
 
   // There's no light without a spark, and so none that a pulse hasn't paid for.
   claim if @battery.spark_left == 0 { result.glow() == 0 }
+
+  // Nor does a bulb go on blazing as the spark ends: no whisker gets more than its share of 60 V.
+  claim result.difference() <= 12 * @battery.strength()
 
   (first, second) = bulb.ends()
   Reading { first: @voltage_at(first), second: @voltage_at(second) }

@@ -19,6 +19,29 @@ test "a bulb is lit only while the eel sparks" {
   expect tank.reading(bulb).glow() == 0
 }
 
+test "a bulb holds its glow, and then fades with the last of the spark" {
+  bulb = toy_at(:bulb, 480.0, 130.0)
+  var tank = sparking()
+  full = tank.reading(bulb)
+  expect 40 < full.glow() < 100 and full.first < 0 < full.second
+  tank.advance(3200)
+  expect tank.reading(bulb) == full
+  for quarters in [3, 2, 1, 0] {
+    tank.advance(200)
+    faded = tank.reading(bulb)
+    expect (4 * faded.first - quarters * full.first).abs() <= 4
+    expect (4 * faded.second - quarters * full.second).abs() <= 4
+    expect (4 * faded.glow() - quarters * full.glow()).abs() <= 8
+  }
+}
+
+test weakened {
+  12_349_999, 100  => 123
+  12_350_000, 100  => 124
+  -12_350_000, 100 => -124
+  60_000_000, 1    => 6
+}
+
 test "the head is the plus end, and the tail is the minus end" {
   var tank = Tank(Layout { eel: straight() })
   tank.tickle()
