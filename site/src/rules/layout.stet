@@ -1,7 +1,7 @@
 // Where the eel and the toys are, and the circuit that they make.
 import ./circuit { Circuit, Grid, pole_volts }
 import ./eel { Eel, tail_joint }
-import ./plane { Point, disc, point }
+import ./plane { Capsule, Point, a_disc_is_round, disc, point }
 import ./toy { Kind, Toy, ToyId }
 
 pub const tank_grid = Grid { columns: 120, rows: 75 }
@@ -67,26 +67,103 @@ fn Layout.room_at(self, spot: Point) -> F64 {
   room
 }
 
+// A marble is 27 units in radius, and seals three more.
+pub spec fn is_under_marble(cell: Int, toy: Toy) -> Bool {
+  toy.kind == :marble and toy.center.distance_to(tank_grid.center_of(cell)) < 30.0
+}
+
+pub spec fn is_under_spoon(cell: Int, toy: Toy) -> Bool {
+  toy.kind == :spoon
+    and (tank_grid.is_under(cell, toy.bowl()) or tank_grid.is_under(cell, toy.handle()))
+}
+
 // The eel is passed in, since it may be wriggling. A spoon carries current under the eel's body,
 // and bulbs draw too little to matter.
 pub fn circuit_of(eel: Eel, toys: [Toy]) -> Circuit {
   claim result.grid == tank_grid
 
+  // Glass is just where the marbles are.
+  claim if toys.all(toy => toy.is_in_range()) {
+    every cell, material in result.materials {
+      (material == :glass) == any toy in toys { is_under_marble(cell, toy) }
+    }
+  }
+
+  // Metal is just where the spoons are, unless a marble is on top.
+  claim if toys.all(toy => toy.is_in_range()) {
+    every cell, material in result.materials {
+      (material == :metal) == (material != :glass and any toy in toys { is_under_spoon(cell, toy) })
+    }
+  }
+
   var circuit = Circuit.of_water(tank_grid)
-  for joint in bare_links..tail_joint - bare_links { circuit.fill(eel.link(joint), :skin) }
-  for toy in toys {
-    if toy.kind == :spoon {
-      for shape in toy.shapes() { circuit.fill(shape, :metal) }
-    }
+  for joint in bare_links..tail_joint - bare_links {
+    invariant circuit.grid == tank_grid
+    invariant every material in circuit.materials { material is :water | :skin }
+
+    circuit.fill(eel.link(joint), :skin)
   }
 
-  for toy in toys {
-    if toy.kind == :marble {
-      circuit.fill(disc(toy.center, toy.kind.reach + marble_seal), :glass)
-    }
-  }
-
+  lay_spoons(edit circuit, toys)
+  lay_marbles(edit circuit, toys)
   circuit.connect(eel.head_pole(), pole_volts)
   circuit.connect(eel.tail_pole(), -pole_volts)
   circuit
+}
+
+fn lay_spoons(edit circuit: Circuit, toys: [Toy]) {
+  proved require circuit.grid == tank_grid
+
+  for at, spoon in toys {
+    invariant circuit.grid == tank_grid
+    invariant if toys.all(toy => toy.is_in_range()) {
+      every cell, before in old circuit.materials {
+        is_covered = any toy in toys[..at] { is_under_spoon(cell, toy) }
+        circuit.materials[cell] == if is_covered { :metal } else { before }
+      }
+    }
+
+    if spoon.kind != :spoon { continue }
+    circuit.fill(spoon.bowl(), :metal)
+    circuit.fill(spoon.handle(), :metal)
+  }
+}
+
+fn lay_marbles(edit circuit: Circuit, toys: [Toy]) {
+  proved require circuit.grid == tank_grid
+
+  for at, marble in toys {
+    invariant circuit.grid == tank_grid
+    invariant if toys.all(toy => toy.is_in_range()) {
+      every cell, before in old circuit.materials {
+        is_covered = any toy in toys[..at] { is_under_marble(cell, toy) }
+        circuit.materials[cell] == if is_covered { :glass } else { before }
+      }
+    }
+
+    if marble.kind == :marble { circuit.fill(glass_of(marble), :glass) }
+  }
+}
+
+fn glass_of(marble: Toy) -> Capsule {
+  proved require marble.kind == :marble
+  claim if marble.center.is_in_range() {
+    result.is_in_range() and every cell in 0..tank_grid.size() {
+      tank_grid.is_under(cell, result) == is_under_marble(cell, marble)
+    }
+  }
+
+  radius = marble.kind.reach + marble_seal
+  prove radius == 30.0
+  prove every cell in 0..tank_grid.size() {
+    if marble.center.is_in_range() {
+      tank_grid.is_under(cell, disc(marble.center, 30.0)) == is_under_marble(cell, marble)
+    }
+  } by {
+    a_disc_is_round(marble.center, 30.0, tank_grid.center_of(cell))
+  }
+
+  prove identical(radius, 30.0)
+
+  disc(marble.center, radius)
 }

@@ -55,6 +55,67 @@ pub fn Capsule.nearest(self, at: Point) -> Point {
 // How far `at` is from the capsule's edge. It's negative inside.
 pub fn Capsule.gap_to(self, at: Point) -> F64 { @nearest(at).distance_to(at) - @radius }
 
+// Proofs about floats need limits. These are ten times the size of the tank.
+pub fn Point.is_in_range(self) -> Bool { @x.abs() <= 10_000.0 and @y.abs() <= 10_000.0 }
+
+pub fn Capsule.is_in_range(self) -> Bool {
+  @from.is_in_range() and @to.is_in_range() and 0.0 <= @radius <= 10_000.0
+}
+
+// Whatever is inside a capsule is inside the box around it, give or take a unit for rounding.
+pub proof fn stays_in_its_box(shape: Capsule, at: Point) {
+  require shape.is_in_range(), at.is_in_range(), shape.gap_to(at) < 0.0
+
+  spec reach = shape.radius + 1.0
+  claim min(shape.from.x, shape.to.x) - reach <= at.x <= max(shape.from.x, shape.to.x) + reach
+  claim min(shape.from.y, shape.to.y) - reach <= at.y <= max(shape.from.y, shape.to.y) + reach
+
+  spec line = shape.to - shape.from
+  spec share = ((at - shape.from).dot(line) / line.dot(line)).clamp(0.0, 1.0)
+  spec near = shape.nearest(at)
+  if line.dot(line) != 0.0 {
+    prove 0.0 <= share <= 1.0
+    stays_between(shape.from.x, shape.to.x, share)
+    stays_between(shape.from.y, shape.to.y, share)
+  }
+
+  prove min(shape.from.x, shape.to.x) - 0.25 <= near.x <= max(shape.from.x, shape.to.x) + 0.25
+  prove min(shape.from.y, shape.to.y) - 0.25 <= near.y <= max(shape.from.y, shape.to.y) + 0.25
+  no_side_is_longer(at.x - near.x, at.y - near.y, shape.radius)
+}
+
+pub proof fn a_disc_is_round(center: Point, radius: F64, at: Point) {
+  require center.is_in_range(), radius.is_finite()
+  claim (disc(center, radius).gap_to(at) < 0.0) == (center.distance_to(at) < radius)
+}
+
+proof fn stays_between(from: F64, to: F64, share: F64) {
+  require from.abs() <= 10_000.0, to.abs() <= 10_000.0, 0.0 <= share <= 1.0
+  claim min(from, to) - 0.25 <= from + (to - from) * share <= max(from, to) + 0.25
+}
+
+proof fn no_side_is_longer(x: F64, y: F64, radius: F64) {
+  require x.abs() <= 30_000.0, y.abs() <= 30_000.0, 0.0 <= radius <= 10_000.0
+  require (x * x + y * y).sqrt() - radius < 0.0
+  claim x.abs() <= radius + 0.25
+  claim y.abs() <= radius + 0.25
+
+  spec length = (x * x + y * y).sqrt()
+  prove 0.0 <= length <= radius
+  prove x * x <= length * length + 0.01
+  prove y * y <= length * length + 0.01
+  roots_keep_order(x, length)
+  roots_keep_order(y, length)
+}
+
+proof fn roots_keep_order(x: F64, length: F64) {
+  require x.abs() <= 30_000.0, 0.0 <= length <= 10_000.0, x * x <= length * length + 0.01
+  claim x.abs() <= length + 0.2
+
+  if x > length + 0.2 { prove (x - length) * (x + length) >= 0.03 }
+  if -x > length + 0.2 { prove (-x - length) * (-x + length) >= 0.03 }
+}
+
 // The shortest step that takes a disc clear of the capsule.
 pub fn Capsule.push_on(self, center: Point, radius: F64) -> Point {
   away = center - @nearest(center)

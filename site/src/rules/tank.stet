@@ -5,7 +5,8 @@ import ./field { Field, Microvolts }
 import ./glow { Decivolts, Reading }
 import ./hand { Grip }
 import ./jostle
-import ./layout { Layout, circuit_of, tank_grid }
+import ./layout { Layout, circuit_of, is_under_marble, is_under_spoon, tank_grid }
+import ./material { conductance }
 import ./plane { Point }
 import ./swim { swim }
 import ./toy { Toy }
@@ -180,4 +181,29 @@ pub fn Tank.reading(self, bulb: Toy) -> Reading {
 
   (first, second) = bulb.ends()
   Reading { first: @voltage_at(first), second: @voltage_at(second) }
+}
+
+// Whatever has been done to the tank, no current enters or leaves the place where a marble is now.
+pub proof fn current_goes_around_marbles(tank: Tank, cell: Int, other: Int) {
+  require tank.battery.spark_left > 0, tank.layout.toys.all(toy => toy.is_in_range())
+  require circuit_of(tank.eel(), tank.layout.toys) returns _
+  require 0 <= cell < tank_grid.size(), 0 <= other < tank_grid.size()
+  require any toy in tank.layout.toys { is_under_marble(cell, toy) }
+  claim tank.field.current(cell, other) == 0 and tank.field.current(other, cell) == 0
+}
+
+// Where spoons are now, a volt drives 300 times the current that it does in water.
+pub proof fn current_favors_spoons(tank: Tank, from: Int, to: Int) {
+  require tank.battery.spark_left > 0, tank.layout.toys.all(toy => toy.is_in_range())
+  require circuit_of(tank.eel(), tank.layout.toys) returns _
+  require 0 <= from < tank_grid.size(), 0 <= to < tank_grid.size()
+  require any toy in tank.layout.toys { is_under_spoon(from, toy) }
+  require any toy in tank.layout.toys { is_under_spoon(to, toy) }
+  require every toy in tank.layout.toys {
+    not is_under_marble(from, toy) and not is_under_marble(to, toy)
+  }
+
+  spec in_water =
+    conductance(:water, :water) * (tank.field.voltages[from] - tank.field.voltages[to])
+  claim tank.field.current(from, to) == 300 * in_water
 }

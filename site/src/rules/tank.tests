@@ -205,6 +205,7 @@ test "whatever is done, the toys stay in the tank and the current adds up" (step
     expect_sound_field(tank)
     for toy in tank.layout.toys {
       expect 0.0 < toy.center.x < 960.0 and 0.0 < toy.center.y < 600.0 and toy.angle.is_finite()
+      expect toy.is_in_range()
     }
   }
 }

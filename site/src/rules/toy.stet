@@ -61,18 +61,30 @@ pub fn Toy.ends(self) -> (Point, Point) {
   (@center - arm, @center + arm)
 }
 
-// The room that the toy takes up. A bulb's whiskers are too thin to count. A spoon's handle is
-// always two cells wide or more, or it would conduct much worse in some places than in others.
+// The room that the toy takes up. A bulb's whiskers are too thin to count.
 pub fn Toy.shapes(self) -> List<Capsule> {
-  along = toward(@angle)
   match @kind {
     :bulb => [disc(@center, globe_radius)]
     :marble => [disc(@center, @kind.reach)]
-    :spoon => [
-      Capsule { from: @center - along * 68.0, to: @center - along * 50.0, radius: 20.0 },
-      Capsule { from: @center - along * 50.0, to: @center + along * 80.0, radius: 8.5 },
-    ]
+    :spoon => [@bowl(), @handle()]
   }
+}
+
+pub fn Toy.bowl(self) -> Capsule {
+  along = toward(@angle)
+  Capsule { from: @center - along * 68.0, to: @center - along * 50.0, radius: 20.0 }
+}
+
+// A spoon's handle is always two cells wide or more, or it would conduct much worse in some places
+// than in others.
+pub fn Toy.handle(self) -> Capsule {
+  along = toward(@angle)
+  Capsule { from: @center - along * 50.0, to: @center + along * 80.0, radius: 8.5 }
+}
+
+// This is true of any toy that's in the tank, or anywhere near it.
+pub fn Toy.is_in_range(self) -> Bool {
+  @center.is_in_range() and @bowl().is_in_range() and @handle().is_in_range()
 }
 
 pub fn Toy.keep_in_tank(edit self) {
