@@ -47,11 +47,15 @@ proof fn span_is_enough(from: F64, to: F64, radius: F64, count: Int, line: Int) 
 
 pub fn Grid.neighbors(self, cell: Int) -> List<Int> {
   var neighbors = List<Int>()
-  if cell % @columns > 0 { neighbors.push(cell - 1) }
-  if (cell + 1) % @columns > 0 { neighbors.push(cell + 1) }
-  if cell >= @columns { neighbors.push(cell - @columns) }
-  if cell + @columns < @size() { neighbors.push(cell + @columns) }
+  @add_neighbors(cell, edit neighbors)
   neighbors
+}
+
+pub fn Grid.add_neighbors(self, cell: Int, edit cells: List<Int>) {
+  if cell % @columns > 0 { cells.push(cell - 1) }
+  if (cell + 1) % @columns > 0 { cells.push(cell + 1) }
+  if cell >= @columns { cells.push(cell - @columns) }
+  if cell + @columns < @size() { cells.push(cell + @columns) }
 }
 
 pub spec fn Grid.is_under(self, cell: Int, shape: Capsule) -> Bool {

@@ -9,9 +9,6 @@ const highest = pole_volts * microvolts_in_a_volt
 // Nothing in the tank can be above the eel's head or below its tail.
 pub type Microvolts = Int where -highest <= it <= highest
 
-// Enough to carry a voltage from a marble's rim to its middle.
-const smoothing_sweeps = 20
-
 pub type Field { pub readonly circuit: Circuit, pub readonly voltages: List<Microvolts> }
   claim @voltages.size == @circuit.materials.size
 
@@ -26,41 +23,13 @@ pub fn Field.follow(edit self, take circuit: Circuit) {
   claim @circuit == circuit
 
   if circuit == @circuit { return }
-  var volts = solver.solve(circuit, @voltages.map(voltage => F64(voltage) / microvolts_in_a_volt))
-  smooth_insulators(circuit, edit volts)
+  volts = solver.solve(circuit, @voltages.map(voltage => F64(voltage) / microvolts_in_a_volt))
   @voltages = List.filled_by(@voltages.size, cell => rounded(volts[cell]))
   @circuit = circuit
 }
 
 fn rounded(volts: F64) -> Microvolts {
   (volts * microvolts_in_a_volt).round().to_int_clamped(-highest, highest)
-}
-
-// No current sets the voltage inside glass or skin. There it's the mean of what's around it, as in
-// a real insulator, so a whisker that brushes over one doesn't jump.
-fn smooth_insulators(circuit: Circuit, edit volts: [F64]) {
-  var insulated = List<(Int, List<Int>)>()
-  var is_known = List.filled(volts.size, true)
-  for cell, material in circuit.materials {
-    if material.conductivity > 0 { continue }
-    insulated.push((cell, circuit.grid.neighbors(cell)))
-    is_known[cell] = false
-  }
-
-  for _ in 0..smoothing_sweeps {
-    for (cell, neighbors) in insulated {
-      var sum = 0.0, count = 0.0
-      for neighbor in neighbors {
-        if not is_known[neighbor] { continue }
-        sum += volts[neighbor]
-        count += 1.0
-      }
-
-      if count == 0.0 { continue }
-      volts[cell] = sum / count
-      is_known[cell] = true
-    }
-  }
 }
 
 // The current from one cell to its neighbor, by Ohm's law.

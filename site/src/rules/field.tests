@@ -92,6 +92,28 @@ test "water that's walled in by glass has one voltage, whatever it had before" {
   expect field.volts_at(point(370.0, 300.0)).is_near(field.volts_at(point(430.0, 300.0)), 0.01)
 }
 
+test "water that's walled in takes the voltage of what's around it, whatever it had before" {
+  var circuit = open_water()
+  var field = solved(circuit)
+  circuit.fill(disc(point(150.0, 150.0), 70.0), :glass)
+  circuit.fill(disc(point(150.0, 150.0), 45.0), :water)
+  field.follow(circuit)
+  inside = field.volts_at(point(150.0, 150.0))
+  expect inside.is_near(solved(circuit).volts_at(point(150.0, 150.0)), 0.05)
+  expect field.volts_at(point(205.0, 205.0)) > inside > field.volts_at(point(205.0, 95.0))
+}
+
+test "with glass over both poles, the whole tank is at zero volts" {
+  var circuit = open_water()
+  var field = solved(circuit)
+  for x in [280.0, 680.0] {
+    circuit.fill(disc(point(x, 300.0), 30.0), :glass)
+    field.follow(circuit)
+  }
+
+  expect field.voltages.all(voltage => voltage == 0)
+}
+
 test "the voltage inside a marble lies between those on its two sides" {
   var circuit = open_water()
   circuit.fill(disc(point(380.0, 300.0), 28.0), :glass)
@@ -102,6 +124,15 @@ test "the voltage inside a marble lies between those on its two sides" {
 }
 
 type Cell = Int where 0 <= it < 48
+
+fn small_tank() -> Circuit {
+  var circuit = Circuit.of_water(Grid { columns: 8, rows: 6 })
+  circuit.contacts = [
+    Contact { cell: 9, conductance: 500, volts: 60 },
+    Contact { cell: 38, conductance: 300, volts: -60 },
+  ]
+  circuit
+}
 
 // The current that's left over in a cell, worked out here from the conductivities alone.
 fn imbalance(field: Field, cell: Int) -> F64 {
@@ -126,17 +157,28 @@ fn imbalance(field: Field, cell: Int) -> F64 {
 test "after every change, each cell passes on all the current that it gets" (
   changes: List<(Cell, Material)>,
 ) {
-  var circuit = Circuit.of_water(Grid { columns: 8, rows: 6 })
-  circuit.contacts = [
-    Contact { cell: 9, conductance: 500, volts: 60 },
-    Contact { cell: 38, conductance: 300, volts: -60 },
-  ]
+  var circuit = small_tank()
   var field = solved(circuit)
   for (changed, material) in changes {
     circuit.materials[changed] = material
     field.follow(circuit)
     for cell in 0..48 {
       if circuit.materials[cell].conductivity > 0 { expect imbalance(field, cell).abs() < 0.2 }
+    }
+  }
+}
+
+test "the voltages depend on the circuit alone, and not on those before it" (
+  changes: List<(Cell, Material)>,
+) {
+  var circuit = small_tank()
+  var field = solved(circuit)
+  for (changed, material) in changes {
+    circuit.materials[changed] = material
+    field.follow(circuit)
+    afresh = solved(circuit)
+    for cell in 0..48 {
+      expect field.volts_of(cell).is_near(afresh.volts_of(cell), 0.02)
     }
   }
 }

@@ -4,6 +4,7 @@
 // incomplete Cholesky factor as the preconditioner, which copes well with metal beside water.
 import math
 import ./circuit { Circuit }
+import ./shelter { blend_sheltered }
 
 // The search ends when a typical cell has no more current than this unaccounted for. A volt between
 // two cells of water drives a current of 100.
@@ -33,7 +34,9 @@ export fn solve(circuit: Circuit, guess: [F64]) -> List<F64> {
   spare = List.filled(equations.columns, 0.0)
   var volts = spare + guess + spare
   equations.improve(edit volts)
-  volts[spare.size..spare.size + guess.size].list()
+  var answer = volts[spare.size..spare.size + guess.size].list()
+  blend_sheltered(circuit, edit answer)
+  answer
 }
 
 fn equations_of(circuit: Circuit) -> Equations {

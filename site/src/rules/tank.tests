@@ -78,6 +78,13 @@ test "a spoon that points at a bulb feeds it, and a marble in the same place sha
   expect glow_of(bulb, toys: [toy_at(:marble, 550.0, 130.0)]) < glow_of(bulb) - 5
 }
 
+test "a whisker in the gap between four marbles doesn't light a bulb in calm water" {
+  corners = [(800.0, 150.0), (855.0, 150.0), (800.0, 205.0), (855.0, 205.0)]
+  marbles = corners.map(((x, y)) => toy_at(:marble, x, y))
+  bulb = toy_at(:bulb, 865.0, 177.0)
+  expect glow_of(bulb) < 10 and glow_of(bulb, toys: marbles) < 15
+}
+
 // Takes hold of what's at one point, and has the hand at the other by the next frame.
 fn hold(edit tank: Tank, from: Point, to: Point) {
   tank.grip = hand.grab(tank.layout, from)
@@ -221,6 +228,22 @@ test "the current adds up with the whole toy box in the tank" {
   for _ in 0..50 {
     tank.advance(100)
     expect_sound_field(tank)
+  }
+}
+
+test "after any play, the bulbs read what they would in a tank that was solved afresh" (
+  steps: [Step; 3],
+) {
+  set_time_limit(300s)
+  var tank = Tank(party.party())
+  tank.tickle()
+  for step in steps { take_step(edit tank, step) }
+  var afresh = Field.still(tank_grid)
+  afresh.follow(circuit_of(tank.eel(), tank.layout.toys))
+
+  // Readings are in tenths of a volt, so this is too little to show.
+  for cell in 0..tank_grid.size() {
+    expect tank.field.volts_of(cell).is_near(afresh.volts_of(cell), 0.05)
   }
 }
 

@@ -1,0 +1,64 @@
+// The places that the eel's current can't reach: glass, skin, and any water that they wall in.
+import ./circuit { Circuit }
+
+// Enough to carry a voltage from a marble's rim to its middle.
+const smoothing_sweeps = 20
+
+// Cells that share one voltage: a cell of glass or skin, or a whole pool of walled-in water.
+data Patch { cells: List<Int>, shore: List<Int> }
+
+// No current sets the voltage in a sheltered place. There it's the mean of what's around it, as in
+// a real insulator, so a whisker that brushes over one doesn't jump.
+pub fn blend_sheltered(circuit: Circuit, edit volts: [F64]) {
+  var is_known = List.filled(volts.size, false)
+  poles = circuit.contacts.filter(contact => contact.conductance > 0).map(contact => contact.cell)
+  _ = flood(circuit, poles, edit is_known)
+  patches = patches_of(circuit, is_known)
+  for _ in 0..smoothing_sweeps {
+    for patch in patches {
+      var sum = 0.0, count = 0.0
+      for neighbor in patch.shore {
+        if not is_known[neighbor] { continue }
+        sum += volts[neighbor]
+        count += 1.0
+      }
+
+      // With glass over both of the eel's ends, no voltage is known anywhere.
+      mean = if count > 0.0 { sum / count } else { 0.0 }
+      for cell in patch.cells {
+        volts[cell] = mean
+        is_known[cell] = count > 0.0
+      }
+    }
+  }
+}
+
+fn patches_of(circuit: Circuit, is_reached: [Bool]) -> List<Patch> {
+  var patches = List<Patch>(), is_seen = is_reached.list()
+  for cell, material in circuit.materials {
+    if material.conductivity == 0 {
+      patches.push(Patch { cells: [cell], shore: circuit.grid.neighbors(cell) })
+    } else if not is_seen[cell] {
+      patches.push(flood(circuit, [cell], edit is_seen))
+    }
+  }
+
+  patches
+}
+
+// Marks all the water and metal that current can reach from `starts`. Its shore is the glass and
+// the skin that stop it.
+fn flood(circuit: Circuit, starts: [Int], edit is_seen: [Bool]) -> Patch {
+  var patch = Patch { cells: [], shore: [] }, waiting = starts.list()
+  while waiting.pop() is some(cell) {
+    if circuit.materials[cell].conductivity == 0 {
+      patch.shore.push(cell)
+    } else if not is_seen[cell] {
+      is_seen[cell] = true
+      patch.cells.push(cell)
+      circuit.grid.add_neighbors(cell, edit waiting)
+    }
+  }
+
+  patch
+}
