@@ -1,5 +1,5 @@
-import test_tabs { css, open_blank_tab, wait }
-import ./helpers { drag, is_head_at, open_page, pixel, point_at, status }
+import test_tabs { css, wait }
+import ./helpers { drag, is_head_at, open_page, open_phone_page, pixel, point_at, status }
 
 with test_tabs
 
@@ -107,12 +107,7 @@ test "the sound stays off after a reload" {
 
 test "on a phone the tank stands upright, and the pointer and the arrows still go the right way" {
   set_time_limit(120s)
-  tab = open_blank_tab()
-  tab.add_touch_screen()
-  tab.resize(390, 800)
-  tab.visit("/")
-  tab.set_frame_rate(10)
-  wait(200ms)
+  tab = open_phone_page()
   (tank, button) = (tab.bounding_box(css("canvas")), tab.bounding_box("Tickle"))
   expect tank.height > tank.width and not tab.overflows_horizontally(css("html"))
   expect button.y + button.height < 800.0 and not button.overlaps(tank)

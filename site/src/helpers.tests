@@ -1,8 +1,19 @@
-import test_tabs { BrowserTab, TestColor, css, open_tab, wait }
+import test_tabs { BrowserTab, TestColor, css, open_blank_tab, open_tab, wait }
 
 pub fn open_page() -> BrowserTab {
   tab = open_tab("/")
   tab.set_frame_rate(10)
+  tab
+}
+
+// On a phone the tank stands upright.
+pub fn open_phone_page() -> BrowserTab {
+  tab = open_blank_tab()
+  tab.add_touch_screen()
+  tab.resize(390, 800)
+  tab.visit("/")
+  tab.set_frame_rate(10)
+  wait(200ms)
   tab
 }
 

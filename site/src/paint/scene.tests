@@ -1,0 +1,89 @@
+// Each thing has to be painted where the rules have it, so these tests ask the rules where to look.
+import test_tabs { BrowserTab, TestColor, wait }
+import ../helpers { color_at, drag, open_page, open_phone_page }
+import ../rules/plane { Point, toward }
+import ../rules/tricks { Trick }
+
+with test_tabs
+
+fn open_on_each_screen(trick: Trick) -> BrowserTab {
+  tab = if each("wide", "upright") == "wide" { open_page() } else { open_phone_page() }
+  tab.click(trick.title)
+  wait(200ms)
+  tab
+}
+
+fn color_of(tab: BrowserTab, at: Point) -> TestColor {
+  color_at(tab, at.x.round().to_int_clamped(), at.y.round().to_int_clamped())
+}
+
+// The water is the canvas's background, so its pixels are nearly clear, or else a dark shadow.
+fn is_water(tab: BrowserTab, at: Point) -> Bool {
+  color = color_of(tab, at)
+  color.a < 45 or color.a < 110 and color.b < 100
+}
+
+fn is_solid(tab: BrowserTab, at: Point, r: u8, g: u8, b: u8) -> Bool {
+  color_of(tab, at) == TestColor { r, g, b, a: 255 }
+}
+
+fn is_steel(tab: BrowserTab, at: Point) -> Bool {
+  color = color_of(tab, at)
+  color.a == 255 and 130 < color.r <= color.g <= color.b
+}
+
+test "each whisker's bead is painted where its voltage is read" {
+  set_time_limit(120s)
+  tab = open_on_each_screen(:twist)
+
+  // These lie at 90, 150 and 20 degrees.
+  for bulb in Trick.twist.layout().toys {
+    (first, second) = bulb.ends()
+    expect is_solid(tab, first, 255, 217, 160) and is_solid(tab, second, 255, 217, 160)
+  }
+}
+
+test "a spoon is painted where its metal is, with the bowl at the right end" {
+  set_time_limit(120s)
+  tab = open_on_each_screen(:bridge)
+  drag(tab, (810, 545), (800, 150))
+  for _ in 0..3 { tab.click("Turn right") }
+
+  // This takes the white ring off the spoon's handle.
+  tab.click("Lemon bulb")
+  wait(200ms)
+  spoon = Toy { kind: :spoon, center: point(800.0, 150.0), angle: 30.0.to_radians() }
+  side = toward(spoon.angle).quarter_turn()
+  for (shape, end) in [(spoon.bowl(), spoon.bowl().from), (spoon.handle(), spoon.handle().to)] {
+    expect is_steel(tab, (shape.from + shape.to) / 2.0)
+    for way in [side, -side, (end - spoon.center).direction()] {
+      expect is_steel(tab, end + way * (shape.radius - 5.0))
+      expect is_water(tab, end + way * (shape.radius + 5.0))
+    }
+  }
+}
+
+test "a marble is painted where its glass is, and at its size" {
+  set_time_limit(120s)
+  tab = open_on_each_screen(:dam)
+  marble = Trick.dam.layout().all(:marble)[2]
+  for angle in [0.0, 1.6, 3.1, 4.7] {
+    expect not is_water(tab, marble.center + toward(angle) * 24.0)
+    expect is_water(tab, marble.center + toward(angle) * 31.0)
+  }
+}
+
+test "the eel is painted where its skin and its poles are" {
+  set_time_limit(120s)
+  tab = open_on_each_screen(:bridge)
+
+  // This eel is curled in a half circle. It has spots on the odd joints, and bows on 6 and 20.
+  eel = Trick.bridge.layout().eel
+  for joint in [4, 8, 12, 16, 22] {
+    expect is_solid(tab, eel.joints[joint], 150, 119, 240)
+    expect is_water(tab, eel.joints[joint] + eel.forward(joint).quarter_turn() * 34.0)
+  }
+
+  expect is_solid(tab, eel.head(), 255, 138, 107)
+  expect is_solid(tab, eel.tail() + point(8.0, 8.0), 98, 184, 255)
+}
