@@ -1,6 +1,6 @@
 // Each thing has to be painted where the rules have it, so these tests ask the rules where to look.
-import test_tabs { BrowserTab, TestColor, wait }
-import ../helpers { color_at, drag, open_page, open_phone_page }
+import test_tabs { BrowserTab, TestColor, becomes_true, wait }
+import ../helpers { color_at, drag, glow_of, is_head_at, open_page, open_phone_page }
 import ../rules/plane { Point, toward }
 import ../rules/tricks { Trick }
 
@@ -86,4 +86,56 @@ test "the eel is painted where its skin and its poles are" {
 
   expect is_solid(tab, eel.head(), 255, 138, 107)
   expect is_solid(tab, eel.tail() + point(8.0, 8.0), 98, 184, 255)
+}
+
+fn row_of(tab: BrowserTab, from: Int, to: Int, y: Int) -> List<TestColor> {
+  List.filled_by((to - from) / 2, i => color_at(tab, from + 2 * i, y))
+}
+
+// In the marble dam, these rows cross the water's shimmer, the sparks on the streams, the eel's
+// fin, its spots, and a bulb's rim.
+fn decorations(tab: BrowserTab) -> List<List<TestColor>> {
+  [(100, 280, 540), (340, 440, 200), (440, 480, 148), (460, 500, 126), (460, 480, 262)].map(
+    ((from, to, y)) => row_of(tab, from, to, y)
+  )
+}
+
+test "with reduced motion the decoration holds still, and the bulbs still light" {
+  set_time_limit(120s)
+  is_reduced = each(true, false)
+  tab = open_page()
+  tab.set_reduced_motion(is_reduced)
+  tab.click("Marble dam")
+  tab.click("Tickle")
+
+  // By now the eel has stopped squirming, and its ripples have died down.
+  wait(3s)
+  before = decorations(tab)
+  wait(600ms)
+  after = decorations(tab)
+  expect List.filled_by(5, i => after[i] == before[i]) == List.filled(5, is_reduced)
+  expect glow_of(tab, "Rose") >= 60
+}
+
+test "with reduced motion a trick is won without confetti, and the eel still swims if asked" {
+  set_time_limit(120s)
+  is_reduced = each(true, false)
+  tab = open_page()
+  tab.set_reduced_motion(is_reduced)
+  tab.click("Marble dam")
+  tab.click("Just lights")
+  drag(tab, (640, 450), (570, 25))
+  drag(tab, (560, 470), (570, 85))
+  tab.click("Tickle")
+  expect becomes_true(3s, () => tab.is_visible("You did it!"))
+  wait(300ms)
+  has_confetti = [340, 360, 380].any(y => row_of(tab, 380, 580, y).any(color => color.a == 255))
+  expect has_confetti == not is_reduced
+
+  tab.click("Free play")
+  wait(200ms)
+  expect is_head_at(tab, 660, 290)
+  tab.click("Swim")
+  wait(1s)
+  expect not is_head_at(tab, 660, 290)
 }
