@@ -5,6 +5,7 @@ import widgets/tabs
 import widgets/tooltips { Tooltips }
 import ./keys
 import ./sound
+import ./speaker { Speaker, WebAudio }
 import ./views/help { Help }
 import ./views/meter { Meter }
 import ./views/stage { Stage }
@@ -14,6 +15,11 @@ import ./views/trick_card { TrickCard, TrickTabs }
 
 // The solver runs in every frame of a spark, and is several times faster as Wasm.
 const config = site.Config { base: "./", wasm: ["site/src/rules/solver"] }
+
+with Speaker = WebAudio {}
+
+// No sound gets round the switch.
+claim never uses Speaker.play except [sound.ring]
 
 view Page() {
   <div class="page dark" on.keydown={keys.press(event)}>
