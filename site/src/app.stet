@@ -4,6 +4,8 @@ import site
 import widgets/tabs
 import widgets/tooltips { Tooltips }
 import ./keys
+import ./play
+import ./rules/tank { Tank }
 import ./sound
 import ./speaker { Speaker, WebAudio }
 import ./views/help { Help }
@@ -17,6 +19,10 @@ import ./views/trick_card { TrickCard, TrickTabs }
 const config = site.Config { base: "./", wasm: ["site/src/rules/solver"] }
 
 with Speaker = WebAudio {}
+
+// Only a tickle spends a pulse, and only the frames' clock moves a nap along.
+claim never uses Tank.tickle except [play.tickle]
+claim never uses Tank.advance except [play.advance]
 
 // No sound gets round the switch.
 claim never uses Speaker.play except [sound.ring]

@@ -47,6 +47,8 @@ pub live metered_bulb = @tank.layout.find(@metered)
 pub var chosen_joint: Int? = none
 
 pub fn tickle() {
+  claim Tank.tickle.calls.size == 1
+
   if @tank.tickle() {
     speech.hush()
     sound.giggle()

@@ -32,12 +32,31 @@ pub fn wishers(tank: Tank) -> List<Toy> { tank.layout.toys.filter(toy => toy.wis
 pub type Attempt { pub readonly held: Int = 0 }
   claim 0 <= @held <= hold_length
 
-pub fn Attempt.new() -> Attempt { Attempt {} }
+pub fn Attempt.new() -> Attempt {
+  claim result.held == 0
 
-pub fn Attempt.is_won(self) -> Bool { @held == hold_length }
+  Attempt {}
+}
+
+pub fn Attempt.is_won(self) -> Bool {
+  claim result == (@held >= 1000)
+
+  @held == hold_length
+}
 
 // Counts this many milliseconds in which the tank was as it is. A trick that's won stays won.
 pub fn Attempt.watch(edit self, tank: Tank, time: Size) {
+  spec toys = tank.layout.toys
+  spec has_wishes = any toy in toys { toy.wish is not none }
+  spec are_granted = every toy in toys { toy.wish is none or is_happy(tank, toy) }
+  claim @is_won() == (old @is_won() or has_wishes and are_granted and old @held + time >= 1000)
+  claim if not @is_won() {
+    @held == if has_wishes and are_granted { old @held + time } else { 0 }
+  }
+
+  // Nobody wins by leaving the eel alone, or by waiting for its spark to fade.
+  claim if @held > old @held { tank.battery.strength() == 100 }
+
   if @is_won() { return }
   bulbs = wishers(tank)
   are_all_happy = not bulbs.is_empty() and bulbs.all(bulb => is_happy(tank, bulb))

@@ -41,6 +41,18 @@ test "a trick that's won explains itself, leads to the next and is remembered" {
   expect tab.texts(css("[role=tab]:has(.star)")) == ["Marble dam"]
 }
 
+test "a trick isn't won until its wishes have held for a second" {
+  set_time_limit(120s)
+  tab = open_trick("Marble dam")
+  tab.click("Tickle")
+  wait(1500ms)
+  dam_the_channel(tab)
+  wait(500ms)
+  expect tab.is_visible("2 of 2 happy") and tab.count(css(".star")) == 0
+  wait(500ms)
+  expect tab.is_visible("You did it!") and tab.count(css(".star")) == 1
+}
+
 test "a trick can be started over and won again" {
   set_time_limit(120s)
   tab = open_trick("Marble dam")
