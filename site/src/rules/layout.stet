@@ -19,11 +19,23 @@ pub fn Layout.all(self, kind: Kind) -> List<Toy> { @toys.filter(toy => toy.kind 
 
 pub fn Layout.find(self, id: ToyId) -> Toy? { @toys.first_where(toy => toy.id() == id) }
 
+// Whatever was tied down before, be it the eel or a bulb, is just as it was.
+pub spec fn Layout.keeps_ties_of(self, before: Layout) -> Bool {
+  @is_eel_tied == before.is_eel_tied
+    and (not @is_eel_tied or identical(@eel, before.eel))
+    and @toys.size == before.toys.size
+    and every i, toy in before.toys { toy.tether != :tied or identical(@toys[i], toy) }
+}
+
 pub fn Layout.pull_eel(edit self, joint: Int, target: Point, reach: F64) {
+  claim @keeps_ties_of(old self)
+
   if not @is_eel_tied { @eel.pull(joint, target, reach) }
 }
 
 pub fn Layout.move(edit self, id: ToyId, center: Point) {
+  claim @keeps_ties_of(old self)
+
   edit toy = @toys[@toys.find_where(toy => toy.id() == id) else return]
   if toy.tether != :loose { return }
   toy.center = center
@@ -31,6 +43,8 @@ pub fn Layout.move(edit self, id: ToyId, center: Point) {
 }
 
 pub fn Layout.turn(edit self, id: ToyId, angle: F64) {
+  claim @keeps_ties_of(old self)
+
   edit toy = @toys[@toys.find_where(toy => toy.id() == id) else return]
   if toy.tether == :tied { return }
   toy.angle = angle

@@ -47,7 +47,7 @@ pub fn Tank.new(take layout: Layout) -> Tank {
 
 // It's still the same eel, so this is no way round a nap.
 pub fn Tank.rearrange(edit self, take layout: Layout) {
-  claim @battery == old @battery
+  claim @battery == old @battery and identical(@layout, layout)
 
   @layout = layout
   @grip = none
@@ -81,9 +81,15 @@ pub fn Tank.tickle(edit self) -> ignorable Bool {
 // What was held catches up with the hand first, so a quick flick isn't lost between two frames.
 pub fn Tank.let_go(edit self) -> Grip? {
   claim @battery == old @battery
+  claim @layout.keeps_ties_of(old @layout)
 
   grip = try @grip.take()
-  for _ in 0..40 { grip.pull(edit @layout, F64(longest_step) / 1000.0) }
+  for _ in 0..40 {
+    invariant @layout.keeps_ties_of(old @layout)
+
+    grip.pull(edit @layout, F64(longest_step) / 1000.0)
+  }
+
   update(edit @field, @layout, @battery, @seconds)
   grip
 }
@@ -91,17 +97,19 @@ pub fn Tank.let_go(edit self) -> Grip? {
 // Moves everything on by this many milliseconds.
 pub fn Tank.advance(edit self, time: Size) {
   claim @battery == (old @battery).after(time)
+  claim @layout.keeps_ties_of(old @layout)
 
   var left = time
   while left > 0 {
     invariant 0 <= left <= time and @battery == (old @battery).after(time - left)
+    invariant @layout.keeps_ties_of(old @layout)
 
     step = min(left, longest_step)
     seconds = F64(step) / 1000.0
     @battery.wait(step)
     @seconds += seconds
     if @grip is some(grip) { grip.pull(edit @layout, seconds) }
-    if @is_swimming and is_free_to_swim(@battery, @grip) {
+    if @is_swimming and is_free_to_swim(@layout, @battery, @grip) {
       swim(edit @layout.eel, @seconds, seconds)
     }
 
@@ -115,13 +123,17 @@ pub fn Tank.advance(edit self, time: Size) {
 
 // These helpers run while the field is behind, so they take the tank's parts and not the tank.
 
-fn is_free_to_swim(battery: Battery, grip: Grip?) -> Bool {
-  battery.mood() != :napping and grip?.part is not some(:joint(_))
+fn is_free_to_swim(layout: Layout, battery: Battery, grip: Grip?) -> Bool {
+  not layout.is_eel_tied and battery.mood() != :napping and grip?.part is not some(:joint(_))
 }
 
 // A toy that's held is lifted clear of everything else.
 fn move_toys(edit layout: Layout, grip: Grip?, wake: Wake, clock: F64, seconds: F64) {
+  claim layout.keeps_ties_of(old layout)
+
   for i in 0..layout.toys.size {
+    invariant layout.keeps_ties_of(old layout)
+
     if layout.toys[i].tether != :loose { continue }
     if grip is some(held) and held.part.toy() == layout.toys[i].id() { continue }
     if layout.toys[i].kind == :bulb { jostle.float(edit layout.toys[i], wake, clock, seconds) }

@@ -108,6 +108,13 @@ test "what's tied stays where it is, however it's pulled" {
   expect tank.layout == Trick.twist.layout()
 }
 
+test "an eel that's tied up doesn't swim" {
+  var tank = Tank(Trick.twist.layout())
+  tank.is_swimming = true
+  tank.advance(500)
+  expect tank.layout == Trick.twist.layout()
+}
+
 test "a spoon can be taken back from under a tied bulb" {
   var tank = Tank(Trick.finale.layout())
   carry(edit tank, :spoon, 0, 480.0, 110.0)
