@@ -1,5 +1,5 @@
 import test_tabs { css, role, wait }
-import ./helpers { glow_of, is_head_at, open_page, status }
+import ./helpers { drag, glow_of, is_head_at, open_page, status }
 
 with test_tabs
 
@@ -32,6 +32,17 @@ test "the arrow keys move the head once it's picked, and go on while they're hel
   expect is_head_at(tab, 660, 370)
   tab.press("right")
   expect tab.texts(css(".trick h2")) == ["Free play"]
+}
+
+test "the arrow keys slide a spoon under a bulb during a spark, which puts it out" {
+  set_time_limit(120s)
+  tab = open_page()
+  drag(tab, (620, 460), (420, 540))
+  for _ in 0..2 { tab.click("Turn right") }
+  tab.press("t")
+  expect glow_of(tab, "Peach") > 40
+  for _ in 0..10 { tab.press("up") }
+  expect glow_of(tab, "Peach") < 15
 }
 
 test "a trick can be won with the keys alone" {
