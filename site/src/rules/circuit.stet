@@ -151,6 +151,9 @@ pub fn Circuit.fill(edit self, shape: Capsule, material: Material) {
 // voltages change smoothly as the eel slides from one cell to the next.
 pub fn Circuit.connect(edit self, pole: Capsule, volts: Int) {
   claim @grid == old @grid and @materials == old @materials
+  claim every contact in @contacts {
+    (old @contacts).has(contact) or contact.volts == volts and @grid.is_under(contact.cell, pole)
+  }
 
   for cell in @grid.cells_in(pole) {
     depth = -pole.gap_to(@grid.center_of(cell)) / pole.radius

@@ -110,6 +110,12 @@ pub fn circuit_of(eel: Eel, toys: [Toy]) -> Circuit {
     }
   }
 
+  // The battery touches the water only at the head, with +60 V, and at the tail, with -60 V.
+  claim every contact in result.contacts {
+    contact.volts == 60 and tank_grid.is_under(contact.cell, eel.head_pole())
+      or contact.volts == -60 and tank_grid.is_under(contact.cell, eel.tail_pole())
+  }
+
   var circuit = Circuit.of_water(tank_grid)
   for joint in bare_links..tail_joint - bare_links {
     invariant circuit.grid == tank_grid

@@ -121,6 +121,25 @@ test "a spoon or a marble that's moved during a spark reshapes the current, howe
   expect before > 40 and tank.reading(bulb).glow() * 100 < before * most
 }
 
+test "a tickled eel squirms, which makes the bulbs flicker, and then lies as it did" {
+  bulb = toy_at(:bulb, 480.0, 250.0)
+  var tank = Tank(Layout { eel: straight() }), differences = Set<Int>()
+  tank.tickle()
+  for _ in 0..11 {
+    tank.advance(100)
+    differences.add(tank.reading(bulb).difference())
+  }
+
+  expect differences.size > 3 and tank.eel() == straight()
+}
+
+test "a bulb that's held stays in the hand, even over the eel" {
+  var tank = Tank(Layout { eel: straight(), toys: [toy_at(:bulb, 480.0, 130.0)] })
+  hold(edit tank, point(480.0, 130.0), point(480.0, 295.0))
+  tank.advance(500)
+  expect tank.layout.toys == [toy_at(:bulb, 480.0, 295.0)]
+}
+
 // Where the first toy is after the eel has swum, or lain still, for three seconds.
 fn after_three_seconds(take toy: Toy, is_swimming: Bool) -> Toy {
   var tank = Tank(Layout { eel: straight(), toys: [toy] })
