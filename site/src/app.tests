@@ -68,6 +68,39 @@ test "a second finger can't steal the eel, and an interrupted touch spends nothi
   expect is_head_at(tab, 560, 330)
 }
 
+test "a right click on the eel spends nothing, and leaving the window lets go of it" {
+  set_time_limit(120s)
+  tab = open_page()
+  point_at(tab, 660, 290)
+  tab.right_click(css("canvas"))
+  expect status(tab) == "5 pulses left."
+
+  // An eel that was still held couldn't swim.
+  tab.click("Swim")
+  point_at(tab, 660, 290)
+  tab.pointer_down()
+  wait(500ms)
+  expect is_head_at(tab, 660, 290)
+  tab.hide()
+  tab.show()
+  wait(1s)
+  expect not is_head_at(tab, 660, 290)
+  tab.pointer_up()
+  expect status(tab) == "5 pulses left."
+}
+
+test "a spark waits while the tab is hidden, so no pulse is lost unseen" {
+  set_time_limit(120s)
+  tab = open_page()
+  tab.click("Tickle")
+  wait(200ms)
+  tab.hide()
+  wait(10s)
+  tab.show()
+  wait(300ms)
+  expect status(tab) == "Sparking! 4 pulses left."
+}
+
 test "the eel swims off when it's told to" {
   set_time_limit(120s)
   tab = open_page()

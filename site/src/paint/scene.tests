@@ -2,6 +2,7 @@
 import test_tabs { BrowserTab, TestColor, becomes_true, wait }
 import ../helpers { color_at, drag, glow_of, is_head_at, open_page, open_phone_page }
 import ../rules/plane { Point, toward }
+import ../rules/tank { Tank }
 import ../rules/tricks { Trick }
 
 with test_tabs
@@ -138,4 +139,75 @@ test "with reduced motion a trick is won without confetti, and the eel still swi
   tab.click("Swim")
   wait(1s)
   expect not is_head_at(tab, 660, 290)
+}
+
+// The marble dam, with nothing in the picture that moves by itself.
+fn open_still_dam(lens: Str) -> BrowserTab {
+  tab = open_page()
+  tab.set_reduced_motion(true)
+  tab.click("Marble dam")
+  tab.click(lens)
+  wait(200ms)
+  tab
+}
+
+fn thickest(colors: [TestColor]) -> Int { colors.map(color => Int(color.a)).max() else 0 }
+
+test "a bulb's pool of light, the streams and the voltage's colors all fade with the spark" {
+  set_time_limit(120s)
+  (lens, from, to, y) =
+    each(("Just lights", 476, 484, 310), ("Current", 60, 180, 300), ("Voltage", 900, 908, 250))
+  tab = open_still_dam(lens)
+  unlit = thickest(row_of(tab, from, to, y))
+  tab.click("Tickle")
+  wait(5s)
+  full = thickest(row_of(tab, from, to, y))
+
+  // About a quarter of the spark's strength is left.
+  wait(800ms)
+  faded = thickest(row_of(tab, from, to, y))
+  expect unlit < 15 and full > 50 and faded * 2 < full
+}
+
+test "the white line of zero volts is painted where the voltage changes sign" {
+  set_time_limit(120s)
+  tab = open_still_dam("Voltage")
+  tab.click("Tickle")
+  wait(1500ms)
+  var tank = Tank(Trick.dam.layout())
+  tank.tickle()
+  tank.advance(1500)
+  whites = List.filled_by(80, i => point(F64(440 + i), 380.0)).filter(at => {
+    color = color_of(tab, at)
+    color.a > 100 and min(color.r, color.b) > 235
+  })
+
+  expect not whites.is_empty() and whites.all(at => tank.voltage_at(at).abs() <= 2)
+}
+
+test "the eel is painted as it squirms, and then as it was" {
+  set_time_limit(120s)
+  tab = open_still_dam("Just lights")
+  tab.click("Tickle")
+
+  // This row is just clear of the body while that lies straight.
+  wait(500ms)
+  expect thickest(row_of(tab, 390, 570, 147)) == 255
+  wait(1s)
+  expect thickest(row_of(tab, 390, 570, 147)) < 255
+}
+
+test "a bulb bobs in the eel's wake, and settles again" {
+  set_time_limit(120s)
+  tab = open_page()
+  tab.set_reduced_motion(true)
+  tab.click("Hug")
+  wait(200ms)
+
+  // This bulb is tied down, so its globe changes only as it rises and falls.
+  calm = row_of(tab, 684, 694, 300)
+  drag(tab, (520, 300), (650, 230))
+  expect row_of(tab, 684, 694, 300) != calm
+  wait(2s)
+  expect row_of(tab, 684, 694, 300) == calm
 }
