@@ -80,7 +80,6 @@ pub fn Grid.cells_in(self, shape: Capsule) -> List<Int> {
       left <= cell % @columns <= right and top <= cell / @columns <= bottom
     }
   } by {
-    prove 0 <= cell / @columns < @rows
     stays_in_its_box(shape, @center_of(cell))
     span_is_enough(shape.from.x, shape.to.x, shape.radius, @columns, cell % @columns)
     span_is_enough(shape.from.y, shape.to.y, shape.radius, @rows, cell / @columns)

@@ -118,7 +118,6 @@ pub fn circuit_of(eel: Eel, toys: [Toy]) -> Circuit {
 
   var circuit = Circuit.of_water(tank_grid)
   for joint in bare_links..tail_joint - bare_links {
-    invariant circuit.grid == tank_grid
     invariant every material in circuit.materials { material is :water | :skin }
 
     circuit.fill(eel.link(joint), :skin)
@@ -135,7 +134,6 @@ fn lay_spoons(edit circuit: Circuit, toys: [Toy]) {
   proved require circuit.grid == tank_grid
 
   for at, spoon in toys {
-    invariant circuit.grid == tank_grid
     invariant if toys.all(toy => toy.is_in_range()) {
       every cell, before in old circuit.materials {
         is_covered = any toy in toys[..at] { is_under_spoon(cell, toy) }
@@ -153,7 +151,6 @@ fn lay_marbles(edit circuit: Circuit, toys: [Toy]) {
   proved require circuit.grid == tank_grid
 
   for at, marble in toys {
-    invariant circuit.grid == tank_grid
     invariant if toys.all(toy => toy.is_in_range()) {
       every cell, before in old circuit.materials {
         is_covered = any toy in toys[..at] { is_under_marble(cell, toy) }
@@ -182,8 +179,6 @@ fn glass_of(marble: Toy) -> Capsule {
   } by {
     a_disc_is_round(marble.center, 30.0, tank_grid.center_of(cell))
   }
-
-  prove identical(radius, 30.0)
 
   disc(marble.center, radius)
 }

@@ -70,6 +70,7 @@ pub proof fn stays_in_its_box(shape: Capsule, at: Point) {
   claim min(shape.from.x, shape.to.x) - reach <= at.x <= max(shape.from.x, shape.to.x) + reach
   claim min(shape.from.y, shape.to.y) - reach <= at.y <= max(shape.from.y, shape.to.y) + reach
 
+  // The nearest point is between the line's ends, and `at` is less than a radius from it.
   spec line = shape.to - shape.from
   spec share = ((at - shape.from).dot(line) / line.dot(line)).clamp(0.0, 1.0)
   spec near = shape.nearest(at)
@@ -101,7 +102,8 @@ proof fn no_side_is_longer(x: F64, y: F64, radius: F64) {
   claim y.abs() <= radius + 0.25
 
   spec length = (x * x + y * y).sqrt()
-  prove 0.0 <= length <= radius
+
+  // Neither side's square is more than the length's, so neither side is more than the length.
   prove x * x <= length * length + 0.01
   prove y * y <= length * length + 0.01
   roots_keep_order(x, length)

@@ -132,8 +132,6 @@ fn move_toys(edit layout: Layout, grip: Grip?, wake: Wake, clock: F64, seconds: 
   claim layout.keeps_ties_of(old layout)
 
   for i in 0..layout.toys.size {
-    invariant layout.keeps_ties_of(old layout)
-
     if layout.toys[i].tether != :loose { continue }
     if grip is some(held) and held.part.toy() == layout.toys[i].id() { continue }
     if layout.toys[i].kind == :bulb { jostle.float(edit layout.toys[i], wake, clock, seconds) }
