@@ -4,6 +4,7 @@ Bend an electric eel through a tank of drifting bulbs, which glow according to h
 
     stet run --watch    # serves it at http://127.0.0.1:8080, and needs Node 22.15 or later
     stet test           # the page's tests need Chromium
+    stet test --scripts # also listens to the built page, and needs Python 3.10 or later
     stet prove
     stet release        # writes the site to site/dist
 
@@ -19,38 +20,53 @@ The ? button lists the keys. On a phone the tank stands upright.
 
 ## The rules that it keeps
 
+The proofs are about calls that return, and don't rule out a panic. None says what's painted. No rule here is left to a check at run time.
+
 **Each tickle spends exactly one pulse, and an empty eel must rest.** It stores five. After the last spark it naps for five seconds, and wakes up full.
-- Proved: a tickle succeeds just when there's a pulse, and takes one. A refused tickle changes nothing. Waiting never costs a pulse or starts a spark, and pulses come back only after the whole nap, at any frame rate. Rearranging the tank doesn't refill the eel.
-- Only tested: that one tap, click or key press makes one tickle, and that a drag makes none.
+- Proved: a tickle succeeds just when there's a pulse, and takes one. A refused tickle changes nothing. Waiting never costs a pulse or starts a spark, and pulses come back only after the whole nap, at any frame rate. Moving things or rearranging the tank doesn't refill the eel. The page has one way to tickle, which tickles once.
+- Only tested: that one tap, click or key press makes one tickle, and that a drag or a right click makes none. That starting over and changing tricks keep the same eel, and that the page's clock runs at the right speed.
 
-**A bulb's brightness follows the voltage difference between its whiskers.** It rises in proportion, and is full at twelve volts. Voltages are read to a tenth of a volt.
-- Proved: a bulb is dark just when its two readings are equal, and a wider difference is never dimmer. The glow is the difference's share of twelve volts, to within one percent. The readings are the voltages at the bulb's two ends, and there's no glow without a spark.
-- Only tested: finding those ends and the voltages there, and that the meter and the picture show the glow.
+**A bulb's brightness follows the voltage difference between its whiskers.** It rises in proportion, and is full at twelve volts. Voltages are read to a tenth of a volt, and fade over the spark's last 0.8 seconds.
+- Proved: a bulb is dark just when its two readings are equal, and a wider difference is never dimmer. The glow is the difference's share of twelve volts, to within one percent. Each reading is the field's voltage at one of the bulb's ends, times the spark's strength, which fades evenly. There's no glow without a spark.
+- Only tested: finding those ends, and blending the field's voltage there from the cells around them. That the meter and the picture show the glow, and that each whisker is painted where it's read.
 
-**Current goes around glass, and favors metal.** The tank is a grid of 120 by 75 cells joined by resistors, which is solved again whenever something moves during a spark.
-- Proved: no current enters or leaves a cell of glass. Between cells of water or metal, it runs from the higher voltage to the lower. A link into metal conducts better than one into water, and a link within metal at least a hundred times better again.
-- Only tested: which cells a marble or a spoon fills, and that the solver finds the right voltages. It's compared with a circuit that was worked out by hand, and with the balance of currents in generated tanks. That the streams bend round marbles and crowd into spoons is tested too.
+**Bending the eel, or moving a spoon or a marble, reshapes the current at once.** The tank is a grid of 120 by 75 cells joined by resistors, which is solved again whenever something moves during a spark.
+- Proved: all through a spark, the grid that the field holds is the one for the eel and the toys as they lie now, however they were moved. The battery touches it only under the head, with +60 V, and under the tail, with −60 V.
+- Only tested: that the solver finds that grid's voltages. It's compared with a circuit that was worked out by hand, with the balance of currents in generated tanks, and with a tank that's solved afresh. Which cells are the eel's skin, that its poles do touch the water, and that it's painted where it lies are tested too.
+
+**Current goes around glass, and favors metal.**
+- Proved: a cell is glass just when its center is within 30 units of a marble's, which is 3 beyond the rim. Any other cell is metal just when its center is under a spoon's bowl or handle. No current enters or leaves a cell of glass. Between cells of water or metal, it runs from the higher voltage to the lower. A link into metal conducts better than one into water, and a link within metal 300 times as well as one within water.
+- The proof about the cells supposes that every toy is within 10,000 units of the tank's corner. The tank is 960 by 600, and that the toys stay in it is only tested.
+- Only tested: where a spoon's bowl and handle lie, given its place and angle, and the measuring of distances. They're compared with a plain model. That spoons and marbles are painted there, and that the streams bend round marbles and crowd into spoons, are tested too.
 
 **A trick is won when every bulb has its wish for a whole second.**
-- Proved: a bulb is happy just when the spark is at full strength, and its glow is 60% or more for a sun, or 10% or less for a moon.
-- Only tested: the counting of that second, that each trick can be won by dragging, and that none is won by a tickle alone.
+- Proved: a bulb is happy just when the spark is at full strength, and its glow is 60% or more for a sun, or 10% or less for a moon. The second counts up in each frame that ends with every wish granted, and starts again at any other. A trick is won just when it's complete, and stays won. A tank with no wishes can't be won. Neither dragging nor the passing of time moves a bulb or an eel that's tied down.
+- Only tested: that each trick can be won by dragging, that none is won by a tickle alone, and that a win earns its star. That a trick's toys can't be taken out, and that a bulb which swivels stays in its place.
 
-The bending of the eel, its wake and the bulbs' drift are only tested. The sounds and the reduced-motion setting aren't tested.
+**With the sound off, nothing plays.**
+- Proved: no tone is sent to the speaker while it's off. This relies on Stet's experimental model of a page.
+- Only tested: which notes play for a tickle, an empty eel, a flaring bulb and a win. site/test/hear.py records one giggle from the built page, and checks its pitches, loudness and length. Nobody has judged the sounds by ear.
+
+**With reduced motion, the decoration holds still, and there's no confetti.** The eel still squirms and swims, and its wake still ripples and moves the bulbs. This is only tested.
+
+The bending of the eel, its wake and the bulbs' drift are only tested.
 
 ## Choices where the brief is silent
 
 - A tickle during a spark spends a pulse, and starts the spark afresh. Pulses come back only by a nap, so an eel that isn't empty doesn't recharge. Reloading the page brings a new eel.
 - The eel's skin insulates, so its curves steer the current. Spoons lie flat, and carry current under it.
-- Bulbs draw no current, so they don't dim each other. A whisker that's over glass or skin reads a blend of the water around it.
+- Bulbs draw no current, so they don't dim each other. A whisker that's over glass or skin reads a blend of the water around it, and so does one in water that they wall in.
+- Time stands still while the tab is hidden, so a spark or a nap waits.
 
 ## The code
 
-All of it is in site/src.
+All of it is in site/src, apart from the one script in site/test.
 
 | Where | What |
 |-|-|
-| rules/ | The physics and the tricks, with no vars or views. Start at tank.stet. solver.stet runs as Wasm |
+| rules/ | The physics and the tricks, with no vars or views. Start at tank.stet. solver.stet and shelter.stet run as Wasm |
 | play.stet | The page's state, and its frame loop |
+| sound.stet | The tunes, which go out through the port in speaker.stet |
 | paint/ | The canvas's pictures. Start at scene.stet |
 | views/ | The markup, and the pointer's handlers |
 
