@@ -1,4 +1,6 @@
 import ./helpers { sparking, straight, toy_at }
+import ./layout { Layout }
+import ./tank { Tank }
 import ./toy { Toy }
 
 fn streams_past(toys: List<Toy>) -> List<List<Point>> {
@@ -22,4 +24,15 @@ test "the streams go around a marble, and crowd into a spoon" {
   expect in_water >= 1
   expect count_near(streams_past([toy_at(:marble, 480.0, 220.0)]), place, 20.0) == 0
   expect count_near(streams_past([toy_at(:spoon, 480.0, 220.0)]), place, 20.0) >= in_water + 4
+}
+
+// The streams at the moment of a tickle, before a marble can roll out from under the eel.
+fn first_streams(eel: Eel, toys: List<Toy> = []) -> List<List<Point>> {
+  var tank = Tank(Layout { eel, toys })
+  tank.tickle()
+  streams(tank.field, eel)
+}
+
+test "a marble over the tail breaks the circuit, so there are no streams" {
+  expect first_streams(straight(), toys: [toy_at(:marble, 272.0, 300.0)]).size == 0
 }
