@@ -182,3 +182,36 @@ test "the voltages depend on the circuit alone, and not on those before it" (
     }
   }
 }
+
+// Which cells can be reached from one, through water and metal.
+fn reach_of(circuit: Circuit, start: Int) -> List<Bool> {
+  conducts = circuit.materials.map(material => material is :water | :metal)
+  var reached = List.filled_by(48, cell => cell == start and conducts[cell])
+  for _ in 0..48 {
+    for cell in 0..48 {
+      if conducts[cell] and circuit.grid.neighbors(cell).any(other => reached[other]) {
+        reached[cell] = true
+      }
+    }
+  }
+
+  reached
+}
+
+test "current flows just when there's a way from one pole to the other, and only on that way" (
+  changes: List<(Cell, Material)>,
+) {
+  var circuit = small_tank()
+  var field = solved(circuit)
+  for (changed, material) in changes {
+    circuit.materials[changed] = material
+    field.follow(circuit)
+    (from_head, from_tail) = (reach_of(circuit, 9), reach_of(circuit, 38))
+    carriers = List.filled_by(48, cell => cell).filter(cell => {
+      circuit.grid.neighbors(cell).any(other => field.current(cell, other) != 0)
+    })
+
+    expect carriers.is_empty() == not from_head[38]
+    expect carriers.all(cell => from_head[cell] and from_tail[cell])
+  }
+}
