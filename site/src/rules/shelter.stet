@@ -1,4 +1,4 @@
-// The places that the eel's current can't reach: glass, skin, and any water that they wall in.
+// The places that the eel's current can't reach: glass, skin, and any water that they cut off.
 import ./circuit { Circuit }
 
 // Enough to carry a voltage from a marble's rim to its middle.
@@ -11,8 +11,7 @@ data Patch { cells: List<Int>, shore: List<Int> }
 // a real insulator, so a whisker that brushes over one doesn't jump.
 pub fn blend_sheltered(circuit: Circuit, edit volts: [F64]) {
   var is_known = List.filled(volts.size, false)
-  poles = circuit.contacts.filter(contact => contact.conductance > 0).map(contact => contact.cell)
-  _ = flood(circuit, poles, edit is_known)
+  flood_from_poles(circuit, edit volts, edit is_known)
   patches = patches_of(circuit, is_known)
   for _ in 0..smoothing_sweeps {
     for patch in patches {
@@ -33,23 +32,34 @@ pub fn blend_sheltered(circuit: Circuit, edit volts: [F64]) {
   }
 }
 
+// Marks all that the poles touch. Water that touches only one of them carries no current, so it gets
+// exactly that pole's voltage. The solver leaves a trace of slope there, which would be drawn.
+fn flood_from_poles(circuit: Circuit, edit volts: [F64], edit is_seen: [Bool]) {
+  poles = circuit.contacts.filter(contact => contact.conductance > 0)
+  for pole in poles {
+    pool = flood(circuit, pole.cell, edit is_seen)
+    if poles.any(other => other.volts != pole.volts and pool.cells.has(other.cell)) { continue }
+    for cell in pool.cells { volts[cell] = F64(pole.volts) }
+  }
+}
+
 fn patches_of(circuit: Circuit, is_reached: [Bool]) -> List<Patch> {
   var patches = List<Patch>(), is_seen = is_reached.list()
   for cell, material in circuit.materials {
     if material.conductivity == 0 {
       patches.push(Patch { cells: [cell], shore: circuit.grid.neighbors(cell) })
     } else if not is_seen[cell] {
-      patches.push(flood(circuit, [cell], edit is_seen))
+      patches.push(flood(circuit, cell, edit is_seen))
     }
   }
 
   patches
 }
 
-// Marks all the water and metal that current can reach from `starts`. Its shore is the glass and
+// Marks all the water and metal that current can reach from `start`. Its shore is the glass and
 // the skin that stop it.
-fn flood(circuit: Circuit, starts: [Int], edit is_seen: [Bool]) -> Patch {
-  var patch = Patch { cells: [], shore: [] }, waiting = starts.list()
+fn flood(circuit: Circuit, start: Int, edit is_seen: [Bool]) -> Patch {
+  var patch = Patch { cells: [], shore: [] }, waiting: List<Int> = [start]
   while waiting.pop() is some(cell) {
     if circuit.materials[cell].conductivity == 0 {
       patch.shore.push(cell)
