@@ -36,3 +36,20 @@ fn first_streams(eel: Eel, toys: List<Toy> = []) -> List<List<Point>> {
 test "a marble over the tail breaks the circuit, so there are no streams" {
   expect first_streams(straight(), toys: [toy_at(:marble, 272.0, 300.0)]).size == 0
 }
+
+fn count_arrivals(lines: [List<Point>], eel: Eel) -> Int {
+  lines.count(line => line[line.size - 1].distance_to(eel.tail()) < 29.0)
+}
+
+test "with the head against a wall, every stream still starts in the tank and gets to the tail" {
+  eel = Eel.posed(point(938.0, 300.0), 2.6)
+  lines = first_streams(eel)
+  expect lines.count(line => line[0].x > 960.0) == 0
+  expect count_arrivals(lines, eel) == 22
+}
+
+test "where hardly any current gets out into the tank, no stream stops short of the tail" {
+  ring = Eel.posed(point(500.0, 200.0), 0.0, curl: 6.2)
+  lines = first_streams(ring, toys: [toy_at(:marble, 482.0, 208.0)])
+  expect count_arrivals(lines, ring) == lines.size > 0
+}
