@@ -17,6 +17,11 @@ const ring_samples = 180
 data Flow { near: F64, far: F64 }
 
 pub fn streams(field: Field, eel: Eel) -> List<List<Point>> {
+  // Current never just stops in the water. Each stream ends within a cell of the tail's pole.
+  claim every stream in result {
+    stream.last() is some(end) and end.distance_to(eel.tail()) < 29.0
+  }
+
   springs(field, eel).map(start => follow(field, start, eel.tail()))
 }
 

@@ -1,3 +1,4 @@
+import math { pi }
 import ./helpers { sparking, straight, toy_at }
 import ./layout { Layout }
 import ./tank { Tank }
@@ -52,4 +53,25 @@ test "where hardly any current gets out into the tank, no stream stops short of 
   ring = Eel.posed(point(500.0, 200.0), 0.0, curl: 6.2)
   lines = first_streams(ring, toys: [toy_at(:marble, 482.0, 208.0)])
   expect count_arrivals(lines, ring) == lines.size > 0
+}
+
+type Slant = Int where -60 <= it <= 60
+
+test "wherever the head meets a wall, all 22 streams run through the tank to the tail" (
+  slant: Slant,
+  along: u8,
+  gap: u8,
+) {
+  set_time_limit(120s)
+  (inset, offset) = (22.0 + F64(gap % 8), F64(along) - 128.0)
+  (head, inward) = [
+    (point(inset, 300.0 + offset), 0.0),
+    (point(480.0 + offset, inset), pi / 2.0),
+    (point(960.0 - inset, 300.0 + offset), pi),
+    (point(480.0 + offset, 600.0 - inset), -pi / 2.0),
+  ][gap / 8 % 4]
+  eel = Eel.posed(head, inward + F64(slant) / 200.0)
+  lines = first_streams(eel)
+  expect lines.all(line => line.all(at => at.inside_tank(0.0).distance_to(at) < 1e-6))
+  expect count_arrivals(lines, eel) == 22
 }
