@@ -11,6 +11,10 @@ pub const stream_count = 22
 // The streams start on a ring round the head, and end this near the tail.
 const start_radius = 28.0
 const end_radius = 22.0
+
+// If glass covers the middle of the tail, a stream ends at its rim, up to a cell beyond the pole.
+const arrival_radius = 29.0
+
 const ring_samples = 180
 
 // How the current runs through a cell along one axis: as it crosses the near side, and the far one.
@@ -22,7 +26,10 @@ pub fn streams(field: Field, eel: Eel) -> List<List<Point>> {
     stream.last() is some(end) and end.distance_to(eel.tail()) < 29.0
   }
 
-  springs(field, eel).map(start => follow(field, start, eel.tail()))
+  // Where the current is no stronger than the solver's error, a line may stall, and isn't a stream.
+  springs(field, eel)
+    .map(start => follow(field, start, eel.tail()))
+    .filter(line => line.last() is some(end) and end.distance_to(eel.tail()) < arrival_radius)
 }
 
 // Points on the ring that have equal shares of the head's current between them.
@@ -52,7 +59,9 @@ fn flows_in(field: Field, cell: Int) -> (Flow, Flow) {
   (Flow { near: F64(west), far: F64(east) }, Flow { near: F64(north), far: F64(south) })
 }
 
+// The ring sticks out of the tank when the head is near a wall, and there's no current out there.
 fn current_at(field: Field, at: Point) -> Point {
+  if at.inside_tank(0.0) != at { return Point {} }
   cell = field.circuit.grid.cell_at(at)
   (across, down) = flows_in(field, cell)
   place = (at - field.circuit.grid.center_of(cell)) / cell_size + 0.5
