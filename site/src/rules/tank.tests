@@ -186,6 +186,15 @@ test "a swimming eel gets all round the tank, and stops to nap" {
   expect tank.eel() == asleep
 }
 
+test "an eel whose head is left in a corner swims out of it" {
+  var tank = Tank(Layout { eel: party.party().eel })
+  hold(edit tank, tank.eel().head(), point(960.0, 600.0))
+  _ = tank.let_go()
+  tank.is_swimming = true
+  tank.advance(5000)
+  expect tank.eel().head().distance_to(point(960.0, 600.0)) > 150.0
+}
+
 type Step = tickle | swim | add(Kind) | drag(from: u8, x: u8, y: u8) | wait
 
 fn take_step(edit tank: Tank, step: Step) {
