@@ -1,4 +1,5 @@
 import ./plane { point }
+import ./swim { swim }
 
 fn level_eel() -> Eel { Eel.posed(point(680.0, 300.0), pi, wave: 0.3) }
 
@@ -48,21 +49,56 @@ test "a wriggle moves the middle and not the ends" {
 
 type Joint = Int where 0 <= it < joint_count
 
+// Drags a joint toward a place in the tank, or beyond its walls.
+fn tug(edit eel: Eel, joint: Joint, x: u8, y: u8) {
+  for _ in 0..30 {
+    eel.pull(joint, point(F64(x) * 5.0 - 150.0, F64(y) * 4.0 - 200.0), 30.0)
+  }
+}
+
+fn expect_whole(eel: Eel) {
+  for place in eel.joints { expect 0.0 < place.x < 960.0 and 0.0 < place.y < 600.0 }
+  for link in 0..tail_joint {
+    expect eel.joints[link].distance_to(eel.joints[link + 1]).is_near(link_length, 1e-6)
+  }
+
+  expect sharpest(eel) <= sharpest_bend + 1e-6
+}
+
 test "however it's dragged, the eel stays in the tank and never stretches or crumples" (
   drags: List<(Joint, u8, u8)>,
 ) {
   var eel = level_eel()
   for (joint, x, y) in drags {
-    for _ in 0..30 {
-      eel.pull(joint, point(F64(x) * 5.0 - 150.0, F64(y) * 4.0 - 200.0), 30.0)
+    tug(edit eel, joint, x, y)
+    expect_whole(eel)
+  }
+}
+
+test "wherever it's left, a swimming eel keeps going, and stays whole" (
+  drags: [(Joint, u8, u8); 2],
+  head: (u8, u8),
+  start: u8,
+  is_screen_fast: Bool,
+) {
+  set_time_limit(120s)
+  var eel = level_eel(), clock = F64(start)
+  for (joint, x, y) in drags { tug(edit eel, joint, x, y) }
+  tug(edit eel, 0, head.0, head.1)
+  step = if is_screen_fast { 8 } else { 20 }
+
+  // In each stretch of five seconds, it gets well away from where it was.
+  for _ in 0..2 {
+    from = eel.head()
+    var furthest = 0.0
+    for _ in 0..5000 / step {
+      clock += F64(step) / 1000.0
+      swim(edit eel, clock, F64(step) / 1000.0)
+      furthest = max(furthest, eel.head().distance_to(from))
     }
 
-    for place in eel.joints { expect 0.0 < place.x < 960.0 and 0.0 < place.y < 600.0 }
-    for link in 0..tail_joint {
-      expect eel.joints[link].distance_to(eel.joints[link + 1]).is_near(link_length, 1e-6)
-    }
-
-    expect sharpest(eel) <= sharpest_bend + 1e-6
+    expect furthest > 80.0
+    expect_whole(eel)
   }
 }
 
