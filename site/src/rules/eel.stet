@@ -77,9 +77,10 @@ pub fn Eel.pull(edit self, held: Int, target: Point, reach: F64) {
   @slide_into_tank()
 }
 
-// Moves the head, and has the body follow in its track.
+// Moves the head, and has the body follow in its track. A wall pushes back the whole eel, and not
+// just its head, which can therefore still turn in a corner.
 pub fn Eel.lead(edit self, head: Point) {
-  @joints[0] = head.inside_tank(wall_margin)
+  @joints[0] = head
   @trail(0, tail_joint)
   @slide_into_tank()
 }
