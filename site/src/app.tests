@@ -1,4 +1,4 @@
-import test_tabs { css, wait }
+import test_tabs { css, role, wait }
 import ./helpers { drag, is_head_at, open_page, open_phone_page, pixel, point_at, status }
 
 with test_tabs
@@ -38,6 +38,15 @@ test "a tap on the eel tickles it, but a drag only bends it" {
   expect status(tab) == "5 pulses left."
   drag(tab, (500, 330), (502, 331))
   expect status(tab) == "Sparking! 4 pulses left."
+}
+
+test "a tap on a marble that lies beside the tail picks it, and spends nothing" {
+  set_time_limit(120s)
+  tab = open_page()
+  drag(tab, (110, 370), (290, 362))
+  tab.click("Lemon bulb")
+  drag(tab, (290, 362), (290, 362))
+  expect status(tab) == "5 pulses left." and tab.is_visible(role(:group, "Marble 1"))
 }
 
 test "a drag that comes back to where it began isn't a tap" {

@@ -121,3 +121,12 @@ test "a spoon can be taken back from under a tied bulb" {
   carry(edit tank, :spoon, 0, 200.0, 80.0)
   expect find(tank, :spoon, 0).center == point(200.0, 80.0)
 }
+
+test "a spoon can be taken back from under a tied eel, by the edge that shows" {
+  var tank = Tank(Trick.bridge.layout())
+  carry(edit tank, :spoon, 0, 500.0, 300.0)
+  turn(edit tank, :spoon, 0, 90.0)
+  carry(edit tank, :spoon, 0, 160.0, 300.0)
+  drag(edit tank, point(141.0, 232.0), point(441.0, 232.0))
+  expect find(tank, :spoon, 0).center.distance_to(point(460.0, 300.0)) < 0.001
+}
