@@ -1,5 +1,5 @@
 import ./helpers { straight, toy_at }
-import ./plane { point }
+import ./plane { point, toward }
 
 fn layout() -> Layout {
   toys: List<Toy> = [
@@ -41,4 +41,45 @@ test "either whisker swings round to the hand, and the bulb stays where it is" {
   expect by_first.ends().0.distance_to(point(480.0, 138.0)) < 0.001
   by_second = dragged(point(518.0, 100.0), point(480.0, 200.0), bulb)
   expect by_second.ends().1.distance_to(point(480.0, 138.0)) < 0.001
+}
+
+// The straight eel's outline, from its measurements. It's negative inside.
+fn gap_to_straight_eel(at: Point) -> F64 {
+  x = at.x.clamp(272.0, 688.0)
+  body = (at.x - x).hypot(at.y - 300.0) - (19.0 - 11.0 * ((688.0 - x) / 416.0).powi(2))
+  (head, tail) = (at.distance_to(point(688.0, 300.0)), at.distance_to(point(272.0, 300.0)))
+  min(body, min(head - 28.0, tail - 16.0))
+}
+
+// A bulb that floats is left out. It lies over all of these, and is meant to catch a near miss.
+type Nearby = marble | spoon | tied_bulb
+
+test "a press gets what it lands on, whatever lies beside that" (
+  placed: [(Nearby, u8, u8, u8); 2],
+  is_finger: Bool,
+) {
+  toys = List.filled_by(2, number => {
+    (nearby, x, y, angle) = placed[number]
+    center = point(230.0 + 2.0 * F64(x), 236.0 + F64(y) / 2.0)
+    toy = Toy { kind: :marble, number, center, angle: F64(angle) / 40.0 }
+    match nearby {
+      :marble => toy
+      :spoon => Toy { ..toy, kind: :spoon }
+      :tied_bulb => Toy { ..toy, kind: :bulb, tether: :tied }
+    }
+  })
+
+  tank = Layout { eel: straight(), toys }
+  for ring in 0..6 {
+    for spoke in 0..12 {
+      at = toys[0].center + toward(toys[0].angle + F64(spoke) * pi / 6.0) * F64(ring * ring) * 3.0
+      under = toys.filter(toy => toy.shapes().any(shape => shape.gap_to(at) < 0.0))
+      part = grab(tank, at, is_finger: is_finger)?.part
+      if gap_to_straight_eel(at) < -1.0 {
+        expect part is some(:joint(_))
+      } else if gap_to_straight_eel(at) > 1.0 and not under.is_empty() {
+        expect under.any(toy => part?.toy() == toy.id())
+      }
+    }
+  }
 }
