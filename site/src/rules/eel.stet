@@ -56,6 +56,13 @@ pub fn Eel.nearest_joint(self, at: Point) -> Int {
   nearest
 }
 
+// How far a point is from the body's edge. It's negative inside.
+pub fn Eel.gap_to(self, at: Point) -> F64 {
+  var gap = F64.infinity()
+  for joint in 0..tail_joint { gap = min(gap, @link(joint).gap_to(at)) }
+  gap
+}
+
 // The shortest step that takes a disc clear of the body, or near enough.
 pub fn Eel.push_on(self, center: Point, radius: F64) -> Point {
   joint = @nearest_joint(center)

@@ -9,6 +9,9 @@ import ./toy { Toy, ToyId }
 const pointer_slack = 12.0
 const finger_slack = 32.0
 
+// The size of a whisker's bead, or of the tip of a spoon's handle.
+const tip_radius = 6.0
+
 // The eel is rubbery and a little heavy, so it follows a hand at this many units a second.
 const eel_speed = 1500.0
 
@@ -31,15 +34,19 @@ pub fn grab(layout: Layout, at: Point, is_finger: Bool = false) -> Grip? {
   if is_finger { grab_topmost(layout, at, finger_slack) } else { none }
 }
 
-// A bulb that's tied gives way to whatever is under it.
+// A floating bulb is small, and lies over everything, so it catches even a near miss. Otherwise a
+// press gets the first thing that it's on, or else the nearest. A bulb that's tied comes last, so
+// that it gives way to whatever is under it.
 fn grab_topmost(layout: Layout, at: Point, slack: F64) -> Grip? {
   bulbs = layout.all(:bulb)
-  untied = bulbs.filter(bulb => bulb.tether != :tied)
-  if grab_toy(untied, at, slack) is some(grip) { return grip }
-  if grab_eel(layout.eel, at, slack) is some(grip) { return grip }
-  if grab_toy(layout.all(:marble), at, slack) is some(grip) { return grip }
-  if grab_toy(layout.all(:spoon), at, slack) is some(grip) { return grip }
-  grab_toy(bulbs, at, slack)
+  floating = bulbs.filter(bulb => bulb.tether != :tied).min_by(bulb => gap_to(bulb, at))
+  if floating is some(bulb) and grab_toy(bulb, at, slack) is some(grip) { return grip }
+  on_eel = grab_eel(layout.eel, at, slack)
+  toys = layout.all(:marble) + layout.all(:spoon) + bulbs
+  nearest = toys.min_by(toy => max(0.0, gap_to(toy, at))) else return on_eel
+  is_eel_nearer = gap_to_eel(layout.eel, at) <= max(0.0, gap_to(nearest, at))
+  if on_eel is not none and is_eel_nearer { return on_eel }
+  if grab_toy(nearest, at, slack) is some(grip) { grip } else { on_eel }
 }
 
 fn grab_eel(eel: Eel, at: Point, slack: F64) -> Grip? {
@@ -52,26 +59,33 @@ fn grab_eel(eel: Eel, at: Point, slack: F64) -> Grip? {
   Grip { part: :joint(joint), hand: at, offset: eel.joints[joint] - at }
 }
 
-fn grab_toy(toys: [Toy], at: Point, slack: F64) -> Grip? {
-  toy = try toys.min_by(toy => gap_to(toy, at))
-  if gap_to(toy, at) > slack { return none }
+fn grab_toy(toy: Toy, at: Point, slack: F64) -> Grip? {
   (first, second) = toy.ends()
   is_first = first.distance_to(at) < second.distance_to(at)
   end = if is_first { first } else { second }
   is_handle = toy.kind == :bulb or toy.kind == :spoon and not is_first
-  if is_handle and end.distance_to(at) < slack + 6.0 {
-    Grip { part: :end(toy.id(), is_first), hand: at, offset: end - at }
-  } else {
-    Grip { part: :middle(toy.id()), hand: at, offset: toy.center - at }
+  if is_handle and end.distance_to(at) < slack + tip_radius {
+    return Grip { part: :end(toy.id(), is_first), hand: at, offset: end - at }
   }
+
+  if gap_to(toy, at) > slack { return none }
+  Grip { part: :middle(toy.id()), hand: at, offset: toy.center - at }
 }
 
 fn gap_to(toy: Toy, at: Point) -> F64 {
   (first, second) = toy.ends()
-  var gap = min(first.distance_to(at), second.distance_to(at)) - 6.0
-  if toy.kind == :marble { gap = F64.infinity() }
+  var gap = F64.infinity()
+  if toy.kind == :bulb {
+    gap = min(first.distance_to(at), second.distance_to(at)) - tip_radius
+  }
+
   for shape in toy.shapes() { gap = min(gap, shape.gap_to(at)) }
   gap
+}
+
+// The head and the tail are painted wider than the body is there.
+fn gap_to_eel(eel: Eel, at: Point) -> F64 {
+  min(eel.gap_to(at), min(eel.head().distance_to(at) - 28.0, eel.tail().distance_to(at) - 16.0))
 }
 
 // Brings what's held to the hand.

@@ -73,7 +73,7 @@ test "a press gets what it lands on, whatever lies beside that" (
   for ring in 0..6 {
     for spoke in 0..12 {
       at = toys[0].center + toward(toys[0].angle + F64(spoke) * pi / 6.0) * F64(ring * ring) * 3.0
-      under = toys.filter(toy => toy.shapes().any(shape => shape.gap_to(at) < 0.0))
+      under = toys.filter(toy => toy.shapes().any(shape => shape.gap_to(at) <= 0.0))
       part = grab(tank, at, is_finger: is_finger)?.part
       if gap_to_straight_eel(at) < -1.0 {
         expect part is some(:joint(_))

@@ -32,8 +32,8 @@ pub fn blend_sheltered(circuit: Circuit, edit volts: [F64]) {
   }
 }
 
-// Marks all that the poles touch. Water that touches only one of them carries no current, so it gets
-// exactly that pole's voltage. The solver leaves a trace of slope there, which would be drawn.
+// Marks all that the poles touch. Water that touches only one of them carries no current, so it
+// gets exactly that pole's voltage. The solver leaves a trace of slope there, which would be drawn.
 fn flood_from_poles(circuit: Circuit, edit volts: [F64], edit is_seen: [Bool]) {
   poles = circuit.contacts.filter(contact => contact.conductance > 0)
   for pole in poles {
