@@ -15,7 +15,12 @@ import threading
 
 RATE = 16000
 
-# The page gets an audio context that renders into memory. No bulb rings in the Hug trick.
+TICKLE = "#tickle"
+MUTE = "[aria-label='Turn the sound off']"
+UNMUTE = "[aria-label='Turn the sound on']"
+
+# The page gets an audio context that renders into memory, once all the buttons have been clicked.
+# No bulb rings in the Hug trick.
 LISTENER = b"""
 const tape = new OfflineAudioContext(1, %d, %d);
 window.AudioContext = function () { return tape; };
@@ -24,8 +29,10 @@ const poll = setInterval(async () => {
   if (!hug) return;
   if (hug.ariaSelected != "true") return hug.click();
   clearInterval(poll);
-  document.getElementById("tickle").click();
-  await new Promise(done => setTimeout(done, 500));
+  for (const button of await (await fetch("/buttons")).json()) {
+    document.querySelector(button).click();
+    await new Promise(done => setTimeout(done, 500));
+  }
   const samples = (await tape.startRendering()).getChannelData(0);
   fetch("/heard", { method: "POST", body: JSON.stringify([...samples]) });
 }, 100);
@@ -41,6 +48,8 @@ class Site(http.server.SimpleHTTPRequestHandler):
     def do_GET(self):
         if self.path == "/listener.js":
             self.reply("text/javascript", LISTENER)
+        elif self.path == "/buttons":
+            self.reply("application/json", json.dumps(self.server.buttons).encode())
         elif self.path == "/":
             with open(os.path.join(self.directory, "index.html"), "rb") as page:
                 self.reply("text/html", page.read() + b'<script src="/listener.js"></script>')
@@ -61,10 +70,11 @@ class Site(http.server.SimpleHTTPRequestHandler):
         pass
 
 
-def record():
+def record(*buttons):
     chromium = os.environ.get("CHROME_PATH") or shutil.which("chromium")
     assert chromium, "this needs Chromium, on PATH or at CHROME_PATH"
     server = http.server.ThreadingHTTPServer(("127.0.0.1", 0), Site)
+    server.buttons = buttons
     threading.Thread(target=server.serve_forever, daemon=True).start()
     with tempfile.TemporaryDirectory(ignore_cleanup_errors=True) as profile:
         # It opens only this page, and its sandbox can't start in a container.
@@ -84,7 +94,7 @@ def pitch(samples):
     return (len(rises) - 1) * RATE / (rises[-1] - rises[0])
 
 
-samples = record()
+samples = record(TICKLE)
 loudest = max(abs(sample) for sample in samples)
 assert 0.04 < loudest < 0.1, f"a giggle should be heard, and be gentle, but peaks at {loudest}"
 
@@ -95,3 +105,9 @@ for place, expected in enumerate([784.0, 1046.5, 880.0, 1174.7]):
     assert abs(found / expected - 1) < 0.02, f"note {place} is at {found} Hz, not {expected}"
 
 assert not any(samples[round(0.3 * RATE) :]), "the giggle should be over in 0.3 seconds"
+
+assert not any(record(TICKLE, MUTE)), "notes that were still to come should go with the sound"
+
+again = record(TICKLE, MUTE, UNMUTE, TICKLE)
+difference = max(abs(now - first) for now, first in zip(again, samples))
+assert difference < 0.001, "with the sound on again, only the new giggle should be heard"
