@@ -6,6 +6,7 @@ type Listener {}
 
 Listener is Speaker {
   fn play(self, _tone: Tone) {}
+  fn silence(self) {}
 }
 
 with test_tabs, Speaker = Listener {}
@@ -89,6 +90,20 @@ test "with the sound off nothing plays, even after a reload, until it's turned o
   tab.click("Turn the sound on")
   tab.press("t")
   expect ear.notes() == snore_notes
+}
+
+test "however the sound is turned off, whatever was playing stops, and only then" {
+  set_time_limit(120s)
+  tab = open_page()
+  tab.click("Tickle")
+  wait(200ms)
+  expect Speaker.play.calls.size > 4 and Speaker.silence.calls.is_empty()
+  match each("this tab", "another tab") {
+    "this tab" => tab.click("Turn the sound off")
+    else => tab.store(:local, "eel-party-sound", `{"is_muted":true}`)
+  }
+
+  expect tab.is_visible("Turn the sound on") and Speaker.silence.calls.size == 1
 }
 
 // Otherwise two bulbs couldn't be told apart by ear, or might clash.

@@ -6,10 +6,16 @@ pub data Tone { note: Int, delay: F64, length: F64, volume: F64 }
 
 pub port Speaker {
   play(tone: Tone)
+
+  // Stops every tone that has been sent, whether or not it has begun.
+  silence()
 }
 
 // A browser allows sound only after a click or a key press, so this waits for the first tickle.
 var audio: AudioContext? = none
+
+// Every tone goes through this, so unplugging it stops them all.
+var outlet: GainNode? = none
 
 pub data WebAudio {}
 
@@ -17,11 +23,25 @@ pub WebAudio is Speaker {
   fn play(self, tone: Tone) {
     if open_audio() is some(context) { sound(context, tone) }
   }
+
+  fn silence(self) { unplug() }
 }
 
 fn open_audio() -> AudioContext? {
   if @audio is none and window.supports("AudioContext") { @audio = AudioContext() }
   @audio
+}
+
+fn plug_in(context: AudioContext) -> GainNode {
+  if @outlet is some(outlet) { return outlet }
+  fresh = GainNode(context)
+  fresh.connect(context.destination)
+  @outlet = fresh
+  fresh
+}
+
+fn unplug() {
+  if @outlet.take() is some(outlet) { outlet.disconnect() }
 }
 
 fn sound(context: AudioContext, tone: Tone) {
@@ -33,7 +53,7 @@ fn sound(context: AudioContext, tone: Tone) {
   level.gain.linear_ramp_to_value_at_time(tone.volume, start + 0.01)
   level.gain.exponential_ramp_to_value_at_time(0.001, start + tone.length)
   wave.connect(level)
-  level.connect(context.destination)
+  level.connect(plug_in(context))
   wave.start(start)
   wave.stop(start + tone.length)
 }
