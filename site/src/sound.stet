@@ -14,6 +14,13 @@ pub live is_muted = @settings.value.is_muted
 
 pub fn toggle() { @settings.set(Settings { is_muted: not @is_muted }) }
 
+// A tune is sent all at once, so some of it may be still to come. Another tab can mute this one.
+task stop_tunes {
+  run while @is_muted
+
+  Speaker.silence()
+}
+
 pub fn giggle() {
   for i, note in [19, 24, 21, 26] { ring(note, delay: 0.06 * F64(i), length: 0.09, volume: 0.07) }
 }
