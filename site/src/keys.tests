@@ -60,6 +60,15 @@ test "a trick can be won with the keys alone" {
   expect tab.is_visible("You did it!") and glow_of(tab, "Mint") >= 60
 }
 
+test "the eel says why an arrow key can't move it" {
+  set_time_limit(120s)
+  tab = open_page()
+  tab.click("Twist")
+  tab.press("h")
+  tab.press("up")
+  expect tab.texts(css(".speech")) == ["I’m tied up!"]
+}
+
 test "the help lists the keys, which do nothing while it's open" {
   set_time_limit(120s)
   tab = open_page()
