@@ -1,5 +1,6 @@
-import test_tabs { css, role, wait }
+import test_tabs { BrowserTab, css, role, wait }
 import ./helpers { drag, glow_of, is_head_at, open_page, status }
+import ./rules/tricks { Trick }
 
 with test_tabs
 
@@ -67,6 +68,36 @@ test "the eel says why an arrow key can't move it" {
   tab.press("h")
   tab.press("up")
   expect tab.texts(css(".speech")) == ["I’m tied up!"]
+}
+
+// What the eel says to a key, once it has finished whatever it was saying.
+fn answer_to(tab: BrowserTab, key: Str) -> Text {
+  wait(2s)
+  tab.press(key)
+  tab.texts(css(".speech")).join("")
+}
+
+test "in every trick, the eel explains just those keys that a tie holds back" {
+  set_time_limit(300s)
+  tab = open_page()
+  tab.set_frame_rate(1)
+  tab.press("t")
+  for trick in Trick.all[1..] {
+    tab.click(trick.title)
+    for end in ["h", "l"] {
+      tab.press(end)
+      expect answer_to(tab, "up") == if trick.layout().is_eel_tied { "I’m tied up!" } else { "" }
+    }
+
+    for toy in trick.layout().toys {
+      tab.press("n")
+      expect (answer_to(tab, "up"), answer_to(tab, "e")) == match toy.tether {
+        :loose => ("", "")
+        :swivels => ("Turn it by a whisker!", "")
+        :tied => ("That bulb is tied down!", "That bulb is tied down!")
+      }
+    }
+  }
 }
 
 test "the help lists the keys, which do nothing while it's open" {
