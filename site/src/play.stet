@@ -3,7 +3,7 @@ import ./paint/electricity { Lens }
 import ./progress
 import ./rules/flares { Flares }
 import ./rules/frame { Frame }
-import ./rules/hand
+import ./rules/hand { Part }
 import ./rules/judge { Attempt }
 import ./rules/layout { Layout }
 import ./rules/plane { Point, wrapped }
@@ -84,9 +84,11 @@ pub fn choose_next_toy() {
 
 pub fn move_chosen(step: Point) {
   if @chosen_joint is some(joint) {
+    object_to(:joint(joint))
     target = @tank.layout.eel.joints[joint] + step
     @tank.adjust((edit layout) => layout.pull_eel(joint, target, step.length()))
   } else if @chosen_toy is some(toy) {
+    object_to(:middle(toy.id()))
     @tank.adjust((edit layout) => layout.move(toy.id(), toy.center + step))
   }
 }
@@ -103,6 +105,7 @@ pub fn remove_chosen() {
 
 pub fn turn_chosen(degrees: F64) {
   toy = @chosen_toy else return
+  object_to(:end(toy.id(), false))
   angle = wrapped(toy.angle + degrees.to_radians())
   @tank.adjust((edit layout) => layout.turn(toy.id(), angle))
 }
@@ -136,7 +139,12 @@ pub fn take_hold(at: Point, is_finger: Bool) -> Bool {
 
 pub fn move_hand(at: Point) {
   if edit @tank.grip is some(grip) { grip.hand = at }
-  if @tank.grip is some(grip) and grip.objection(@tank.layout) is some(words) { speech.say(words) }
+  if @tank.grip is some(grip) { object_to(grip.part) }
+}
+
+// The eel says so, if a tie holds this back.
+fn object_to(part: Part) {
+  if part.objection(@tank.layout) is some(words) { speech.say(words) }
 }
 
 // A tap on the eel tickles it.

@@ -101,12 +101,12 @@ pub fn Grip.pull(self, edit layout: Layout, seconds: F64) {
   }
 }
 
-// What the eel says if this can't be dragged.
-pub fn Grip.objection(self, layout: Layout) -> Text? {
-  id = @part.toy() else return if layout.is_eel_tied { "I’m tied up!" } else { none }
+// What the eel says if this can't be moved.
+pub fn Part.objection(self, layout: Layout) -> Text? {
+  id = @toy() else return if layout.is_eel_tied { "I’m tied up!" } else { none }
   match (try layout.find(id)).tether {
     :tied => "That bulb is tied down!"
-    :swivels if @part is :middle(_) => "Turn it by a whisker!"
+    :swivels if self is :middle(_) => "Turn it by a whisker!"
     else => none
   }
 }
