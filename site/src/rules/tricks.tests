@@ -82,6 +82,62 @@ test "a tickle alone wins no trick, and each can be won by hand" {
   }
 }
 
+// Presses the arrow keys, first across and then down, with a frame after each press.
+fn steer(edit tank: Tank, part: hand.Part, across: Int, down: Int) {
+  for (presses, way) in [(across, point(10.0, 0.0)), (down, point(0.0, 10.0))] {
+    step = if presses < 0 { -way } else { way }
+    for _ in 0..presses.abs() {
+      tank.adjust((edit layout) => match part {
+        :joint(joint) => layout.pull_eel(joint, layout.eel.joints[joint] + step, 10.0)
+        :middle(id) | :end(id, _) => if layout.find(id) is some(toy) {
+          layout.move(id, toy.center + step)
+        }
+      })
+
+      tank.advance(33)
+    }
+  }
+}
+
+fn middle(kind: Kind, number: Int) -> hand.Part { :middle(ToyId { kind, number }) }
+
+// The keys turn things five degrees at a time, and can't lift a marble over the eel.
+fn solve_by_keys(edit tank: Tank, trick: Trick) {
+  match trick {
+    :party | :twist => solve(edit tank, trick)
+    :lullaby => for i, degrees in [-55.0, 85.0, 55.0] { turn(edit tank, :bulb, i, degrees) }
+    :hug => {
+      steer(edit tank, :joint(0), 24, -13)
+      steer(edit tank, :joint(tail_joint), 0, 18)
+      steer(edit tank, :joint(tail_joint), 40, 0)
+    }
+    :bridge => for i, (across, up, degrees) in [
+      (25, 36, 10.0), (19, 32, 20.0), (-19, 13, -10.0), (-25, 17, -20.0),
+    ] {
+      steer(edit tank, middle(:spoon, i), across, -up)
+      turn(edit tank, :spoon, i, degrees)
+    }
+    :dam => for (number, across, up) in [(4, 14, 43), (3, 22, 39)] {
+      steer(edit tank, middle(:marble, number), across, -up)
+      steer(edit tank, middle(:marble, number), -21, 0)
+    }
+    :finale => {
+      steer(edit tank, :joint(0), 0, -23)
+      steer(edit tank, :joint(0), 19, 0)
+      steer(edit tank, :joint(tail_joint), 0, -11)
+      steer(edit tank, middle(:spoon, 0), -34, -38)
+    }
+  }
+}
+
+test "each trick can be won in the steps that the keys take" {
+  set_time_limit(120s)
+  trick = each(Trick.all[1..])
+  var tank = Tank(trick.layout())
+  solve_by_keys(edit tank, trick)
+  expect is_won(tank)
+}
+
 test "the wishes have to hold for a whole second together" {
   var tank = Tank(Trick.twist.layout()), attempt = Attempt()
   solve(edit tank, :twist)
