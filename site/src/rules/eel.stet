@@ -66,12 +66,9 @@ pub fn Eel.gap_to(self, at: Point) -> F64 {
 // The shortest step that takes a disc clear of the body, or near enough.
 pub fn Eel.push_on(self, center: Point, radius: F64) -> Point {
   joint = @nearest_joint(center)
-  var moved = center
-  for link in max(joint - 1, 0)..min(joint + 1, tail_joint) {
-    moved += @link(link).push_on(moved, radius)
-  }
-
-  moved - center
+  (front, back) = (@link(max(joint - 1, 0)), @link(min(joint, tail_joint - 1)))
+  is_front = front.nearest(center).distance_to(center) < back.nearest(center).distance_to(center)
+  if is_front { front.push_on(center, radius) } else { back.push_on(center, radius) }
 }
 
 // Moves one joint toward `target`, by no more than `reach`. If that's an end, the other end stays

@@ -1,6 +1,7 @@
 // How the toys float, and bump into things.
+import math
 import ./eel { Eel }
-import ./plane { toward, wrapped }
+import ./plane { Capsule, Point, toward, wrapped }
 import ./toy { Kind, Toy, globe_radius }
 import ./wake { Wake, drift_at }
 
@@ -25,15 +26,37 @@ pub fn bump(edit toys: [Toy], moved: Int, eel: Eel) {
   kind = toys[moved].kind
   if kind == :spoon { return }
   radius = if kind == :bulb { globe_radius + 6.0 } else { kind.reach }
-  var center = toys[moved].center
+  var obstacles = List<Capsule>()
   for i, other in toys {
-    if i == moved or not is_stopped_by(kind, other.kind) { continue }
-    for shape in other.shapes() { center += shape.push_on(center, radius) * 0.5 }
+    if i != moved and is_stopped_by(kind, other.kind) { obstacles.append(other.shapes()) }
   }
 
-  center += eel.push_on(center, radius)
-  toys[moved].center = center
-  toys[moved].keep_in_tank()
+  edit toy = toys[moved]
+  toy.keep_in_tank()
+  start = toy.center
+  var clear = start
+  for shape in obstacles { clear += shape.push_on(clear, radius) * 0.5 }
+  clear += eel.push_on(clear, radius)
+  if clear == start { return }
+
+  // In a tight spot, clearing one thing runs into another. So the toy takes only as much of the
+  // step as is worth its length, and isn't thrown back and forth.
+  var least_cost = squeeze(start, radius, obstacles, eel)
+  for halvings in 0..8 {
+    var tried = Toy { ..toy, center: start + (clear - start) * 0.5.powi(halvings) }
+    tried.keep_in_tank()
+    cost = squeeze(tried.center, radius, obstacles, eel) + tried.center.distance_to(start).powi(2)
+    if cost < least_cost {
+      least_cost = cost
+      toy.center = tried.center
+    }
+  }
+}
+
+// How badly a disc overlaps what's around it. The eel counts for most, so it can shove a crowd.
+fn squeeze(center: Point, radius: F64, obstacles: [Capsule], eel: Eel) -> F64 {
+  by_toys = math.sum_of(obstacles, shape => max(0.0, radius - shape.gap_to(center)).powi(2))
+  by_toys + 4.0 * max(0.0, radius - eel.gap_to(center)).powi(2)
 }
 
 // Nothing moves a spoon, which lies flat under the bulbs, and bulbs are too light to move a marble.

@@ -121,7 +121,10 @@ proof fn roots_keep_order(x: F64, length: F64) {
 // The shortest step that takes a disc clear of the capsule.
 pub fn Capsule.push_on(self, center: Point, radius: F64) -> Point {
   away = center - @nearest(center)
-  away.direction() * max(0.0, @radius + radius - away.length())
+
+  // From the line itself, the shortest way out is sideways.
+  way = if away.length() < 1e-6 { (@to - @from).quarter_turn() } else { away }
+  way.direction() * max(0.0, @radius + radius - away.length())
 }
 
 const bar = Capsule { from: point(0.0, 0.0), to: point(10.0, 0.0), radius: 2.0 }
