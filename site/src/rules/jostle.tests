@@ -1,4 +1,4 @@
-import ./helpers { toy_at }
+import ./helpers { straight, toy_at }
 import ./layout { Layout }
 import ./plane { Point, point }
 import ./tank { Tank }
@@ -83,4 +83,26 @@ test "a toy that's dropped on the eel gets right out from under it, if there's r
   var tank = Tank(Layout { eel, toys: [Toy { kind, center: place }] })
   tank.advance(500)
   expect eel.gap_to(tank.layout.toys[0].center) > radius - 1.0
+}
+
+// Carries each marble to its place and drops it. Returns the least distance between two of them.
+fn closest_after_dropping(places: [Point]) -> F64 {
+  var tank = Tank(Layout { eel: straight() })
+  for place in places {
+    tank.adjust((edit layout) => if layout.add(:marble) is some(id) { layout.move(id, place) })
+    tank.advance(500)
+  }
+
+  var closest = F64.infinity()
+  for i, marble in tank.layout.toys {
+    for other in tank.layout.toys[..i] {
+      closest = min(closest, marble.center.distance_to(other.center))
+    }
+  }
+
+  closest
+}
+
+test "two marbles that are pushed into the same corner roll apart" {
+  expect closest_after_dropping([point(960.0, 600.0), point(960.0, 600.0)]) > 53.0
 }
