@@ -106,3 +106,8 @@ fn closest_after_dropping(places: [Point]) -> F64 {
 test "two marbles that are pushed into the same corner roll apart" {
   expect closest_after_dropping([point(960.0, 600.0), point(960.0, 600.0)]) > 53.0
 }
+
+test "marbles that are dropped in one spot roll apart, by any wall or in open water" {
+  place = point(each(0.0, 200.0, 480.0, 960.0), each(0.0, 150.0, 300.0, 600.0))
+  expect closest_after_dropping(List.filled(each(2, 3), place)) > 53.0
+}
