@@ -121,10 +121,14 @@ proof fn roots_keep_order(x: F64, length: F64) {
 // The shortest step that takes a disc clear of the capsule.
 pub fn Capsule.push_on(self, center: Point, radius: F64) -> Point {
   away = center - @nearest(center)
-
-  // From the line itself, the shortest way out is sideways.
-  way = if away.length() < 1e-6 { (@to - @from).quarter_turn() } else { away }
+  way = if away.length() < 1e-6 { @way_off_line() } else { away }
   way.direction() * max(0.0, @radius + radius - away.length())
+}
+
+// That's sideways. From a disc's center any way would do, so it's one that no wall blocks.
+fn Capsule.way_off_line(self) -> Point {
+  if @from != @to { return (@to - @from).quarter_turn() }
+  point(tank_width, tank_height) / 2.0 - @from
 }
 
 const bar = Capsule { from: point(0.0, 0.0), to: point(10.0, 0.0), radius: 2.0 }
