@@ -111,6 +111,8 @@ pub fn turn_chosen(degrees: F64) {
 }
 
 pub fn begin(trick: Trick) {
+  claim @tank.battery == old @tank.battery
+
   if trick == @trick { return }
   if @trick == :party { @party_layout = @tank.layout }
   @trick = trick
@@ -120,7 +122,11 @@ pub fn begin(trick: Trick) {
   @lens = if trick == :lullaby { :voltage } else { :current }
 }
 
-pub fn start_over() { lay_out(@trick.layout()) }
+pub fn start_over() {
+  claim @tank.battery == old @tank.battery
+
+  lay_out(@trick.layout())
+}
 
 fn lay_out(take layout: Layout) {
   @tank.rearrange(layout)

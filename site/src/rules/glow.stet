@@ -17,12 +17,10 @@ pub fn Reading.difference(self) -> Size {
 
 pub fn Reading.glow(self) -> Percent {
   claim (result == 0) == (@first == @second)
-  claim if @difference() >= full_difference { result == 100 }
+  claim if @difference() >= 120 { result == 100 }
 
   // Below that, the glow is the difference's share of twelve volts, to within one percent.
-  claim if @difference() < full_difference {
-    (result * full_difference - @difference() * 100).abs() < full_difference
-  }
+  claim if @difference() < 120 { (result * 120 - @difference() * 100).abs() < 120 }
 
   min(100, (@difference() * 100 + full_difference / 2) / full_difference)
 }
