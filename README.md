@@ -8,6 +8,16 @@ Bend an electric eel through a tank of drifting bulbs, which glow according to h
     stet prove
     stet release        # writes the site to site/dist
 
+## Questions for the owner
+
+The brief is silent on these, so each is as it was first built.
+
+- **Should a reload keep the tank and the eel?** It keeps only the stars and the sound switch. So it loses a free-play arrangement, and brings a full eel without a nap. Both could be saved.
+- **Should a half-done trick be kept?** Leaving a trick starts it over, and Start over can't be undone. Each trick could be kept as it was left, as free play is.
+- **Should reduced motion stop the squirm and the ripples?** They still run, and for a second after a tickle a bulb beside the eel flickers about three times a second. Without the squirm, it would light steadily.
+- **Should a tickle during a spark cost a pulse?** It does, so five quick taps buy about six seconds of light, and not thirty. It could be refused for free, or add to the spark.
+- **Should an eel that isn't empty recharge?** It doesn't, however long it waits. It could regain a pulse every few seconds.
+
 ## How to play
 
 - **Tickle the eel** by tapping it, or with the button or the T key. It sparks for six seconds.
@@ -20,11 +30,11 @@ The ? button lists the keys. On a phone the tank stands upright.
 
 ## The rules that it keeps
 
-The proofs are about calls that return, and don't rule out a panic. None says what's painted. No rule here is left to a check at run time.
+The proofs are about calls that return, and don't rule out a panic. None says what's painted. Only the ends of the streams are left to a check at run time.
 
 **Each tickle spends exactly one pulse, and an empty eel must rest.** It stores five. After the last spark it naps for five seconds, and wakes up full.
-- Proved: a tickle succeeds just when there's a pulse, and takes one. A refused tickle changes nothing. Waiting never costs a pulse or starts a spark, and pulses come back only after the whole nap, at any frame rate. Moving things or rearranging the tank doesn't refill the eel. The page has one way to tickle, which tickles once.
-- Only tested: that one tap, click or key press makes one tickle, and that a drag or a right click makes none. That starting over and changing tricks keep the same eel, and that the page's clock runs at the right speed.
+- Proved: a tickle succeeds just when there's a pulse, and takes one. A refused tickle changes nothing. Waiting never costs a pulse or starts a spark, and pulses come back only after the whole nap, at any frame rate. Moving things, starting over or changing tricks doesn't refill the eel. The page has one way to tickle, which tickles once.
+- Only tested: that one tap, click or key press makes one tickle, and that a drag or a right click makes none. That a tap on a toy beside the eel makes none, and that the page's clock runs at the right speed.
 
 **A bulb's brightness follows the voltage difference between its whiskers.** It rises in proportion, and is full at twelve volts. Voltages are read to a tenth of a volt, and fade over the spark's last 0.8 seconds.
 - Proved: a bulb is dark just when its two readings are equal, and a wider difference is never dimmer. The glow is the difference's share of twelve volts, to within one percent. Each reading is the field's voltage at one of the bulb's ends, times the spark's strength, which fades evenly. There's no glow without a spark.
@@ -39,24 +49,34 @@ The proofs are about calls that return, and don't rule out a panic. None says wh
 - The proof about the cells supposes that every toy is within 10,000 units of the tank's corner. The tank is 960 by 600, and that the toys stay in it is only tested.
 - Only tested: where a spoon's bowl and handle lie, given its place and angle, and the measuring of distances. They're compared with a plain model. That spoons and marbles are painted there, and that the streams bend round marbles and crowd into spoons, are tested too.
 
+**The streams run from the head to the tail, and a broken circuit has none.**
+- Checked on every call: a stream that doesn't end within 29 units of the tail is left out. So where very little current flows, there may be fewer than 22.
+- Only tested: that current flows just when water or metal joins the two ends, and that no stream is lost when the head is by a wall.
+
 **A trick is won when every bulb has its wish for a whole second.**
 - Proved: a bulb is happy just when the spark is at full strength, and its glow is 60% or more for a sun, or 10% or less for a moon. The second counts up in each frame that ends with every wish granted, and starts again at any other. A trick is won just when it's complete, and stays won. A tank with no wishes can't be won. Neither dragging nor the passing of time moves a bulb or an eel that's tied down.
-- Only tested: that each trick can be won by dragging, that none is won by a tickle alone, and that a win earns its star. That a trick's toys can't be taken out, and that a bulb which swivels stays in its place.
+- Only tested: that each trick can be won by dragging and in the steps that the keys take, that none is won by a tickle alone, and that a win earns its star. That a trick's toys can't be taken out, and that a bulb which swivels stays in its place.
 
 **With the sound off, nothing plays.**
 - Proved: no tone is sent to the speaker while it's off. This relies on Stet's experimental model of a page.
-- Only tested: which notes play for a tickle, an empty eel, a flaring bulb and a win. site/test/hear.py records one giggle from the built page, and checks its pitches, loudness and length. Nobody has judged the sounds by ear.
+- Only tested: that turning it off, here or in another tab, stops a tune that has begun. Which notes play for a tickle, an empty eel, a flaring bulb and a win. site/test/hear.py records a giggle from the built page, and checks its pitches, loudness and length, and that the switch cuts it off. Nobody has judged the sounds by ear.
 
 **With reduced motion, the decoration holds still, and there's no confetti.** The eel still squirms and swims, and its wake still ripples and moves the bulbs. This is only tested.
 
-The bending of the eel, its wake and the bulbs' drift are only tested.
+The bending of the eel, its wake and the bulbs' drift are only tested. So is that a swimming eel gets out of corners, and that squeezed toys settle.
 
 ## Choices where the brief is silent
 
-- A tickle during a spark spends a pulse, and starts the spark afresh. Pulses come back only by a nap, so an eel that isn't empty doesn't recharge. Reloading the page brings a new eel.
+- A tickle during a spark starts the spark afresh.
+- A press gets what it lands on, or else the nearest thing. A floating bulb catches a near miss too, even over something else.
 - The eel's skin insulates, so its curves steer the current. Spoons lie flat, and carry current under it.
 - Bulbs draw no current, so they don't dim each other. A whisker that's over glass or skin reads a blend of the water around it, and so does one in water that they wall in.
 - Time stands still while the tab is hidden, so a spark or a nap waits.
+
+## Known flaws
+
+- Now and then an eel that's curled against a wall writhes for as long as its end is held.
+- On the smallest phones, such as 568 by 320, the whole tank doesn't fit on the screen.
 
 ## The code
 
