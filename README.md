@@ -8,23 +8,14 @@ Bend an electric eel through a tank of drifting bulbs, which glow according to h
     stet prove
     stet release        # writes the site to site/dist
 
-## Questions for the owner
-
-The brief is silent on these, so each is as it was first built.
-
-- **Should a reload keep the tank and the eel?** It keeps only the stars and the sound switch. So it loses a free-play arrangement, and brings a full eel without a nap. Both could be saved.
-- **Should a half-done trick be kept?** Leaving a trick starts it over, and Start over can't be undone. Each trick could be kept as it was left, as free play is.
-- **Should reduced motion stop the squirm and the ripples?** They still run, and for a second after a tickle a bulb beside the eel flickers about three times a second. Without the squirm, it would light steadily.
-- **Should a tickle during a spark cost a pulse?** It does, so five quick taps buy about six seconds of light, and not thirty. It could be refused for free, or add to the spark.
-- **Should an eel that isn't empty recharge?** It doesn't, however long it waits. It could regain a pulse every few seconds.
-
 ## How to play
 
-- **Tickle the eel** by tapping it, or with the button or the T key. It sparks for six seconds.
+- **Tickle the eel** by tapping it, or with the button or the T key. It sparks for six seconds, and each tickle during a spark adds six more.
 - **Drag its head or tail** to bend it, or its middle to carry it. Or switch on Swim, and watch the bulbs tumble in its wake.
 - **Drag bulbs, spoons and marbles.** Turn a bulb by a whisker, and a spoon by the tip of its handle.
 - **Look closer.** The meter gives the voltage at each whisker. Current shows the paths through the water, and Voltage shows lines of equal voltage, five volts apart.
 - **Try the six party tricks.** Each is a small puzzle about one of the rules. The browser remembers which are done, and whether the sound is off.
+- **Come back later.** Every tank stays as it was left, and Start over can be undone.
 
 The ? button lists the keys. On a phone the tank stands upright.
 
@@ -32,7 +23,7 @@ The ? button lists the keys. On a phone the tank stands upright.
 
 The proofs are about calls that return, and don't rule out a panic. None says what's painted. Only the ends of the streams are left to a check at run time.
 
-**Each tickle spends exactly one pulse, and an empty eel must rest.** It stores five. After the last spark it naps for five seconds, and wakes up full.
+**Each tickle spends exactly one pulse and adds exactly six seconds, and an empty eel must rest.** It stores five, so a spark can reach thirty seconds. Every tickle gets its own giggle and squirm. After the last spark the eel naps for five seconds, and wakes up full. One that isn't empty doesn't recharge.
 - Proved: a tickle succeeds just when there's a pulse, and takes one. A refused tickle changes nothing. Waiting never costs a pulse or starts a spark, and pulses come back only after the whole nap, at any frame rate. Moving things, starting over or changing tricks doesn't refill the eel. The page has one way to tickle, which tickles once.
 - Only tested: that one tap, click or key press makes one tickle, and that a drag or a right click makes none. That a tap on a toy beside the eel makes none, and that the page's clock runs at the right speed.
 
@@ -57,17 +48,22 @@ The proofs are about calls that return, and don't rule out a panic. None says wh
 - Proved: a bulb is happy just when the spark is at full strength, and its glow is 60% or more for a sun, or 10% or less for a moon. The second counts up in each frame that ends with every wish granted, and starts again at any other. A trick is won just when it's complete, and stays won. A tank with no wishes can't be won. Neither dragging nor the passing of time moves a bulb or an eel that's tied down.
 - Only tested: that each trick can be won by dragging and in the steps that the keys take, that none is won by a tickle alone, and that a win earns its star. That a trick's toys can't be taken out, and that a bulb which swivels stays in its place.
 
+**Every tank is kept.** Free play and each unfinished trick stay as they were left, through a change of tricks and through a reload. What floats or swims may come back as it was at the last touch. A reload opens the trick that was open, with Swim off. A trick's count starts again on return, and one that was just won starts afresh, with its star. So does a saved tank that can't be read, or that breaks the tank's rules. If the browser won't save, play goes on.
+
+**Open tabs play apart, and a reload takes what was saved last.** A tab that nobody touches overwrites no other's work.
+
+**Start over can be undone.** It resets only the open tank, and pressing it twice running doesn't lose that tank. The offer ends when it's used, or when the child moves, turns, adds or takes out something, changes tricks or reloads. A tickle doesn't end it.
+
 **With the sound off, nothing plays.**
 - Proved: no tone is sent to the speaker while it's off. This relies on Stet's experimental model of a page.
 - Only tested: that turning it off, here or in another tab, stops a tune that has begun. Which notes play for a tickle, an empty eel, a flaring bulb and a win. site/test/hear.py records a giggle from the built page, and checks its pitches, loudness and length, and that the switch cuts it off. Nobody has judged the sounds by ear.
 
-**With reduced motion, the decoration holds still, and there's no confetti.** The eel still squirms and swims, and its wake still ripples and moves the bulbs. This is only tested.
+**With reduced motion, the decoration holds still, and there's no squirm, ripple or confetti.** So a tickle lights the bulbs steadily. The eel still looks pleased and giggles, it can be dragged and can swim, and the bulbs still drift and bob in its wake. This is only tested.
 
 The bending of the eel, its wake and the bulbs' drift are only tested. So is that a swimming eel gets out of corners, and that squeezed toys settle.
 
 ## Choices where the brief is silent
 
-- A tickle during a spark starts the spark afresh.
 - A press gets what it lands on, or else the nearest thing. A floating bulb catches a near miss too, even over something else.
 - The eel's skin insulates, so its curves steer the current. Spoons lie flat, and carry current under it.
 - Bulbs draw no current, so they don't dim each other. A whisker that's over glass or skin reads a blend of the water around it, and so does one in water that they wall in.
