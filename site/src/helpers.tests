@@ -58,3 +58,8 @@ pub fn is_head_at(tab: BrowserTab, x: Int, y: Int) -> Bool {
 pub fn glow_of(tab: BrowserTab, color: Str) -> Int {
   tab.texts("{color} bulb").join("").replace("%", "").to_int() else panic("no glow is shown")
 }
+
+pub fn reload(tab: BrowserTab) {
+  tab.reload()
+  tab.set_frame_rate(10)
+}
