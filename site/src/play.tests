@@ -1,5 +1,6 @@
-import test_tabs { css, wait }
+import test_tabs { BrowserTab, css, wait }
 import ./helpers { open_page, reload, status }
+import ./rules/tricks { Trick }
 
 with test_tabs
 
@@ -21,4 +22,46 @@ test "a reload keeps the pulses and ends the spark, and an empty eel then takes 
     and tab.has_text(css(".stage"), "I need a rest!")
   wait(1s)
   expect status(tab) == "5 pulses left."
+}
+
+type Pulses = Int where 0 <= it <= 5
+type Step = tickle | rest | reload | start_over | open(Trick)
+
+// The eel as a child would count it. Its times are in milliseconds.
+data Count { pulses: Int = 5, spark: Int = 0, napped: Int = 0 }
+
+fn take_step(tab: BrowserTab, edit count: Count, step: Step) {
+  match step {
+    :tickle => {
+      tab.press("t")
+      if count.pulses > 0 { count = Count { pulses: count.pulses - 1, spark: 6000 } }
+    }
+    :rest => {
+      wait(2800ms)
+      if count.pulses == 0 { count.napped += max(0, 2800 - count.spark) }
+      count.spark = max(0, count.spark - 2800)
+      if count.napped >= 5000 { count = Count {} }
+    }
+    :reload => {
+      reload(tab)
+      count = Count { pulses: count.pulses }
+    }
+    :start_over => tab.click("Start over")
+    :open(trick) => tab.click(trick.title)
+  }
+
+  expect tab.count(css(".pulses .stored")) == count.pulses
+  expect status(tab).lower_ascii().contains("spark") == (count.spark > 0)
+}
+
+test "whatever is done in a lone tab, only a tickle takes a pulse, and only a nap gives any" (
+  spent: Pulses,
+  steps: [Step; 6],
+) {
+  set_time_limit(300s)
+  tab = open_page()
+  var count = Count {}
+  for _ in 0..spent { take_step(tab, edit count, :tickle) }
+  for step in steps { take_step(tab, edit count, step) }
+  take_step(tab, edit count, :reload)
 }
