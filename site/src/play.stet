@@ -10,6 +10,7 @@ import ./rules/plane { Point, wrapped }
 import ./rules/tank { Tank }
 import ./rules/toy { Kind, ToyId }
 import ./rules/tricks { Trick }
+import ./saves
 import ./sound
 import ./speech
 
@@ -19,7 +20,7 @@ const longest_frame = 100
 const first_bulb = ToyId { kind: :bulb, number: 0 }
 
 pub var trick = Trick.party
-pub var tank = Tank(Trick.party.layout())
+pub var tank = Tank(Trick.party.layout(), pulses: saves.pulses())
 pub var attempt = Attempt()
 
 // When the trick was won, on the tank's clock.
@@ -56,6 +57,8 @@ pub fn tickle() {
     speech.say("I need a rest!")
     sound.snore()
   }
+
+  saves.save_game(@tank.battery.pulses, overwrites_others: true)
 }
 
 pub fn look_through(lens: Lens) { @lens = lens }
@@ -160,7 +163,11 @@ pub fn let_go(is_tap: Bool) {
 }
 
 fn advance(time: Size) {
+  pulses = @tank.battery.pulses
   @tank.advance(time)
+
+  // A nap ends even in a tab that nobody touches.
+  if @tank.battery.pulses != pulses { saves.save_game(@tank.battery.pulses) }
   glows = @tank.layout.all(:bulb).map(bulb => (bulb.number, @tank.reading(bulb).glow()))
   sound.chime(@flares.watch(glows))
   @attempt.watch(@tank, time)
@@ -172,6 +179,8 @@ fn advance(time: Size) {
 }
 
 task keep_time {
+  // An eel that was left empty doesn't ask for a tickle.
+  if @tank.battery.pulses == 0 { speech.hush() }
   var last_frame = (await Window.next_frame()).to_int_clamped()
   loop {
     now = (await Window.next_frame()).to_int_clamped()

@@ -1,3 +1,4 @@
+import random
 import test_tabs { BrowserTab, css, wait }
 import ./helpers { open_page, reload, status }
 import ./rules/tricks { Trick }
@@ -24,7 +25,6 @@ test "a reload keeps the pulses and ends the spark, and an empty eel then takes 
   expect status(tab) == "5 pulses left."
 }
 
-type Pulses = Int where 0 <= it <= 5
 type Step = tickle | rest | reload | start_over | open(Trick)
 
 // The eel as a child would count it. Its times are in milliseconds.
@@ -54,14 +54,29 @@ fn take_step(tab: BrowserTab, edit count: Count, step: Step) {
   expect status(tab).lower_ascii().contains("spark") == (count.spark > 0)
 }
 
-test "whatever is done in a lone tab, only a tickle takes a pulse, and only a nap gives any" (
-  spent: Pulses,
-  steps: [Step; 6],
-) {
+// A page is too slow for hundreds of generated runs, so this draws one for each number of pulses.
+test "whatever is done in a lone tab, only a tickle takes a pulse, and only a nap gives any" {
   set_time_limit(300s)
+  spent = each(0..=5)
+  tab = open_page()
+  var count = Count {}, dice = random.new(u64(spent))
+  for _ in 0..spent { take_step(tab, edit count, :tickle) }
+  for _ in 0..2 {
+    next = Trick.all[dice.below(Trick.all.size)]
+    var steps: List<Step> = [:tickle, :rest, :rest, :reload, :start_over, :open(next)]
+    dice.shuffle(edit steps)
+    for step in steps { take_step(tab, edit count, step) }
+  }
+
+  take_step(tab, edit count, :reload)
+}
+
+test "a nap that was finished isn't taken again after a reload, but half of one is" {
+  set_time_limit(120s)
   tab = open_page()
   var count = Count {}
-  for _ in 0..spent { take_step(tab, edit count, :tickle) }
+  for _ in 0..5 { take_step(tab, edit count, :tickle) }
+  steps: List<Step> = [:reload, :rest, :reload, :rest, :rest, :reload]
   for step in steps { take_step(tab, edit count, step) }
-  take_step(tab, edit count, :reload)
+  expect status(tab) == "5 pulses left."
 }

@@ -8,24 +8,26 @@ pub const fade_length = 800
 pub const nap_length = 5000
 
 pub type Percent = Int where 0 <= it <= 100
+pub type Pulses = Int where 0 <= it <= capacity
 pub type Mood = ready | sparking | napping
 
 pub type Battery {
-  pub readonly pulses: Int,
+  pub readonly pulses: Pulses,
   pub readonly spark_left: Int,
   pub readonly nap_left: Int,
 }
-  claim 0 <= @pulses <= capacity
   claim 0 <= @spark_left <= spark_length and 0 <= @nap_left <= nap_length
   // An eel has a nap ahead of it just when it's empty, so it can't stay empty for good.
   claim (@pulses == 0) == (@nap_left > 0)
   // Sparking isn't resting, so none of the nap passes until the last spark is over.
   claim if @pulses == 0 and @spark_left > 0 { @nap_left == nap_length }
 
-pub fn Battery.new() -> Battery {
-  claim result.pulses == capacity and result.spark_left == 0
+// An eel that starts out empty has its whole nap ahead of it.
+pub fn Battery.new(pulses: Pulses = capacity) -> Battery {
+  claim result.pulses == pulses and result.spark_left == 0
+  claim if pulses == 0 { result.nap_left == 5000 }
 
-  Battery { pulses: capacity, spark_left: 0, nap_left: 0 }
+  Battery { pulses, spark_left: 0, nap_left: if pulses == 0 { nap_length } else { 0 } }
 }
 
 // Returns false if the eel is empty. A tickle during a spark starts that spark afresh.

@@ -1,5 +1,5 @@
 // The whole tank: what's in it, the eel's battery, and the field that they make.
-import ./battery { Battery, Percent, spark_length }
+import ./battery { Battery, Percent, Pulses, capacity, spark_length }
 import ./eel { Eel }
 import ./field { Field, Microvolts }
 import ./glow { Decivolts, Reading }
@@ -35,11 +35,13 @@ pub type Tank {
     @field.circuit == circuit_of(squirming(@layout.eel, @battery, @seconds), @layout.toys)
   }
 
-pub fn Tank.new(take layout: Layout) -> Tank {
+pub fn Tank.new(take layout: Layout, pulses: Pulses = capacity) -> Tank {
+  claim result.battery == Battery(pulses: pulses)
+
   Tank {
     layout,
     wake: Wake(layout.eel),
-    battery: Battery(),
+    battery: Battery(pulses: pulses),
     field: Field.still(tank_grid),
     seconds: 0.0,
   }
