@@ -4,6 +4,7 @@ import ./party
 import ./plane { point }
 import ./streams
 import ./toy { Kind }
+import ./tricks { Trick }
 
 fn glow_of(bulb: Toy, eel: Eel = straight(), toys: List<Toy> = []) -> Int {
   sparking(toys: toys, eel: eel).reading(bulb).glow()
@@ -193,6 +194,24 @@ test "an eel whose head is left in a corner swims out of it" {
   tank.is_swimming = true
   tank.advance(5000)
   expect tank.eel().head().distance_to(point(960.0, 600.0)) > 150.0
+}
+
+// The furthest that any part of the eel moves in the next frame.
+fn jump_in_frame(edit tank: Tank, frame: Size) -> F64 {
+  before = tank.eel()
+  tank.advance(frame)
+  after = tank.eel()
+  List.filled_by(27, i => after.joints[i].distance_to(before.joints[i])).max() else 0.0
+}
+
+test "an eel whose head is held by the wall lies still" {
+  set_time_limit(120s)
+  frame = each(8, 16, 20)
+  place = each(point(220.0, 500.0), point(200.0, 520.0), point(260.0, 520.0))
+  var tank = Tank(Trick.finale.layout())
+  hold(edit tank, point(490.0, 530.0), place)
+  for _ in 0..2000 / frame { tank.advance(frame) }
+  for _ in 0..8000 / frame { expect jump_in_frame(edit tank, frame) < 1.0 }
 }
 
 type Step = tickle | swim | add(Kind) | drag(from: u8, x: u8, y: u8) | wait
