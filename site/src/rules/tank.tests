@@ -214,6 +214,30 @@ test "an eel whose head is held by the wall lies still" {
   for _ in 0..8000 / frame { expect jump_in_frame(edit tank, frame) < 1.0 }
 }
 
+type Joint = Int where 0 <= it <= 26
+type FrameLength = Int where 4 <= it <= 100
+
+test "wherever it's held, and at any frame rate, the eel lies still within two seconds" (
+  middle: Joint,
+  places: [(u8, u8); 4],
+  frames: [FrameLength; 2],
+  is_swimming: Bool,
+) {
+  set_time_limit(120s)
+  var tank = Tank(Layout { eel: Trick.finale.layout().eel })
+  tank.is_swimming = is_swimming
+  for i, joint in [0, 26, middle, 0] {
+    // The hand may go beyond the walls.
+    hand = point(F64(places[i].0) * 4.2 - 50.0, F64(places[i].1) * 2.8 - 50.0)
+    tank.grip = Grip { part: :joint(joint), hand, offset: Point {} }
+    for _ in 0..2000 / (frames[0] + frames[1]) {
+      for frame in frames { tank.advance(frame) }
+    }
+
+    for frame in frames { expect jump_in_frame(edit tank, frame) < 1.0 }
+  }
+}
+
 type Step = tickle | swim | add(Kind) | drag(from: u8, x: u8, y: u8) | wait
 
 fn take_step(edit tank: Tank, step: Step) {
