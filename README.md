@@ -60,18 +60,18 @@ The proofs are about calls that return, and don't rule out a panic. None says wh
 
 **With reduced motion, the decoration holds still, and there's no squirm, ripple or confetti.** So a tickle lights the bulbs steadily. The eel still looks pleased and giggles, it can be dragged and can swim, and the bulbs still drift and bob in its wake. This is only tested.
 
-The bending of the eel, its wake and the bulbs' drift are only tested. So is that a swimming eel gets out of corners, and that squeezed toys settle.
+The bending of the eel, its wake and the bulbs' drift are only tested. So is that a held eel lies still within two seconds, that a swimming eel gets out of corners, and that squeezed toys settle.
 
 ## Choices where the brief is silent
 
 - A press gets what it lands on, or else the nearest thing. A floating bulb catches a near miss too, even over something else.
+- If a wall keeps the eel from the hand, it stops trying after 0.8 seconds, until the hand moves more than five units.
 - The eel's skin insulates, so its curves steer the current. Spoons lie flat, and carry current under it.
 - Bulbs draw no current, so they don't dim each other. A whisker that's over glass or skin reads a blend of the water around it, and so does one in water that they wall in.
 - Time stands still while the tab is hidden, so a spark or a nap waits.
 
 ## Known flaws
 
-- Now and then an eel that's curled against a wall writhes for as long as its end is held.
 - On the smallest phones, such as 568 by 320, the whole tank doesn't fit on the screen.
 
 ## The code

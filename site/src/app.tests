@@ -40,6 +40,17 @@ test "a tap on the eel tickles it, but a drag only bends it" {
   expect status(tab) == "Sparking! 4 pulses left."
 }
 
+test "even at one frame a second, a held eel has caught up with the hand in two" {
+  set_time_limit(120s)
+  tab = open_page()
+  tab.set_frame_rate(1)
+  point_at(tab, 660, 290)
+  tab.pointer_down()
+  point_at(tab, 100, 100)
+  wait(2s)
+  expect is_head_at(tab, 100, 100)
+}
+
 test "a tap on a marble that lies beside the tail picks it, and spends nothing" {
   set_time_limit(120s)
   tab = open_page()

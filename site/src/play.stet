@@ -184,6 +184,9 @@ task keep_time {
   var last_frame = (await Window.next_frame()).to_int_clamped()
   loop {
     now = (await Window.next_frame()).to_int_clamped()
+
+    // Time runs slow on a very slow screen, but a held eel mustn't take longer to settle there.
+    if now - last_frame > 2 * longest_frame { @tank.catch_up() }
     advance((now - last_frame).clamp(0, longest_frame))
     last_frame = now
   }

@@ -10,6 +10,9 @@ pub const tail_joint = joint_count - 1
 // In radians, at any one joint.
 pub const sharpest_bend = 0.36
 
+// A joint that's this near to where it's pulled has arrived.
+pub const near_enough = 0.01
+
 const pole_radius = 21.0
 const wall_margin = 22.0
 
@@ -75,7 +78,7 @@ pub fn Eel.push_on(self, center: Point, radius: F64) -> Point {
 // put until the body is taut, so the eel bows like a rubber rod.
 pub fn Eel.pull(edit self, held: Int, target: Point, reach: F64) {
   step = (target.inside_tank(wall_margin) - @joints[held]).limited_to(reach)
-  if step.length() < 0.01 { return }
+  if step.length() < near_enough { return }
   place = @joints[held] + step
   if held == 0 or held == tail_joint { @bow(held, place) } else { @drag_middle(held, place) }
   @slide_into_tank()

@@ -1,6 +1,6 @@
 // Taking hold of things in the tank, and moving them.
 import math { pi }
-import ./eel { Eel, tail_joint }
+import ./eel { Eel, near_enough, tail_joint }
 import ./layout { Layout }
 import ./plane { Point, wrapped }
 import ./toy { Toy, ToyId }
@@ -15,6 +15,13 @@ const tip_radius = 6.0
 // The eel is rubbery and a little heavy, so it follows a hand at this many units a second.
 const eel_speed = 1500.0
 
+// In this many milliseconds the eel can cross the whole tank. If it hasn't reached the hand by
+// then, a wall is in the way, and more pulling would only make it writhe.
+pub const longest_strain = 800
+
+// A hand that stays within this many units of one spot is still, since a finger trembles.
+const tremor = 5.0
+
 // A toy is carried by its middle, and turned by an end. `is_first` says which of `Toy.ends`.
 pub type Part = joint(Int) | middle(ToyId) | end(ToyId, is_first: Bool)
 
@@ -26,7 +33,8 @@ pub fn Part.toy(self) -> ToyId? {
 }
 
 // `offset` is from the hand to the part, so that nothing jumps as it's picked up.
-pub data Grip { part: Part, hand: Point, offset: Point }
+// `strain` is how long the eel has fallen short of the hand, since the hand came to `spot`.
+pub data Grip { part: Part, hand: Point, offset: Point, spot: Point = Point {}, strain: Int = 0 }
 
 // Takes hold of what's at a point. A finger is blunt, so if it misses, it gets what's nearby.
 pub fn grab(layout: Layout, at: Point, is_finger: Bool = false) -> Grip? {
@@ -88,11 +96,20 @@ fn gap_to_eel(eel: Eel, at: Point) -> F64 {
   min(eel.gap_to(at), min(eel.head().distance_to(at) - 28.0, eel.tail().distance_to(at) - 16.0))
 }
 
-// Brings what's held to the hand.
-pub fn Grip.pull(self, edit layout: Layout, seconds: F64) {
+// Brings what's held toward the hand, for this many milliseconds.
+pub fn Grip.pull(edit self, edit layout: Layout, time: Size) {
   target = @hand + @offset
   match @part {
-    :joint(joint) => layout.pull_eel(joint, target, eel_speed * seconds)
+    :joint(joint) => {
+      if @hand.distance_to(@spot) > tremor {
+        @spot = @hand
+        @strain = 0
+      }
+
+      if @strain >= longest_strain { return }
+      layout.pull_eel(joint, target, eel_speed * F64(time) / 1000.0)
+      if layout.eel.joints[joint].distance_to(target) >= near_enough { @strain += time }
+    }
     :middle(id) => layout.move(id, target)
     :end(id, is_first) => {
       toy = layout.find(id) else return

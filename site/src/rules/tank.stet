@@ -3,7 +3,7 @@ import ./battery { Battery, Percent, Pulses, capacity, spark_length }
 import ./eel { Eel }
 import ./field { Field, Microvolts }
 import ./glow { Decivolts, Reading }
-import ./hand { Grip }
+import ./hand { Grip, longest_strain }
 import ./jostle
 import ./layout { Layout, circuit_of, is_under_marble, is_under_spoon, tank_grid }
 import ./material { conductance }
@@ -80,20 +80,28 @@ pub fn Tank.tickle(edit self) -> ignorable Bool {
   true
 }
 
+// Brings what's held as near to the hand as it will come, at once.
+pub fn Tank.catch_up(edit self) {
+  claim @battery == old @battery
+  claim @layout.keeps_ties_of(old @layout)
+
+  if @grip is none { return }
+  for _ in 0..longest_strain / longest_step {
+    invariant @layout.keeps_ties_of(old @layout)
+
+    if edit @grip is some(grip) { grip.pull(edit @layout, longest_step) }
+  }
+
+  update(edit @field, @layout, @battery, @seconds)
+}
+
 // What was held catches up with the hand first, so a quick flick isn't lost between two frames.
 pub fn Tank.let_go(edit self) -> Grip? {
   claim @battery == old @battery
   claim @layout.keeps_ties_of(old @layout)
 
-  grip = try @grip.take()
-  for _ in 0..40 {
-    invariant @layout.keeps_ties_of(old @layout)
-
-    grip.pull(edit @layout, F64(longest_step) / 1000.0)
-  }
-
-  update(edit @field, @layout, @battery, @seconds)
-  grip
+  @catch_up()
+  @grip.take()
 }
 
 // Moves everything on by this many milliseconds.
@@ -110,7 +118,7 @@ pub fn Tank.advance(edit self, time: Size) {
     seconds = F64(step) / 1000.0
     @battery.wait(step)
     @seconds += seconds
-    if @grip is some(grip) { grip.pull(edit @layout, seconds) }
+    if edit @grip is some(grip) { grip.pull(edit @layout, step) }
     if @is_swimming and is_free_to_swim(@layout, @battery, @grip) {
       swim(edit @layout.eel, @seconds, seconds)
     }

@@ -214,6 +214,33 @@ test "an eel whose head is held by the wall lies still" {
   for _ in 0..8000 / frame { expect jump_in_frame(edit tank, frame) < 1.0 }
 }
 
+test "an eel that a wall holds back ignores a tremble and the letting go, but follows a real move" {
+  var tank = Tank(Trick.finale.layout())
+  hold(edit tank, point(490.0, 530.0), point(220.0, 500.0))
+  for _ in 0..125 { tank.advance(16) }
+  for frame in 0..50 {
+    if edit tank.grip is some(grip) { grip.hand = point(219.0 + F64(frame % 3), 500.0) }
+    expect jump_in_frame(edit tank, 16) == 0.0
+  }
+
+  var released = copy tank
+  _ = released.let_go()
+  expect released.eel() == tank.eel()
+
+  if edit tank.grip is some(grip) { grip.hand = point(400.0, 300.0) }
+  tank.advance(500)
+  expect tank.eel().head().distance_to(point(400.0, 300.0)) < 0.1
+}
+
+test "in open water the eel follows the smallest move, however long it has been held" {
+  var tank = Tank(Layout { eel: straight() })
+  hold(edit tank, straight().head(), point(600.0, 200.0))
+  tank.advance(5000)
+  if edit tank.grip is some(grip) { grip.hand = point(601.0, 200.0) }
+  tank.advance(16)
+  expect tank.eel().head().distance_to(point(601.0, 200.0)) < 0.1
+}
+
 type Joint = Int where 0 <= it <= 26
 type FrameLength = Int where 4 <= it <= 100
 
