@@ -1,5 +1,6 @@
-import test_tabs { css, role, wait }
+import test_tabs { BoundingBox, BrowserTab, css, role, wait }
 import ./helpers { drag, is_head_at, open_page, open_phone_page, pixel, point_at, status }
+import ./rules/tricks { Trick }
 
 with test_tabs
 
@@ -172,6 +173,34 @@ test "on a phone the tank stands upright, and the pointer and the arrows still g
   for _ in 0..8 { tab.press("down") }
   wait(200ms)
   expect is_head_at(tab, 580, 330)
+}
+
+fn is_within(box: BoundingBox, width: Int, height: Int) -> Bool {
+  0.0 <= box.x <= F64(width) - box.width and 0.0 <= box.y <= F64(height) - box.height
+}
+
+// The whole tank shows beside the pulses and Tickle, and is big enough to play in.
+fn expect_to_fit(tab: BrowserTab, width: Int, height: Int) {
+  (tank, bar) = (tab.bounding_box(css("canvas")), tab.bounding_box(css(".tickler")))
+  (pulses, button) = (tab.bounding_box(css(".pulses")), tab.bounding_box("Tickle"))
+  for box in [tab.bounding_box(css("h1")), tank, pulses, button] {
+    expect is_within(box, width, height)
+  }
+
+  expect not tank.overlaps(bar) and not pulses.overlaps(button)
+  expect not tab.overflows_horizontally(css("html, .tickler"))
+  expect max(tank.width, tank.height) > 320.0
+}
+
+test "on a small phone the whole tank, the pulses and Tickle show together, in every trick" {
+  set_time_limit(120s)
+  (width, height) = each((568, 320), (320, 568), (375, 553))
+  tab = open_phone_page()
+  tab.resize(width, height)
+  for trick in Trick.all {
+    tab.click(trick.title)
+    expect_to_fit(tab, width, height)
+  }
 }
 
 test "nothing that's pressed at random breaks the page" {
