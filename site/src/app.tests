@@ -1,5 +1,7 @@
-import test_tabs { BoundingBox, BrowserTab, css, role, wait }
-import ./helpers { drag, is_head_at, open_page, open_phone_page, pixel, point_at, status }
+import test_tabs { BrowserTab, css, role, wait }
+import ./helpers {
+  drag, is_head_at, open_page, open_phone_page, pixel, point_at, status, win_the_dam,
+}
 import ./rules/tricks { Trick }
 
 with test_tabs
@@ -175,16 +177,13 @@ test "on a phone the tank stands upright, and the pointer and the arrows still g
   expect is_head_at(tab, 580, 330)
 }
 
-fn is_within(box: BoundingBox, width: Int, height: Int) -> Bool {
-  0.0 <= box.x <= F64(width) - box.width and 0.0 <= box.y <= F64(height) - box.height
-}
-
 // The whole tank shows beside the pulses and Tickle, and is big enough to play in.
 fn expect_to_fit(tab: BrowserTab, width: Int, height: Int) {
   (tank, bar) = (tab.bounding_box(css("canvas")), tab.bounding_box(css(".tickler")))
   (pulses, button) = (tab.bounding_box(css(".pulses")), tab.bounding_box("Tickle"))
   for box in [tab.bounding_box(css("h1")), tank, pulses, button] {
-    expect is_within(box, width, height)
+    expect box.x >= 0.0 and box.x + box.width <= F64(width)
+    expect box.y >= 0.0 and box.y + box.height <= F64(height)
   }
 
   expect not tank.overlaps(bar) and not pulses.overlaps(button)
@@ -201,6 +200,34 @@ test "on a small phone the whole tank, the pulses and Tickle show together, in e
     tab.click(trick.title)
     expect_to_fit(tab, width, height)
   }
+}
+
+// The sizes include those on each side of the style sheet's limits. This trick's card is the
+// longest.
+test "they show together in every window from a small phone's up, before a win and after" {
+  set_time_limit(300s)
+  is_won = each(false, true)
+  tab = open_page()
+  tab.click("Marble dam")
+  if is_won { win_the_dam(tab) }
+  for width in [320, 375, 430, 568, 608, 609, 667, 768, 900, 992, 993, 1280, 1920] {
+    for height in [320, 375, 430, 512, 513, 568, 640, 720, 721, 800, 1000] {
+      if max(width, height) < 568 { continue }
+      tab.resize(width, height)
+      expect_to_fit(tab, width, height)
+    }
+  }
+}
+
+test "on a small phone, going on to the next trick brings the whole tank back into sight" {
+  set_time_limit(120s)
+  (width, height) = each((568, 320), (320, 568))
+  tab = open_page()
+  tab.click("Marble dam")
+  win_the_dam(tab)
+  tab.resize(width, height)
+  tab.click("Next: Finale")
+  expect_to_fit(tab, width, height)
 }
 
 test "nothing that's pressed at random breaks the page" {

@@ -1,4 +1,4 @@
-import test_tabs { BrowserTab, TestColor, css, open_blank_tab, open_tab, wait }
+import test_tabs { BrowserTab, TestColor, becomes_true, css, open_blank_tab, open_tab, wait }
 
 pub fn open_page() -> BrowserTab {
   tab = open_tab("/")
@@ -62,4 +62,11 @@ pub fn glow_of(tab: BrowserTab, color: Str) -> Int {
 pub fn reload(tab: BrowserTab) {
   tab.reload()
   tab.set_frame_rate(10)
+}
+
+pub fn win_the_dam(tab: BrowserTab) {
+  drag(tab, (640, 450), (570, 25))
+  drag(tab, (560, 470), (570, 85))
+  tab.click("Tickle")
+  expect becomes_true(3s, () => tab.is_visible("You did it!"))
 }

@@ -1,5 +1,5 @@
-import test_tabs { BrowserTab, becomes_true, wait }
-import ./helpers { drag, open_page }
+import test_tabs { wait }
+import ./helpers { open_page, win_the_dam }
 import ./rules/toy { Kind }
 
 type Listener {}
@@ -24,13 +24,6 @@ fn Ear.tones(edit self) -> List<Tone> {
 }
 
 fn Ear.notes(edit self) -> List<Int> { @tones().map(tone => tone.note) }
-
-fn win_the_dam(tab: BrowserTab) {
-  drag(tab, (640, 450), (570, 25))
-  drag(tab, (560, 470), (570, 85))
-  tab.click("Tickle")
-  expect becomes_true(3s, () => tab.is_visible("You did it!"))
-}
 
 test "the page is silent until a tickle, and an empty eel snores in place of a giggle" {
   set_time_limit(120s)
