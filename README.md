@@ -17,7 +17,7 @@ Bend an electric eel through a tank of drifting bulbs, which glow according to h
 - **Try the six party tricks.** Each is a small puzzle about one of the rules. The browser remembers which are done, and whether the sound is off.
 - **Come back later.** Every tank stays as it was left, and Start over can be undone.
 
-The ? button lists the keys. On a phone the tank stands upright.
+The ? button lists the keys. On a phone the tank stands upright. The whole tank, the pulses and Tickle show together in any window from 568 by 320 up, either way round, so on a small phone the trick's card is under the tank.
 
 ## The rules that it keeps
 
@@ -69,10 +69,6 @@ The bending of the eel, its wake and the bulbs' drift are only tested. So is tha
 - The eel's skin insulates, so its curves steer the current. Spoons lie flat, and carry current under it.
 - Bulbs draw no current, so they don't dim each other. A whisker that's over glass or skin reads a blend of the water around it, and so does one in water that they wall in.
 - Time stands still while the tab is hidden, so a spark or a nap waits.
-
-## Known flaws
-
-- On the smallest phones, such as 568 by 320, the whole tank doesn't fit on the screen.
 
 ## The code
 

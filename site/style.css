@@ -275,10 +275,13 @@ dialog.help { width: min(50rem, 100vw - 2rem); max-width: none; background: var(
 .help b:first-child { color: white; }
 
 /* A window that's too narrow for two columns stacks everything, and keeps Tickle in reach. */
-@media (max-width: 62rem) and (orientation: portrait), (max-width: 38rem) {
-  .page { padding: 0 0.6rem; }
+@media (max-width: 62rem) and (orientation: portrait),
+  (max-width: 42rem) and (min-height: 32.01rem) {
+  /* The tank has the height that the header, the card and the Tickle bar leave. */
+  .page { --tank-height: calc(100svh - 18.5rem); padding: 0 0.6rem; }
+  .stage { align-self: center; width: min(100%, var(--tank-height) * 1.6); }
   .page > header { justify-content: space-between; gap: 0.3rem; padding: 0.5rem 0; }
-  h1 { font-size: 1.2rem; }
+  h1 { flex: 1; font-size: 1.2rem; }
   .tricks { order: 1; flex-basis: 100%; }
 
   .room { display: flex; flex-direction: column; align-items: stretch; gap: 0.55rem; }
@@ -324,22 +327,45 @@ dialog.help { width: min(50rem, 100vw - 2rem); max-width: none; background: var(
 
 /* On a phone the tank stands upright. */
 @media (max-width: 38rem) and (orientation: portrait) {
-
-  .stage {
-    align-self: center;
-    width: clamp(16rem, (100svh - 18.5rem) * 5 / 8, 100%);
-    padding: 5px;
-  }
-
+  .stage { width: min(100%, var(--tank-height) * 5 / 8); padding: 5px; }
   canvas { aspect-ratio: 5 / 8; }
 }
 
+/* On the narrowest, a card takes more lines, and the title and the eel's status mustn't. */
+@media (max-width: 23rem) {
+  .page { --tank-height: calc(100svh - 20.5rem); }
+  h1 { font-size: 1.05rem; }
+  .tickler { grid-template-columns: 1fr 7.5rem; }
+  .charge p { font-size: 0.72rem; }
+  button.tickle { padding-inline: 0; }
+}
+
+/* In a short window the card goes under the tank, which needs its room. */
+@media (max-height: 45rem) {
+  .page { --tank-height: calc(100svh - 11rem); }
+  .stage { order: -2; }
+}
+
 /* A phone on its side has little height to spare. */
-@media (max-height: 32rem) and (min-width: 38.01rem) {
+@media (max-height: 32rem) and (orientation: landscape) {
   .page { --side: 16rem; padding-inline: 0.6rem; }
-  .page > header { gap: 0.75rem; padding: 0.3rem 0; }
+  .page > header { flex-wrap: nowrap; gap: 0.75rem; padding: 0.3rem 0; }
   h1 { font-size: 1rem; }
   [role="tab"] { padding: 0 0.5rem; font-size: 0.8rem; }
   .wishes { font-size: 0.72rem; }
   .stage { justify-self: center; width: min(100%, (100svh - 4.2rem) * 1.6); }
+}
+
+/* A small one has room beside the tank for just the pulses and Tickle. */
+@media (max-width: 38rem) and (max-height: 32rem) and (orientation: landscape) {
+  .page { --side: 8.5rem; }
+  .room { gap: 0.55rem; }
+  .play, aside { display: contents; }
+  .tickler { order: -2; align-self: stretch; align-content: center; padding: 0.6rem; }
+  .trick { order: -1; }
+  .trick, .tray, .meter { grid-column: 1 / -1; }
+  .pulses { gap: 0.15rem; }
+  .pulses svg { width: 1.3rem; height: 1.3rem; }
+  .charge p { min-height: 2lh; font-size: 0.8rem; }
+  button.tickle { padding-inline: 0; }
 }

@@ -177,7 +177,7 @@ test "on a phone the tank stands upright, and the pointer and the arrows still g
   expect is_head_at(tab, 580, 330)
 }
 
-// The whole tank shows beside the pulses and Tickle, and is big enough to play in.
+// The whole tank shows beside the pulses and Tickle.
 fn expect_to_fit(tab: BrowserTab, width: Int, height: Int) {
   (tank, bar) = (tab.bounding_box(css("canvas")), tab.bounding_box(css(".tickler")))
   (pulses, button) = (tab.bounding_box(css(".pulses")), tab.bounding_box("Tickle"))
@@ -188,7 +188,6 @@ fn expect_to_fit(tab: BrowserTab, width: Int, height: Int) {
 
   expect not tank.overlaps(bar) and not pulses.overlaps(button)
   expect not tab.overflows_horizontally(css("html, .tickler"))
-  expect max(tank.width, tank.height) > 320.0
 }
 
 test "on a small phone the whole tank, the pulses and Tickle show together, in every trick" {
@@ -199,7 +198,21 @@ test "on a small phone the whole tank, the pulses and Tickle show together, in e
   for trick in Trick.all {
     tab.click(trick.title)
     expect_to_fit(tab, width, height)
+
+    // It's still big enough to play in.
+    tank = tab.bounding_box(css("canvas"))
+    expect max(tank.width, tank.height) > 350.0
   }
+
+  // The bar's words change as the eel empties.
+  for _ in 0..5 {
+    tab.click("Tickle")
+    expect_to_fit(tab, width, height)
+  }
+
+  tab.reload()
+  expect status(tab) == "Empty. The eel must rest."
+  expect_to_fit(tab, width, height)
 }
 
 // The sizes include those on each side of the style sheet's limits. This trick's card is the
@@ -207,10 +220,12 @@ test "on a small phone the whole tank, the pulses and Tickle show together, in e
 test "they show together in every window from a small phone's up, before a win and after" {
   set_time_limit(300s)
   is_won = each(false, true)
-  tab = open_page()
+
+  // A touch screen has larger buttons.
+  tab = if each("mouse", "touch") == "mouse" { open_page() } else { open_phone_page() }
   tab.click("Marble dam")
   if is_won { win_the_dam(tab) }
-  for width in [320, 375, 430, 568, 608, 609, 667, 768, 900, 992, 993, 1280, 1920] {
+  for width in [320, 369, 375, 430, 568, 608, 609, 667, 673, 768, 900, 992, 993, 1280, 1920] {
     for height in [320, 375, 430, 512, 513, 568, 640, 720, 721, 800, 1000] {
       if max(width, height) < 568 { continue }
       tab.resize(width, height)
