@@ -6,9 +6,16 @@ import ./rules/tricks { Trick }
 
 with test_tabs
 
+// How much of the timer's track its bar fills.
+fn bar_share(tab: BrowserTab) -> F64 {
+  tab.bounding_box(css(".tickler .timer div")).width
+    / tab.bounding_box(css(".tickler .timer")).width
+}
+
 test "each tickle spends one pulse, and an empty eel has to rest before the next" {
   set_time_limit(120s)
   tab = open_page()
+  tab.click("Just lights")
   expect status(tab) == "5 pulses left."
   for left in ["4 pulses", "3 pulses", "2 pulses", "1 pulse"] {
     tab.click("Tickle")
@@ -18,16 +25,23 @@ test "each tickle spends one pulse, and an empty eel has to rest before the next
   expect tab.count(css(".pulses .stored")) == 1
   tab.click("Tickle")
   expect status(tab) == "Last spark! Then a nap."
-  wait(6500ms)
+
+  // A sixth adds nothing, and the bar runs down evenly through all thirty seconds.
+  tab.press("t")
+  for seconds in 0..30 by 5 {
+    expect status(tab) == "Last spark! Then a nap."
+    expect bar_share(tab) <= 1.0 and bar_share(tab).is_near(1.0 - F64(seconds) / 30.0, 0.01)
+    wait(5s)
+  }
+
+  wait(500ms)
   tab.press("enter")
   expect status(tab) == "Empty. The eel must rest." and tab.count(css(".pulses .stored")) == 0
   wait(4s)
   expect status(tab) == "Empty. The eel must rest."
 
   // Four and a half of the nap's five seconds have gone.
-  (bar, track) =
-    (tab.bounding_box(css(".tickler .timer div")), tab.bounding_box(css(".tickler .timer")))
-  expect (bar.width / track.width).is_near(0.9, 0.05)
+  expect bar_share(tab).is_near(0.9, 0.05)
   wait(1s)
   expect status(tab) == "5 pulses left." and tab.count(css(".pulses .stored")) == 5
 }

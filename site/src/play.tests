@@ -34,7 +34,9 @@ fn take_step(tab: BrowserTab, edit count: Count, step: Step) {
   match step {
     :tickle => {
       tab.press("t")
-      if count.pulses > 0 { count = Count { pulses: count.pulses - 1, spark: 6000 } }
+      if count.pulses > 0 {
+        count = Count { pulses: count.pulses - 1, spark: count.spark + 6000 }
+      }
     }
     :rest => {
       wait(2800ms)

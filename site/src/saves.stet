@@ -23,7 +23,9 @@ fn Drawer.put(edit self, take text: Text, overwrites_others: Bool) {
 
 var game_drawer = Drawer.open("eel-party-game")
 
-fn game() -> Game { json.try_decode<Game>(@game_drawer.text else "") else Game {} }
+fn game() -> Game {
+  json.try_decode<Game>(@game_drawer.text else "") else Game {}
+}
 
 pub fn pulses() -> Pulses { game().pulses }
 

@@ -1,4 +1,4 @@
-// The eel's store of pulses. A tickle spends one to make a spark, and an empty eel has to nap.
+// The eel's store of pulses. A tickle spends one on more spark, and an empty eel has to nap.
 
 pub const capacity = 5
 
@@ -14,9 +14,14 @@ pub type Mood = ready | sparking | napping
 pub type Battery {
   pub readonly pulses: Pulses,
   pub readonly spark_left: Int,
+  // What was left of the spark just after the latest tickle.
+  pub readonly spark_peak: Int,
   pub readonly nap_left: Int,
 }
-  claim 0 <= @spark_left <= spark_length and 0 <= @nap_left <= nap_length
+  claim 0 <= @spark_left <= @spark_peak and spark_length <= @spark_peak <= 30_000
+  claim 0 <= @nap_left <= nap_length
+  // There's never more spark than the missing pulses have paid for.
+  claim @spark_left <= (capacity - @pulses) * 6000
   // An eel has a nap ahead of it just when it's empty, so it can't stay empty for good.
   claim (@pulses == 0) == (@nap_left > 0)
   // Sparking isn't resting, so none of the nap passes until the last spark is over.
@@ -27,18 +32,24 @@ pub fn Battery.new(pulses: Pulses = capacity) -> Battery {
   claim result.pulses == pulses and result.spark_left == 0
   claim if pulses == 0 { result.nap_left == 5000 }
 
-  Battery { pulses, spark_left: 0, nap_left: if pulses == 0 { nap_length } else { 0 } }
+  nap_left = if pulses == 0 { nap_length } else { 0 }
+  Battery { pulses, spark_left: 0, spark_peak: spark_length, nap_left }
 }
 
-// Returns false if the eel is empty. A tickle during a spark starts that spark afresh.
+// Returns false if the eel is empty. A tickle during a spark adds to what's left of it.
 pub fn Battery.tickle(edit self) -> ignorable Bool {
   claim result == (old @pulses > 0)
-  claim if result { @pulses == old @pulses - 1 and @spark_left == spark_length }
+  claim if result {
+    @pulses == old @pulses - 1 and @spark_left == old @spark_left + 6000
+  }
+
+  claim if result { @since_tickle() == 0 }
   claim if not result { identical(self, old self) }
 
   if @pulses == 0 { return false }
   @pulses -= 1
-  @spark_left = spark_length
+  @spark_left += spark_length
+  @spark_peak = @spark_left
   if @pulses == 0 { @nap_left = nap_length }
   true
 }
@@ -71,6 +82,9 @@ pub fn Battery.strength(self) -> Percent {
 
   min(100, (@spark_left * 100).ceil_div(fade_length))
 }
+
+// This stops counting when the spark ends.
+pub fn Battery.since_tickle(self) -> Int { @spark_peak - @spark_left }
 
 pub fn Battery.mood(self) -> Mood {
   if @spark_left > 0 { :sparking } else if @pulses == 0 { :napping } else { :ready }

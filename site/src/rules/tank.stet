@@ -1,5 +1,5 @@
 // The whole tank: what's in it, the eel's battery, and the field that they make.
-import ./battery { Battery, Percent, Pulses, capacity, spark_length }
+import ./battery { Battery, Percent, Pulses, capacity }
 import ./eel { Eel }
 import ./field { Field, Microvolts }
 import ./glow { Decivolts, Reading }
@@ -72,6 +72,8 @@ pub fn Tank.tickle(edit self) -> ignorable Bool {
   claim if result {
     @battery.pulses == old @battery.pulses - 1 and @battery.strength() == 100
   }
+
+  claim if result { @battery.spark_left == old @battery.spark_left + 6000 }
 
   claim if not result { identical(self, old self) }
 
@@ -156,8 +158,7 @@ fn update(edit field: Field, layout: Layout, battery: Battery, clock: F64) {
 }
 
 fn giggle_of(battery: Battery) -> F64 {
-  since_tickle = spark_length - battery.spark_left
-  max(0.0, 1.0 - F64(since_tickle) / wriggle_length)
+  max(0.0, 1.0 - F64(battery.since_tickle()) / wriggle_length)
 }
 
 fn squirming(eel: Eel, battery: Battery, clock: F64) -> Eel {

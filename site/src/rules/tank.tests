@@ -134,6 +134,23 @@ test "a tickled eel squirms, which makes the bulbs flicker, and then lies as it 
   expect differences.size > 3 and tank.eel() == straight()
 }
 
+test "every tickle of a long spark gets its own giggle and squirm, which then end" {
+  var tank = Tank(Layout { eel: straight() })
+  for _ in 0..5 {
+    expect tank.giggle() == 0.0 and tank.eel() == straight()
+    tank.tickle()
+    expect tank.giggle() == 1.0
+    tank.advance(500)
+    expect tank.eel().joints.any(joint => (joint.y - 300.0).abs() > 5.0)
+    tank.advance(600)
+  }
+
+  for _ in 0..60 {
+    expect tank.giggle() == 0.0 and tank.eel() == straight()
+    tank.advance(500)
+  }
+}
+
 test "a bulb that's held stays in the hand, even over the eel" {
   var tank = Tank(Layout { eel: straight(), toys: [toy_at(:bulb, 480.0, 130.0)] })
   hold(edit tank, point(480.0, 130.0), point(480.0, 295.0))
@@ -181,7 +198,7 @@ test "a swimming eel gets all round the tank, and stops to nap" {
 
   expect quarters.size == 4
   for _ in 0..5 { tank.tickle() }
-  tank.advance(6100)
+  tank.advance(30_100)
   asleep = tank.eel()
   tank.advance(4000)
   expect tank.eel() == asleep

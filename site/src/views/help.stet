@@ -35,7 +35,7 @@ view Rules() {
     </li>
     <li>
       <b>"Each tickle spends one pulse. "</b>
-      "When all five are gone, the eel has to nap."
+      "It adds six seconds to the spark. When all five are gone, the eel has to nap."
     </li>
     <li>
       <b>"A bulb feels a difference. "</b>

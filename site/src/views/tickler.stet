@@ -1,7 +1,7 @@
 // The eel's stored pulses, and the button that spends one.
 import icons { Icon }
 import ../play
-import ../rules/battery { Battery, capacity, nap_length, spark_length }
+import ../rules/battery { Battery, capacity, nap_length }
 
 pub view Tickler() {
   live store = play.tank.battery
@@ -15,7 +15,7 @@ pub view Tickler() {
         }
       </div>
       <div class="timer {@store.mood().name}">
-        <div style.width="{timer_percent(@store)}%"></div>
+        <div style.width="{timer_percent(@store).round_to(1)}%"></div>
       </div>
       <p role="status">{describe(@store)}</p>
     </div>
@@ -33,12 +33,12 @@ pub view Tickler() {
   </section>
 }
 
-// The bar runs down with a spark, and fills up with a nap.
-fn timer_percent(store: Battery) -> Int {
+// Each tickle fills the bar, which runs down with the spark. It fills up again with a nap.
+fn timer_percent(store: Battery) -> F64 {
   match store.mood() {
-    :ready => 0
-    :sparking => store.spark_left * 100 / spark_length
-    :napping => 100 - store.nap_left * 100 / nap_length
+    :ready => 0.0
+    :sparking => F64(store.spark_left) * 100.0 / F64(store.spark_peak)
+    :napping => 100.0 - F64(store.nap_left) * 100.0 / nap_length
   }
 }
 

@@ -52,8 +52,8 @@ pub view TrickCard() {
   </section>
 }
 
-// The button that was pressed is about to go, so the focus moves to the one that's needed next. On a
-// small phone the card is under the tank, which may be out of sight.
+// The button that was pressed is about to go, so the focus moves to the one that's needed next. On
+// a small phone the card is under the tank, which may be out of sight.
 fn go_on() {
   play.begin(play.trick.next())
   Window.scroll("html", 0, 0)
