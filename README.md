@@ -58,7 +58,9 @@ The proofs are about calls that return, and don't rule out a panic. None says wh
 - Proved: no tone is sent to the speaker while it's off. This relies on Stet's experimental model of a page.
 - Only tested: that turning it off, here or in another tab, stops a tune that has begun. Which notes play for a tickle, an empty eel, a flaring bulb and a win. site/test/hear.py records a giggle from the built page, and checks its pitches, loudness and length, and that the switch cuts it off. Nobody has judged the sounds by ear.
 
-**With reduced motion, the decoration holds still, and there's no squirm, ripple or confetti.** So a tickle lights the bulbs steadily. The eel still looks pleased and giggles, it can be dragged and can swim, and the bulbs still drift and bob in its wake. This is only tested.
+**With reduced motion, the decoration holds still, and there's no squirm, ripple or confetti.** So a tickle lights the bulbs steadily. The eel still looks pleased and giggles, it can be dragged and can swim, and the bulbs still drift and bob in its wake.
+- Proved: a calm eel lies just as it was put, tickled or not, and the field is that of the eel as it lies.
+- Only tested: the rest, and that the browser's setting calms it.
 
 The bending of the eel, its wake and the bulbs' drift are only tested. So is that a held eel lies still within two seconds, that a swimming eel gets out of corners, and that squeezed toys settle.
 

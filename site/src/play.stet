@@ -163,6 +163,7 @@ pub fn let_go(is_tap: Bool) {
 }
 
 fn advance(time: Size) {
+  @tank.set_calm(Window.matches_media("(prefers-reduced-motion: reduce)"))
   pulses = @tank.battery.pulses
   @tank.advance(time)
 

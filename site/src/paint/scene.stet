@@ -30,12 +30,11 @@ pub data Look {
   metered: Toy?,
   won_at: F64?,
   speech: Text?,
-  // For someone who has asked for less motion, whatever is only decoration holds still.
-  is_calm: Bool,
 }
 
 pub fn Easel.draw(self, tank: Tank, look: Look) {
-  clock = if look.is_calm { 0.0 } else { tank.seconds }
+  // For someone who has asked for less motion, whatever is only decoration holds still.
+  clock = if tank.is_calm { 0.0 } else { tank.seconds }
   set_up(@pen, look.frame)
   water.draw(@pen, clock)
   if look.lens == :voltage { electricity.draw_voltage(@pen, tank, @wash) }
@@ -44,7 +43,7 @@ pub fn Easel.draw(self, tank: Tank, look: Look) {
   for spoon in tank.layout.all(:spoon) { toys.draw_spoon(@pen, spoon) }
   if look.lens == :current { electricity.draw_current(@pen, tank, clock) }
   for marble in tank.layout.all(:marble) { toys.draw_marble(@pen, marble) }
-  water.draw_ripples(@pen, tank.wake)
+  if not tank.is_calm { water.draw_ripples(@pen, tank.wake) }
   creature.draw(@pen, look.frame, tank, clock)
   if tank.layout.is_eel_tied { party_favors.draw_ribbons(@pen, tank.eel()) }
   for (bulb, glow) in bulbs {
@@ -54,7 +53,7 @@ pub fn Easel.draw(self, tank: Tank, look: Look) {
   }
 
   draw_labels(@pen, tank, look)
-  if look.won_at is some(time) and not look.is_calm {
+  if look.won_at is some(time) and not tank.is_calm {
     party_favors.draw_confetti(@pen, tank.seconds - time)
   }
 }

@@ -1,6 +1,6 @@
 // Each thing has to be painted where the rules have it, so these tests ask the rules where to look.
-import test_tabs { BrowserTab, TestColor, becomes_true, wait }
-import ../helpers { color_at, drag, glow_of, is_head_at, open_page, open_phone_page }
+import test_tabs { BrowserTab, TestColor, becomes_true, css, wait }
+import ../helpers { color_at, drag, glow_of, is_head_at, open_page, open_phone_page, point_at }
 import ../rules/plane { Point, toward }
 import ../rules/tank { Tank }
 import ../rules/tricks { Trick }
@@ -188,6 +188,7 @@ test "the white line of zero volts is painted where the voltage changes sign" {
 test "the eel is painted as it squirms, and then as it was" {
   set_time_limit(120s)
   tab = open_still_dam("Just lights")
+  tab.set_reduced_motion(false)
   tab.click("Tickle")
 
   // This row is just clear of the body while that lies straight.
@@ -195,6 +196,50 @@ test "the eel is painted as it squirms, and then as it was" {
   expect thickest(row_of(tab, 390, 570, 147)) == 255
   wait(1s)
   expect thickest(row_of(tab, 390, 570, 147)) < 255
+}
+
+test "with reduced motion a tickled eel looks pleased and lies still, and the bulbs light steadily" {
+  set_time_limit(120s)
+  is_reduced = each(true, false)
+  tab = open_page()
+  tab.set_reduced_motion(is_reduced)
+  tab.click("Lullaby")
+  tab.click("Just lights")
+  tab.click("Tickle")
+  wait(100ms)
+
+  // It laughs with its eyes shut, so there's no white in this one.
+  expect not is_solid(tab, point(698.0, 291.0), 255, 255, 255)
+  (glows, body) = (tab.texts(css(".lamp")), column_of(tab, 480, 270, 330))
+  var is_steady = true, is_still = true
+  for _ in 0..16 {
+    wait(300ms)
+    if tab.texts(css(".lamp")) != glows { is_steady = false }
+    if column_of(tab, 480, 270, 330) != body { is_still = false }
+  }
+
+  expect is_steady == is_reduced and is_still == is_reduced
+  expect is_solid(tab, point(698.0, 291.0), 255, 255, 255)
+}
+
+// Which of these points are covered by something solid.
+fn column_of(tab: BrowserTab, x: Int, from: Int, to: Int) -> List<Bool> {
+  List.filled_by((to - from) / 4, i => color_at(tab, x, from + 4 * i).a == 255)
+}
+
+test "a dragged eel leaves painted ripples, but not with reduced motion" {
+  set_time_limit(120s)
+  is_reduced = each(true, false)
+  tab = open_page()
+  tab.set_reduced_motion(is_reduced)
+  tab.click("Hug")
+  point_at(tab, 310, 300)
+  tab.pointer_down()
+  point_at(tab, 310, 100)
+  wait(300ms)
+
+  // The eel has left this row. The shimmer and the sand are fainter than a fresh ripple.
+  expect (thickest(row_of(tab, 60, 560, 250)) > 20) == not is_reduced
 }
 
 test "a bulb bobs in the eel's wake, and settles again" {

@@ -24,6 +24,8 @@ pub type Tank {
   pub readonly layout: Layout,
   pub grip: Grip? = none,
   pub is_swimming: Bool = false,
+  // For someone who has asked for less motion, a tickled eel doesn't squirm.
+  pub readonly is_calm: Bool = false,
   pub readonly wake: Wake,
   pub readonly battery: Battery,
   pub readonly field: Field,
@@ -32,7 +34,7 @@ pub type Tank {
   claim @field.circuit.grid == tank_grid
   // While the eel sparks, the field is that of the tank as it lies now, wriggle and all.
   claim if @battery.spark_left > 0 {
-    @field.circuit == circuit_of(squirming(@layout.eel, @battery, @seconds), @layout.toys)
+    @field.circuit == circuit_of(squirming(@layout.eel, @battery, @seconds, @is_calm), @layout.toys)
   }
 
 pub fn Tank.new(take layout: Layout, pulses: Pulses = capacity) -> Tank {
@@ -54,8 +56,8 @@ pub fn Tank.rearrange(edit self, take layout: Layout) {
   @layout = layout
   @grip = none
   @is_swimming = false
-  @wake = Wake(squirming(@layout.eel, @battery, @seconds))
-  update(edit @field, @layout, @battery, @seconds)
+  @wake = Wake(squirming(@layout.eel, @battery, @seconds, @is_calm))
+  update(edit @field, @layout, @battery, @seconds, @is_calm)
 }
 
 // Adds, moves or takes out things between two frames. The current is reshaped at once.
@@ -63,7 +65,15 @@ pub fn Tank.adjust(edit self, change: fn(edit Layout)) {
   claim @battery == old @battery
 
   change(edit @layout)
-  update(edit @field, @layout, @battery, @seconds)
+  update(edit @field, @layout, @battery, @seconds, @is_calm)
+}
+
+pub fn Tank.set_calm(edit self, is_calm: Bool) {
+  claim @battery == old @battery and @is_calm == is_calm
+
+  if is_calm == @is_calm { return }
+  @is_calm = is_calm
+  update(edit @field, @layout, @battery, @seconds, @is_calm)
 }
 
 // Returns false if the eel is empty.
@@ -78,7 +88,7 @@ pub fn Tank.tickle(edit self) -> ignorable Bool {
   claim if not result { identical(self, old self) }
 
   if not @battery.tickle() { return false }
-  update(edit @field, @layout, @battery, @seconds)
+  update(edit @field, @layout, @battery, @seconds, @is_calm)
   true
 }
 
@@ -94,7 +104,7 @@ pub fn Tank.catch_up(edit self) {
     if edit @grip is some(grip) { grip.pull(edit @layout, longest_step) }
   }
 
-  update(edit @field, @layout, @battery, @seconds)
+  update(edit @field, @layout, @battery, @seconds, @is_calm)
 }
 
 // What was held catches up with the hand first, so a quick flick isn't lost between two frames.
@@ -125,12 +135,12 @@ pub fn Tank.advance(edit self, time: Size) {
       swim(edit @layout.eel, @seconds, seconds)
     }
 
-    @wake.stir(squirming(@layout.eel, @battery, @seconds), seconds)
+    @wake.stir(squirming(@layout.eel, @battery, @seconds, @is_calm), seconds)
     move_toys(edit @layout, @grip, @wake, @seconds, seconds)
     left -= step
   }
 
-  update(edit @field, @layout, @battery, @seconds)
+  update(edit @field, @layout, @battery, @seconds, @is_calm)
 }
 
 // These helpers run while the field is behind, so they take the tank's parts and not the tank.
@@ -152,16 +162,17 @@ fn move_toys(edit layout: Layout, grip: Grip?, wake: Wake, clock: F64, seconds: 
 }
 
 // Nothing reads the field between sparks, so it isn't solved then.
-fn update(edit field: Field, layout: Layout, battery: Battery, clock: F64) {
+fn update(edit field: Field, layout: Layout, battery: Battery, clock: F64, is_calm: Bool) {
   if battery.spark_left == 0 { return }
-  field.follow(circuit_of(squirming(layout.eel, battery, clock), layout.toys))
+  field.follow(circuit_of(squirming(layout.eel, battery, clock, is_calm), layout.toys))
 }
 
 fn giggle_of(battery: Battery) -> F64 {
   max(0.0, 1.0 - F64(battery.since_tickle()) / wriggle_length)
 }
 
-fn squirming(eel: Eel, battery: Battery, clock: F64) -> Eel {
+fn squirming(eel: Eel, battery: Battery, clock: F64, is_calm: Bool) -> Eel {
+  if is_calm { return eel }
   giggle = giggle_of(battery)
   eel.wriggled(44.0 * giggle * (1.0 - giggle), clock * 20.0)
 }
@@ -172,8 +183,9 @@ pub fn Tank.giggle(self) -> F64 { giggle_of(@battery) }
 // The eel as it lies just now, with any wriggle.
 pub fn Tank.eel(self) -> Eel {
   claim if @battery.spark_left > 0 { @field.circuit == circuit_of(result, @layout.toys) }
+  claim if @is_calm { identical(result, @layout.eel) }
 
-  squirming(@layout.eel, @battery, @seconds)
+  squirming(@layout.eel, @battery, @seconds, @is_calm)
 }
 
 pub fn Tank.voltage_at(self, at: Point) -> Decivolts {

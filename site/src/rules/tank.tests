@@ -151,6 +151,31 @@ test "every tickle of a long spark gets its own giggle and squirm, which then en
   }
 }
 
+test "a calm eel giggles, but its tickle disturbs neither the field nor the bulbs" {
+  set_time_limit(120s)
+  var tank = Tank(each(Trick.lullaby, Trick.party).layout())
+  tank.set_calm(true)
+  var untickled = copy tank
+  tank.tickle()
+  expect tank.giggle() == 1.0
+  first = copy tank
+  for frame in 0..312 {
+    if frame == 100 { tank.tickle() }
+    tank.advance(16)
+    untickled.advance(16)
+    expect tank.eel() == first.eel() and tank.field.voltages == first.field.voltages
+    expect tank.layout == untickled.layout
+  }
+}
+
+test "an eel that's calmed as it squirms lies straight at once, and so does its field" {
+  var tank = Tank(Layout { eel: straight() })
+  tank.tickle()
+  tank.advance(500)
+  tank.set_calm(true)
+  expect tank.eel() == straight() and tank.field.circuit == circuit_of(straight(), [])
+}
+
 test "a bulb that's held stays in the hand, even over the eel" {
   var tank = Tank(Layout { eel: straight(), toys: [toy_at(:bulb, 480.0, 130.0)] })
   hold(edit tank, point(480.0, 130.0), point(480.0, 295.0))

@@ -94,7 +94,6 @@ fn look() -> Look {
     chosen_joint: play.chosen_joint,
     won_at: play.won_at,
     speech: speech.words,
-    is_calm: Window.matches_media("(prefers-reduced-motion: reduce)"),
   }
 }
 
