@@ -1,4 +1,5 @@
 import test_tabs { BrowserTab, TestColor, becomes_true, css, open_blank_tab, open_tab, wait }
+import ./rules/tricks { Trick }
 
 pub fn open_page() -> BrowserTab {
   tab = open_tab("/")
@@ -69,4 +70,31 @@ pub fn win_the_dam(tab: BrowserTab) {
   drag(tab, (560, 470), (570, 85))
   tab.click("Tickle")
   expect becomes_true(3s, () => tab.is_visible("You did it!"))
+}
+
+// The name of the toy that a press on this point picks, or of the last one if there's none there.
+pub fn pick_at(tab: BrowserTab, x: Int, y: Int) -> Text {
+  drag(tab, (x, y), (x, y))
+  tab.name_of(css(".tray .tools:not([aria-label='Toy box'])"))
+}
+
+// Each of these bulbs starts across the current.
+pub fn win_the_twist(tab: BrowserTab) {
+  for color in ["Lemon", "Rose", "Mint"] {
+    tab.click("{color} bulb")
+    for _ in 0..8 { tab.click("Turn left") }
+  }
+
+  tab.click("Tickle")
+  expect becomes_true(3s, () => tab.is_visible("You did it!"))
+}
+
+// Whether each of the trick's bulbs has its whiskers' beads painted where they began.
+pub fn has_first_angles(tab: BrowserTab, trick: Trick) -> Bool {
+  wait(200ms)
+  trick.layout().all(:bulb).all(bulb => {
+    bead = bulb.ends().1
+    color = color_at(tab, bead.x.round().to_int_clamped(), bead.y.round().to_int_clamped())
+    color == TestColor { r: 255, g: 217, b: 160, a: 255 }
+  })
 }

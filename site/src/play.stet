@@ -28,8 +28,8 @@ pub var won_at: F64? = none
 
 var flares = Flares {}
 
-// Free play is left as it was, while a trick is tried.
-var party_layout = Trick.party.layout()
+// Each trick's tank as it was left, in the order of `Trick.all`.
+var shelf = Trick.all.map(each_trick => each_trick.layout())
 
 pub var lens = Lens.current
 
@@ -117,13 +117,16 @@ pub fn begin(trick: Trick) {
   claim @tank.battery == old @tank.battery
 
   if trick == @trick { return }
-  if @trick == :party { @party_layout = @tank.layout }
+  @shelf[Int(@trick)] = layout_to_keep()
   @trick = trick
-  lay_out(if trick == :party { @party_layout } else { trick.layout() })
+  lay_out(@shelf[Int(trick)])
 
   // The lullaby is easiest with the lines of equal voltage in sight.
   @lens = if trick == :lullaby { :voltage } else { :current }
 }
+
+// A trick that's won starts afresh next time.
+fn layout_to_keep() -> Layout { if @attempt.is_won() { @trick.layout() } else { @tank.layout } }
 
 pub fn start_over() {
   claim @tank.battery == old @tank.battery

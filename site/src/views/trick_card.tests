@@ -1,5 +1,7 @@
 import test_tabs { BrowserTab, css, wait }
-import ../helpers { color_at, drag, glow_of, is_head_at, open_page, status }
+import ../helpers {
+  color_at, drag, glow_of, has_first_angles, is_head_at, open_page, pick_at, status, win_the_twist,
+}
 
 with test_tabs
 
@@ -94,4 +96,46 @@ test "free play is as it was left after a trick, and the eel is no fuller" {
   wait(1500ms)
   expect tab.count(css(".lamp")) == 9 and is_head_at(tab, 500, 330)
   expect status(tab) == "Sparking! 4 pulses left."
+}
+
+test "each unfinished trick is as it was left, and Start over resets only the open one" {
+  set_time_limit(120s)
+  tab = open_trick("Spoon bridge")
+  drag(tab, (150, 545), (400, 180))
+  tab.click("Hug")
+  drag(tab, (520, 300), (600, 150))
+  tab.click("Twist")
+  tab.click("Start over")
+  tab.click("Spoon bridge")
+  expect pick_at(tab, 150, 545) == "Lemon bulb" and pick_at(tab, 400, 180) == "Spoon 1"
+  tab.click("Hug")
+  wait(200ms)
+  expect is_head_at(tab, 600, 150)
+}
+
+test "a trick's count starts again on return, and its bulbs glow at once for the tank as it lies" {
+  set_time_limit(120s)
+  tab = open_trick("Marble dam")
+  tab.click("Tickle")
+  wait(1500ms)
+  dam_the_channel(tab)
+  wait(500ms)
+  tab.click("Twist")
+  tab.click("Marble dam")
+  expect tab.is_visible("2 of 2 happy")
+  wait(800ms)
+  expect not tab.is_visible("You did it!")
+  wait(400ms)
+  expect tab.is_visible("You did it!")
+}
+
+test "a trick that was just won starts afresh once it's left, and keeps its star" {
+  set_time_limit(120s)
+  tab = open_trick("Twist")
+  win_the_twist(tab)
+  expect not has_first_angles(tab, :twist)
+  tab.click("Hug")
+  tab.click(css("[role=tab]", showing: "Twist"))
+  expect has_first_angles(tab, :twist) and tab.has_text(css(".trick"), "These bulbs want to shine")
+  expect tab.texts(css("[role=tab]:has(.star)")) == ["Twist"]
 }
