@@ -1,6 +1,6 @@
 // The eel's body: a rubbery chain of joints that bends when it's pulled, and stays as it's left.
 import math { pi }
-import ./plane { Capsule, Point, disc, toward, wrapped }
+import ./plane { Capsule, Point, disc, rounding, toward, wrapped }
 import ./rod
 
 pub const joint_count = 27
@@ -36,6 +36,15 @@ pub fn Eel.head(self) -> Point { @joints[0] }
 pub fn Eel.tail(self) -> Point { @joints[tail_joint] }
 pub fn Eel.head_pole(self) -> Capsule { disc(@head(), pole_radius) }
 pub fn Eel.tail_pole(self) -> Capsule { disc(@tail(), pole_radius) }
+
+// Whether it's in the tank, and neither stretched nor kinked.
+pub fn Eel.is_sound(self) -> Bool {
+  links = List.filled_by(tail_joint, joint => @joints[joint + 1] - @joints[joint])
+  bends = List.filled_by(tail_joint - 1, i => wrapped(links[i + 1].angle() - links[i].angle()))
+  @joints.all(joint => joint.is_near(joint.inside_tank(wall_margin)))
+    and links.all(link => link.length().is_near(link_length, rounding))
+    and bends.all(bend => bend.abs() <= sharpest_bend + rounding)
+}
 
 // Half the body's width, which tapers toward the tail.
 pub fn girth(joint: Int) -> F64 { 19.0 - 11.0 * (F64(joint) / F64(tail_joint)).powi(2) }

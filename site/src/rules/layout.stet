@@ -19,6 +19,13 @@ pub fn Layout.all(self, kind: Kind) -> List<Toy> { @toys.filter(toy => toy.kind 
 
 pub fn Layout.find(self, id: ToyId) -> Toy? { @toys.first_where(toy => toy.id() == id) }
 
+// Whether everything is whole and in the tank, and no toy is there twice.
+pub fn Layout.is_sound(self) -> Bool {
+  @eel.is_sound()
+    and @toys.all(toy => toy.is_sound())
+    and Set.of(@toys.map(toy => toy.id())).size == @toys.size
+}
+
 // Whatever was tied down before, be it the eel or a bulb, is just as it was.
 pub spec fn Layout.keeps_ties_of(self, before: Layout) -> Bool {
   @is_eel_tied == before.is_eel_tied

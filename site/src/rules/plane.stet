@@ -1,12 +1,17 @@
 // Points in the tank, which is seen from above. x runs to the right, and y runs down.
+import json { Json }
 import math { pi, tau }
 
 pub const tank_width = 960.0
 pub const tank_height = 600.0
 
+// Lengths or angles that differ by no more than this are the same, but for rounding.
+pub const rounding = 1e-6
+
 // A position, or else a step or a velocity.
 pub data Point { x: F64 = 0.0, y: F64 = 0.0 }
 pub Point is vector
+pub Point is Json
 
 pub fn point(x: F64, y: F64) -> Point { Point { x, y } }
 
@@ -16,6 +21,7 @@ pub fn toward(angle: F64) -> Point { point(angle.cos(), angle.sin()) }
 pub fn Point.dot(self, other: Point) -> F64 { @x * other.x + @y * other.y }
 pub fn Point.length(self) -> F64 { @dot(self).sqrt() }
 pub fn Point.distance_to(self, other: Point) -> F64 { (other - self).length() }
+pub fn Point.is_near(self, other: Point) -> Bool { @distance_to(other) <= rounding }
 pub fn Point.angle(self) -> F64 { @y.atan2(@x) }
 pub fn Point.quarter_turn(self) -> Point { point(-@y, @x) }
 

@@ -1,6 +1,8 @@
 // The things that can be dropped in the tank. Bulbs float, and spoons and marbles lie on the
 // bottom.
-import ./plane { Capsule, Point, disc, point, toward }
+import json { Json }
+import math { pi }
+import ./plane { Capsule, Point, disc, point, rounding, toward }
 
 // `reach` is how far a toy sticks out from its center, and `most` is how many the toy box has.
 pub table Kind | title: Str | reach: F64 | most: Int {
@@ -8,6 +10,8 @@ pub table Kind | title: Str | reach: F64 | most: Int {
   spoon        | "Spoon"    | 88.0       | 4
   marble       | "Marble"   | 27.0       | 10
 }
+
+pub Kind is Json
 
 pub const globe_radius = 17.0
 
@@ -96,6 +100,13 @@ pub fn Toy.keep_in_tank(edit self) {
 
   room = point(arm.x.abs(), arm.y.abs()) + margin
   @center = @center.with_room(room).inside_tank(globe_radius + 4.0)
+}
+
+// Whether the toy box has this toy, and it lies as one could in the tank.
+pub fn Toy.is_sound(self) -> Bool {
+  var kept = self
+  kept.keep_in_tank()
+  0 <= @number < @kind.most and @angle.abs() <= pi + rounding and kept.center.is_near(@center)
 }
 
 pub fn Toy.come_to_rest(edit self) {

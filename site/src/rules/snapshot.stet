@@ -1,0 +1,70 @@
+// A tank as it's saved. It says only where things lie. What's tied, and what each bulb wishes for,
+// always come from the trick itself.
+import json { Json }
+import ./eel { Eel, joint_count }
+import ./layout { Layout }
+import ./plane { Point, rounding }
+import ./toy { Kind, Toy }
+import ./tricks { Trick }
+
+data Placed { kind: Kind, number: Int, center: Point, angle: F64 }
+Placed is Json
+
+data Snapshot { joints: List<Point>, toys: List<Placed> }
+Snapshot is Json { is_saved = true }
+
+pub fn write(layout: Layout) -> Text {
+  toys = layout.toys.map(toy => {
+    Placed { kind: toy.kind, number: toy.number, center: toy.center, angle: toy.angle }
+  })
+
+  json.encode(Snapshot { joints: layout.eel.joints, toys })
+}
+
+// Returns none if the text can't be read, or if no play could have left this trick's tank so.
+pub fn read_back(text: Str, trick: Trick) -> Layout? {
+  claim if result is some(layout) and trick != :party { keeps_task_of(layout, trick.layout()) }
+
+  snapshot = try json.try_decode<Snapshot>(text)
+  var layout = trick.layout()
+  if trick == :party {
+    layout.toys =
+      snapshot.toys.map(toy => Toy { kind: toy.kind, number: toy.number, center: toy.center })
+  }
+
+  if put_back(edit layout, snapshot) and layout.is_sound() { layout } else { none }
+}
+
+// A trick has its own toys and wishes, and whatever is tied, or only swivels, is in its place.
+spec fn keeps_task_of(layout: Layout, first: Layout) -> Bool {
+  layout.keeps_ties_of(first) and every i, toy in first.toys {
+    now = layout.toys[i]
+    now.id() == toy.id()
+      and now.tether == toy.tether
+      and now.wish == toy.wish
+      and (toy.tether == :loose or identical(now.center, toy.center))
+  }
+}
+
+// Moves whatever is free to move. Returns false if that doesn't make the tank that was saved.
+fn put_back(edit layout: Layout, snapshot: Snapshot) -> Bool {
+  claim keeps_task_of(layout, old layout)
+
+  if snapshot.joints.size != joint_count or snapshot.toys.size != layout.toys.size { return false }
+  if not layout.is_eel_tied { layout.eel = Eel { joints: snapshot.joints } }
+  for i, joint in snapshot.joints {
+    if not joint.is_near(layout.eel.joints[i]) { return false }
+  }
+
+  for i, saved in snapshot.toys {
+    edit toy = layout.toys[i]
+    if toy.tether == :loose { toy.center = saved.center }
+    if toy.tether != :tied { toy.angle = saved.angle }
+    if toy.kind != saved.kind or toy.number != saved.number { return false }
+    if not (toy.center.is_near(saved.center) and toy.angle.is_near(saved.angle, rounding)) {
+      return false
+    }
+  }
+
+  true
+}
