@@ -80,6 +80,7 @@ All of it is in site/src, apart from the one script in site/test.
 |-|-|
 | rules/ | The physics and the tricks, with no vars or views. Start at tank.stet. solver.stet and shelter.stet run as Wasm |
 | play.stet | The page's state, and its frame loop |
+| saves.stet | What a reload goes on from. rules/snapshot.stet writes and checks each tank |
 | sound.stet | The tunes, which go out through the port in speaker.stet |
 | paint/ | The canvas's pictures. Start at scene.stet |
 | views/ | The markup, and the pointer's handlers |

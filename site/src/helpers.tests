@@ -72,10 +72,12 @@ pub fn win_the_dam(tab: BrowserTab) {
   expect becomes_true(3s, () => tab.is_visible("You did it!"))
 }
 
+fn picked(tab: BrowserTab) -> Text { tab.name_of(css(".tray .tools:not([aria-label='Toy box'])")) }
+
 // The name of the toy that a press on this point picks, or of the last one if there's none there.
 pub fn pick_at(tab: BrowserTab, x: Int, y: Int) -> Text {
   drag(tab, (x, y), (x, y))
-  tab.name_of(css(".tray .tools:not([aria-label='Toy box'])"))
+  picked(tab)
 }
 
 // Each of these bulbs starts across the current.
@@ -97,4 +99,15 @@ pub fn has_first_angles(tab: BrowserTab, trick: Trick) -> Bool {
     color = color_at(tab, bead.x.round().to_int_clamped(), bead.y.round().to_int_clamped())
     color == TestColor { r: 255, g: 217, b: 160, a: 255 }
   })
+}
+
+// How many marbles Free play has. This picks each toy in turn.
+pub fn count_marbles(tab: BrowserTab) -> Int {
+  var names = Set<Text>()
+  for _ in 0..14 {
+    tab.press("n")
+    names.add(picked(tab))
+  }
+
+  names.count(name => name.starts_with("Marble"))
 }

@@ -19,8 +19,8 @@ const longest_frame = 100
 
 const first_bulb = ToyId { kind: :bulb, number: 0 }
 
-pub var trick = Trick.party
-pub var tank = Tank(Trick.party.layout(), pulses: saves.pulses())
+pub var trick = saves.open_trick()
+pub var tank = Tank(saves.layout_of(@trick), pulses: saves.pulses())
 pub var attempt = Attempt()
 
 // When the trick was won, on the tank's clock.
@@ -29,9 +29,13 @@ pub var won_at: F64? = none
 var flares = Flares {}
 
 // Each trick's tank as it was left, in the order of `Trick.all`.
-var shelf = Trick.all.map(each_trick => each_trick.layout())
+var shelf = Trick.all.map(saves.layout_of)
 
-pub var lens = Lens.current
+// Only a change that the child has made may replace a tank that another tab has saved.
+type Work = untouched | saved | changed
+var work = Work.untouched
+
+pub var lens = first_lens(@trick)
 
 // The canvas's size, in its own pixels.
 pub var frame = Frame { width: 0.0, height: 0.0 }
@@ -58,12 +62,15 @@ pub fn tickle() {
     sound.snore()
   }
 
-  saves.save_game(@tank.battery.pulses, overwrites_others: true)
+  save()
 }
 
 pub fn look_through(lens: Lens) { @lens = lens }
 
-pub fn set_swimming(is_swimming: Bool) { @tank.is_swimming = is_swimming }
+pub fn set_swimming(is_swimming: Bool) {
+  @tank.is_swimming = is_swimming
+  save()
+}
 
 pub fn resize(frame: Frame) { @frame = frame }
 
@@ -85,32 +92,39 @@ pub fn choose_next_toy() {
   choose(ids[(last + 1) % ids.size])
 }
 
+fn adjust(change: fn(edit Layout)) {
+  before = @tank.layout
+  @tank.adjust(change)
+  if @tank.layout != before { @work = :changed }
+  save()
+}
+
 pub fn move_chosen(step: Point) {
   if @chosen_joint is some(joint) {
     object_to(:joint(joint))
     target = @tank.layout.eel.joints[joint] + step
-    @tank.adjust((edit layout) => layout.pull_eel(joint, target, step.length()))
+    adjust((edit layout) => layout.pull_eel(joint, target, step.length()))
   } else if @chosen_toy is some(toy) {
     object_to(:middle(toy.id()))
-    @tank.adjust((edit layout) => layout.move(toy.id(), toy.center + step))
+    adjust((edit layout) => layout.move(toy.id(), toy.center + step))
   }
 }
 
 pub fn add_toy(kind: Kind) {
   var added: ToyId? = none
-  @tank.adjust((edit layout) => added = layout.add(kind))
+  adjust((edit layout) => added = layout.add(kind))
   if added is some(id) { choose(id) }
 }
 
 pub fn remove_chosen() {
-  if @chosen.take() is some(id) { @tank.adjust((edit layout) => layout.remove(id)) }
+  if @chosen.take() is some(id) { adjust((edit layout) => layout.remove(id)) }
 }
 
 pub fn turn_chosen(degrees: F64) {
   toy = @chosen_toy else return
   object_to(:end(toy.id(), false))
   angle = wrapped(toy.angle + degrees.to_radians())
-  @tank.adjust((edit layout) => layout.turn(toy.id(), angle))
+  adjust((edit layout) => layout.turn(toy.id(), angle))
 }
 
 pub fn begin(trick: Trick) {
@@ -118,11 +132,25 @@ pub fn begin(trick: Trick) {
 
   if trick == @trick { return }
   @shelf[Int(@trick)] = layout_to_keep()
+  save_tank()
   @trick = trick
   lay_out(@shelf[Int(trick)])
+  @lens = first_lens(trick)
+  save()
+}
 
-  // The lullaby is easiest with the lines of equal voltage in sight.
-  @lens = if trick == :lullaby { :voltage } else { :current }
+// The lullaby is easiest with the lines of equal voltage in sight.
+fn first_lens(trick: Trick) -> Lens { if trick == :lullaby { :voltage } else { :current } }
+
+// Each touch saves the game.
+fn save() {
+  saves.save_game(@trick, @tank.battery.pulses, overwrites_others: true)
+  save_tank()
+}
+
+fn save_tank() {
+  saves.save_tank(@trick, layout_to_keep(), overwrites_others: @work == :changed)
+  @work = :saved
 }
 
 // A trick that's won starts afresh next time.
@@ -132,6 +160,8 @@ pub fn start_over() {
   claim @tank.battery == old @tank.battery
 
   lay_out(@trick.layout())
+  @work = :changed
+  save()
 }
 
 fn lay_out(take layout: Layout) {
@@ -151,18 +181,19 @@ pub fn take_hold(at: Point, is_finger: Bool) -> Bool {
 
 pub fn move_hand(at: Point) {
   if edit @tank.grip is some(grip) { grip.hand = at }
-  if @tank.grip is some(grip) { object_to(grip.part) }
+  if @tank.grip is some(grip) and not object_to(grip.part) { @work = :changed }
 }
 
-// The eel says so, if a tie holds this back.
-fn object_to(part: Part) {
-  if part.objection(@tank.layout) is some(words) { speech.say(words) }
+// Returns true if a tie holds this back, and then the eel says so.
+fn object_to(part: Part) -> ignorable Bool {
+  speech.say(part.objection(@tank.layout) else return false)
+  true
 }
 
 // A tap on the eel tickles it.
 pub fn let_go(is_tap: Bool) {
   grip = @tank.let_go() else return
-  if is_tap and grip.part is :joint(_) { tickle() }
+  if is_tap and grip.part is :joint(_) { tickle() } else { save() }
 }
 
 fn advance(time: Size) {
@@ -171,13 +202,14 @@ fn advance(time: Size) {
   @tank.advance(time)
 
   // A nap ends even in a tab that nobody touches.
-  if @tank.battery.pulses != pulses { saves.save_game(@tank.battery.pulses) }
+  if @tank.battery.pulses != pulses { saves.save_game(@trick, @tank.battery.pulses) }
   glows = @tank.layout.all(:bulb).map(bulb => (bulb.number, @tank.reading(bulb).glow()))
   sound.chime(@flares.watch(glows))
   @attempt.watch(@tank, time)
   if @attempt.is_won() and @won_at is none {
     @won_at = @tank.seconds
     progress.mark_done(@trick)
+    save_tank()
     sound.fanfare()
   }
 }
@@ -193,5 +225,13 @@ task keep_time {
     if now - last_frame > 2 * longest_frame { @tank.catch_up() }
     advance((now - last_frame).clamp(0, longest_frame))
     last_frame = now
+  }
+}
+
+// Since the last touch, the eel may have swum on, or something may still be in the hand.
+task save_on_leaving {
+  loop {
+    await Window.wait_for(["pagehide"])
+    if @work != :untouched { save_tank() }
   }
 }

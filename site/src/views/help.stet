@@ -51,5 +51,9 @@ view Rules() {
       "“Current” shows the paths that it takes. In “Voltage”, each line joins places that have the "
       "same voltage, so a bulb that lies along one stays dark."
     </li>
+    <li>
+      <b>"Your tanks are kept. "</b>
+      "Each stays as you left it, until you win its trick or start over."
+    </li>
   </ul>
 }

@@ -1,0 +1,182 @@
+import test_tabs { BrowserTab, css, open_blank_tab, wait }
+import ./helpers {
+  count_marbles, drag, has_first_angles, is_head_at, open_page, pick_at, point_at, reload, status,
+  win_the_twist,
+}
+import ./rules/plane { point }
+
+with test_tabs
+
+fn open_title(tab: BrowserTab) -> Text { tab.texts(css("[role=tab][aria-selected=true]")).join("") }
+
+test "a reload opens the trick that was open, and every tank is as it was left" {
+  set_time_limit(120s)
+  tab = open_page()
+  tab.click("Add a marble")
+  tab.click("Spoon bridge")
+  drag(tab, (150, 545), (400, 180))
+  tab.click("Twist")
+  tab.click("Spoon bridge")
+  expect pick_at(tab, 400, 180) == "Spoon 1"
+  reload(tab)
+  expect open_title(tab) == "Spoon bridge"
+  expect pick_at(tab, 150, 545) == "Lemon bulb" and pick_at(tab, 400, 180) == "Spoon 1"
+  tab.click("Free play")
+  expect count_marbles(tab) == 3
+  tab.click("Lullaby")
+  reload(tab)
+  expect tab.attribute("Voltage", "aria-pressed") == "true"
+}
+
+fn saved_party(tab: BrowserTab) -> Layout? {
+  snapshot.read_back(try tab.stored(:local, "eel-party-tank-party"), :party)
+}
+
+// A browser that's killed gives no warning, so this looks before the page is left.
+test "each way of changing the tank is saved at once" {
+  set_time_limit(120s)
+  tab = open_page()
+  drag(tab, (620, 460), (700, 500))
+  expect saved_party(tab) is some(left)
+    and left.toys[8].center.distance_to(point(700.0, 500.0)) < 1.0
+  for change in ["up", "e", "Turn left", "Take it out", "Add a spoon", "Start over"] {
+    before = saved_party(tab)?.all(:spoon)
+    if change.size <= 2 { tab.press(change) } else { tab.click(change) }
+    expect saved_party(tab)?.all(:spoon) != before
+  }
+
+  expect saved_party(tab) == Trick.party.layout()
+}
+
+test "an eel comes back as it was bent, even if it was still in the hand" {
+  set_time_limit(120s)
+  tab = open_page()
+  point_at(tab, 660, 290)
+  tab.pointer_down()
+  point_at(tab, 500, 330)
+  wait(300ms)
+  if each("held", "let go") == "let go" { tab.pointer_up() }
+  reload(tab)
+  wait(300ms)
+  expect is_head_at(tab, 500, 330)
+}
+
+test "an eel that swam off comes back where it had got to, with Swim off" {
+  set_time_limit(120s)
+  tab = open_page()
+  tab.click("Swim")
+  wait(2s)
+  reload(tab)
+  wait(1s)
+  head = (saved_party(tab) else panic("nothing was saved")).eel.head()
+  expect head.distance_to(point(660.0, 290.0)) > 50.0 and not tab.is_checked("Swim")
+  expect is_head_at(tab, head.x.round().to_int_clamped(), head.y.round().to_int_clamped())
+}
+
+test "a trick that was just won starts afresh after a reload, and keeps its star" {
+  set_time_limit(120s)
+  tab = open_page()
+  tab.click("Twist")
+  win_the_twist(tab)
+  expect tab.stored(:local, "eel-party-tank-twist") == snapshot.write(Trick.twist.layout())
+  if each("played on", "left alone") == "played on" { tab.click("Turn left") }
+  reload(tab)
+  expect has_first_angles(tab, :twist) and tab.has_text(css(".trick"), "These bulbs want to shine")
+  expect tab.texts(css("[role=tab]:has(.star)")) == ["Twist"]
+}
+
+test "open tabs play apart, and a reload takes the tanks that each saved last" {
+  set_time_limit(120s)
+  (first, second) = (open_page(), open_page())
+  first.click("Add a marble")
+  first.click("Tickle")
+  expect count_marbles(second) == 2 and status(second) == "5 pulses left."
+
+  // Passing through a tank that it hasn't changed, the second doesn't save over the first's.
+  second.click("Spoon bridge")
+  drag(second, (150, 545), (400, 180))
+  first.click("Spoon bridge")
+  expect pick_at(first, 150, 545) == "Spoon 1"
+  reload(first)
+  expect pick_at(first, 400, 180) == "Spoon 1" and status(first) == "4 pulses left."
+  first.click("Free play")
+  expect count_marbles(first) == 3
+
+  second.click("Free play")
+  second.click("Add a bulb")
+  reload(first)
+  expect count_marbles(first) == 2 and first.count(css(".lamp")) == 9
+}
+
+fn all_stored(tab: BrowserTab) -> List<(Text, Text?)> {
+  tab.stored_keys(:local).map(key => (key, tab.stored(:local, key)))
+}
+
+test "a tab that nobody touches overwrites nothing, as it swims, wakes, hides or reloads" {
+  set_time_limit(120s)
+  busy = open_page()
+  idle = open_page()
+  if each("never touched", "left napping") == "left napping" {
+    for _ in 0..5 { idle.click("Tickle") }
+    reload(idle)
+    idle.click("Swim")
+  }
+
+  busy.click("Add a marble")
+  busy.click("Hug")
+  busy.click("Tickle")
+  saved = all_stored(busy)
+  wait(6s)
+  expect status(idle) == "5 pulses left."
+  idle.hide()
+  idle.show()
+  reload(idle)
+  expect all_stored(busy) == saved
+    and open_title(idle) == "Hug"
+    and status(idle) == "4 pulses left."
+}
+
+test "a damaged tank starts afresh, and the other tanks, the pulses, stars and sound switch hold" {
+  set_time_limit(120s)
+  var hug = Trick.hug.layout(), party = Trick.party.layout()
+  hug.pull_eel(0, point(540.0, 200.0), 500.0)
+  hug.toys[0].center.x = 100.0
+  _ = party.add(:marble)
+  tab = open_blank_tab()
+  tab.store(:local, "eel-party-tank-hug", each("\{oops", snapshot.write(hug)))
+  tab.store(:local, "eel-party-tank-party", snapshot.write(party))
+  tab.store(:local, "eel-party-game", `{"trick":"gone","pulses":2}`)
+  tab.store(:local, "eel-party-tricks", `{"done":["dam"]}`)
+  tab.store(:local, "eel-party-sound", `{"is_muted":true}`)
+  tab.visit("/")
+  tab.set_frame_rate(10)
+  expect count_marbles(tab) == 3 and status(tab) == "2 pulses left."
+  expect tab.is_visible("Turn the sound on")
+  expect tab.texts(css("[role=tab]:has(.star)")) == ["Marble dam"]
+  tab.click("Hug")
+  expect has_first_angles(tab, :hug) and is_head_at(tab, 520, 300)
+}
+
+test "a count of pulses that no eel could have gives a new game" {
+  set_time_limit(120s)
+  tab = open_blank_tab()
+  tab.store(:local, "eel-party-game", each("oops", `{"pulses":6}`, `{"pulses":-1}`))
+  tab.visit("/")
+  expect status(tab) == "5 pulses left." and open_title(tab) == "Free play"
+}
+
+test "if the browser won't save, play goes on, and saving does once it can" {
+  set_time_limit(120s)
+  tab = open_page()
+  tab.set_storage_full(true)
+  tab.click("Add a marble")
+  tab.click("Tickle")
+  tab.click("Twist")
+  tab.click("Free play")
+  expect count_marbles(tab) == 3 and status(tab) == "Sparking! 4 pulses left."
+  expect tab.stored_keys(:local).is_empty()
+  tab.set_storage_full(false)
+  tab.click("Tickle")
+  reload(tab)
+  expect count_marbles(tab) == 3 and status(tab) == "3 pulses left."
+}
