@@ -245,13 +245,15 @@ button.lamp[aria-pressed="true"] { background: var(--groove); color: white; }
 .segmented button { color: var(--soft); }
 .segmented button[aria-pressed="true"] { background: var(--groove); color: white; }
 .swim { margin-inline: 0.4rem; }
+.undo { display: grid; width: 3.5rem; outline: none; }
+.tray .undo button { padding-inline: 0; }
 
 .tray {
   display: flex;
   flex-wrap: wrap;
   align-items: center;
   justify-content: space-between;
-  gap: 0.6rem 1rem;
+  gap: 0.6rem;
 }
 
 /* Help */

@@ -35,6 +35,11 @@ var shelf = Trick.all.map(saves.layout_of)
 type Work = untouched | saved | changed
 var work = Work.untouched
 
+// The tank as it was before Start over, for as long as Undo is on offer.
+data Before { layout: Layout, attempt: Attempt, won_at: F64? }
+var before: Before? = none
+pub live can_undo = @before is not none
+
 pub var lens = first_lens(@trick)
 
 // The canvas's size, in its own pixels.
@@ -93,10 +98,16 @@ pub fn choose_next_toy() {
 }
 
 fn adjust(change: fn(edit Layout)) {
-  before = @tank.layout
+  layout = @tank.layout
   @tank.adjust(change)
-  if @tank.layout != before { @work = :changed }
+  if @tank.layout != layout { note_change() }
   save()
+}
+
+// The child has moved, turned, added or taken out something.
+fn note_change() {
+  @work = :changed
+  @before = none
 }
 
 pub fn move_chosen(step: Point) {
@@ -134,13 +145,16 @@ pub fn begin(trick: Trick) {
   @shelf[Int(@trick)] = layout_to_keep()
   save_tank()
   @trick = trick
+  @before = none
   lay_out(@shelf[Int(trick)])
   @lens = first_lens(trick)
   save()
 }
 
 // The lullaby is easiest with the lines of equal voltage in sight.
-fn first_lens(trick: Trick) -> Lens { if trick == :lullaby { :voltage } else { :current } }
+fn first_lens(trick: Trick) -> Lens {
+  if trick == :lullaby { :voltage } else { :current }
+}
 
 // Each touch saves the game.
 fn save() {
@@ -154,12 +168,35 @@ fn save_tank() {
 }
 
 // A trick that's won starts afresh next time.
-fn layout_to_keep() -> Layout { if @attempt.is_won() { @trick.layout() } else { @tank.layout } }
+fn layout_to_keep() -> Layout {
+  if @attempt.is_won() { @trick.layout() } else { @tank.layout }
+}
 
 pub fn start_over() {
   claim @tank.battery == old @tank.battery
 
+  // While the offer stands, nothing has been changed, so there's no newer work to keep.
+  if @before is none {
+    @before = Before { layout: @tank.layout, attempt: @attempt, won_at: @won_at }
+  }
+
   lay_out(@trick.layout())
+  @work = :changed
+  save()
+}
+
+pub fn undo() {
+  claim @tank.battery == old @tank.battery
+
+  back = @before.take() else return
+  lay_out(back.layout)
+
+  // A win comes back with its tank, but a count that was under way starts again.
+  if back.attempt.is_won() {
+    @attempt = back.attempt
+    @won_at = back.won_at
+  }
+
   @work = :changed
   save()
 }
@@ -181,7 +218,7 @@ pub fn take_hold(at: Point, is_finger: Bool) -> Bool {
 
 pub fn move_hand(at: Point) {
   if edit @tank.grip is some(grip) { grip.hand = at }
-  if @tank.grip is some(grip) and not object_to(grip.part) { @work = :changed }
+  if @tank.grip is some(grip) and not object_to(grip.part) { note_change() }
 }
 
 // Returns true if a tie holds this back, and then the eel says so.

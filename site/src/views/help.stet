@@ -53,7 +53,8 @@ view Rules() {
     </li>
     <li>
       <b>"Your tanks are kept. "</b>
-      "Each stays as you left it, until you win its trick or start over."
+      "Each stays as you left it, until you win its trick or start over. "
+      "If you start over by mistake, press Undo before you move anything."
     </li>
   </ul>
 }

@@ -69,7 +69,17 @@ view ChosenTools() {
       />
     }
     <button on.click={play.start_over()}>"Start over"</button>
+    // Its place is kept free, so nothing moves under a finger as it comes and goes.
+    <span id="undo" class="undo" tabindex="-1">
+      if play.can_undo { <button on.click={undo()}>"Undo"</button> }
+    </span>
   </div>
+}
+
+// The button is about to go, so its place takes the focus. There, a second press does nothing.
+fn undo() {
+  play.undo()
+  Window.focus("undo")
 }
 
 // A button that shows only its icon, and has its label as a tooltip.
