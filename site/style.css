@@ -145,6 +145,7 @@ button.tickle[aria-disabled="true"] {
   outline-offset: -2px;
 }
 
+[role="tab"] span { scroll-margin: 6rem 2.5rem; }
 [role="tab"]:hover { color: white; }
 [role="tab"][aria-selected="true"] { background: #6f4fe0; color: white; }
 

@@ -1,7 +1,7 @@
 import test_tabs { BrowserTab, css, open_blank_tab, wait }
 import ./helpers {
-  count_marbles, drag, has_first_angles, is_head_at, open_page, pick_at, point_at, reload, status,
-  win_the_twist,
+  count_marbles, drag, has_first_angles, is_head_at, open_page, open_phone_page, pick_at, point_at,
+  reload, status, win_the_twist,
 }
 import ./rules/plane { point }
 
@@ -26,6 +26,15 @@ test "a reload opens the trick that was open, and every tank is as it was left" 
   tab.click("Lullaby")
   reload(tab)
   expect tab.attribute("Voltage", "aria-pressed") == "true"
+}
+
+test "on a phone, the tab of the trick that a reload opens is in sight" {
+  set_time_limit(120s)
+  tab = open_phone_page()
+  tab.click("Finale")
+  reload(tab)
+  box = tab.bounding_box(css("[role=tab][aria-selected=true]"))
+  expect open_title(tab) == "Finale" and box.x >= 0.0 and box.x + box.width <= 390.0
 }
 
 fn saved_party(tab: BrowserTab) -> Layout? {

@@ -8,6 +8,13 @@ import ../rules/tricks { Trick, lesson_of, task_of }
 
 // The arrow keys go from tab to tab here, so they mustn't also reach the tank.
 pub view TrickTabs() {
+  // On a phone a reload may open a trick that's far along the row, and Next is below the tank.
+  task show_open_trick {
+    restart on play.trick
+
+    Window.scroll_into_view("trick-{play.trick.name}")
+  }
+
   <div class="tricks" on.keydown={if event.key.starts_with("Arrow") { event.stop_propagation() }}>
     <Tabs
       id="tricks"
@@ -17,7 +24,7 @@ pub view TrickTabs() {
       on.select={play.begin(value)}
     >
       view label(trick) {
-        {trick.title}
+        <span id="trick-{trick.name}">{trick.title}</span>
         if progress.is_done(trick) { <Icon name={icons.star} class="star" aria-label="done"/> }
       }
     </Tabs>
@@ -52,11 +59,9 @@ pub view TrickCard() {
   </section>
 }
 
-// The button that was pressed is about to go, so the focus moves to the one that's needed next. On
-// a small phone the card is under the tank, which may be out of sight.
+// The button that was pressed is about to go, so the focus moves to the one that's needed next.
 fn go_on() {
   play.begin(play.trick.next())
-  Window.scroll("html", 0, 0)
   Window.focus("tickle")
 }
 
