@@ -17,15 +17,15 @@ Bend an electric eel through a tank of drifting bulbs, which glow according to h
 - **Try the six party tricks.** Each is a small puzzle about one of the rules. The browser remembers which are done, and whether the sound is off.
 - **Come back later.** Every tank stays as it was left, and Start over can be undone.
 
-The ? button lists the keys. On a phone the tank stands upright. The whole tank, the pulses and Tickle show together in any window from 568 by 320 up, either way round, so on a small phone the trick's card is under the tank.
+The ? button lists the keys. On a phone the tank stands upright. The whole tank, the pulses and Tickle show together, which is tested in windows from 568 by 320 up, either way round. On a small phone the trick's card is under the tank.
 
 ## The rules that it keeps
 
-The proofs are about calls that return, and don't rule out a panic. None says what's painted. Only the ends of the streams are left to a check at run time.
+The proofs are about calls that return, and don't rule out a panic. None says what's painted. Only the ends of the streams, and a saved tank's soundness, are left to a check at run time.
 
-**Each tickle spends exactly one pulse and adds exactly six seconds, and an empty eel must rest.** It stores five, so a spark can reach thirty seconds. Every tickle gets its own giggle and squirm. After the last spark the eel naps for five seconds, and wakes up full. One that isn't empty doesn't recharge.
-- Proved: a tickle succeeds just when there's a pulse, takes one, and adds six seconds. There's never more spark than the spent pulses paid for. A refused tickle changes nothing. Waiting never costs a pulse or starts a spark, and pulses come back only after the whole nap, at any frame rate. Moving things, starting over or changing tricks doesn't refill the eel. The page has one way to tickle, which tickles once.
-- Only tested: that one tap, click or key press makes one tickle, and that a drag or a right click makes none. That a tap on a toy beside the eel makes none, and that the page's clock runs at the right speed. Each tickle's squirm, and the timer bar, which every tickle fills.
+**Each tickle spends exactly one pulse and adds exactly six seconds, and an empty eel must rest.** It stores five, so a spark can reach thirty seconds. Every tickle gets its own giggle and squirm. After the last spark the eel naps for five seconds, and wakes up full. One that isn't empty doesn't recharge. A reload keeps the pulses and ends any spark, and an empty eel then takes its whole nap.
+- Proved: a tickle succeeds just when there's a pulse, takes one, and adds six seconds. There's never more spark than the spent pulses paid for. A refused tickle changes nothing. Waiting never costs a pulse or starts a spark, and pulses come back only after the whole nap, at any frame rate. Moving things, starting over, Undo or changing tricks doesn't refill the eel. An eel that's made with no pulses has five seconds of nap ahead. The page has one way to tickle, which tickles once.
+- Only tested: that one tap, click or key press makes one tickle, and that a drag or a right click makes none. That a tap on a toy beside the eel makes none, and that the page's clock runs at the right speed. That the pulses are saved, and read back at a reload. Each tickle's squirm, and the timer bar, which every tickle fills.
 
 **A bulb's brightness follows the voltage difference between its whiskers.** It rises in proportion, and is full at twelve volts. Voltages are read to a tenth of a volt, and fade over the spark's last 0.8 seconds.
 - Proved: a bulb is dark just when its two readings are equal, and a wider difference is never dimmer. The glow is the difference's share of twelve volts, to within one percent. Each reading is the field's voltage at one of the bulb's ends, times the spark's strength, which fades evenly. There's no glow without a spark.
@@ -49,10 +49,13 @@ The proofs are about calls that return, and don't rule out a panic. None says wh
 - Only tested: that each trick can be won by dragging and in the steps that the keys take, that none is won by a tickle alone, and that a win earns its star. That a trick's toys can't be taken out, and that a bulb which swivels stays in its place.
 
 **Every tank is kept.** Free play and each unfinished trick stay as they were left, through a change of tricks and through a reload. What floats or swims may come back as it was at the last touch. A reload opens the trick that was open, with Swim off. A trick's count starts again on return, and one that was just won starts afresh, with its star. So does a saved tank that can't be read, or that breaks the tank's rules. If the browser won't save, play goes on.
+- Proved: a trick's tank that's read from any text has that trick's own toys and wishes. Whatever is tied is just where it began, and a bulb that swivels is in its place. During a spark, the field is that of the tank that was brought back.
+- Checked on every read: the eel is in the tank, and neither stretched nor kinked. Each toy is in the tank, comes from the toy box, and is there just once.
+- Only tested: that any tank which play can make is read back as it was, and when tanks are saved and brought back.
 
-**Open tabs play apart, and a reload takes what was saved last.** A tab that nobody touches overwrites no other's work.
+**Open tabs play apart, and a reload takes what was saved last.** So if the same tank is changed in two tabs, only the later one is kept. A tab that nobody touches overwrites no other's work, and nor does tickling or passing through a tank that another tab has changed since. The open trick and the pulses are those of the tab that was touched last. Each tab has its own eel, so with two of them a reload can bring pulses back. This is only tested.
 
-**Start over can be undone.** It resets only the open tank, and pressing it twice running doesn't lose that tank. The offer ends when it's used, or when the child moves, turns, adds or takes out something, changes tricks or reloads. A tickle doesn't end it.
+**Start over can be undone.** It resets only the open tank, and pressing it twice running doesn't lose that tank. The offer ends when it's used, or when the child moves, turns, adds or takes out something, changes tricks or reloads. A tickle doesn't end it. This is only tested.
 
 **With the sound off, nothing plays.**
 - Proved: no tone is sent to the speaker while it's off. This relies on Stet's experimental model of a page.
@@ -70,6 +73,7 @@ The bending of the eel, its wake and the bulbs' drift are only tested. So is tha
 - If a wall keeps the eel from the hand, it stops trying after 0.8 seconds, until the hand moves more than five units.
 - The eel's skin insulates, so its curves steer the current. Spoons lie flat, and carry current under it.
 - Bulbs draw no current, so they don't dim each other. A whisker that's over glass or skin reads a blend of the water around it, and so does one in water that they wall in.
+- The offer of Undo outlasts Swim, picking a toy, and pulling at what's tied. Undo brings back a win with its tank, and leaves Swim off.
 - Time stands still while the tab is hidden, so a spark or a nap waits.
 
 ## The code
@@ -85,4 +89,4 @@ All of it is in site/src, apart from the one script in site/test.
 | paint/ | The canvas's pictures. Start at scene.stet |
 | views/ | The markup, and the pointer's handlers |
 
-The page uses Stet's look, icons, tabs, dialog, tooltips and shortcuts. It leaves out extra/gestures, which merges all fingers into one pan or zoom, where here one finger holds one thing. It leaves out toasts too, since the eel speaks for itself and a trick's lesson should stay until it's been read.
+The page uses Stet's look, icons, tabs, dialog, tooltips and shortcuts. It leaves out extra/gestures, which merges all fingers into one pan or zoom, where here one finger holds one thing. It leaves out toasts too, since the eel speaks for itself, a trick's lesson should stay until it's been read, and Undo has a place of its own. It leaves out extra/undo, which keeps a history of every change, where here there's one offer that any change ends. The tanks and the pulses aren't in a `storage.slot`, which would keep all the open tabs the same.
