@@ -15,9 +15,10 @@ Bend an electric eel through a tank of drifting bulbs, which glow according to h
 - **Drag bulbs, spoons and marbles.** Turn a bulb by a whisker, and a spoon by the tip of its handle.
 - **Look closer.** The meter gives the voltage at each whisker. Current shows the paths through the water, and Voltage shows lines of equal voltage, five volts apart.
 - **Try the six party tricks.** Each is a small puzzle about one of the rules. The browser remembers which are done, and whether the sound is off.
+- **Make a trick for a friend** in the Workshop. Give bulbs wishes, tie things down, press Try it, win it, and keep it.
 - **Come back later.** Every tank stays as it was left, and Start over can be undone.
 
-The ? button lists the keys. On a phone the tank stands upright. The whole tank, the pulses and Tickle show together, which is tested in windows from 568 by 320 up, either way round. On a small phone the trick's card is under the tank.
+The ? button lists the keys. On a phone the tank stands upright. The whole tank, the pulses and Tickle show together, which is tested in windows from 568 by 320 up, either way round. On a small phone the trick's card is under the tank, so its task lies over the tank until the first touch, and so does a win. Touches go through both.
 
 ## The rules that it keeps
 
@@ -48,14 +49,22 @@ The proofs are about calls that return, and don't rule out a panic. None says wh
 - Proved: a bulb is happy just when the spark is at full strength, and its glow is 60% or more for a sun, or 10% or less for a moon. The second counts up in each frame that ends with every wish granted, and starts again at any other. A trick is won just when it's complete, and stays won. A tank with no wishes can't be won. Neither dragging nor the passing of time moves a bulb or an eel that's tied down.
 - Only tested: that each trick can be won by dragging and in the steps that the keys take, that none is won by a tickle alone, and that a win earns its star. That a trick's toys can't be taken out, and that a bulb which swivels stays in its place.
 
-**Every tank is kept.** Free play and each unfinished trick stay as they were left, through a change of tricks and through a reload. What floats or swims may come back as it was at the last touch. A reload opens the trick that was open, with Swim off. A trick's count starts again on return, and one that was just won starts afresh, with its star. So does a saved tank that can't be read, or that breaks the tank's rules. If the browser won't save, play goes on.
+**Every tank is kept.** Free play and each unfinished trick stay as they were left, through a change of tricks and through a reload. What floats or swims may come back as it was at the last touch. A reload opens the trick that was open, with Swim off. A trick's count starts again on return, and one that was just won starts afresh, with its star. So does a saved tank that can't be read, or that breaks the tank's rules. If the browser won't save, the page says so, and play goes on.
 - Proved: a trick's tank that's read from any text has that trick's own toys and wishes. Whatever is tied is just where it began, and a bulb that swivels is in its place. During a spark, the field is that of the tank that was brought back.
 - Checked on every read: the eel is in the tank, and neither stretched nor kinked. Each toy is in the tank, comes from the toy box, and is there just once.
 - Only tested: that any tank which play can make is read back as it was, and when tanks are saved and brought back.
 
 **Open tabs play apart, and a reload takes what was saved last.** So if the same tank is changed in two tabs, only the later one is kept. A tab that nobody touches overwrites no other's work, and nor does tickling or passing through a tank that another tab has changed since. The open trick and the pulses are those of the tab that was touched last. Each tab has its own eel, so with two of them a reload can bring pulses back. This is only tested.
 
-**Start over can be undone.** It resets only the open tank, and pressing it twice running doesn't lose that tank. The offer ends when it's used, or when the child moves, turns, adds or takes out something, changes tricks or reloads. A tickle doesn't end it. This is only tested.
+**In the Workshop, the maker sets wishes and ties, and can move anything.** It begins with only a loose eel, has the toy box and no Swim, and nothing is won there. A bulb can have a sun, a moon or no wish, and can float, swivel or be tied. A wish ties a floating bulb, and floating removes its wish. The eel, spoons and marbles are tied or loose. Ties show, and stop drift. Copy to Workshop, in every other tab, copies the tank as it lies.
+
+**Try it plays the Workshop's tank as a trick, starting just as it lies.** It's refused if no bulb has a wish, or if a full spark with the eel still would already grant them all. It costs no pulse, and starts no spark. Start over returns to the try's start. Back to Workshop, changing tabs or reloading ends the try, and leaves the Workshop as it was.
+
+**Every kept trick was won by its maker from exactly the start that's kept.** Keep it takes a name of up to 20 characters, trimmed, that no tab has, ignoring case. A blank one becomes the lowest free "My trick N". There's room for eight. Own tricks follow every rule of the six, and Next leads through them after Finale. Delete asks first, and removes a trick with its star and tank.
+
+**No browser tab loses a trick that another kept, or revives one that it deleted.** An own trick that can't be read, or breaks the tank's rules, is left out, and the rest hold. If the browser won't save, Keep it is refused.
+
+**Start over and Copy to Workshop can be undone.** Start over resets only the open tank, and pressing it twice running doesn't lose that tank. The offer ends when it's used, or when the child moves, turns, adds or takes out something, changes a wish or a tie, changes tricks or reloads. A tickle doesn't end it. This is only tested.
 
 **With the sound off, nothing plays.**
 - Proved: no tone is sent to the speaker while it's off. This relies on Stet's experimental model of a page.
