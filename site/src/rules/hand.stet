@@ -43,14 +43,16 @@ pub fn grab(layout: Layout, at: Point, is_finger: Bool = false) -> Grip? {
 }
 
 // A floating bulb is small, and lies over everything, so it catches even a near miss. Otherwise a
-// press gets the first thing that it's on, or else the nearest. A bulb that's tied comes last, so
+// press gets the first thing that it's on, or else the nearest. A toy that's tied comes last, so
 // that it gives way to whatever is under it.
 fn grab_topmost(layout: Layout, at: Point, slack: F64) -> Grip? {
   bulbs = layout.all(:bulb)
-  floating = bulbs.filter(bulb => bulb.tether != :tied).min_by(bulb => gap_to(bulb, at))
+  floating = bulbs.filter(bulb => layout.hold_on(bulb) != :tied).min_by(bulb => gap_to(bulb, at))
   if floating is some(bulb) and grab_toy(bulb, at, slack) is some(grip) { return grip }
   on_eel = grab_eel(layout.eel, at, slack)
-  toys = layout.all(:marble) + layout.all(:spoon) + bulbs
+  toys = (layout.all(:marble) + layout.all(:spoon) + bulbs).sorted_by(
+    toy => layout.hold_on(toy) == :tied
+  )
   nearest = toys.min_by(toy => max(0.0, gap_to(toy, at))) else return on_eel
   is_eel_nearer = gap_to_eel(layout.eel, at) <= max(0.0, gap_to(nearest, at))
   if on_eel is not none and is_eel_nearer { return on_eel }
@@ -120,9 +122,9 @@ pub fn Grip.pull(edit self, edit layout: Layout, time: Size) {
 
 // What the eel says if this can't be moved.
 pub fn Part.objection(self, layout: Layout) -> Text? {
-  id = @toy() else return if layout.is_eel_tied { "I’m tied up!" } else { none }
-  match (try layout.find(id)).tether {
-    :tied => "That bulb is tied down!"
+  id = @toy() else return if layout.holds_eel() { "I’m tied up!" } else { none }
+  match layout.hold_on(try layout.find(id)) {
+    :tied => "That {id.kind.name} is tied down!"
     :swivels if self is :middle(_) => "Turn it by a whisker!"
     else => none
   }

@@ -2,7 +2,7 @@
 import ./circuit { Circuit, Grid, pole_volts }
 import ./eel { Eel, tail_joint }
 import ./plane { Capsule, Point, a_disc_is_round, disc, point }
-import ./toy { Kind, Toy, ToyId }
+import ./toy { Kind, Tether, Toy, ToyId, Wish }
 
 pub const tank_grid = Grid { columns: 120, rows: 75 }
 
@@ -13,7 +13,14 @@ const bare_links = 2
 // between two that touch.
 const marble_seal = 3.0
 
-pub data Layout { eel: Eel, toys: List<Toy> = [], is_eel_tied: Bool = false }
+// A draft is the Workshop's tank. Its ties stop drift, but they don't hold against the maker's
+// hand.
+pub data Layout {
+  eel: Eel,
+  toys: List<Toy> = [],
+  is_eel_tied: Bool = false,
+  is_draft: Bool = false,
+}
 
 pub fn Layout.all(self, kind: Kind) -> List<Toy> { @toys.filter(toy => toy.kind == kind) }
 
@@ -26,36 +33,69 @@ pub fn Layout.is_sound(self) -> Bool {
     and Set.of(@toys.map(toy => toy.id())).size == @toys.size
 }
 
-// Whatever was tied down before, be it the eel or a bulb, is just as it was.
+// It has the same toys, ties and wishes. Whatever was tied down is just as it was, and a bulb that
+// swivels is in its place.
 pub spec fn Layout.keeps_ties_of(self, before: Layout) -> Bool {
-  @is_eel_tied == before.is_eel_tied
+  @is_draft == before.is_draft
+    and @is_eel_tied == before.is_eel_tied
     and (not @is_eel_tied or identical(@eel, before.eel))
     and @toys.size == before.toys.size
-    and every i, toy in before.toys { toy.tether != :tied or identical(@toys[i], toy) }
+    and every i, toy in before.toys { @toys[i].keeps_tie_of(toy) }
 }
 
-pub fn Layout.pull_eel(edit self, joint: Int, target: Point, reach: F64) {
-  claim @keeps_ties_of(old self)
+// What keeps a hand from moving the toy.
+pub fn Layout.hold_on(self, toy: Toy) -> Tether {
+  if @is_draft { :loose } else { toy.tether }
+}
 
-  if not @is_eel_tied { @eel.pull(joint, target, reach) }
+pub fn Layout.holds_eel(self) -> Bool { @is_eel_tied and not @is_draft }
+
+pub fn Layout.pull_eel(edit self, joint: Int, target: Point, reach: F64) {
+  claim old @is_draft or @keeps_ties_of(old self)
+
+  if not @holds_eel() { @eel.pull(joint, target, reach) }
 }
 
 pub fn Layout.move(edit self, id: ToyId, center: Point) {
-  claim @keeps_ties_of(old self)
+  claim old @is_draft or @keeps_ties_of(old self)
 
-  edit toy = @toys[@toys.find_where(toy => toy.id() == id) else return]
-  if toy.tether != :loose { return }
-  toy.center = center
-  toy.come_to_rest()
+  at = @toys.find_where(toy => toy.id() == id) else return
+  if @hold_on(@toys[at]) != :loose { return }
+  @toys[at].center = center
+  @toys[at].come_to_rest()
 }
 
 pub fn Layout.turn(edit self, id: ToyId, angle: F64) {
-  claim @keeps_ties_of(old self)
+  claim old @is_draft or @keeps_ties_of(old self)
 
-  edit toy = @toys[@toys.find_where(toy => toy.id() == id) else return]
-  if toy.tether == :tied { return }
-  toy.angle = angle
-  toy.come_to_rest()
+  at = @toys.find_where(toy => toy.id() == id) else return
+  hold = @hold_on(@toys[at])
+  if hold != :tied { @toys[at].angle = angle }
+  if hold == :loose { @toys[at].come_to_rest() }
+}
+
+// Wishes and ties can be changed only in a draft.
+
+pub fn Layout.set_wish(edit self, id: ToyId, wish: Wish?) {
+  claim old @is_draft or identical(self, old self)
+
+  if @is_draft {
+    @toys[@toys.find_where(toy => toy.id() == id) else return].set_wish(wish)
+  }
+}
+
+pub fn Layout.set_tether(edit self, id: ToyId, tether: Tether) {
+  claim old @is_draft or identical(self, old self)
+
+  if @is_draft {
+    @toys[@toys.find_where(toy => toy.id() == id) else return].set_tether(tether)
+  }
+}
+
+pub fn Layout.set_eel_tied(edit self, is_tied: Bool) {
+  claim old @is_draft or identical(self, old self)
+
+  if @is_draft { @is_eel_tied = is_tied }
 }
 
 // Returns none if the toy box has no more of that kind.

@@ -23,7 +23,7 @@ pub fn write(layout: Layout) -> Text {
 
 // Returns none if the text can't be read, or if no play could have left this trick's tank so.
 pub fn read_back(text: Str, trick: Trick) -> Layout? {
-  claim if result is some(layout) and trick != :party { keeps_task_of(layout, trick.layout()) }
+  claim if result is some(layout) and trick != :party { layout.keeps_ties_of(trick.layout()) }
 
   snapshot = try json.try_decode<Snapshot>(text)
   var layout = trick.layout()
@@ -35,20 +35,9 @@ pub fn read_back(text: Str, trick: Trick) -> Layout? {
   if put_back(edit layout, snapshot) and layout.is_sound() { layout } else { none }
 }
 
-// A trick has its own toys and wishes, and whatever is tied, or only swivels, is in its place.
-spec fn keeps_task_of(layout: Layout, first: Layout) -> Bool {
-  layout.keeps_ties_of(first) and every i, toy in first.toys {
-    now = layout.toys[i]
-    now.id() == toy.id()
-      and now.tether == toy.tether
-      and now.wish == toy.wish
-      and (toy.tether == :loose or identical(now.center, toy.center))
-  }
-}
-
 // Moves whatever is free to move. Returns false if that doesn't make the tank that was saved.
 fn put_back(edit layout: Layout, snapshot: Snapshot) -> Bool {
-  claim keeps_task_of(layout, old layout)
+  claim layout.keeps_ties_of(old layout)
 
   if snapshot.joints.size != joint_count or snapshot.toys.size != layout.toys.size { return false }
   if not layout.is_eel_tied { layout.eel = Eel { joints: snapshot.joints } }

@@ -92,14 +92,17 @@ pub fn Tank.tickle(edit self) -> ignorable Bool {
   true
 }
 
+// Only then can anything that's tied be moved.
+spec fn Tank.is_in_makers_hand(self) -> Bool { @layout.is_draft and @grip is not none }
+
 // Brings what's held as near to the hand as it will come, at once.
 pub fn Tank.catch_up(edit self) {
   claim @battery == old @battery
-  claim @layout.keeps_ties_of(old @layout)
+  claim old @is_in_makers_hand() or @layout.keeps_ties_of(old @layout)
 
   if @grip is none { return }
   for _ in 0..longest_strain / longest_step {
-    invariant @layout.keeps_ties_of(old @layout)
+    invariant old @is_in_makers_hand() or @layout.keeps_ties_of(old @layout)
 
     if edit @grip is some(grip) { grip.pull(edit @layout, longest_step) }
   }
@@ -110,7 +113,7 @@ pub fn Tank.catch_up(edit self) {
 // What was held catches up with the hand first, so a quick flick isn't lost between two frames.
 pub fn Tank.let_go(edit self) -> Grip? {
   claim @battery == old @battery
-  claim @layout.keeps_ties_of(old @layout)
+  claim old @is_in_makers_hand() or @layout.keeps_ties_of(old @layout)
 
   @catch_up()
   @grip.take()
@@ -119,12 +122,12 @@ pub fn Tank.let_go(edit self) -> Grip? {
 // Moves everything on by this many milliseconds.
 pub fn Tank.advance(edit self, time: Size) {
   claim @battery == (old @battery).after(time)
-  claim @layout.keeps_ties_of(old @layout)
+  claim old @is_in_makers_hand() or @layout.keeps_ties_of(old @layout)
 
   var left = time
   while left > 0 {
     invariant 0 <= left <= time and @battery == (old @battery).after(time - left)
-    invariant @layout.keeps_ties_of(old @layout)
+    invariant old @is_in_makers_hand() or @layout.keeps_ties_of(old @layout)
 
     step = min(left, longest_step)
     seconds = F64(step) / 1000.0

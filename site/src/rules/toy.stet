@@ -15,10 +15,10 @@ pub Kind is Json
 
 pub const globe_radius = 17.0
 
-// In a party trick, a bulb may be tied in place, or tied so that it can only turn.
+// In a trick, a toy may be tied in place, and a bulb may be tied so that it can only turn.
 pub type Tether = loose | swivels | tied
 
-// What a bulb in a party trick wants to be.
+// What a bulb in a trick wants to be.
 pub type Wish = bright | dark
 
 // Each kind of toy is numbered from zero.
@@ -93,6 +93,8 @@ pub fn Toy.is_in_range(self) -> Bool {
 
 pub fn Toy.keep_in_tank(edit self) {
   (arm, margin) = match @kind {
+    // It needs room for a whole turn, since a wall mustn't push it off its peg.
+    :bulb if @tether == :swivels => (point(@kind.reach, @kind.reach), 4.0)
     :bulb => (toward(@angle) * @kind.reach, 4.0)
     :spoon => (toward(@angle) * @kind.reach, 12.0)
     :marble => (Point {}, @kind.reach)
@@ -102,11 +104,61 @@ pub fn Toy.keep_in_tank(edit self) {
   @center = @center.with_room(room).inside_tank(globe_radius + 4.0)
 }
 
+pub spec fn Toy.keeps_tie_of(self, before: Toy) -> Bool {
+  @id() == before.id()
+    and @tether == before.tether
+    and @wish == before.wish
+    and (@tether == :loose or identical(@center, before.center))
+    and (@tether != :tied or identical(self, before))
+}
+
+// Only a bulb can swivel or have a wish, and one that floats has none.
+pub fn Toy.is_well_tied(self) -> Bool {
+  if @kind == :bulb {
+    @wish is none or @tether != :loose
+  } else {
+    @wish is none and @tether != :swivels
+  }
+}
+
+// A wish ties a floating bulb.
+pub fn Toy.set_wish(edit self, wish: Wish?) {
+  claim if (old self).is_well_tied() { @is_well_tied() }
+  claim @wish == if @kind == :bulb { wish } else { old @wish }
+  claim @tether
+    == if @kind == :bulb and wish is not none and old @tether == :loose {
+      :tied
+    } else {
+      old @tether
+    }
+
+  if @kind != :bulb { return }
+  if wish is not none and @tether == :loose { @set_tether(:tied) }
+  @wish = wish
+}
+
+// Floating takes a bulb's wish away.
+pub fn Toy.set_tether(edit self, tether: Tether) {
+  claim if (old self).is_well_tied() { @is_well_tied() }
+  claim @tether == if @kind == :bulb or tether != :swivels { tether } else { old @tether }
+  claim if (old self).is_well_tied() {
+    @wish == if tether == :loose { none } else { old @wish }
+  }
+
+  if tether == @tether or tether == :swivels and @kind != :bulb { return }
+  @tether = tether
+  if tether == :loose { @wish = none }
+  @come_to_rest()
+}
+
 // Whether the toy box has this toy, and it lies as one could in the tank.
 pub fn Toy.is_sound(self) -> Bool {
   var kept = self
   kept.keep_in_tank()
-  0 <= @number < @kind.most and @angle.abs() <= pi + rounding and kept.center.is_near(@center)
+  0 <= @number < @kind.most
+    and @angle.abs() <= pi + rounding
+    and kept.center.is_near(@center)
+    and @is_well_tied()
 }
 
 pub fn Toy.come_to_rest(edit self) {
