@@ -111,3 +111,26 @@ pub fn count_marbles(tab: BrowserTab) -> Int {
 
   names.count(name => name.starts_with("Marble"))
 }
+
+// The ticket's cases for the Workshop all have reduced motion.
+pub fn open_calm_page() -> BrowserTab {
+  tab = open_page()
+  tab.set_reduced_motion(true)
+  wait(200ms)
+  tab
+}
+
+pub fn open_title(tab: BrowserTab) -> Text {
+  tab.texts(css("[role=tab][aria-selected=true]")).join("")
+}
+
+// The names of the tank's toys, sorted. This picks each in turn.
+pub fn toy_names(tab: BrowserTab) -> List<Text> {
+  var names = List<Text>()
+  loop {
+    tab.press("n")
+    name = picked(tab)
+    if name == "No toy is picked" or names.has(name) { return names.sorted() }
+    names.push(name)
+  }
+}

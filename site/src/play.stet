@@ -7,9 +7,9 @@ import ./rules/hand { Part }
 import ./rules/judge { Attempt }
 import ./rules/layout { Layout }
 import ./rules/plane { Point, wrapped }
+import ./rules/room { Room }
 import ./rules/tank { Tank }
 import ./rules/toy { Kind, ToyId }
-import ./rules/tricks { Trick }
 import ./saves
 import ./sound
 import ./speech
@@ -19,8 +19,8 @@ const longest_frame = 100
 
 const first_bulb = ToyId { kind: :bulb, number: 0 }
 
-pub var trick = saves.open_trick()
-pub var tank = Tank(saves.layout_of(@trick), pulses: saves.pulses())
+pub var room = saves.open_room()
+pub var tank = Tank(saves.layout_of(@room), pulses: saves.pulses())
 pub var attempt = Attempt()
 
 // When the trick was won, on the tank's clock.
@@ -28,8 +28,8 @@ pub var won_at: F64? = none
 
 var flares = Flares {}
 
-// Each trick's tank as it was left, in the order of `Trick.all`.
-var shelf = Trick.all.map(saves.layout_of)
+// The tank of each room that has been left, by the room's key.
+var shelf = Map<Text, Layout>()
 
 // Only a change that the child has made may replace a tank that another tab has saved.
 type Work = untouched | saved | changed
@@ -40,7 +40,7 @@ data Before { layout: Layout, attempt: Attempt, won_at: F64? }
 var before: Before? = none
 pub live can_undo = @before is not none
 
-pub var lens = first_lens(@trick)
+pub var lens = first_lens(@room)
 
 // The canvas's size, in its own pixels.
 pub var frame = Frame { width: 0.0, height: 0.0 }
@@ -138,38 +138,38 @@ pub fn turn_chosen(degrees: F64) {
   adjust((edit layout) => layout.turn(toy.id(), angle))
 }
 
-pub fn begin(trick: Trick) {
+pub fn begin(room: Room) {
   claim @tank.battery == old @tank.battery
 
-  if trick == @trick { return }
-  @shelf[Int(@trick)] = layout_to_keep()
+  if room == @room { return }
+  @shelf[@room.key()] = layout_to_keep()
   save_tank()
-  @trick = trick
+  @room = room
   @before = none
-  lay_out(@shelf[Int(trick)])
-  @lens = first_lens(trick)
+  lay_out(@shelf.get(room.key()) else saves.layout_of(room))
+  @lens = first_lens(room)
   save()
 }
 
 // The lullaby is easiest with the lines of equal voltage in sight.
-fn first_lens(trick: Trick) -> Lens {
-  if trick == :lullaby { :voltage } else { :current }
+fn first_lens(room: Room) -> Lens {
+  if room == :given(:lullaby) { :voltage } else { :current }
 }
 
 // Each touch saves the game.
 fn save() {
-  saves.save_game(@trick, @tank.battery.pulses, overwrites_others: true)
+  saves.save_game(@room, @tank.battery.pulses, overwrites_others: true)
   save_tank()
 }
 
 fn save_tank() {
-  saves.save_tank(@trick, layout_to_keep(), overwrites_others: @work == :changed)
+  saves.save_tank(@room, layout_to_keep(), overwrites_others: @work == :changed)
   @work = :saved
 }
 
 // A trick that's won starts afresh next time.
 fn layout_to_keep() -> Layout {
-  if @attempt.is_won() { @trick.layout() } else { @tank.layout }
+  if @attempt.is_won() { @room.layout() } else { @tank.layout }
 }
 
 pub fn start_over() {
@@ -180,7 +180,7 @@ pub fn start_over() {
     @before = Before { layout: @tank.layout, attempt: @attempt, won_at: @won_at }
   }
 
-  lay_out(@trick.layout())
+  lay_out(@room.layout())
   @work = :changed
   save()
 }
@@ -239,13 +239,13 @@ fn advance(time: Size) {
   @tank.advance(time)
 
   // A nap ends even in a tab that nobody touches.
-  if @tank.battery.pulses != pulses { saves.save_game(@trick, @tank.battery.pulses) }
+  if @tank.battery.pulses != pulses { saves.save_game(@room, @tank.battery.pulses) }
   glows = @tank.layout.all(:bulb).map(bulb => (bulb.number, @tank.reading(bulb).glow()))
   sound.chime(@flares.watch(glows))
-  @attempt.watch(@tank, time)
+  if @room.has_goal() { @attempt.watch(@tank, time) }
   if @attempt.is_won() and @won_at is none {
     @won_at = @tank.seconds
-    progress.mark_done(@trick)
+    progress.mark_done(@room)
     save_tank()
     sound.fanfare()
   }

@@ -2,8 +2,8 @@
 import json { Json }
 import ./rules/battery { Pulses, capacity }
 import ./rules/layout { Layout }
+import ./rules/room { Room, free_play }
 import ./rules/snapshot
-import ./rules/tricks { Trick }
 
 // The open trick is saved by name, so that dropping one wouldn't refill the eel.
 data Game { trick: Text = "party", pulses: Pulses = capacity }
@@ -28,7 +28,8 @@ fn Drawer.put(edit self, take text: Text, overwrites_others: Bool) {
 var game_drawer = Drawer.open("eel-party-game")
 
 // Each tank has its own key, so that neither damage nor another tab's save reaches the others.
-var tank_drawers = Trick.all.map(trick => Drawer.open("eel-party-tank-{trick.name}"))
+var tank_drawers =
+  Map.of(room.tabs(), tab => (tab.key(), Drawer.open("eel-party-tank-{tab.key()}")))
 
 fn game() -> Game {
   json.try_decode<Game>(@game_drawer.text else "") else Game {}
@@ -36,16 +37,18 @@ fn game() -> Game {
 
 pub fn pulses() -> Pulses { game().pulses }
 
-pub fn open_trick() -> Trick { Trick.from_name(game().trick) else Trick.party }
-
-pub fn layout_of(trick: Trick) -> Layout {
-  snapshot.read_back(@tank_drawers[Int(trick)].text else "", trick) else trick.layout()
+pub fn open_room() -> Room {
+  room.tabs().first_where(tab => tab.key() == game().trick) else free_play
 }
 
-pub fn save_game(trick: Trick, pulses: Pulses, overwrites_others: Bool = false) {
-  @game_drawer.put(json.encode(Game { trick: trick.name, pulses }), overwrites_others)
+pub fn layout_of(room: Room) -> Layout {
+  snapshot.read_back(@tank_drawers[room.key()].text else "", room) else room.layout()
 }
 
-pub fn save_tank(trick: Trick, layout: Layout, overwrites_others: Bool = false) {
-  @tank_drawers[Int(trick)].put(snapshot.write(layout), overwrites_others)
+pub fn save_game(room: Room, pulses: Pulses, overwrites_others: Bool = false) {
+  @game_drawer.put(json.encode(Game { trick: room.key(), pulses }), overwrites_others)
+}
+
+pub fn save_tank(room: Room, layout: Layout, overwrites_others: Bool = false) {
+  @tank_drawers[room.key()].put(snapshot.write(layout), overwrites_others)
 }

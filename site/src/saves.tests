@@ -1,13 +1,12 @@
 import test_tabs { BrowserTab, css, open_blank_tab, wait }
 import ./helpers {
-  count_marbles, drag, has_first_angles, is_head_at, open_page, open_phone_page, pick_at, point_at,
-  reload, status, win_the_twist,
+  count_marbles, drag, has_first_angles, is_head_at, open_page, open_phone_page, open_title,
+  pick_at, point_at, reload, status, win_the_twist,
 }
 import ./rules/plane { point }
+import ./rules/tricks { Trick }
 
 with test_tabs
-
-fn open_title(tab: BrowserTab) -> Text { tab.texts(css("[role=tab][aria-selected=true]")).join("") }
 
 test "a reload opens the trick that was open, and every tank is as it was left" {
   set_time_limit(120s)
@@ -38,7 +37,7 @@ test "on a phone, the tab of the trick that a reload opens is in sight" {
 }
 
 fn saved_party(tab: BrowserTab) -> Layout? {
-  snapshot.read_back(try tab.stored(:local, "eel-party-tank-party"), :party)
+  snapshot.read_back(try tab.stored(:local, "eel-party-tank-party"), free_play)
 }
 
 // A browser that's killed gives no warning, so this looks before the page is left.

@@ -1,38 +1,74 @@
-// A tank as it's saved. It says only where things lie. What's tied, and what each bulb wishes for,
-// always come from the trick itself.
+// A tank as it's saved. Its ties and wishes count only for the Workshop. A trick's always come from
+// the trick itself.
 import json { Json }
 import ./eel { Eel, joint_count }
 import ./layout { Layout }
 import ./plane { Point, rounding }
-import ./toy { Kind, Toy }
-import ./tricks { Trick }
+import ./room { Room }
+import ./toy { Kind, Tether, Toy, Wish }
 
-data Placed { kind: Kind, number: Int, center: Point, angle: F64 }
+data Placed {
+  kind: Kind,
+  number: Int,
+  center: Point,
+  angle: F64,
+  tether: Tether = :loose,
+  wish: Wish? = none,
+}
+
 Placed is Json
 
-data Snapshot { joints: List<Point>, toys: List<Placed> }
+data Snapshot { joints: List<Point>, toys: List<Placed>, is_eel_tied: Bool = false }
 Snapshot is Json { is_saved = true }
 
 pub fn write(layout: Layout) -> Text {
   toys = layout.toys.map(toy => {
-    Placed { kind: toy.kind, number: toy.number, center: toy.center, angle: toy.angle }
+    Placed {
+      kind: toy.kind,
+      number: toy.number,
+      center: toy.center,
+      angle: toy.angle,
+      tether: toy.tether,
+      wish: toy.wish,
+    }
   })
 
-  json.encode(Snapshot { joints: layout.eel.joints, toys })
+  json.encode(Snapshot { joints: layout.eel.joints, toys, is_eel_tied: layout.is_eel_tied })
 }
 
-// Returns none if the text can't be read, or if no play could have left this trick's tank so.
-pub fn read_back(text: Str, trick: Trick) -> Layout? {
-  claim if result is some(layout) and trick != :party { layout.keeps_ties_of(trick.layout()) }
+// Returns none if the text can't be read, or if no play could have left this room's tank so.
+pub fn read_back(text: Str, room: Room) -> Layout? {
+  claim if result is some(layout) and room.has_goal() { layout.keeps_ties_of(room.layout()) }
 
   snapshot = try json.try_decode<Snapshot>(text)
-  var layout = trick.layout()
-  if trick == :party {
+  if room == :workshop {
+    return Layout { ..try with_own_ties(snapshot), is_draft: true }
+  }
+
+  var layout = room.layout()
+  if not room.has_goal() {
     layout.toys =
       snapshot.toys.map(toy => Toy { kind: toy.kind, number: toy.number, center: toy.center })
   }
 
   if put_back(edit layout, snapshot) and layout.is_sound() { layout } else { none }
+}
+
+fn with_own_ties(snapshot: Snapshot) -> Layout? {
+  if snapshot.joints.size != joint_count { return none }
+  toys = snapshot.toys.map(toy => {
+    Toy {
+      kind: toy.kind,
+      number: toy.number,
+      center: toy.center,
+      angle: toy.angle,
+      tether: toy.tether,
+      wish: toy.wish,
+    }
+  })
+
+  layout = Layout { eel: Eel { joints: snapshot.joints }, toys, is_eel_tied: snapshot.is_eel_tied }
+  if layout.is_sound() { layout } else { none }
 }
 
 // Moves whatever is free to move. Returns false if that doesn't make the tank that was saved.

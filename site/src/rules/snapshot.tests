@@ -3,6 +3,7 @@ import ./hand { Grip, Part }
 import ./plane { point }
 import ./tank { Tank }
 import ./toy { ToyId }
+import ./tricks { Trick }
 
 type Step = add(Kind) | remove(u8) | swim | bend(u8) | carry(u8) | turn(u8)
 
@@ -40,16 +41,73 @@ test "whatever play leaves in a tank is read back just as it was" (
 ) {
   set_time_limit(120s)
   var tank = Tank(trick.layout())
-  expect read_back(write(tank.layout), trick) == trick.layout()
+  expect read_back(write(tank.layout), :given(trick)) == trick.layout()
   for (step, x, y) in steps {
     take_step(edit tank, trick, step, point(F64(x) * 4.2 - 50.0, F64(y) * 2.8 - 50.0))
     for time in [0, 16, 600] {
       tank.advance(time)
-      expect read_back(write(tank.layout), trick) == at_rest(tank.layout)
+      expect read_back(write(tank.layout), :given(trick)) == at_rest(tank.layout)
     }
 
     _ = tank.let_go()
   }
+}
+
+test "whatever a maker leaves in the Workshop is read back with its ties and wishes" (
+  trick: Trick,
+  steps: [(Step, u8, u8, Tether, Wish?); 6],
+) {
+  set_time_limit(120s)
+  var tank = Tank(Layout { ..trick.layout(), is_draft: true })
+  for (step, x, y, tether, wish) in steps {
+    id = (tank.layout.toys.get(x % 5) else tank.layout.toys.first() else return).id()
+    take_step(edit tank, :party, step, point(F64(x) * 4.2 - 50.0, F64(y) * 2.8 - 50.0))
+    tank.advance(100)
+    _ = tank.let_go()
+    tank.adjust((edit layout) => {
+      if y % 2 == 0 { layout.set_tether(id, tether) } else { layout.set_wish(id, wish) }
+      layout.set_eel_tied(y % 3 == 0)
+    })
+
+    expect read_back(write(tank.layout), :workshop) == at_rest(tank.layout)
+  }
+}
+
+test "a Workshop with a tie or a wish that no maker could set is refused" {
+  marble = Toy { kind: :marble, center: point(100.0, 100.0), tether: :tied }
+  for (toy, is_sound) in [
+    (marble, true),
+    (Toy { ..marble, tether: :swivels }, false),
+    (Toy { ..marble, wish: :dark }, false),
+    (Toy { ..marble, kind: :bulb, wish: :dark }, true),
+    (Toy { ..marble, kind: :bulb, wish: :dark, tether: :loose }, false),
+    (Toy { ..marble, kind: :bulb, tether: :swivels, center: point(100.0, 25.0) }, false),
+  ] {
+    layout = Layout { ..Room.workshop.layout(), toys: [toy] }
+    expect (read_back(write(layout), :workshop) == layout) == is_sound
+  }
+}
+
+test "the ties and wishes in a saved text count for nothing outside the Workshop" {
+  loosened = write(Trick.hug.layout()).replace(`"tied"`, `"loose"`).replace("bright", "dark")
+  expect read_back(loosened, :given(:hug)) == Trick.hug.layout()
+  tied = write(Trick.party.layout()).replace(`"loose"`, `"tied"`).replace("false", "true")
+  expect read_back(tied, :given(:party)) == Trick.party.layout()
+}
+
+test "a tank that was saved before there was a Workshop still opens" {
+  joints = List.filled_by(27, i => `{"x":` + "{600 - 16 * i}" + `,"y":100}`).join(",")
+  bulbs = List.filled_by(3, i => {
+    json.fill(
+      `{"kind":"bulb","number":?,"center":{"x":?,"y":300},"angle":1.5707963267948966}`,
+      i,
+      680 + 80 * i,
+    )
+  })
+
+  text = `{"joints":[` + joints + `],"toys":[` + bulbs.join(",") + "]}"
+  hug = read_back(text, :given(:hug)) else panic("it wasn't read")
+  expect hug.eel.head() == point(600.0, 100.0) and hug.toys == Trick.hug.layout().toys
 }
 
 test "a tank with the whole toy box in it is read back, and so is one with no toys" {
@@ -58,15 +116,15 @@ test "a tank with the whole toy box in it is read back, and so is one with no to
     for _ in 0..kind.most { _ = layout.add(kind) }
   }
 
-  expect layout.toys.size == 26 and read_back(write(layout), :party) == layout
+  expect layout.toys.size == 26 and read_back(write(layout), :given(:party)) == layout
   layout.toys.clear()
-  expect read_back(write(layout), :party) == layout
+  expect read_back(write(layout), :given(:party)) == layout
 }
 
 fn is_refused(trick: Trick, change: fn(edit Layout)) -> Bool {
   var layout = trick.layout()
   change(edit layout)
-  read_back(write(layout), trick) is none
+  read_back(write(layout), :given(trick)) is none
 }
 
 fn shift(edit eel: Eel, step: Point) {
@@ -85,14 +143,14 @@ test "a tank in which something tied has moved is refused" {
 test "another browser's rounding doesn't lose a tank, or move what's tied" {
   var layout = Trick.bridge.layout()
   shift(edit layout.eel, point(1e-12, 0.0))
-  expect read_back(write(layout), :bridge) == Trick.bridge.layout()
+  expect read_back(write(layout), :given(:bridge)) == Trick.bridge.layout()
 }
 
 test "a tank with the wrong toys is refused" {
   expect is_refused(:dam, (edit layout) => _ = layout.add(:marble))
   expect is_refused(:dam, (edit layout) => layout.remove(ToyId { kind: :bulb, number: 0 }))
   expect is_refused(:dam, (edit layout) => layout.toys[2].kind = :spoon)
-  expect read_back(write(Trick.hug.layout()), :twist) is none
+  expect read_back(write(Trick.hug.layout()), :given(:twist)) is none
   for number in [-1, 1, 12] {
     expect is_refused(:party, (edit layout) => layout.toys[0].number = number)
   }
@@ -110,10 +168,10 @@ test "a tank whose eel is stretched or kinked, or with anything out of the water
 test "text that isn't a tank is refused" {
   whole = write(Trick.party.layout())
   for text in ["", "null", "[]", `{"joints":[],"toys":[]}`] {
-    expect read_back(text, :party) is none
+    expect read_back(text, :given(:party)) is none
   }
 
-  expect read_back(whole.first_bytes(500), :party) is none
-  expect read_back(whole.replace("spoon", "fork"), :party) is none
-  expect read_back(whole.replace("660", "1e999"), :party) is none
+  expect read_back(whole.first_bytes(500), :given(:party)) is none
+  expect read_back(whole.replace("spoon", "fork"), :given(:party)) is none
+  expect read_back(whole.replace("660", "1e999"), :given(:party)) is none
 }

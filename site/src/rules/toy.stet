@@ -17,9 +17,11 @@ pub const globe_radius = 17.0
 
 // In a trick, a toy may be tied in place, and a bulb may be tied so that it can only turn.
 pub type Tether = loose | swivels | tied
+pub Tether is Json
 
 // What a bulb in a trick wants to be.
 pub type Wish = bright | dark
+pub Wish is Json
 
 // Each kind of toy is numbered from zero.
 pub data ToyId { kind: Kind, number: Int }

@@ -36,8 +36,6 @@ pub table lesson_of(trick: Trick) -> Str {
   :finale  => "You bent the current just where you wanted it. Now that’s a party!"
 }
 
-pub fn Trick.next(self) -> Trick { Trick.all[(Int(self) + 1) % Trick.all.size] }
-
 pub fn Trick.layout(self) -> Layout {
   match self {
     :party => party()

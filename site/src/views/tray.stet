@@ -2,13 +2,14 @@
 import icons { Icon }
 import ../paint/electricity { Lens }
 import ../play
+import ../rules/room { free_play }
 import ../rules/toy { Kind }
 
 const degrees_a_click = 10.0
 
 pub view Tray() {
   <div class="tray">
-    if play.trick == :party { <ToyBox/> }
+    if not play.room.has_goal() { <ToyBox/> }
     <ChosenTools/>
     <div class="segmented" role="group" aria-label="What to show">
       for lens in Lens.all {
@@ -32,20 +33,23 @@ view ToyBox() {
         {kind.title}
       </button>
     }
-    <label class="swim">
-      <input
-        type="checkbox"
-        role="switch"
-        checked={play.tank.is_swimming}
-        on.change={play.set_swimming(checked)}
-      />
-      "Swim"
-    </label>
+    if play.room == free_play {
+      <label class="swim">
+        <input
+          type="checkbox"
+          role="switch"
+          checked={play.tank.is_swimming}
+          on.change={play.set_swimming(checked)}
+        />
+        "Swim"
+      </label>
+    }
   </div>
 }
 
 view ChosenTools() {
-  live can_turn = play.chosen_toy is some(toy) and toy.kind != :marble and toy.tether != :tied
+  live can_turn =
+    play.chosen_toy is some(toy) and toy.kind != :marble and play.tank.layout.hold_on(toy) != :tied
 
   <div class="tools" role="group" aria-label={play.chosen_toy?.title() else "No toy is picked"}>
     <Tool
@@ -60,7 +64,7 @@ view ChosenTools() {
       disabled={not @can_turn}
       on.click={play.turn_chosen(degrees_a_click)}
     />
-    if play.trick == :party {
+    if not play.room.has_goal() {
       <Tool
         label="Take it out"
         icon={icons.trash_2}

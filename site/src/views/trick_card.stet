@@ -4,27 +4,27 @@ import widgets/tabs { Tabs }
 import ../play
 import ../progress
 import ../rules/judge { bright_enough, dark_enough, hold_length }
-import ../rules/tricks { Trick, lesson_of, task_of }
+import ../rules/room { Room }
 
 // The arrow keys go from tab to tab here, so they mustn't also reach the tank.
 pub view TrickTabs() {
   // On a phone a reload may open a trick that's far along the row, and Next is below the tank.
   task show_open_trick {
-    restart on play.trick
+    restart on play.room
 
-    Window.scroll_into_view("trick-{play.trick.name}")
+    Window.scroll_into_view("trick-{play.room.key()}")
   }
 
   <div class="tricks" on.keydown={if event.key.starts_with("Arrow") { event.stop_propagation() }}>
     <Tabs
       id="tricks"
       aria-label="Party tricks"
-      items={Trick.all}
-      selected={play.trick}
+      items={room.tabs()}
+      selected={play.room}
       on.select={play.begin(value)}
     >
       view label(trick) {
-        <span id="trick-{trick.name}">{trick.title}</span>
+        <span id="trick-{trick.key()}">{trick.title()}</span>
         if progress.is_done(trick) { <Icon name={icons.star} class="star" aria-label="done"/> }
       }
     </Tabs>
@@ -36,32 +36,34 @@ pub view TrickCard() {
 
   <section
     class="panel trick"
-    class.has-goal={play.trick != :party}
+    class.has-goal={play.room.has_goal()}
     class.won={@is_won}
     aria-label="What to do"
   >
     <div aria-live="polite">
       <h2>
-        if @is_won { "You did it!" } else { {play.trick.title} }
+        if @is_won { "You did it!" } else { {play.room.title()} }
       </h2>
       <p>
-        {if @is_won { lesson_of(play.trick) } else { task_of(play.trick) }}
+        {if @is_won { play.room.lesson() } else { play.room.task() }}
       </p>
     </div>
     if @is_won {
       <button class="primary" on.click={go_on()}>
-        "Next: {play.trick.next().title}"
+        "Next: {next_room().title()}"
         <Icon name={icons.arrow_right}/>
       </button>
-    } else if play.trick != :party {
+    } else if play.room.has_goal() {
       <Wishes/>
     }
   </section>
 }
 
+fn next_room() -> Room { play.room.next(room.tabs()) }
+
 // The button that was pressed is about to go, so the focus moves to the one that's needed next.
 fn go_on() {
-  play.begin(play.trick.next())
+  play.begin(next_room())
   Window.focus("tickle")
 }
 

@@ -1,0 +1,61 @@
+// What a tab opens: free play, one of the six tricks, or the Workshop.
+import math { pi }
+import ./eel { Eel }
+import ./layout { Layout }
+import ./plane { point }
+import ./tricks { Trick, lesson_of, task_of }
+
+pub type Room = given(Trick) | workshop
+
+pub const free_play = Room.given(:party)
+
+pub fn tabs() -> List<Room> { Trick.all.map(trick => Room.given(trick)) + [Room.workshop] }
+
+// What its tank and its star are saved under.
+pub fn Room.key(self) -> Text {
+  match self {
+    :given(trick) => trick.name
+    :workshop => "workshop"
+  }
+}
+
+pub fn Room.title(self) -> Text {
+  match self {
+    :given(trick) => trick.title
+    :workshop => "Workshop"
+  }
+}
+
+pub fn Room.task(self) -> Text {
+  match self {
+    :given(trick) => task_of(trick)
+    :workshop =>
+      "Make a trick for a friend. Pick a bulb, give it a wish, and tie down what must stay put."
+  }
+}
+
+pub fn Room.lesson(self) -> Text {
+  match self {
+    :given(trick) => lesson_of(trick)
+    :workshop => ""
+  }
+}
+
+// Such a room can be won, and has no toy box.
+pub fn Room.has_goal(self) -> Bool { self != free_play and self != :workshop }
+
+// How its tank begins.
+pub fn Room.layout(self) -> Layout {
+  claim result.is_draft == (self == :workshop)
+
+  match self {
+    :given(trick) => trick.layout()
+    :workshop => Layout { eel: Eel.posed(point(683.0, 300.0), pi, wave: 0.3), is_draft: true }
+  }
+}
+
+// The next tab that has a goal, or else free play.
+pub fn Room.next(self, tabs: [Room]) -> Room {
+  at = tabs.find(self) else return free_play
+  tabs[at + 1..].first_where(room => room.has_goal()) else free_play
+}
