@@ -257,6 +257,8 @@ button.lamp[aria-pressed="true"] { background: var(--groove); color: white; }
   gap: 0.6rem;
 }
 
+.workbench { justify-content: start; }
+
 /* Help */
 
 .page > header button.icon { border-color: transparent; background: var(--panel); }

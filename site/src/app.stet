@@ -14,6 +14,7 @@ import ./views/stage { Stage }
 import ./views/tickler { Tickler }
 import ./views/tray { Tool, Tray }
 import ./views/trick_card { TrickCard, TrickTabs }
+import ./views/workbench { Workbench }
 
 // The solver runs in every frame of a spark, and is several times faster as Wasm.
 const config = site.Config { base: "./", wasm: ["site/src/rules/solver"] }
@@ -36,7 +37,7 @@ view Page() {
     </header>
     <main>
       <tabs.Panel id="tricks" class="room">
-        <div class="play"><Stage/><Tray/></div>
+        <div class="play"><Stage/><Tray/><Workbench/></div>
         <aside><Tickler/><TrickCard/><Meter/></aside>
       </tabs.Panel>
     </main>

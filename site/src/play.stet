@@ -35,7 +35,7 @@ var shelf = Map<Text, Layout>()
 type Work = untouched | saved | changed
 var work = Work.untouched
 
-// The tank as it was before Start over, for as long as Undo is on offer.
+// The tank as it was before Start over or Copy to Workshop, for as long as Undo is on offer.
 data Before { layout: Layout, attempt: Attempt, won_at: F64? }
 var before: Before? = none
 pub live can_undo = @before is not none
@@ -175,12 +175,25 @@ fn layout_to_keep() -> Layout {
 pub fn start_over() {
   claim @tank.battery == old @tank.battery
 
+  replace_tank(@room.layout())
+}
+
+pub fn copy_to_workshop() {
+  claim @tank.battery == old @tank.battery
+
+  draft = Layout { ..@tank.layout, is_draft: true }
+  begin(:workshop)
+  replace_tank(draft)
+}
+
+// Offers to undo this.
+fn replace_tank(take layout: Layout) {
   // While the offer stands, nothing has been changed, so there's no newer work to keep.
   if @before is none {
     @before = Before { layout: @tank.layout, attempt: @attempt, won_at: @won_at }
   }
 
-  lay_out(@room.layout())
+  lay_out(layout)
   @work = :changed
   save()
 }
