@@ -245,7 +245,7 @@ button.lamp[aria-pressed="true"] { background: var(--groove); color: white; }
 .segmented { background: var(--panel); }
 .segmented button { color: var(--soft); }
 .segmented button[aria-pressed="true"] { background: var(--groove); color: white; }
-.swim { margin-inline: 0.4rem; }
+.switch { margin-inline: 0.4rem; }
 .undo { display: grid; width: 3.5rem; outline: none; }
 .tray .undo button { padding-inline: 0; }
 
@@ -294,7 +294,7 @@ dialog.help { width: min(50rem, 100vw - 2rem); max-width: none; background: var(
   .panel { padding: 0.6rem 0.8rem; }
   .tray { justify-content: center; }
   .tray button:not(.icon) { gap: 0.2rem; padding-inline: 0.5rem; font-size: 0.85rem; }
-  .swim { margin-inline: 0.2rem 0; font-size: 0.85rem; }
+  .switch { margin-inline: 0.2rem 0; font-size: 0.85rem; }
 
   /* The card keeps its height when a trick is won, so that the tank doesn't jump under a finger. */
   .trick {

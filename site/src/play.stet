@@ -9,7 +9,7 @@ import ./rules/layout { Layout }
 import ./rules/plane { Point, wrapped }
 import ./rules/room { Room }
 import ./rules/tank { Tank }
-import ./rules/toy { Kind, ToyId }
+import ./rules/toy { Kind, Tether, ToyId, Wish }
 import ./saves
 import ./sound
 import ./speech
@@ -104,7 +104,7 @@ fn adjust(change: fn(edit Layout)) {
   save()
 }
 
-// The child has moved, turned, added or taken out something.
+// The child has moved, turned, added or taken out something, or changed a wish or a tie.
 fn note_change() {
   @work = :changed
   @before = none
@@ -137,6 +137,14 @@ pub fn turn_chosen(degrees: F64) {
   angle = wrapped(toy.angle + degrees.to_radians())
   adjust((edit layout) => layout.turn(toy.id(), angle))
 }
+
+pub fn set_wish(id: ToyId, wish: Wish?) { adjust((edit layout) => layout.set_wish(id, wish)) }
+
+pub fn set_tether(id: ToyId, tether: Tether) {
+  adjust((edit layout) => layout.set_tether(id, tether))
+}
+
+pub fn set_eel_tied(is_tied: Bool) { adjust((edit layout) => layout.set_eel_tied(is_tied)) }
 
 pub fn begin(room: Room) {
   claim @tank.battery == old @tank.battery

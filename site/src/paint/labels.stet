@@ -10,7 +10,6 @@ import ./brush { Pen, ink, minus_color, plus_color }
 
 // Rings the chosen toy, and the ends by which it can be turned.
 pub fn draw_handles(pen: Pen, toy: Toy) {
-  if toy.tether == :tied { return }
   (first, second) = toy.ends()
   match toy.kind {
     :bulb => for tip in [first, second] { draw_ring(pen, tip, 10.0) }

@@ -29,17 +29,26 @@ pub fn draw_tether(pen: Pen, bulb: Toy) {
 // Bows show that the eel is tied in place.
 pub fn draw_ribbons(pen: Pen, eel: Eel) {
   for joint in [6, 20] {
-    brush.placed(pen, eel.joints[joint], eel.forward(joint).angle(), () => {
-      reach = girth(joint) + 12.0
-      brush.line(pen, [point(0.0, -reach), point(0.0, reach)], 6.0, ribbon_color)
-      for side in [-1.0, 1.0] {
-        brush.dot(pen, point(0.0, reach * side), 5.0, "#fff7dd")
-        brush.polygon(pen, [Point {}, point(15.0 * side, -9.0), point(15.0 * side, 9.0)], "#ff9ccd")
-      }
-
-      brush.dot(pen, Point {}, 4.5, ribbon_color)
-    })
+    draw_ribbon(pen, eel.joints[joint], eel.forward(joint).angle(), girth(joint) + 12.0)
   }
+}
+
+// A spoon or a marble that's tied has a bow too.
+pub fn draw_toy_ribbon(pen: Pen, toy: Toy) {
+  if toy.kind == :bulb or toy.tether != :tied { return }
+  draw_ribbon(pen, toy.center, toy.angle, if toy.kind == :spoon { 20.0 } else { toy.kind.reach })
+}
+
+fn draw_ribbon(pen: Pen, center: Point, angle: F64, reach: F64) {
+  brush.placed(pen, center, angle, () => {
+    brush.line(pen, [point(0.0, -reach), point(0.0, reach)], 6.0, ribbon_color)
+    for side in [-1.0, 1.0] {
+      brush.dot(pen, point(0.0, reach * side), 5.0, "#fff7dd")
+      brush.polygon(pen, [Point {}, point(15.0 * side, -9.0), point(15.0 * side, 9.0)], "#ff9ccd")
+    }
+
+    brush.dot(pen, Point {}, 4.5, ribbon_color)
+  })
 }
 
 // A sun or a moon beside the bulb, which turns green once the wish is granted.

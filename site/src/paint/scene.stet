@@ -43,6 +43,7 @@ pub fn Easel.draw(self, tank: Tank, look: Look) {
   for spoon in tank.layout.all(:spoon) { toys.draw_spoon(@pen, spoon) }
   if look.lens == :current { electricity.draw_current(@pen, tank, clock) }
   for marble in tank.layout.all(:marble) { toys.draw_marble(@pen, marble) }
+  for toy in tank.layout.toys { party_favors.draw_toy_ribbon(@pen, toy) }
   if not tank.is_calm { water.draw_ripples(@pen, tank.wake) }
   creature.draw(@pen, look.frame, tank, clock)
   if tank.layout.is_eel_tied { party_favors.draw_ribbons(@pen, tank.eel()) }
@@ -79,7 +80,7 @@ fn draw_labels(pen: Pen, tank: Tank, look: Look) {
 
   if look.chosen_joint is some(joint) {
     labels.draw_ring(pen, tank.eel().joints[joint], 38.0)
-  } else if look.chosen is some(toy) {
+  } else if look.chosen is some(toy) and tank.layout.hold_on(toy) != :tied {
     labels.draw_handles(pen, toy)
   }
 

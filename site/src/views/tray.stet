@@ -34,7 +34,7 @@ view ToyBox() {
       </button>
     }
     if play.room == free_play {
-      <label class="swim">
+      <label class="switch">
         <input
           type="checkbox"
           role="switch"

@@ -1,13 +1,59 @@
 // The controls for making a trick, which are under the tray.
 import icons { Icon }
 import ../play
+import ../rules/toy { Kind, Tether, Toy, Wish }
 
 pub view Workbench() {
   <div class="tray workbench">
-    if play.room != :workshop {
+    if play.room == :workshop {
+      <Ties/>
+    } else {
       <button on.click={copy_to_workshop()}><Icon name={icons.hammer}/>"Copy to Workshop"</button>
     }
   </div>
+}
+
+view Ties() {
+  <label class="switch">
+    <input
+      type="checkbox"
+      role="switch"
+      checked={play.tank.layout.is_eel_tied}
+      on.change={play.set_eel_tied(checked)}
+    />
+    "Tie the eel"
+  </label>
+  if play.chosen_toy is some(toy) {
+    <div class="segmented" role="group" aria-label="Tie of {toy.title()}">
+      for tether in Tether.all {
+        title = title_of(toy.kind, tether) else continue
+        <button aria-pressed={toy.tether == tether} on.click={play.set_tether(toy.id(), tether)}>
+          {title}
+        </button>
+      }
+    </div>
+    if toy.kind == :bulb {
+      <div class="segmented" role="group" aria-label="Wish of {toy.title()}">
+        <WishButton bulb={toy} wish={Wish.bright}><Icon name={icons.sun}/>"Sun"</WishButton>
+        <WishButton bulb={toy} wish={Wish.dark}><Icon name={icons.moon}/>"Moon"</WishButton>
+        <WishButton bulb={toy} wish={none}>"No wish"</WishButton>
+      </div>
+    }
+  }
+}
+
+view WishButton(bulb: Toy, wish: Wish?, children: view()) {
+  <button aria-pressed={bulb.wish == wish} on.click={play.set_wish(bulb.id(), wish)}>
+    children()
+  </button>
+}
+
+table title_of(kind: Kind, tether: Tether) -> Str? {
+  :bulb | :loose   => "Float"
+  :bulb | :swivels => "Swivel"
+  _     | :loose   => "Loose"
+  _     | :swivels => none
+  _     | :tied    => "Tied"
 }
 
 // The button is about to go, so the tank takes the focus. There, a second press does nothing.
