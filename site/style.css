@@ -162,6 +162,7 @@ button.tickle[aria-disabled="true"] {
 .trick p { font-size: 0.92rem; line-height: 1.4; }
 .trick.won { background: #16423f; box-shadow: inset 0 0 0 2px var(--happy); }
 .trick.won h2 { color: var(--happy); }
+.refusal { color: var(--spark); }
 
 .wishes { display: flex; gap: 1rem; margin: 0; padding: 0; color: var(--soft); font-size: 0.85rem; }
 .wishes li { display: flex; align-items: center; gap: 0.35rem; margin: 0; }

@@ -5,6 +5,7 @@ import widgets/tabs
 import widgets/tooltips { Tooltips }
 import ./keys
 import ./play
+import ./rules/start { Start }
 import ./rules/tank { Tank }
 import ./sound
 import ./speaker { Speaker, WebAudio }
@@ -24,6 +25,9 @@ with Speaker = WebAudio {}
 // Only a tickle spends a pulse, and only the frames' clock moves a nap along.
 claim never uses Tank.tickle except [play.tickle]
 claim never uses Tank.advance except [play.advance]
+
+// The one spark that no pulse pays for only judges a start.
+claim never uses Tank.imagined except [Start.of]
 
 // No sound gets round the switch.
 claim never uses Speaker.play except [sound.ring]

@@ -134,3 +134,29 @@ pub fn toy_names(tab: BrowserTab) -> List<Text> {
     names.push(name)
   }
 }
+
+// Leaves a tied eel in the Workshop, and a swiveling Lemon bulb with a sun, which is picked.
+pub fn make_the_lone_lemon(tab: BrowserTab) {
+  tab.click("Twist")
+  tab.click("Copy to Workshop")
+  for color in ["Rose", "Mint"] {
+    tab.click("{color} bulb")
+    tab.click("Take it out")
+  }
+
+  tab.click("Lemon bulb")
+}
+
+// Turns the Lemon bulb along the current. It tickles the eel only if there's no spark to spare.
+pub fn win_the_lone_lemon(tab: BrowserTab) {
+  for _ in 0..8 { tab.click("Turn left") }
+  for _ in 0..20 {
+    if not status(tab).lower_ascii().contains("spark") { tab.press("t") }
+    wait(600ms)
+    if tab.is_visible("You did it!") { break }
+  }
+
+  expect tab.is_visible("You did it!")
+}
+
+pub fn starred(tab: BrowserTab) -> List<Text> { tab.texts(css("[role=tab]:has(.star)")) }

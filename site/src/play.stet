@@ -8,6 +8,7 @@ import ./rules/judge { Attempt }
 import ./rules/layout { Layout }
 import ./rules/plane { Point, wrapped }
 import ./rules/room { Room }
+import ./rules/start { Flaw, Start }
 import ./rules/tank { Tank }
 import ./rules/toy { Kind, Tether, ToyId, Wish }
 import ./saves
@@ -16,8 +17,6 @@ import ./speech
 
 // A hidden tab gets no frames, so a longer gap than this counts as this many milliseconds.
 const longest_frame = 100
-
-const first_bulb = ToyId { kind: :bulb, number: 0 }
 
 pub var room = saves.open_room()
 pub var tank = Tank(saves.layout_of(@room), pulses: saves.pulses())
@@ -40,17 +39,20 @@ data Before { layout: Layout, attempt: Attempt, won_at: F64? }
 var before: Before? = none
 pub live can_undo = @before is not none
 
+// Why Try it was refused, until the tank is changed.
+pub var flaw: Flaw? = none
+
 pub var lens = first_lens(@room)
 
 // The canvas's size, in its own pixels.
 pub var frame = Frame { width: 0.0, height: 0.0 }
 
 // The toy that was touched last, which the buttons and the keys act on.
-pub var chosen: ToyId? = first_bulb
+pub var chosen: ToyId? = first_bulb(@room)
 pub live chosen_toy = if @chosen is some(id) { @tank.layout.find(id) } else { none }
 
 // The bulb that was touched last. The meter stays on it while a spoon or a marble is moved.
-var metered = first_bulb
+var metered = first_bulb(@room)
 pub live metered_bulb = @tank.layout.find(@metered)
 
 // The keys can pick one of the eel's joints in place of a toy.
@@ -108,6 +110,7 @@ fn adjust(change: fn(edit Layout)) {
 fn note_change() {
   @work = :changed
   @before = none
+  @flaw = none
 }
 
 pub fn move_chosen(step: Point) {
@@ -150,18 +153,40 @@ pub fn begin(room: Room) {
   claim @tank.battery == old @tank.battery
 
   if room == @room { return }
-  @shelf[@room.key()] = layout_to_keep()
+  if @room is not :trial(_) { @shelf[@room.key()] = layout_to_keep() }
   save_tank()
   @room = room
   @before = none
-  lay_out(@shelf.get(room.key()) else saves.layout_of(room))
+  lay_out(
+    if room is :trial(_) {
+      room.layout()
+    } else {
+      @shelf.get(room.key()) else saves.layout_of(room)
+    }
+  )
   @lens = first_lens(room)
   save()
+}
+
+pub fn begin_try() {
+  claim @tank.battery == old @tank.battery
+
+  start = Start.of(@tank.layout) catch flaw {
+    @flaw = flaw
+    return
+  }
+
+  begin(:trial(start))
 }
 
 // The lullaby is easiest with the lines of equal voltage in sight.
 fn first_lens(room: Room) -> Lens {
   if room == :given(:lullaby) { :voltage } else { :current }
+}
+
+// That's Lemon, unless a trick's maker took it out.
+fn first_bulb(room: Room) -> ToyId {
+  ToyId { kind: :bulb, number: room.layout().all(:bulb).map(bulb => bulb.number).min() else 0 }
 }
 
 // Each touch saves the game.
@@ -170,8 +195,12 @@ fn save() {
   save_tank()
 }
 
+// A try isn't saved, so the Workshop stays as it was before it.
 fn save_tank() {
-  saves.save_tank(@room, layout_to_keep(), overwrites_others: @work == :changed)
+  if @room is not :trial(_) {
+    saves.save_tank(@room, layout_to_keep(), overwrites_others: @work == :changed)
+  }
+
   @work = :saved
 }
 
@@ -226,7 +255,8 @@ fn lay_out(take layout: Layout) {
   @tank.rearrange(layout)
   @attempt = Attempt()
   @won_at = none
-  choose(first_bulb)
+  @flaw = none
+  choose(first_bulb(@room))
 }
 
 // Returns false if there's nothing there to hold.
@@ -266,7 +296,7 @@ fn advance(time: Size) {
   if @room.has_goal() { @attempt.watch(@tank, time) }
   if @attempt.is_won() and @won_at is none {
     @won_at = @tank.seconds
-    progress.mark_done(@room)
+    if @room is not :trial(_) { progress.mark_done(@room) }
     save_tank()
     sound.fanfare()
   }

@@ -4,6 +4,7 @@ import ./layout { Layout }
 import ./plane { point }
 import ./tank { Tank }
 import ./toy { Kind, Toy }
+import ./tricks { Trick }
 
 // Its head is at (688, 300), and its tail is at (272, 300).
 pub fn straight() -> Eel { Eel.posed(point(688.0, 300.0), pi) }
@@ -18,4 +19,10 @@ pub fn sparking(toys: List<Toy> = [], eel: Eel = straight()) -> Tank {
   tank.tickle()
   tank.advance(2000)
   tank
+}
+
+// Twist's tied eel, and just its first bulb, which swivels, has a sun and lies across the current.
+pub fn lone_lemon() -> Layout {
+  twist = Trick.twist.layout()
+  Layout { ..twist, toys: twist.toys[..1].list(), is_draft: true }
 }

@@ -1,21 +1,27 @@
-// What a tab opens: free play, one of the six tricks, or the Workshop.
+// What can be open: free play or one of the six tricks, the Workshop, or a try of its tank.
 import math { pi }
 import ./eel { Eel }
 import ./layout { Layout }
 import ./plane { point }
+import ./start { Start }
 import ./tricks { Trick, lesson_of, task_of }
 
-pub type Room = given(Trick) | workshop
+pub type Room = given(Trick) | workshop | trial(Start)
 
 pub const free_play = Room.given(:party)
 
 pub fn tabs() -> List<Room> { Trick.all.map(trick => Room.given(trick)) + [Room.workshop] }
 
+// A try takes place in the Workshop's tab.
+pub fn Room.tab(self) -> Room {
+  if self is :trial(_) { :workshop } else { self }
+}
+
 // What its tank and its star are saved under.
 pub fn Room.key(self) -> Text {
   match self {
     :given(trick) => trick.name
-    :workshop => "workshop"
+    :workshop | :trial(_) => "workshop"
   }
 }
 
@@ -23,6 +29,7 @@ pub fn Room.title(self) -> Text {
   match self {
     :given(trick) => trick.title
     :workshop => "Workshop"
+    :trial(_) => "Your try"
   }
 }
 
@@ -31,6 +38,7 @@ pub fn Room.task(self) -> Text {
     :given(trick) => task_of(trick)
     :workshop =>
       "Make a trick for a friend. Pick a bulb, give it a wish, and tie down what must stay put."
+    :trial(start) => "{start.task()} Win it to keep it."
   }
 }
 
@@ -38,6 +46,7 @@ pub fn Room.lesson(self) -> Text {
   match self {
     :given(trick) => lesson_of(trick)
     :workshop => ""
+    :trial(_) => "Your trick can be done, so it’s ready for a friend."
   }
 }
 
@@ -51,6 +60,7 @@ pub fn Room.layout(self) -> Layout {
   match self {
     :given(trick) => trick.layout()
     :workshop => Layout { eel: Eel.posed(point(683.0, 300.0), pi, wave: 0.3), is_draft: true }
+    :trial(start) => start.layout
   }
 }
 

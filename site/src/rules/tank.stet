@@ -49,6 +49,16 @@ pub fn Tank.new(take layout: Layout, pulses: Pulses = capacity) -> Tank {
   }
 }
 
+// How a tank would be under a full spark, with the eel still. It's for judging, and is never shown.
+pub fn Tank.imagined(take layout: Layout) -> Tank {
+  claim identical(result.layout, layout) and result.is_calm and result.battery.strength() == 100
+
+  var battery = Battery(), field = Field.still(tank_grid)
+  battery.tickle()
+  update(edit field, layout, battery, 0.0, true)
+  Tank { wake: Wake(layout.eel), layout, is_calm: true, battery, field, seconds: 0.0 }
+}
+
 // It's still the same eel, so this is no way round a nap.
 pub fn Tank.rearrange(edit self, take layout: Layout) {
   claim @battery == old @battery and identical(@layout, layout)

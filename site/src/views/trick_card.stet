@@ -4,7 +4,8 @@ import widgets/tabs { Tabs }
 import ../play
 import ../progress
 import ../rules/judge { bright_enough, dark_enough, hold_length }
-import ../rules/room { Room }
+import ../rules/room { Room, free_play }
+import ../rules/start { reason_for }
 
 // The arrow keys go from tab to tab here, so they mustn't also reach the tank.
 pub view TrickTabs() {
@@ -20,8 +21,8 @@ pub view TrickTabs() {
       id="tricks"
       aria-label="Party tricks"
       items={room.tabs()}
-      selected={play.room}
-      on.select={play.begin(value)}
+      selected={play.room.tab()}
+      on.select={if value != play.room.tab() { play.begin(value) }}
     >
       view label(trick) {
         <span id="trick-{trick.key()}">{trick.title()}</span>
@@ -36,7 +37,7 @@ pub view TrickCard() {
 
   <section
     class="panel trick"
-    class.has-goal={play.room.has_goal()}
+    class.has-goal={play.room != free_play}
     class.won={@is_won}
     aria-label="What to do"
   >
@@ -44,17 +45,23 @@ pub view TrickCard() {
       <h2>
         if @is_won { "You did it!" } else { {play.room.title()} }
       </h2>
-      <p>
-        {if @is_won { play.room.lesson() } else { play.room.task() }}
-      </p>
+      if play.flaw is some(flaw) {
+        <p class="refusal">{reason_for(flaw)}</p>
+      } else {
+        <p>
+          {if @is_won { play.room.lesson() } else { play.room.task() }}
+        </p>
+      }
     </div>
-    if @is_won {
+    if play.room == :workshop {
+      <button class="primary" on.click={try_it()}><Icon name={icons.play}/>"Try it"</button>
+    } else if not @is_won {
+      if play.room.has_goal() { <Wishes/> }
+    } else if play.room is not :trial(_) {
       <button class="primary" on.click={go_on()}>
         "Next: {next_room().title()}"
         <Icon name={icons.arrow_right}/>
       </button>
-    } else if play.room.has_goal() {
-      <Wishes/>
     }
   </section>
 }
@@ -65,6 +72,12 @@ fn next_room() -> Room { play.room.next(room.tabs()) }
 fn go_on() {
   play.begin(next_room())
   Window.focus("tickle")
+}
+
+// The tank takes the focus, and not Tickle, where a second press would cost a pulse.
+fn try_it() {
+  play.begin_try()
+  if play.flaw is none { Window.focus("tank") }
 }
 
 view Wishes() {

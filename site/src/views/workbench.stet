@@ -7,6 +7,8 @@ pub view Workbench() {
   <div class="tray workbench">
     if play.room == :workshop {
       <Ties/>
+    } else if play.room is :trial(_) {
+      <button on.click={end_try()}><Icon name={icons.arrow_left}/>"Back to Workshop"</button>
     } else {
       <button on.click={copy_to_workshop()}><Icon name={icons.hammer}/>"Copy to Workshop"</button>
     }
@@ -59,5 +61,10 @@ table title_of(kind: Kind, tether: Tether) -> Str? {
 // The button is about to go, so the tank takes the focus. There, a second press does nothing.
 fn copy_to_workshop() {
   play.copy_to_workshop()
+  Window.focus("tank")
+}
+
+fn end_try() {
+  play.begin(:workshop)
   Window.focus("tank")
 }
