@@ -85,6 +85,31 @@ canvas {
 canvas.can-grab { cursor: grab; }
 canvas.grabbing { cursor: grabbing; }
 
+/* These take no room, and stay in sight when the page is scrolled. */
+.notices {
+  position: sticky;
+  top: 0.3rem;
+  z-index: 1;
+  display: grid;
+  justify-items: center;
+  align-content: start;
+  grid-auto-rows: max-content;
+  height: 0;
+  margin-right: calc(var(--side) + 1.1rem);
+  pointer-events: none;
+}
+
+.notices p {
+  margin: 0 0 0.3rem;
+  padding: 0.2rem 0.7rem;
+  border-radius: 14px;
+  font-size: 0.85rem;
+  line-height: 1.25;
+  text-align: center;
+}
+
+.notices .unsaved { margin-top: -0.3rem; background: var(--spark); color: var(--night); }
+
 /* The eel's pulses */
 
 .tickler { display: grid; gap: 0.7rem; }
@@ -289,6 +314,7 @@ dialog.help { width: min(50rem, 100vw - 2rem); max-width: none; background: var(
   .page > header { justify-content: space-between; gap: 0.3rem; padding: 0.5rem 0; }
   h1 { flex: 1; font-size: 1.2rem; }
   .tricks { order: 1; flex-basis: 100%; }
+  .notices { margin-right: 0; }
 
   .room { display: flex; flex-direction: column; align-items: stretch; gap: 0.55rem; }
   .play, aside { display: contents; }

@@ -11,6 +11,7 @@ import ./sound
 import ./speaker { Speaker, WebAudio }
 import ./views/help { Help }
 import ./views/meter { Meter }
+import ./views/notices { Notices }
 import ./views/stage { Stage }
 import ./views/tickler { Tickler }
 import ./views/tray { Tool, Tray }
@@ -40,6 +41,7 @@ view Page() {
       <div class="tools"><SoundSwitch/><Help/></div>
     </header>
     <main>
+      <Notices/>
       <tabs.Panel id="tricks" class="room">
         <div class="play"><Stage/><Tray/><Workbench/></div>
         <aside><Tickler/><TrickCard/><Meter/></aside>

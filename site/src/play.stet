@@ -192,6 +192,7 @@ fn first_bulb(room: Room) -> ToyId {
 // Each touch saves the game.
 fn save() {
   saves.save_game(@room, @tank.battery.pulses, overwrites_others: true)
+  saves.retry_tanks()
   save_tank()
 }
 

@@ -10,7 +10,8 @@ data Game { trick: Text = "party", pulses: Pulses = capacity }
 Game is Json { is_saved = true }
 
 // One key of the browser's storage, and the text that this tab last read or wrote there.
-data Drawer { key: Text, text: Text? }
+// `unsaved` is a later text, which the browser refused.
+data Drawer { key: Text, text: Text?, unsaved: Text? = none }
 
 fn Drawer.open(take key: Text) -> Drawer { Drawer { text: Storage.get(:local, key), key } }
 
@@ -22,6 +23,9 @@ fn Drawer.put(edit self, take text: Text, overwrites_others: Bool) {
     Storage.set_if_unchanged(:local, @key, @text, text)
   }
 
+  // Giving way to another tab isn't a failure.
+  is_refused = not is_saved and (overwrites_others or Storage.get(:local, @key) == @text)
+  @unsaved = if is_refused { text } else { none }
   if is_saved { @text = text }
 }
 
@@ -30,6 +34,9 @@ var game_drawer = Drawer.open("eel-party-game")
 // Each tank has its own key, so that neither damage nor another tab's save reaches the others.
 var tank_drawers =
   Map.of(room.tabs(), tab => (tab.key(), Drawer.open("eel-party-tank-{tab.key()}")))
+
+pub live has_failed =
+  @game_drawer.unsaved is not none or @tank_drawers.any((_, drawer) => drawer.unsaved is not none)
 
 fn game() -> Game {
   json.try_decode<Game>(@game_drawer.text else "") else Game {}
@@ -51,4 +58,10 @@ pub fn save_game(room: Room, pulses: Pulses, overwrites_others: Bool = false) {
 
 pub fn save_tank(room: Room, layout: Layout, overwrites_others: Bool = false) {
   @tank_drawers[room.key()].put(snapshot.write(layout), overwrites_others)
+}
+
+pub fn retry_tanks() {
+  for _, edit drawer in @tank_drawers {
+    if drawer.unsaved.take() is some(text) { drawer.put(text, false) }
+  }
 }

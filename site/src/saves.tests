@@ -173,7 +173,9 @@ test "a count of pulses that no eel could have gives a new game" {
   expect status(tab) == "5 pulses left." and open_title(tab) == "Free play"
 }
 
-test "if the browser won't save, play goes on, and saving does once it can" {
+const cant_save = "This browser can’t save."
+
+test "if the browser won't save, the page says so, play goes on, and saving does once it can" {
   set_time_limit(120s)
   tab = open_page()
   tab.set_storage_full(true)
@@ -182,9 +184,31 @@ test "if the browser won't save, play goes on, and saving does once it can" {
   tab.click("Twist")
   tab.click("Free play")
   expect count_marbles(tab) == 3 and status(tab) == "Sparking! 4 pulses left."
-  expect tab.stored_keys(:local).is_empty()
+  expect tab.stored_keys(:local).is_empty() and tab.is_visible(cant_save)
   tab.set_storage_full(false)
   tab.click("Tickle")
+  expect not tab.is_visible(cant_save)
   reload(tab)
   expect count_marbles(tab) == 3 and status(tab) == "3 pulses left."
+}
+
+test "the notice goes only once a tank that was left unsaved has been saved too" {
+  set_time_limit(120s)
+  tab = open_page()
+  tab.set_storage_full(true)
+  tab.click("Add a marble")
+  tab.click("Twist")
+  expect tab.is_visible(cant_save)
+  tab.set_storage_full(false)
+  tab.click("Turn left")
+  expect not tab.is_visible(cant_save) and saved_party(tab)?.all(:marble).size == 3
+}
+
+test "giving way to another tab's tank isn't a failure to save" {
+  set_time_limit(120s)
+  tab = open_page()
+  tab.store(:local, "eel-party-tank-party", "another tab's")
+  tab.click("Tickle")
+  expect not tab.is_visible(cant_save)
+    and tab.stored(:local, "eel-party-tank-party") == "another tab's"
 }
