@@ -1,10 +1,12 @@
-// A tank as it's saved. Its ties and wishes count only for the Workshop. A trick's always come from
-// the trick itself.
+// A tank as it's saved. Its ties and wishes count for the Workshop, and for an own trick's start.
+// A trick that's in play always takes them from the trick itself.
 import json { Json }
 import ./eel { Eel, joint_count }
 import ./layout { Layout }
+import ./own { OwnTrick, is_name }
 import ./plane { Point, rounding }
 import ./room { Room }
+import ./start { Start }
 import ./toy { Kind, Tether, Toy, Wish }
 
 data Placed {
@@ -21,7 +23,24 @@ Placed is Json
 data Snapshot { joints: List<Point>, toys: List<Placed>, is_eel_tied: Bool = false }
 Snapshot is Json { is_saved = true }
 
-pub fn write(layout: Layout) -> Text {
+data Kept { name: Text, order: Int, start: Snapshot }
+Kept is Json { is_saved = true }
+
+pub fn write(layout: Layout) -> Text { json.encode(snapshot_of(layout)) }
+
+pub fn write_trick(trick: OwnTrick) -> Text {
+  json.encode(Kept { name: trick.name, order: trick.order, start: snapshot_of(trick.start.layout) })
+}
+
+// Returns none if the text can't be read, or if nobody could have kept such a trick.
+pub fn read_trick(id: Str, text: Str) -> OwnTrick? {
+  kept = try json.try_decode<Kept>(text)
+  if not is_name(kept.name) { return none }
+  start = Start.of(try with_own_ties(kept.start)) catch _ { return none }
+  OwnTrick { id, name: kept.name, order: kept.order, start }
+}
+
+fn snapshot_of(layout: Layout) -> Snapshot {
   toys = layout.toys.map(toy => {
     Placed {
       kind: toy.kind,
@@ -33,7 +52,7 @@ pub fn write(layout: Layout) -> Text {
     }
   })
 
-  json.encode(Snapshot { joints: layout.eel.joints, toys, is_eel_tied: layout.is_eel_tied })
+  Snapshot { joints: layout.eel.joints, toys, is_eel_tied: layout.is_eel_tied }
 }
 
 // Returns none if the text can't be read, or if no play could have left this room's tank so.

@@ -1,5 +1,6 @@
 import ./eel { tail_joint }
 import ./hand { Grip, Part }
+import ./helpers { lone_lemon }
 import ./plane { point }
 import ./tank { Tank }
 import ./toy { ToyId }
@@ -174,4 +175,41 @@ test "text that isn't a tank is refused" {
   expect read_back(whole.first_bytes(500), :given(:party)) is none
   expect read_back(whole.replace("spoon", "fork"), :given(:party)) is none
   expect read_back(whole.replace("660", "1e999"), :given(:party)) is none
+}
+
+fn own_trick(draft: Layout) -> OwnTrick {
+  OwnTrick { id: "a", name: `"Ann" <b>`, order: 3, start: Start.of(draft) }
+}
+
+test "an own trick is read back with exactly the start that was kept, though its bulbs were drifting" {
+  var tank = Tank(Layout { ..Trick.party.layout(), is_draft: true })
+  tank.is_swimming = true
+  tank.advance(1500)
+  tank.adjust((edit layout) => {
+    for bulb in layout.all(:bulb)[..4] { layout.set_wish(bulb.id(), :dark) }
+    layout.set_tether(ToyId { kind: :spoon, number: 0 }, :tied)
+  })
+
+  trick = own_trick(tank.layout)
+  expect tank.layout != at_rest(tank.layout) and read_trick("a", write_trick(trick)) == trick
+}
+
+fn is_left_out(change: fn(edit Kept)) -> Bool {
+  var kept = Kept { name: "Ann", order: 1, start: snapshot_of(lone_lemon()) }
+  change(edit kept)
+  read_trick("a", json.encode(kept)) is none
+}
+
+test "an own trick that nobody could have kept is left out" {
+  expect not is_left_out((edit kept) => kept.name = "Bo")
+  expect is_left_out((edit kept) => kept.name = " ")
+  expect is_left_out((edit kept) => kept.name = "a".repeat(21))
+  expect is_left_out((edit kept) => kept.start.toys[0].wish = none)
+  expect is_left_out((edit kept) => kept.start.toys[0].angle = 0.0)
+  expect is_left_out((edit kept) => kept.start.toys[0].tether = :loose)
+  expect is_left_out((edit kept) => kept.start.toys[0].center.x = 1e300)
+  expect is_left_out((edit kept) => kept.start.toys.push(copy kept.start.toys[0]))
+  expect is_left_out((edit kept) => kept.start.joints[3].y += 9.0)
+  expect is_left_out((edit kept) => kept.start.joints.clear())
+  for text in ["", "null", `{"name":"Ann"}`] { expect read_trick("a", text) is none }
 }
