@@ -285,9 +285,10 @@ button.lamp[aria-pressed="true"] { background: var(--groove); color: white; }
 
 .workbench { justify-content: start; }
 
-/* Help */
+/* Dialogs */
 
 .page > header button.icon { border-color: transparent; background: var(--panel); }
+dialog.keep { background: var(--panel); }
 dialog.help { width: min(50rem, 100vw - 2rem); max-width: none; background: var(--panel); }
 .help header { display: flex; align-items: center; justify-content: space-between; }
 .help h2 { margin: 0; }

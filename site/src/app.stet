@@ -7,6 +7,7 @@ import ./keys
 import ./play
 import ./rules/start { Start }
 import ./rules/tank { Tank }
+import ./saves
 import ./sound
 import ./speaker { Speaker, WebAudio }
 import ./views/help { Help }
@@ -29,6 +30,9 @@ claim never uses Tank.advance except [play.advance]
 
 // The one spark that no pulse pays for only judges a start.
 claim never uses Tank.imagined except [Start.of]
+
+// Only a try that's been won is kept.
+claim never uses saves.keep except [play.keep]
 
 // No sound gets round the switch.
 claim never uses Speaker.play except [sound.ring]

@@ -1,4 +1,8 @@
 import test_tabs { BrowserTab, TestColor, becomes_true, css, open_blank_tab, open_tab, wait }
+import ./rules/helpers { lone_lemon }
+import ./rules/own { OwnTrick }
+import ./rules/snapshot
+import ./rules/start { Start }
 import ./rules/tricks { Trick }
 
 pub fn open_page() -> BrowserTab {
@@ -160,3 +164,35 @@ pub fn win_the_lone_lemon(tab: BrowserTab) {
 }
 
 pub fn starred(tab: BrowserTab) -> List<Text> { tab.texts(css("[role=tab]:has(.star)")) }
+
+pub fn titles(tab: BrowserTab) -> List<Text> { tab.texts(css("[role=tab]")) }
+
+pub fn own_titles(tab: BrowserTab) -> List<Text> { titles(tab)[8..].list() }
+
+// A star adds to a tab's label.
+pub fn open_tab_named(tab: BrowserTab, title: Str) { tab.click(css("[role=tab]", text: title)) }
+
+// The Workshop has to hold the lone Lemon.
+pub fn win_a_try(tab: BrowserTab) {
+  tab.click("Workshop")
+  tab.click("Try it")
+  win_the_lone_lemon(tab)
+}
+
+pub fn keep_as(tab: BrowserTab, name: Str) {
+  if tab.count(css("dialog")) == 0 { tab.click("Keep it") }
+  tab.type(css("dialog input"), name)
+  tab.click("Keep")
+}
+
+// Opens a page whose browser has kept the lone Lemon under these names. Their ids count from 0.
+pub fn open_with_own_tricks(tab: BrowserTab, names: [Text]) {
+  for order, name in names {
+    trick = OwnTrick { id: "{order}", name, order, start: Start.of(lone_lemon()) }
+    tab.store(:local, "eel-party-own-{order}", snapshot.write_trick(trick))
+  }
+
+  tab.set_reduced_motion(true)
+  tab.visit("/")
+  tab.set_frame_rate(10)
+}

@@ -179,6 +179,14 @@ pub fn begin_try() {
   begin(:trial(start))
 }
 
+// Keeps the start of a try that's been won, and opens it as a trick.
+pub fn keep(name: Str) {
+  claim @tank.battery == old @tank.battery
+  claim before saves.keep(_, kept) { @attempt.is_won() and @room == :trial(kept) }
+
+  if @room is :trial(start) and @attempt.is_won() { begin(:own(saves.keep(name, start))) }
+}
+
 // The lullaby is easiest with the lines of equal voltage in sight.
 fn first_lens(room: Room) -> Lens {
   if room == :given(:lullaby) { :voltage } else { :current }

@@ -1,9 +1,13 @@
-// What a reload goes on from. Open tabs play apart, so each reads this just once, as it opens.
+// What a reload goes on from. Open tabs play apart, so each reads this as it opens. Only the own
+// tricks are read again, as one is kept or deleted.
 import json { Json }
+import page
 import ./rules/battery { Pulses, capacity }
 import ./rules/layout { Layout }
-import ./rules/room { Room, free_play }
+import ./rules/own { OwnTrick, Refusal }
+import ./rules/room { Room, free_play, tabs_with }
 import ./rules/snapshot
+import ./rules/start { Start }
 
 // The open trick is saved by name, so that dropping one wouldn't refill the eel.
 data Game { trick: Text = "party", pulses: Pulses = capacity }
@@ -31,9 +35,24 @@ fn Drawer.put(edit self, take text: Text, overwrites_others: Bool) {
 
 var game_drawer = Drawer.open("eel-party-game")
 
+// Each own trick has its own key too, which is written just once. So no tab can undo another's.
+const own_prefix = "eel-party-own-"
+
+pub var own_tricks = read_own_tricks()
+pub live tabs = tabs_with(@own_tricks)
+
+fn read_own_tricks() -> List<OwnTrick> {
+  Storage.keys(:local)
+    .filter_map(
+      key => snapshot.read_trick(try key.strip_prefix(own_prefix), try Storage.get(:local, key))
+    )
+    .sorted_by(trick => trick.order)
+}
+
 // Each tank has its own key, so that neither damage nor another tab's save reaches the others.
-var tank_drawers =
-  Map.of(room.tabs(), tab => (tab.key(), Drawer.open("eel-party-tank-{tab.key()}")))
+var tank_drawers = Map.of(@tabs, tab => (tab.key(), Drawer.open(tank_key(tab))))
+
+fn tank_key(room: Room) -> Text { "eel-party-tank-{room.key()}" }
 
 pub live has_failed =
   @game_drawer.unsaved is not none or @tank_drawers.any((_, drawer) => drawer.unsaved is not none)
@@ -45,7 +64,7 @@ fn game() -> Game {
 pub fn pulses() -> Pulses { game().pulses }
 
 pub fn open_room() -> Room {
-  room.tabs().first_where(tab => tab.key() == game().trick) else free_play
+  @tabs.first_where(tab => tab.key() == game().trick) else free_play
 }
 
 pub fn layout_of(room: Room) -> Layout {
@@ -64,4 +83,24 @@ pub fn retry_tanks() {
   for _, edit drawer in @tank_drawers {
     if drawer.unsaved.take() is some(text) { drawer.put(text, false) }
   }
+}
+
+// Names and room are judged by what all the browser's tabs have kept.
+pub fn keep(typed: Str, start: Start) -> OwnTrick {
+  look_again()
+  trick = OwnTrick.after(@own_tricks, @tabs.map(tab => tab.title()), page.uuid(), typed, start)
+  if not Storage.set(:local, "{own_prefix}{trick.id}", snapshot.write_trick(trick)) {
+    fail Refusal.cant_save
+  }
+
+  list(@own_tricks + [trick])
+  trick
+}
+
+pub fn look_again() { list(read_own_tricks()) }
+
+fn list(take tricks: List<OwnTrick>) {
+  @own_tricks = tricks
+  @tank_drawers =
+    Map.of(@tabs, tab => (tab.key(), @tank_drawers.get(tab.key()) else Drawer.open(tank_key(tab))))
 }

@@ -1,16 +1,20 @@
-// What can be open: free play or one of the six tricks, the Workshop, or a try of its tank.
+// What can be open: free play or one of the six tricks, the Workshop, a try of its tank, or a trick
+// of the child's own.
 import math { pi }
 import ./eel { Eel }
 import ./layout { Layout }
+import ./own { OwnTrick }
 import ./plane { point }
 import ./start { Start }
 import ./tricks { Trick, lesson_of, task_of }
 
-pub type Room = given(Trick) | workshop | trial(Start)
+pub type Room = given(Trick) | workshop | trial(Start) | own(OwnTrick)
 
 pub const free_play = Room.given(:party)
 
-pub fn tabs() -> List<Room> { Trick.all.map(trick => Room.given(trick)) + [Room.workshop] }
+pub fn tabs_with(kept: [OwnTrick]) -> List<Room> {
+  Trick.all.map(trick => Room.given(trick)) + [Room.workshop] + kept.map(trick => Room.own(trick))
+}
 
 // A try takes place in the Workshop's tab.
 pub fn Room.tab(self) -> Room {
@@ -22,6 +26,7 @@ pub fn Room.key(self) -> Text {
   match self {
     :given(trick) => trick.name
     :workshop | :trial(_) => "workshop"
+    :own(trick) => "own-{trick.id}"
   }
 }
 
@@ -30,6 +35,7 @@ pub fn Room.title(self) -> Text {
     :given(trick) => trick.title
     :workshop => "Workshop"
     :trial(_) => "Your try"
+    :own(trick) => trick.name
   }
 }
 
@@ -39,6 +45,7 @@ pub fn Room.task(self) -> Text {
     :workshop =>
       "Make a trick for a friend. Pick a bulb, give it a wish, and tie down what must stay put."
     :trial(start) => "{start.task()} Win it to keep it."
+    :own(trick) => trick.start.task()
   }
 }
 
@@ -47,6 +54,7 @@ pub fn Room.lesson(self) -> Text {
     :given(trick) => lesson_of(trick)
     :workshop => ""
     :trial(_) => "Your trick can be done, so it’s ready for a friend."
+    :own(_) => "Every bulb got its wish."
   }
 }
 
@@ -61,6 +69,7 @@ pub fn Room.layout(self) -> Layout {
     :given(trick) => trick.layout()
     :workshop => Layout { eel: Eel.posed(point(683.0, 300.0), pi, wave: 0.3), is_draft: true }
     :trial(start) => start.layout
+    :own(trick) => trick.start.layout
   }
 }
 

@@ -6,6 +6,8 @@ import ../progress
 import ../rules/judge { bright_enough, dark_enough, hold_length }
 import ../rules/room { Room, free_play }
 import ../rules/start { reason_for }
+import ../saves
+import ./keep { KeepButton }
 
 // The arrow keys go from tab to tab here, so they mustn't also reach the tank.
 pub view TrickTabs() {
@@ -20,7 +22,7 @@ pub view TrickTabs() {
     <Tabs
       id="tricks"
       aria-label="Party tricks"
-      items={room.tabs()}
+      items={saves.tabs}
       selected={play.room.tab()}
       on.select={if value != play.room.tab() { play.begin(value) }}
     >
@@ -57,16 +59,18 @@ pub view TrickCard() {
       <button class="primary" on.click={try_it()}><Icon name={icons.play}/>"Try it"</button>
     } else if not @is_won {
       if play.room.has_goal() { <Wishes/> }
-    } else if play.room is not :trial(_) {
+    } else if play.room is :trial(_) {
+      <KeepButton/>
+    } else {
       <button class="primary" on.click={go_on()}>
-        "Next: {next_room().title()}"
+        <span>"Next: {next_room().title()}"</span>
         <Icon name={icons.arrow_right}/>
       </button>
     }
   </section>
 }
 
-fn next_room() -> Room { play.room.next(room.tabs()) }
+fn next_room() -> Room { play.room.next(saves.tabs) }
 
 // The button that was pressed is about to go, so the focus moves to the one that's needed next.
 fn go_on() {
