@@ -288,7 +288,7 @@ button.lamp[aria-pressed="true"] { background: var(--groove); color: white; }
 /* Dialogs */
 
 .page > header button.icon { border-color: transparent; background: var(--panel); }
-dialog.keep { background: var(--panel); }
+dialog.keep, dialog.confirm { background: var(--panel); overflow-wrap: anywhere; }
 dialog.help { width: min(50rem, 100vw - 2rem); max-width: none; background: var(--panel); }
 .help header { display: flex; align-items: center; justify-content: space-between; }
 .help h2 { margin: 0; }

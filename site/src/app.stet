@@ -1,6 +1,7 @@
 // The Eel's Party Lights: bend an electric eel through a tank of bulbs that glow in its field.
 import icons
 import site
+import widgets/dialog
 import widgets/tabs
 import widgets/tooltips { Tooltips }
 import ./keys
@@ -34,6 +35,9 @@ claim never uses Tank.imagined except [Start.of]
 // Only a try that's been won is kept.
 claim never uses saves.keep except [play.keep]
 
+// Nothing is deleted without asking.
+claim never uses saves.delete except [workbench.ask_to_delete]
+
 // No sound gets round the switch.
 claim never uses Speaker.play except [sound.ring]
 
@@ -51,6 +55,7 @@ view Page() {
         <aside><Tickler/><TrickCard/><Meter/></aside>
       </tabs.Panel>
     </main>
+    <dialog.ConfirmDialog/>
     <Tooltips/>
   </div>
 }

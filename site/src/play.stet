@@ -6,6 +6,7 @@ import ./rules/frame { Frame }
 import ./rules/hand { Part }
 import ./rules/judge { Attempt }
 import ./rules/layout { Layout }
+import ./rules/own { OwnTrick }
 import ./rules/plane { Point, wrapped }
 import ./rules/room { Room }
 import ./rules/start { Flaw, Start }
@@ -187,6 +188,13 @@ pub fn keep(name: Str) {
   if @room is :trial(start) and @attempt.is_won() { begin(:own(saves.keep(name, start))) }
 }
 
+pub fn delete(trick: OwnTrick) {
+  claim @tank.battery == old @tank.battery
+
+  begin(:workshop)
+  if saves.delete(trick) { progress.forget(:own(trick)) }
+}
+
 // The lullaby is easiest with the lines of equal voltage in sight.
 fn first_lens(room: Room) -> Lens {
   if room == :given(:lullaby) { :voltage } else { :current }
@@ -305,7 +313,7 @@ fn advance(time: Size) {
   if @room.has_goal() { @attempt.watch(@tank, time) }
   if @attempt.is_won() and @won_at is none {
     @won_at = @tank.seconds
-    if @room is not :trial(_) { progress.mark_done(@room) }
+    if @room is not :trial(_) and not saves.is_deleted(@room) { progress.mark_done(@room) }
     save_tank()
     sound.fanfare()
   }

@@ -14,3 +14,9 @@ pub fn is_done(room: Room) -> Bool { @saved.value.done.has(room.key()) }
 pub fn mark_done(room: Room) {
   @saved.change(it => if not it.done.has(room.key()) { it.done.push(room.key()) })
 }
+
+pub fn forget(room: Room) {
+  if is_done(room) {
+    @saved.change(it => it.done.retain(key => key != room.key()))
+  }
+}

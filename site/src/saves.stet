@@ -41,6 +41,8 @@ const own_prefix = "eel-party-own-"
 pub var own_tricks = read_own_tricks()
 pub live tabs = tabs_with(@own_tricks)
 
+fn trick_key(trick: OwnTrick) -> Text { "{own_prefix}{trick.id}" }
+
 fn read_own_tricks() -> List<OwnTrick> {
   Storage.keys(:local)
     .filter_map(
@@ -76,12 +78,14 @@ pub fn save_game(room: Room, pulses: Pulses, overwrites_others: Bool = false) {
 }
 
 pub fn save_tank(room: Room, layout: Layout, overwrites_others: Bool = false) {
+  if is_deleted(room) { return }
   @tank_drawers[room.key()].put(snapshot.write(layout), overwrites_others)
 }
 
 pub fn retry_tanks() {
-  for _, edit drawer in @tank_drawers {
-    if drawer.unsaved.take() is some(text) { drawer.put(text, false) }
+  for tab in @tabs {
+    edit drawer = @tank_drawers[tab.key()]
+    if drawer.unsaved.take() is some(text) and not is_deleted(tab) { drawer.put(text, false) }
   }
 }
 
@@ -89,12 +93,25 @@ pub fn retry_tanks() {
 pub fn keep(typed: Str, start: Start) -> OwnTrick {
   look_again()
   trick = OwnTrick.after(@own_tricks, @tabs.map(tab => tab.title()), page.uuid(), typed, start)
-  if not Storage.set(:local, "{own_prefix}{trick.id}", snapshot.write_trick(trick)) {
+  if not Storage.set(:local, trick_key(trick), snapshot.write_trick(trick)) {
     fail Refusal.cant_save
   }
 
   list(@own_tricks + [trick])
   trick
+}
+
+// Returns false if the browser wouldn't let it go.
+pub fn delete(trick: OwnTrick) -> Bool {
+  is_gone = Storage.set(:local, trick_key(trick), none)
+  if is_gone { _ = Storage.set(:local, tank_key(:own(trick)), none) }
+  look_again()
+  is_gone
+}
+
+// Another tab may have deleted it. It can still be played here, but nothing more of it is saved.
+pub fn is_deleted(room: Room) -> Bool {
+  room is :own(trick) and Storage.get(:local, trick_key(trick)) is none
 }
 
 pub fn look_again() { list(read_own_tricks()) }

@@ -1,6 +1,8 @@
 // The controls for making a trick, which are under the tray.
 import icons { Icon }
+import widgets/dialog
 import ../play
+import ../rules/own { OwnTrick }
 import ../rules/toy { Kind, Tether, Toy, Wish }
 
 pub view Workbench() {
@@ -11,6 +13,9 @@ pub view Workbench() {
       <button on.click={end_try()}><Icon name={icons.arrow_left}/>"Back to Workshop"</button>
     } else {
       <button on.click={copy_to_workshop()}><Icon name={icons.hammer}/>"Copy to Workshop"</button>
+      if play.room is :own(trick) {
+        <button on.click={ask_to_delete(trick)}><Icon name={icons.trash_2}/>"Delete"</button>
+      }
     }
   </div>
 }
@@ -67,4 +72,21 @@ fn copy_to_workshop() {
 fn end_try() {
   play.begin(:workshop)
   Window.focus("tank")
+}
+
+pub action ask_to_delete(trick: OwnTrick) {
+  skip if running
+
+  claim before play.delete(_) { dialog.confirm returned true }
+
+  is_sure = await dialog.confirm(
+    "Delete “{trick.name}”?",
+    detail: "Its star and its tank go too. This can’t be undone.",
+    accept: "Delete it",
+    is_destructive: true,
+  )
+  if is_sure {
+    play.delete(trick)
+    Window.focus("tank")
+  }
 }
