@@ -88,10 +88,16 @@ pub fn level(frame: Frame) -> F64 {
   if frame.is_upright() { -pi / 2.0 } else { 0.0 }
 }
 
-pub fn write(pen: Pen, text: Str, at: Point, size: F64, color: Str) {
+pub fn write(pen: Pen, text: Str, at: Point, size: F64, color: Str, outline: Str? = none) {
   pen.font = "700 {size.to_fixed(0)}px ui-rounded, system-ui, sans-serif"
   pen.text_align = :center
   pen.text_baseline = :middle
+  if outline is some(edge) {
+    pen.line_width = 2.5
+    pen.stroke_style = edge
+    pen.stroke_text(text, at.x, at.y)
+  }
+
   pen.fill_style = color
   pen.fill_text(text, at.x, at.y)
 }

@@ -51,13 +51,17 @@ fn draw_ribbon(pen: Pen, center: Point, angle: F64, reach: F64) {
   })
 }
 
-// A sun or a moon beside the bulb, which turns green once the wish is granted.
+// A wish sits on its bulb's shoulder. Straight above, it would be halfway to the next one in a row.
+pub fn place_of_wish(bulb: Toy) -> Point {
+  (bulb.center + toward(bulb.angle - 0.3 * pi) * 27.0).inside_tank(15.0)
+}
+
+// A sun or a moon in a ring of the bulb's own color, which turns green once the wish is granted.
 pub fn draw_wish(pen: Pen, frame: Frame, bulb: Toy, wish: Wish, is_happy: Bool) {
-  place = bulb.center + toward(bulb.angle - pi / 2.0) * 36.0
   (paper, pencil) = if is_happy { ("#6df0a8", ink) } else { (ink, "#fff3c4") }
-  brush.placed(pen, place.inside_tank(15.0), brush.level(frame), () => {
-    brush.dot(pen, Point {}, 14.0, paper)
-    brush.stroke(pen, 1.5, "#ffffff88")
+  brush.placed(pen, place_of_wish(bulb), brush.level(frame), () => {
+    brush.dot(pen, Point {}, 13.0, paper)
+    brush.stroke(pen, 3.0, "hsl({bulb.tint().hue} 90% 65%)")
     if wish == :dark {
       brush.dot(pen, Point {}, 8.5, pencil)
       brush.dot(pen, point(4.0, -3.0), 7.0, paper)

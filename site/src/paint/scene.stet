@@ -85,7 +85,7 @@ fn draw_labels(pen: Pen, tank: Tank, look: Look) {
   }
 
   if look.metered is some(bulb) and tank.battery.spark_left > 0 and look.lens != :lights {
-    labels.draw_voltages(pen, look.frame, bulb, tank.reading(bulb))
+    labels.draw_voltages(pen, look.frame, bulb, tank.reading(bulb), tank.layout.toys)
   }
 
   if look.speech is some(words) {

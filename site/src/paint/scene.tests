@@ -89,6 +89,61 @@ test "the eel is painted where its skin and its poles are" {
   expect is_solid(tab, eel.tail() + point(8.0, 8.0), 98, 184, 255)
 }
 
+// The share of these points at which a spoon's steel shows.
+fn steel_share(tab: BrowserTab, points: [Point]) -> F64 {
+  F64(points.count(at => is_steel(tab, at))) / F64(points.size)
+}
+
+test "a voltage tag steps back from a spoon's handle that lies just where it would be" {
+  set_time_limit(120s)
+  tab = open_on_each_screen(:bridge)
+  drag(tab, (590, 545), (570, 233))
+  tab.click("Lemon bulb")
+  tab.click("Voltage")
+  tab.click("Tickle")
+  wait(200ms)
+  expect steel_share(tab, List.filled_by(20, i => point(F64(604 + 2 * i), 234.0))) == 1.0
+
+  // The tag is beyond the handle, in blue, since this whisker is just below zero.
+  expect List.filled_by(18, i => 212 - 3 * i).any(y => {
+    row_of(tab, 618, 642, y).has(TestColor { r: 98, g: 184, b: 255, a: 255 })
+  })
+}
+
+test "a spoon that a voltage tag can't get clear of shows through it" {
+  set_time_limit(120s)
+  tab = open_on_each_screen(:bridge)
+  drag(tab, (590, 545), (630, 180))
+  for _ in 0..9 { tab.click("Turn left") }
+  tab.click("Lemon bulb")
+  tab.click("Voltage")
+  tab.click("Tickle")
+  wait(200ms)
+  under = List.filled_by(49, i => point(F64(618 + i % 7 * 4), F64(221 + i / 7 * 4)))
+  expect 0.3 < steel_share(tab, under) < 1.0
+}
+
+test "each wish is at least twice as near its own bulb as any other, and clear of its whiskers" {
+  for trick in Trick.all[1..] {
+    bulbs = trick.layout().all(:bulb)
+    for bulb in bulbs {
+      place = party_favors.place_of_wish(bulb)
+      gap = place.distance_to(bulb.center)
+      expect bulbs.all(other => other == bulb or place.distance_to(other.center) > 2.0 * gap)
+      expect place.distance_to(bulb.ends().1) > 25.0
+    }
+  }
+}
+
+test "in Hug, each sun is ringed in its own bulb's color" {
+  set_time_limit(120s)
+  tab = open_on_each_screen(:hug)
+  rings = Trick.hug.layout().toys
+    .map(bulb => color_of(tab, party_favors.place_of_wish(bulb) + point(13.0, 0.0)))
+  [lemon, rose, mint] = rings else panic("Hug has three bulbs")
+  expect min(lemon.r, lemon.g) > lemon.b + 60 and rose.r > rose.g + 60 and mint.g > mint.r + 60
+}
+
 fn row_of(tab: BrowserTab, from: Int, to: Int, y: Int) -> List<TestColor> {
   List.filled_by((to - from) / 2, i => color_at(tab, from + 2 * i, y))
 }

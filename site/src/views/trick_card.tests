@@ -25,7 +25,7 @@ test "the score counts the bulbs whose wishes are granted, and their badges turn
   wait(1500ms)
   expect glow_of(tab, "Lemon") > 10 and glow_of(tab, "Rose") >= 60
   expect tab.is_visible("1 of 2 happy")
-  expect color_at(tab, 480, 245).g > 200 and color_at(tab, 480, 27).g < 100
+  expect color_at(tab, 500, 239).g > 200 and color_at(tab, 500, 27).g < 100
 }
 
 test "a trick that's won explains itself, leads to the next and is remembered" {
