@@ -109,6 +109,10 @@ canvas.grabbing { cursor: grabbing; }
 }
 
 .notices .unsaved { margin-top: -0.3rem; background: var(--spark); color: var(--night); }
+.headline { display: none; }
+.headline p { background: #201b45d9; box-shadow: inset 0 0 0 1px #ffffff44; }
+.headline .won { background: #16423fd9; box-shadow: inset 0 0 0 2px var(--happy); }
+.headline b { color: var(--happy); font-size: 1.1rem; }
 
 /* The eel's pulses */
 
@@ -377,6 +381,13 @@ dialog.help { width: min(50rem, 100vw - 2rem); max-width: none; background: var(
 @media (max-height: 45rem) {
   .page { --tank-height: calc(100svh - 11rem); }
   .stage { order: -2; }
+}
+
+/* Then the card's words lie over the tank, as they do on a phone's side. */
+@media (max-height: 45rem) and (max-width: 62rem) and (orientation: portrait),
+  (max-height: 45rem) and (max-width: 42rem),
+  (max-height: 26rem) {
+  .headline { display: block; }
 }
 
 /* A phone on its side has little height to spare. */

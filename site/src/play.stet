@@ -43,6 +43,9 @@ pub live can_undo = @before is not none
 // Why Try it was refused, until the tank is changed.
 pub var flaw: Flaw? = none
 
+// Whether the tank or the eel has been touched since this room was opened.
+pub var is_touched = false
+
 pub var lens = first_lens(@room)
 
 // The canvas's size, in its own pixels.
@@ -62,6 +65,7 @@ pub var chosen_joint: Int? = none
 pub fn tickle() {
   claim Tank.tickle.calls.size == 1
 
+  @is_touched = true
   if @tank.tickle() {
     speech.hush()
     sound.giggle()
@@ -101,6 +105,7 @@ pub fn choose_next_toy() {
 }
 
 fn adjust(change: fn(edit Layout)) {
+  @is_touched = true
   layout = @tank.layout
   @tank.adjust(change)
   if @tank.layout != layout { note_change() }
@@ -157,6 +162,7 @@ pub fn begin(room: Room) {
   if @room is not :trial(_) { @shelf[@room.key()] = layout_to_keep() }
   save_tank()
   @room = room
+  @is_touched = false
   @before = none
   lay_out(
     if room is :trial(_) {
@@ -278,6 +284,7 @@ fn lay_out(take layout: Layout) {
 
 // Returns false if there's nothing there to hold.
 pub fn take_hold(at: Point, is_finger: Bool) -> Bool {
+  @is_touched = true
   @tank.grip = hand.grab(@tank.layout, at, is_finger: is_finger)
   grip = @tank.grip else return false
   if grip.part.toy() is some(id) { choose(id) }

@@ -1,0 +1,68 @@
+import test_tabs { BoundingBox, BrowserTab, css, wait }
+import ../helpers { drag, open_phone_page, pick_at, pixel, win_the_dam }
+
+with test_tabs
+
+const headline = ".headline p"
+
+fn is_within(box: BoundingBox, width: Int, height: Int) -> Bool {
+  box.x >= 0.0
+    and box.x + box.width <= F64(width)
+    and box.y >= 0.0
+    and box.y + box.height <= F64(height)
+}
+
+test "on a small phone the task shows until the first touch, and the win when it comes" {
+  set_time_limit(120s)
+  (width, height) = each((375, 553), (320, 568), (568, 320))
+  tab = open_phone_page()
+  tab.resize(width, height)
+  expect tab.count(css(headline)) == 0
+  tab.click("Marble dam")
+  wait(3s)
+  expect tab.has_text(css(headline), "Dam its channel with marbles")
+  expect is_within(tab.bounding_box(css(headline)), width, height)
+  _ = pick_at(tab, 900, 550)
+  expect tab.count(css(headline)) == 0
+  win_the_dam(tab)
+  expect tab.texts(css(headline)) == ["You did it!"]
+  expect is_within(tab.bounding_box(css(headline)), width, height)
+
+  // A win can come by the buttons under the tank.
+  tab.click("Just lights")
+  expect is_within(tab.bounding_box(css(headline)), width, height)
+  tab.click("Next: Finale")
+  expect tab.has_text(css(headline), "Light four bulbs")
+  tab.click("Tickle")
+  expect tab.count(css(headline)) == 0
+}
+
+test "a touch goes through the task and the win, to what's under them" {
+  set_time_limit(120s)
+  tab = open_phone_page()
+  tab.resize(375, 553)
+  tab.click("Marble dam")
+  drag(tab, (320, 450), (30, 300))
+  tab.click("Twist")
+  tab.click("Marble dam")
+  if each("task", "win") == "win" { win_the_dam(tab) }
+  (tank, (x, y)) = (tab.bounding_box(css("canvas")), pixel(tab, 30, 300))
+  touch = BoundingBox { x: tank.x + x, y: tank.y + y, width: 1.0, height: 1.0 }
+  expect tab.bounding_box(css(headline)).overlaps(touch) and pick_at(tab, 30, 300) == "Marble 1"
+}
+
+test "in every window, either the card's words or the headline is in sight" {
+  set_time_limit(300s)
+  tab = open_phone_page()
+  tab.click("Marble dam")
+  for width in [320, 375, 568, 609, 672, 673, 844, 992, 993, 1280] {
+    for height in [320, 416, 417, 512, 513, 568, 720, 721, 1000] {
+      if max(width, height) < 568 { continue }
+      tab.resize(width, height)
+      words =
+        tab.bounding_box(css(if tab.is_visible(css(headline)) { headline } else { ".trick p" }))
+      expect is_within(words, width, height)
+        and not words.overlaps(tab.bounding_box(css(".tickler")))
+    }
+  }
+}
