@@ -174,7 +174,15 @@ button.tickle[aria-disabled="true"] {
   outline-offset: -2px;
 }
 
-[role="tab"] span { scroll-margin: 6rem 2.5rem; }
+/* A child's name for a trick can be very wide. The card has all of it. */
+[role="tab"] span, .trick > button span {
+  overflow: hidden;
+  text-overflow: ellipsis;
+  white-space: nowrap;
+}
+
+[role="tab"] span { max-width: min(14rem, 36vw); scroll-margin: 6rem 2.5rem; }
+
 [role="tab"]:hover { color: white; }
 [role="tab"][aria-selected="true"] { background: #6f4fe0; color: white; }
 
@@ -186,7 +194,8 @@ button.tickle[aria-disabled="true"] {
   fill: var(--spark);
 }
 
-.trick { display: grid; gap: 0.55rem; }
+.trick { display: grid; gap: 0.55rem; overflow-wrap: anywhere; }
+.trick > button { min-width: 0; }
 .trick h2 { margin: 0 0 0.25rem; font-size: 1.1rem; }
 .trick p { font-size: 0.92rem; line-height: 1.4; }
 .trick.won { background: #16423f; box-shadow: inset 0 0 0 2px var(--happy); }
@@ -289,10 +298,17 @@ button.lamp[aria-pressed="true"] { background: var(--groove); color: white; }
 
 .workbench { justify-content: start; }
 
+.picked { display: flex; flex-wrap: wrap; justify-content: center; align-items: center; gap: 0.6rem; }
+.picked > span { margin-left: 0.4rem; color: var(--soft); font-size: 0.85rem; }
+
+/* The tray's tooltips lie over the workbench. */
+[role="tooltip"] { pointer-events: none; }
+
 /* Dialogs */
 
 .page > header button.icon { border-color: transparent; background: var(--panel); }
 dialog.keep, dialog.confirm { background: var(--panel); overflow-wrap: anywhere; }
+.trick dialog h2 { display: block; margin-bottom: 0.6rem; font-size: 1.1rem; }
 dialog.help { width: min(50rem, 100vw - 2rem); max-width: none; background: var(--panel); }
 .help header { display: flex; align-items: center; justify-content: space-between; }
 .help h2 { margin: 0; }
@@ -309,6 +325,12 @@ dialog.help { width: min(50rem, 100vw - 2rem); max-width: none; background: var(
 
 .help li { margin: 0; }
 .help b:first-child { color: white; }
+
+/* A mouse can't swipe along a row of tabs, so a wide window has several rows. */
+@media (min-width: 62.01rem) and (min-height: 32.01rem) {
+  [role="tablist"] { flex-wrap: wrap; max-height: 17vh; overflow-y: auto; scrollbar-width: thin; }
+  [role="tab"] span { scroll-margin-block: 2rem; }
+}
 
 /* A window that's too narrow for two columns stacks everything, and keeps Tickle in reach. */
 @media (max-width: 62rem) and (orientation: portrait),
@@ -397,6 +419,7 @@ dialog.help { width: min(50rem, 100vw - 2rem); max-width: none; background: var(
   h1 { font-size: 1rem; }
   [role="tab"] { padding: 0 0.5rem; font-size: 0.8rem; }
   .wishes { font-size: 0.72rem; }
+  .headline { justify-self: start; }
   .stage { justify-self: center; width: min(100%, (100svh - 4.2rem) * 1.6); }
 }
 

@@ -1,6 +1,7 @@
-import test_tabs { BrowserTab, css, role, wait }
+import test_tabs { BrowserTab, css, open_blank_tab, role, wait }
 import ./helpers {
   drag, is_head_at, open_page, open_phone_page, pixel, point_at, status, win_the_dam,
+  make_the_lone_lemon, open_tab_named, open_with_own_tricks, titles, win_the_lone_lemon,
 }
 import ./rules/tricks { Trick }
 
@@ -257,6 +258,62 @@ test "on a small phone, going on to the next trick brings the whole tank back in
   tab.resize(width, height)
   tab.click("Next: Finale")
   expect_to_fit(tab, width, height)
+}
+
+// No letter is wider than W.
+fn open_with_eight_long_names() -> BrowserTab {
+  tab = open_blank_tab()
+  if each("mouse", "touch") == "touch" { tab.add_touch_screen() }
+  open_with_own_tricks(tab, List.filled_by(8, i => "{"W".repeat(19)}{i}"))
+  tab
+}
+
+test "with eight long names every tab can be reached, and the Workshop, a try and an own trick fit" {
+  set_time_limit(300s)
+  (width, height) = each((1280, 800), (320, 568), (375, 553), (568, 320))
+  tab = open_with_eight_long_names()
+  tab.set_frame_rate(4)
+  tab.resize(width, height)
+  expect titles(tab).size == 16
+  for title in titles(tab) {
+    open_tab_named(tab, title)
+    (row, open) = (
+      tab.bounding_box(css("[role=tablist]")),
+      tab.bounding_box(css("[role=tab][aria-selected=true]")),
+    )
+    expect row.y - 1.0 <= open.y and open.y + open.height <= row.y + row.height + 1.0
+    expect row.x - 1.0 <= open.x and open.x + open.width <= row.x + row.width + 1.0
+    expect_to_fit(tab, width, height)
+  }
+
+  make_the_lone_lemon(tab)
+  for step in ["Try it", "Back to Workshop", "Try it"] {
+    tab.click(step)
+    expect_to_fit(tab, width, height)
+  }
+
+  open_tab_named(tab, titles(tab)[8])
+  win_the_lone_lemon(tab)
+  expect not tab.overflows_horizontally(css("html, .trick"))
+  tab.click(css(".trick button"))
+  expect_to_fit(tab, width, height)
+}
+
+test "with eight long names, the Workshop, a try and an own trick fit in every window" {
+  set_time_limit(300s)
+  room = each("Workshop", "try", "own")
+  tab = open_with_eight_long_names()
+  tab.click("Finale")
+  tab.click("Copy to Workshop")
+  if room == "try" { tab.click("Try it") }
+  if room == "own" { open_tab_named(tab, titles(tab)[8]) }
+  for width in [320, 369, 568, 609, 673, 992, 993, 1280, 1920] {
+    for height in [320, 513, 568, 720, 721, 800] {
+      if max(width, height) < 568 { continue }
+      tab.resize(width, height)
+      expect_to_fit(tab, width, height)
+    }
+  }
 }
 
 test "nothing that's pressed at random breaks the page" {

@@ -31,21 +31,24 @@ view Ties() {
     "Tie the eel"
   </label>
   if play.chosen_toy is some(toy) {
-    <div class="segmented" role="group" aria-label="Tie of {toy.title()}">
-      for tether in Tether.all {
-        title = title_of(toy.kind, tether) else continue
-        <button aria-pressed={toy.tether == tether} on.click={play.set_tether(toy.id(), tether)}>
-          {title}
-        </button>
+    <div class="picked">
+      <span>"{toy.title()}:"</span>
+      <div class="segmented" role="group" aria-label="Tie of {toy.title()}">
+        for tether in Tether.all {
+          title = title_of(toy.kind, tether) else continue
+          <button aria-pressed={toy.tether == tether} on.click={play.set_tether(toy.id(), tether)}>
+            {title}
+          </button>
+        }
+      </div>
+      if toy.kind == :bulb {
+        <div class="segmented" role="group" aria-label="Wish of {toy.title()}">
+          <WishButton bulb={toy} wish={Wish.bright}><Icon name={icons.sun}/>"Sun"</WishButton>
+          <WishButton bulb={toy} wish={Wish.dark}><Icon name={icons.moon}/>"Moon"</WishButton>
+          <WishButton bulb={toy} wish={none}>"No wish"</WishButton>
+        </div>
       }
     </div>
-    if toy.kind == :bulb {
-      <div class="segmented" role="group" aria-label="Wish of {toy.title()}">
-        <WishButton bulb={toy} wish={Wish.bright}><Icon name={icons.sun}/>"Sun"</WishButton>
-        <WishButton bulb={toy} wish={Wish.dark}><Icon name={icons.moon}/>"Moon"</WishButton>
-        <WishButton bulb={toy} wish={none}>"No wish"</WishButton>
-      </div>
-    }
   }
 }
 
