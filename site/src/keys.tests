@@ -104,7 +104,7 @@ test "the help lists the keys, which do nothing while it's open" {
   set_time_limit(120s)
   tab = open_page()
   tab.click("How it works")
-  expect tab.has_text(role(:dialog), "Tickle the eel")
+  expect tab.has_text(role(:dialog), "Tickle the eel") and tab.has_text(role(:dialog), "Try it")
   tab.press("t")
   tab.press("escape")
   expect tab.count(role(:dialog)) == 0 and status(tab) == "5 pulses left."

@@ -52,9 +52,21 @@ view Rules() {
       "same voltage, so a bulb that lies along one stays dark."
     </li>
     <li>
+      <b>"Make a trick in the Workshop. "</b>
+      "Start with just the eel, or press Copy to Workshop in another tab. Pick a bulb, and give it "
+      "a sun to shine or a moon to stay dark. Tie down whatever your friend mustn’t move. "
+      "In the Workshop, you can still move it all."
+    </li>
+    <li>
+      <b>"Win it to keep it. "</b>
+      "Press Try it, and once you’ve won, Keep it. Your trick gets a tab of its own, until you "
+      "delete it. There’s room for eight."
+    </li>
+    <li>
       <b>"Your tanks are kept. "</b>
       "Each stays as you left it, until you win its trick or start over. "
-      "If you start over by mistake, press Undo before you move anything."
+      "A try ends when you leave it. If you start over or copy to the Workshop by mistake, press "
+      "Undo before you change anything."
     </li>
   </ul>
 }
