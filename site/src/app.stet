@@ -35,7 +35,7 @@ claim never uses Tank.imagined except [Start.of]
 // Only a try that's been won is kept.
 claim never uses saves.keep except [play.keep]
 
-// Nothing is deleted without asking.
+// The one way to delete a trick is the one that asks.
 claim never uses saves.delete except [workbench.ask_to_delete]
 
 // No sound gets round the switch.

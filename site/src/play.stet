@@ -164,15 +164,14 @@ pub fn begin(room: Room) {
   @room = room
   @is_touched = false
   @before = none
-  lay_out(
-    if room is :trial(_) {
-      room.layout()
-    } else {
-      @shelf.get(room.key()) else saves.layout_of(room)
-    }
-  )
+  lay_out(layout_to_open(room))
   @lens = first_lens(room)
   save()
+}
+
+fn layout_to_open(room: Room) -> Layout {
+  if room is :trial(start) { return start.layout }
+  @shelf.get(room.key()) else saves.layout_of(room)
 }
 
 pub fn begin_try() {
@@ -189,14 +188,14 @@ pub fn begin_try() {
 // Keeps the start of a try that's been won, and opens it as a trick.
 pub fn keep(name: Str) {
   claim @tank.battery == old @tank.battery
-  claim before saves.keep(_, kept) { @attempt.is_won() and @room == :trial(kept) }
+  claim before saves.keep(_, kept) {
+    @attempt.is_won() and @room is :trial(tried) and identical(kept, tried)
+  }
 
   if @room is :trial(start) and @attempt.is_won() { begin(:own(saves.keep(name, start))) }
 }
 
 pub fn delete(trick: OwnTrick) {
-  claim @tank.battery == old @tank.battery
-
   begin(:workshop)
   if saves.delete(trick) { progress.forget(:own(trick)) }
 }
@@ -213,6 +212,8 @@ fn first_bulb(room: Room) -> ToyId {
 
 // Each touch saves the game.
 fn save() {
+  claim @tank.battery == old @tank.battery
+
   saves.save_game(@room, @tank.battery.pulses, overwrites_others: true)
   saves.retry_tanks()
   save_tank()
@@ -220,6 +221,8 @@ fn save() {
 
 // A try isn't saved, so the Workshop stays as it was before it.
 fn save_tank() {
+  claim @tank.battery == old @tank.battery
+
   if @room is not :trial(_) {
     saves.save_tank(@room, layout_to_keep(), overwrites_others: @work == :changed)
   }
@@ -248,6 +251,8 @@ pub fn copy_to_workshop() {
 
 // Offers to undo this.
 fn replace_tank(take layout: Layout) {
+  claim @tank.battery == old @tank.battery
+
   // While the offer stands, nothing has been changed, so there's no newer work to keep.
   if @before is none {
     @before = Before { layout: @tank.layout, attempt: @attempt, won_at: @won_at }
@@ -275,6 +280,8 @@ pub fn undo() {
 }
 
 fn lay_out(take layout: Layout) {
+  claim @tank.battery == old @tank.battery
+
   @tank.rearrange(layout)
   @attempt = Attempt()
   @won_at = none

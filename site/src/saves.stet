@@ -82,9 +82,11 @@ pub fn save_tank(room: Room, layout: Layout, overwrites_others: Bool = false) {
   @tank_drawers[room.key()].put(snapshot.write(layout), overwrites_others)
 }
 
-pub fn retry_tanks() {
-  for tab in @tabs {
-    edit drawer = @tank_drawers[tab.key()]
+pub fn retry_tanks() { retry(edit @tank_drawers, @tabs) }
+
+fn retry(edit drawers: Map<Text, Drawer>, tabs: [Room]) {
+  for tab in tabs {
+    edit drawer = drawers[tab.key()]
     if drawer.unsaved.take() is some(text) and not is_deleted(tab) { drawer.put(text, false) }
   }
 }

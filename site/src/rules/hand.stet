@@ -100,6 +100,8 @@ fn gap_to_eel(eel: Eel, at: Point) -> F64 {
 
 // Brings what's held toward the hand, for this many milliseconds.
 pub fn Grip.pull(edit self, edit layout: Layout, time: Size) {
+  claim old layout.is_draft or layout.keeps_ties_of(old layout)
+
   target = @hand + @offset
   match @part {
     :joint(joint) => {

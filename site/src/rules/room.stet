@@ -63,7 +63,8 @@ pub fn Room.has_goal(self) -> Bool { self != free_play and self != :workshop }
 
 // How its tank begins.
 pub fn Room.layout(self) -> Layout {
-  claim result.is_draft == (self == :workshop)
+  claim result.is_draft == (self is :workshop)
+  claim if self is :own(trick) { identical(result, trick.start.layout) }
 
   match self {
     :given(trick) => trick.layout()

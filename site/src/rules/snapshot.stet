@@ -59,6 +59,9 @@ fn snapshot_of(layout: Layout) -> Snapshot {
 pub fn read_back(text: Str, room: Room) -> Layout? {
   claim if result is some(layout) and room.has_goal() { layout.keeps_ties_of(room.layout()) }
 
+  // No saved text can make a trick's ties give way.
+  claim if result is some(layout) { layout.is_draft == (room is :workshop) }
+
   snapshot = try json.try_decode<Snapshot>(text)
   if room == :workshop {
     return Layout { ..try with_own_ties(snapshot), is_draft: true }

@@ -19,6 +19,9 @@ pub type Start { pub readonly layout: Layout }
 
 // Everything lies as in the draft. A saved tank has no speeds, so a start has none either.
 pub fn Start.of(draft: Layout) -> Start {
+  // A start that has a wish to work for is never refused.
+  spec as_played = Layout { ..draft, toys: draft.toys.map(stilled), is_draft: false }
+  claim succeeds == (has_wish(as_played) and not is_granted_by_a_tickle(as_played))
   claim if succeeds {
     identical(result.layout.eel, draft.eel)
       and result.layout.is_eel_tied == draft.is_eel_tied

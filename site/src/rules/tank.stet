@@ -136,6 +136,7 @@ pub fn Tank.advance(edit self, time: Size) {
 
   var left = time
   while left > 0 {
+    invariant (@grip is none) == (old @grip is none)
     invariant 0 <= left <= time and @battery == (old @battery).after(time - left)
     invariant old @is_in_makers_hand() or @layout.keeps_ties_of(old @layout)
 

@@ -80,8 +80,6 @@ fn end_try() {
 pub action ask_to_delete(trick: OwnTrick) {
   skip if running
 
-  claim before play.delete(_) { dialog.confirm returned true }
-
   is_sure = await dialog.confirm(
     "Delete “{trick.name}”?",
     detail: "Its star and its tank go too. This can’t be undone.",
