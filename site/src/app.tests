@@ -1,7 +1,7 @@
 import test_tabs { BrowserTab, css, open_blank_tab, role, wait }
 import ./helpers {
   drag, is_head_at, open_page, open_phone_page, pixel, point_at, status, win_the_dam,
-  make_the_lone_lemon, open_tab_named, open_with_own_tricks, titles, win_the_lone_lemon,
+  make_the_lone_lemon, open_tab_named, open_with_own_tricks, titles, win_a_try, win_the_lone_lemon,
 }
 import ./rules/tricks { Trick }
 
@@ -319,6 +319,11 @@ test "with eight long names, the Workshop, a try and an own trick fit in every w
 test "nothing that's pressed at random breaks the page" {
   set_time_limit(300s)
   tab = open_page()
+  if each("in free play", "in a won try") == "in a won try" {
+    make_the_lone_lemon(tab)
+    win_a_try(tab)
+  }
+
   tab.set_frame_rate(2)
   tab.run_random_steps(60)
   expect tab.is_visible("The tank")

@@ -25,7 +25,7 @@ test "a reload keeps the pulses and ends the spark, and an empty eel then takes 
   expect status(tab) == "5 pulses left."
 }
 
-type Step = tickle | rest | reload | start_over | undo | open(Trick)
+type Step = tickle | rest | reload | start_over | undo | open(Trick) | make
 
 // The eel as a child would count it. Its times are in milliseconds.
 data Count { pulses: Int = 5, spark: Int = 0, napped: Int = 0 }
@@ -51,6 +51,9 @@ fn take_step(tab: BrowserTab, edit count: Count, step: Step) {
     :start_over => tab.click("Start over")
     :undo => if tab.is_visible("Undo") { tab.click("Undo") }
     :open(trick) => tab.click(trick.title)
+    :make => for button in ["Back to Workshop", "Copy to Workshop", "Try it"] {
+      if tab.is_visible(button) { tab.click(button) }
+    }
   }
 
   expect tab.count(css(".pulses .stored")) == count.pulses
@@ -66,7 +69,7 @@ test "whatever is done in a lone tab, only a tickle takes a pulse, and only a na
   for _ in 0..spent { take_step(tab, edit count, :tickle) }
   for _ in 0..2 {
     next = Trick.all[dice.below(Trick.all.size)]
-    var steps: List<Step> = [:tickle, :rest, :rest, :reload, :start_over, :undo, :open(next)]
+    var steps: List<Step> = [:tickle, :rest, :rest, :reload, :start_over, :undo, :open(next), :make]
     dice.shuffle(edit steps)
     for step in steps { take_step(tab, edit count, step) }
   }

@@ -120,3 +120,13 @@ test "if the browser won't save, Keep it is refused, and the try stays won until
   reload(tab)
   expect own_titles(tab) == ["Ann"]
 }
+
+test "a friend's keys and meter begin on a bulb that's there, if the maker took Lemon out" {
+  set_time_limit(120s)
+  tab = open_calm_page()
+  tab.click("Twist")
+  tab.click("Copy to Workshop")
+  tab.click("Take it out")
+  tab.click("Try it")
+  expect tab.texts(css(".meter h2")) == ["Rose bulb"] and tab.is_enabled("Turn left")
+}
