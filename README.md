@@ -22,11 +22,11 @@ The ? button lists the keys. On a phone the tank stands upright. The whole tank,
 
 ## The rules that it keeps
 
-The proofs are about calls that return, and don't rule out a panic. None says what's painted. Only the ends of the streams, and a saved tank's soundness, are left to a check at run time.
+The proofs are about calls that return, and don't rule out a panic. None says what's painted. Only the ends of the streams, a saved tank's soundness, and the fairness of a try's start are left to a check at run time.
 
 **Each tickle spends exactly one pulse and adds exactly six seconds, and an empty eel must rest.** It stores five, so a spark can reach thirty seconds. Every tickle gets its own giggle and squirm. After the last spark the eel naps for five seconds, and wakes up full. One that isn't empty doesn't recharge. A reload keeps the pulses and ends any spark, and an empty eel then takes its whole nap.
-- Proved: a tickle succeeds just when there's a pulse, takes one, and adds six seconds. There's never more spark than the spent pulses paid for. A refused tickle changes nothing. Waiting never costs a pulse or starts a spark, and pulses come back only after the whole nap, at any frame rate. Moving things, starting over, Undo or changing tricks doesn't refill the eel. An eel that's made with no pulses has five seconds of nap ahead. The page has one way to tickle, which tickles once.
-- Only tested: that one tap, click or key press makes one tickle, and that a drag or a right click makes none. That a tap on a toy beside the eel makes none, and that the page's clock runs at the right speed. That the pulses are saved, and read back at a reload. Each tickle's squirm, and the timer bar, which every tickle fills.
+- Proved: a tickle succeeds just when there's a pulse, takes one, and adds six seconds. There's never more spark than the spent pulses paid for. A refused tickle changes nothing. Waiting never costs a pulse or starts a spark, and pulses come back only after the whole nap, at any frame rate. Moving things, starting over, Undo, changing tricks, or copying, trying or keeping one doesn't refill the eel. An eel that's made with no pulses has five seconds of nap ahead. The page has one way to tickle, which tickles once.
+- Only tested: that one tap, click or key press makes one tickle, and that a drag or a right click makes none. That a tap on a toy beside the eel makes none, and that the page's clock runs at the right speed. That the pulses are saved, and read back at a reload, and that Delete leaves them alone. Each tickle's squirm, and the timer bar, which every tickle fills.
 
 **A bulb's brightness follows the voltage difference between its whiskers.** It rises in proportion, and is full at twelve volts. Voltages are read to a tenth of a volt, and fade over the spark's last 0.8 seconds.
 - Proved: a bulb is dark just when its two readings are equal, and a wider difference is never dimmer. The glow is the difference's share of twelve volts, to within one percent. Each reading is the field's voltage at one of the bulb's ends, times the spark's strength, which fades evenly. There's no glow without a spark.
@@ -46,23 +46,30 @@ The proofs are about calls that return, and don't rule out a panic. None says wh
 - Only tested: that current flows just when water or metal joins the two ends, and that no stream is lost when the head is by a wall.
 
 **A trick is won when every bulb has its wish for a whole second.**
-- Proved: a bulb is happy just when the spark is at full strength, and its glow is 60% or more for a sun, or 10% or less for a moon. The second counts up in each frame that ends with every wish granted, and starts again at any other. A trick is won just when it's complete, and stays won. A tank with no wishes can't be won. Neither dragging nor the passing of time moves a bulb or an eel that's tied down.
-- Only tested: that each trick can be won by dragging and in the steps that the keys take, that none is won by a tickle alone, and that a win earns its star. That a trick's toys can't be taken out, and that a bulb which swivels stays in its place.
+- Proved: a bulb is happy just when the spark is at full strength, and its glow is 60% or more for a sun, or 10% or less for a moon. The second counts up in each frame that ends with every wish granted, and starts again at any other. A trick is won just when it's complete, and stays won. A tank with no wishes can't be won. Outside the Workshop, neither dragging nor the passing of time moves a toy or an eel that's tied down, takes a swiveling bulb from its place, or changes a wish or a tie. A tied eel still squirms when it's tickled.
+- Only tested: that each trick can be won by dragging and in the steps that the keys take, that none is won by a tickle alone, and that a win earns its star. That a trick's toys can't be taken out.
 
-**Every tank is kept.** Free play and each unfinished trick stay as they were left, through a change of tricks and through a reload. What floats or swims may come back as it was at the last touch. A reload opens the trick that was open, with Swim off. A trick's count starts again on return, and one that was just won starts afresh, with its star. So does a saved tank that can't be read, or that breaks the tank's rules. If the browser won't save, the page says so, and play goes on.
-- Proved: a trick's tank that's read from any text has that trick's own toys and wishes. Whatever is tied is just where it began, and a bulb that swivels is in its place. During a spark, the field is that of the tank that was brought back.
-- Checked on every read: the eel is in the tank, and neither stretched nor kinked. Each toy is in the tank, comes from the toy box, and is there just once.
-- Only tested: that any tank which play can make is read back as it was, and when tanks are saved and brought back.
+**Every tank is kept.** Free play, the Workshop and each unfinished trick stay as they were left, through a change of tricks and through a reload. What floats or swims may come back as it was at the last touch. A reload opens the trick that was open, with Swim off. A trick's count starts again on return, and one that was just won starts afresh, with its star. So does a saved tank that can't be read, or that breaks the tank's rules. If the browser won't save, the page says so, and play goes on.
+- Proved: a trick's tank that's read from any text has that trick's own toys, ties and wishes. Whatever is tied is just where it began, and a bulb that swivels is in its place. During a spark, the field is that of the tank that was brought back.
+- Checked on every read: the eel is in the tank, and neither stretched nor kinked. Each toy is in the tank, comes from the toy box, and is there just once. Only a bulb swivels or has a wish, and one that floats has none.
+- Only tested: that any tank which play can make is read back as it was, that tanks from before the Workshop still open, when tanks are saved and brought back, and the notice that the browser can't save.
 
 **Open tabs play apart, and a reload takes what was saved last.** So if the same tank is changed in two tabs, only the later one is kept. A tab that nobody touches overwrites no other's work, and nor does tickling or passing through a tank that another tab has changed since. The open trick and the pulses are those of the tab that was touched last. Each tab has its own eel, so with two of them a reload can bring pulses back. This is only tested.
 
 **In the Workshop, the maker sets wishes and ties, and can move anything.** It begins with only a loose eel, has the toy box and no Swim, and nothing is won there. A bulb can have a sun, a moon or no wish, and can float, swivel or be tied. A wish ties a floating bulb, and floating removes its wish. The eel, spoons and marbles are tied or loose. Ties show, and stop drift. Copy to Workshop, in every other tab, copies the tank as it lies.
+- Proved: a wish ties a floating bulb, and floating removes its wish. Only a bulb can be given a wish or a swivel. Setting a wish or a tie does nothing to any other tank than the Workshop's. There, nothing that's tied moves while the hand is empty.
+- Only tested: that the maker can move and turn what's tied, that ties are painted, that nothing is won there, and what's copied.
 
 **Try it plays the Workshop's tank as a trick, starting just as it lies.** It's refused if no bulb has a wish, or if a full spark with the eel still would already grant them all. It costs no pulse, and starts no spark. Start over returns to the try's start. Back to Workshop, changing tabs or reloading ends the try, and leaves the Workshop as it was.
+- Proved: a try's start has the Workshop's eel, toys, ties and wishes, each just where it lay, and its ties hold.
+- Checked on every try, and on every read of an own trick: some bulb has a wish, and an imagined full spark doesn't grant them all. It's proved that no start can be made without that check, and that none which passes it is refused.
+- Only tested: that the imagined spark gives the same verdict as a real one, and all that ends a try or starts it over.
 
 **Every kept trick was won by its maker from exactly the start that's kept.** Keep it takes a name of up to 20 characters, trimmed, that no tab has, ignoring case. A blank one becomes the lowest free "My trick N". There's room for eight. Own tricks follow every rule of the six, and Next leads through them after Finale. Delete asks first, and removes a trick with its star and tank.
+- Proved: the page saves a new trick only in a try that's been won, and passes on that try's start. A new trick has that start, is ordered after the others, has a name that no tab has, and is refused if there are eight.
+- Only tested: that a try is played from its start, and that the start is written and read back exactly. Trimming and counting a name, the blank one's number, and that a good name is accepted. That typing works no keys, the cards, Next and Delete.
 
-**No browser tab loses a trick that another kept, or revives one that it deleted.** An own trick that can't be read, or breaks the tank's rules, is left out, and the rest hold. If the browser won't save, Keep it is refused.
+**No browser tab loses a trick that another kept, or revives one that it deleted.** An own trick that can't be read, or breaks the tank's rules, is left out, and the rest hold. If the browser won't save, Keep it is refused. A tab sees what others have kept or deleted when it reloads, keeps or deletes. Until then it can still play a trick that's been deleted, but saves no tank or star for it. This is only tested.
 
 **Start over and Copy to Workshop can be undone.** Start over resets only the open tank, and pressing it twice running doesn't lose that tank. The offer ends when it's used, or when the child moves, turns, adds or takes out something, changes a wish or a tie, changes tricks or reloads. A tickle doesn't end it. This is only tested.
 
@@ -74,6 +81,8 @@ The proofs are about calls that return, and don't rule out a panic. None says wh
 - Proved: a calm eel lies just as it was put, tickled or not, and the field is that of the eel as it lies.
 - Only tested: the rest, and that the browser's setting calms it.
 
+**What's under a voltage tag stays visible, and each wish sits on its own bulb.** A tag steps back from toys if there's room, and otherwise they show through it. A wish has a ring of its bulb's color. This is only tested.
+
 The bending of the eel, its wake and the bulbs' drift are only tested. So is that a held eel lies still within two seconds, that a swimming eel gets out of corners, and that squeezed toys settle.
 
 ## Choices where the brief is silent
@@ -83,6 +92,11 @@ The bending of the eel, its wake and the bulbs' drift are only tested. So is tha
 - The eel's skin insulates, so its curves steer the current. Spoons lie flat, and carry current under it.
 - Bulbs draw no current, so they don't dim each other. A whisker that's over glass or skin reads a blend of the water around it, and so does one in water that they wall in.
 - The offer of Undo outlasts Swim, picking a toy, and pulling at what's tied. Undo brings back a win with its tank, and leaves Swim off.
+- Try it and Back to Workshop end the offer, as changing tricks does. Start over after Copy to Workshop doesn't, so Undo still brings back what the copy replaced.
+- A bulb that swivels needs room for a whole turn, so the Workshop keeps it 42 units from the walls.
+- Pressing the Workshop's tab during a try does nothing, since it's the open one.
+- A name's characters are counted as they're seen, and one that shows nothing is blank. A longer name is refused, and not cut short.
+- Own tricks' tabs come after the Workshop's. If two browser tabs fill the last place within a few milliseconds, both tricks stay.
 - Time stands still while the tab is hidden, so a spark or a nap waits.
 
 ## The code
@@ -92,10 +106,11 @@ All of it is in site/src, apart from the one script in site/test.
 | Where | What |
 |-|-|
 | rules/ | The physics and the tricks, with no vars or views. Start at tank.stet. solver.stet and shelter.stet run as Wasm |
+| rules/room.stet | What a tab opens. start.stet judges a try's start, and own.stet names a kept one |
 | play.stet | The page's state, and its frame loop |
-| saves.stet | What a reload goes on from. rules/snapshot.stet writes and checks each tank |
+| saves.stet | What a reload goes on from, and the own tricks. rules/snapshot.stet writes and checks each |
 | sound.stet | The tunes, which go out through the port in speaker.stet |
 | paint/ | The canvas's pictures. Start at scene.stet |
 | views/ | The markup, and the pointer's handlers |
 
-The page uses Stet's look, icons, tabs, dialog, tooltips and shortcuts. It leaves out extra/gestures, which merges all fingers into one pan or zoom, where here one finger holds one thing. It leaves out toasts too, since the eel speaks for itself, a trick's lesson should stay until it's been read, and Undo has a place of its own. It leaves out extra/undo, which keeps a history of every change, where here there's one offer that any change ends. The tanks and the pulses aren't in a `storage.slot`, which would keep all the open tabs the same.
+The page uses Stet's look, icons, tabs, dialog, tooltips and shortcuts. It leaves out extra/gestures, which merges all fingers into one pan or zoom, where here one finger holds one thing. It leaves out toasts too, since the eel speaks for itself, a trick's lesson should stay until it's been read, Undo has a place of its own, and what lies over the tank mustn't catch a touch. It leaves out extra/undo, which keeps a history of every change, where here there's one offer that any change ends. The tanks and the pulses aren't in a `storage.slot`, which would keep all the open tabs the same. The own tricks aren't in `storage.records`, which saves a moment later, since Keep it has to know at once whether the browser refused.
