@@ -57,8 +57,8 @@ The proofs are about calls that return, and don't rule out a panic. None says wh
 **Open tabs play apart, and a reload takes what was saved last.** So if the same tank is changed in two tabs, only the later one is kept. A tab that nobody touches overwrites no other's work, and nor does tickling or passing through a tank that another tab has changed since. The open trick and the pulses are those of the tab that was touched last. Each tab has its own eel, so with two of them a reload can bring pulses back. This is only tested.
 
 **In the Workshop, the maker sets wishes and ties, and can move anything.** It begins with only a loose eel, has the toy box and no Swim, and nothing is won there. A bulb can have a sun, a moon or no wish, and can float, swivel or be tied. A wish ties a floating bulb, and floating removes its wish. The eel, spoons and marbles are tied or loose. Ties show, and stop drift. Copy to Workshop, in every other tab, copies the tank as it lies.
-- Proved: a wish ties a floating bulb, and floating removes its wish. Only a bulb can be given a wish or a swivel. Setting a wish or a tie does nothing to any other tank than the Workshop's. There, nothing that's tied moves while the hand is empty.
-- Only tested: that the maker can move and turn what's tied, that ties are painted, that nothing is won there, and what's copied.
+- Proved: a wish ties a floating bulb, and floating removes its wish. Only a bulb can be given a wish or a swivel. Setting a wish or a tie does nothing to any other tank than the Workshop's. There, the passing of time moves nothing that's tied, unless something is being held.
+- Only tested: that the maker can move and turn what's tied, that ties are painted, that nothing is won there, and what's copied. That a tank which is brought back by its tab, or by Undo, is that tab's own.
 
 **Try it plays the Workshop's tank as a trick, starting just as it lies.** It's refused if no bulb has a wish, or if a full spark with the eel still would already grant them all. It costs no pulse, and starts no spark. Start over returns to the try's start. Back to Workshop, changing tabs or reloading ends the try, and leaves the Workshop as it was.
 - Proved: a try's start has the Workshop's eel, toys, ties and wishes, each just where it lay, and its ties hold.
