@@ -12,7 +12,7 @@ Bend an electric eel through a tank of drifting bulbs, which glow according to h
 
 - **Tickle the eel** by tapping it, or with the button or the T key. It sparks for six seconds, and each tickle during a spark adds six more.
 - **Drag its head or tail** to bend it, or its middle to carry it. Or switch on Swim, and watch the bulbs tumble in its wake.
-- **Drag bulbs, spoons and marbles.** Turn a bulb by a whisker, and a spoon by the tip of its handle.
+- **Drag bulbs, spoons and marbles.** Turn a bulb by a whisker, and a spoon by the tip of its handle. If the spark is about to fade during a drag, the eel spends another pulse by itself.
 - **Look closer.** The meter gives the voltage at each whisker. Current shows the paths through the water, and Voltage shows lines of equal voltage, five volts apart.
 - **Try the six party tricks.** Each is a small puzzle about one of the rules. The browser remembers which are done, and whether the sound is off.
 - **Make a trick for a friend** in the Workshop. Give bulbs wishes, tie things down, press Try it, win it, and keep it.
@@ -27,6 +27,10 @@ The proofs are about calls that return, and don't rule out a panic. None says wh
 **Each tickle spends exactly one pulse and adds exactly six seconds, and an empty eel must rest.** It stores five, so a spark can reach thirty seconds. Every tickle gets its own giggle and squirm. After the last spark the eel naps for five seconds, and wakes up full. One that isn't empty doesn't recharge. A reload keeps the pulses and ends any spark, and an empty eel then takes its whole nap.
 - Proved: a tickle succeeds just when there's a pulse, takes one, and adds six seconds. There's never more spark than the spent pulses paid for. A refused tickle changes nothing. Waiting never costs a pulse or starts a spark, and pulses come back only after the whole nap, at any frame rate. Moving things, starting over, Undo, changing tricks, or copying, trying or keeping one doesn't refill the eel. An eel that's made with no pulses has five seconds of nap ahead. The page has one way to tickle, which tickles once.
 - Only tested: that one tap, click or key press makes one tickle, and that a drag or a right click makes none. That a tap on a toy beside the eel makes none, and that the page's clock runs at the right speed. That the pulses are saved, and read back at a reload, and that Delete leaves them alone. Each tickle's squirm, and the timer bar, which every tickle fills.
+
+**A drag keeps a spark at full strength, for as long as the eel has pulses.** Just as the spark would fade, the eel spends a pulse on six more seconds, with no giggle or squirm. A drag that begins during the fade does that at once. A drag never starts a spark, and one that ends before the fade costs nothing. After the letting go, a spark that was kept going ends within seven seconds, unless the eel is tickled again. An empty eel must still rest, so its last spark fades even during a drag.
+
+A drag is a press that has begun to carry, bend or turn something, until it's let go or canceled. A tap, a press that hasn't moved, a press on empty water, a pull at what's held by its tie, the keys and Swim aren't drags. In the Workshop, moving what's tied is one.
 
 **A bulb's brightness follows the voltage difference between its whiskers.** It rises in proportion, and is full at twelve volts. Voltages are read to a tenth of a volt, and fade over the spark's last 0.8 seconds.
 - Proved: a bulb is dark just when its two readings are equal, and a wider difference is never dimmer. The glow is the difference's share of twelve volts, to within one percent. Each reading is the field's voltage at one of the bulb's ends, times the spark's strength, which fades evenly. There's no glow without a spark.
@@ -88,6 +92,8 @@ The bending of the eel, its wake and the bulbs' drift are only tested. So is tha
 ## Choices where the brief is silent
 
 - A press gets what it lands on, or else the nearest thing. A floating bulb catches a near miss too, even over something else.
+- Keeping a spark going through a drag costs pulses. Free light would let a child hold a toy for ever, and the eel would never have to rest. Each such pulse fills the timer bar, as a tickle's does.
+- A press has moved once it's more than seven pixels from where it began. Taking out the toy that's held, starting over, changing tabs or leaving the window ends a drag.
 - If a wall keeps the eel from the hand, it stops trying after 0.8 seconds, until the hand moves more than five units.
 - The eel's skin insulates, so its curves steer the current. Spoons lie flat, and carry current under it.
 - Bulbs draw no current, so they don't dim each other. A whisker that's over glass or skin reads a blend of the water around it, and so does one in water that they wall in.
