@@ -1,4 +1,5 @@
-// The eel's store of pulses. A tickle spends one on more spark, and an empty eel has to nap.
+// The eel's store of pulses. A tickle spends one on more spark, and so does keeping a spark going.
+// An empty eel has to nap.
 
 pub const capacity = 5
 
@@ -14,8 +15,10 @@ pub type Mood = ready | sparking | napping
 pub type Battery {
   pub readonly pulses: Pulses,
   pub readonly spark_left: Int,
-  // What was left of the spark just after the latest tickle.
+  // What was left of the spark just after the latest pulse was spent.
   pub readonly spark_peak: Int,
+  // This stops counting when the spark ends.
+  pub readonly since_tickle: Int,
   pub readonly nap_left: Int,
 }
   claim 0 <= @spark_left <= @spark_peak and spark_length <= @spark_peak <= 30_000
@@ -33,7 +36,7 @@ pub fn Battery.new(pulses: Pulses = capacity) -> Battery {
   claim if pulses == 0 { result.nap_left == 5000 }
 
   nap_left = if pulses == 0 { nap_length } else { 0 }
-  Battery { pulses, spark_left: 0, spark_peak: spark_length, nap_left }
+  Battery { pulses, spark_left: 0, spark_peak: spark_length, since_tickle: spark_length, nap_left }
 }
 
 // Returns false if the eel is empty. A tickle during a spark adds to what's left of it.
@@ -43,15 +46,36 @@ pub fn Battery.tickle(edit self) -> ignorable Bool {
     @pulses == old @pulses - 1 and @spark_left == old @spark_left + 6000
   }
 
-  claim if result { @since_tickle() == 0 }
+  claim if result { @since_tickle == 0 }
   claim if not result { identical(self, old self) }
 
   if @pulses == 0 { return false }
+  @spend_pulse()
+  @since_tickle = 0
+  true
+}
+
+// Spends a pulse on a spark that's fading, or that would be after this time. It's no tickle, so the
+// eel doesn't squirm.
+pub fn Battery.keep_going(edit self, time: Size) {
+  spec is_due = 0 < old @spark_left < 800 + time and old @pulses > 0
+  claim if is_due {
+    @pulses == old @pulses - 1 and @spark_left == old @spark_left + 6000
+  }
+
+  claim if not is_due { identical(self, old self) }
+  claim @since_tickle == old @since_tickle
+
+  if @spark_left > 0 and @spark_left - time < fade_length and @pulses > 0 { @spend_pulse() }
+}
+
+fn Battery.spend_pulse(edit self) {
+  proved require @pulses > 0
+
   @pulses -= 1
   @spark_left += spark_length
   @spark_peak = @spark_left
   if @pulses == 0 { @nap_left = nap_length }
-  true
 }
 
 pub fn Battery.wait(edit self, time: Size) {
@@ -67,6 +91,7 @@ pub fn Battery.wait(edit self, time: Size) {
 
   sparking = min(time, @spark_left)
   @spark_left -= sparking
+  @since_tickle += sparking
   if @pulses > 0 { return }
   @nap_left -= min(time - sparking, @nap_left)
   if @nap_left == 0 { @pulses = capacity }
@@ -82,9 +107,6 @@ pub fn Battery.strength(self) -> Percent {
 
   min(100, (@spark_left * 100).ceil_div(fade_length))
 }
-
-// This stops counting when the spark ends.
-pub fn Battery.since_tickle(self) -> Int { @spark_peak - @spark_left }
 
 pub fn Battery.mood(self) -> Mood {
   if @spark_left > 0 { :sparking } else if @pulses == 0 { :napping } else { :ready }

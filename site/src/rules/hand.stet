@@ -34,7 +34,20 @@ pub fn Part.toy(self) -> ToyId? {
 
 // `offset` is from the hand to the part, so that nothing jumps as it's picked up.
 // `strain` is how long the eel has fallen short of the hand, since the hand came to `spot`.
-pub data Grip { part: Part, hand: Point, offset: Point, spot: Point = Point {}, strain: Int = 0 }
+pub data Grip {
+  part: Part,
+  hand: Point,
+  offset: Point,
+  has_moved: Bool = false,
+  spot: Point = Point {},
+  strain: Int = 0,
+}
+
+// Whether the hand has begun to carry, bend or turn something that's still in the tank.
+pub fn Grip.is_drag(self, layout: Layout) -> Bool {
+  if @part.toy() is some(id) and layout.find(id) is none { return false }
+  @has_moved and @part.objection(layout) is none
+}
 
 // Takes hold of what's at a point. A finger is blunt, so if it misses, it gets what's nearby.
 pub fn grab(layout: Layout, at: Point, is_finger: Bool = false) -> Grip? {

@@ -102,6 +102,19 @@ pub fn Tank.tickle(edit self) -> ignorable Bool {
   true
 }
 
+pub fn Tank.is_dragging(self) -> Bool { @grip is some(grip) and grip.is_drag(@layout) }
+
+// A drag that begins during the fade brings the spark back at once, since a quick one may be over
+// before the next frame.
+pub fn Tank.move_hand(edit self, at: Point) {
+  if edit @grip is some(grip) {
+    grip.hand = at
+    grip.has_moved = true
+  }
+
+  if @is_dragging() { @battery.keep_going(0) }
+}
+
 // Only then can anything that's tied be moved.
 spec fn Tank.is_in_makers_hand(self) -> Bool { @layout.is_draft and @grip is not none }
 
@@ -129,19 +142,22 @@ pub fn Tank.let_go(edit self) -> Grip? {
   @grip.take()
 }
 
-// Moves everything on by this many milliseconds.
+// Moves everything on by this many milliseconds. A drag keeps the spark going.
 pub fn Tank.advance(edit self, time: Size) {
-  claim @battery == (old @battery).after(time)
+  claim old @is_dragging() or @battery == (old @battery).after(time)
   claim old @is_in_makers_hand() or @layout.keeps_ties_of(old @layout)
 
+  is_dragging = @is_dragging()
   var left = time
   while left > 0 {
     invariant (@grip is none) == (old @grip is none)
-    invariant 0 <= left <= time and @battery == (old @battery).after(time - left)
+    invariant 0 <= left <= time
+    invariant is_dragging or @battery == (old @battery).after(time - left)
     invariant old @is_in_makers_hand() or @layout.keeps_ties_of(old @layout)
 
     step = min(left, longest_step)
     seconds = F64(step) / 1000.0
+    if is_dragging { @battery.keep_going(step) }
     @battery.wait(step)
     @seconds += seconds
     if edit @grip is some(grip) { grip.pull(edit @layout, step) }
@@ -181,9 +197,7 @@ fn update(edit field: Field, layout: Layout, battery: Battery, clock: F64, is_ca
   field.follow(circuit_of(squirming(layout.eel, battery, clock, is_calm), layout.toys))
 }
 
-fn giggle_of(battery: Battery) -> F64 {
-  max(0.0, 1.0 - F64(battery.since_tickle()) / wriggle_length)
-}
+fn giggle_of(battery: Battery) -> F64 { max(0.0, 1.0 - F64(battery.since_tickle) / wriggle_length) }
 
 fn squirming(eel: Eel, battery: Battery, clock: F64, is_calm: Bool) -> Eel {
   if is_calm { return eel }

@@ -33,7 +33,7 @@ pub view Tickler() {
   </section>
 }
 
-// Each tickle fills the bar, which runs down with the spark. It fills up again with a nap.
+// Each spent pulse fills the bar, which runs down with the spark. It fills up again with a nap.
 fn timer_percent(store: Battery) -> F64 {
   match store.mood() {
     :ready => 0.0
