@@ -25,8 +25,9 @@ const config = site.Config { base: "./", wasm: ["site/src/rules/solver"] }
 
 with Speaker = WebAudio {}
 
-// Only a tickle spends a pulse, and only the frames' clock moves a nap along.
+// Only a tickle or a drag spends a pulse, and only the frames' clock moves a nap along.
 claim never uses Tank.tickle except [play.tickle]
+claim never uses Tank.move_hand except [play.move_hand]
 claim never uses Tank.advance except [play.advance]
 
 // The one spark that no pulse pays for only judges a start.

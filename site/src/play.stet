@@ -1,6 +1,7 @@
 // What the page knows, and the ways in which it changes.
 import ./paint/electricity { Lens }
 import ./progress
+import ./rules/battery { Pulses }
 import ./rules/flares { Flares }
 import ./rules/frame { Frame }
 import ./rules/hand { Part }
@@ -219,6 +220,14 @@ fn save() {
   save_tank()
 }
 
+// A drag that spends a pulse is a touch, but a nap ends even in a tab that nobody touches.
+fn save_pulses(earlier: Pulses) {
+  pulses = @tank.battery.pulses
+  if pulses != earlier {
+    saves.save_game(@room, pulses, overwrites_others: pulses < earlier)
+  }
+}
+
 // A try isn't saved, so the Workshop stays as it was before it.
 fn save_tank() {
   claim @tank.battery == old @tank.battery
@@ -299,7 +308,9 @@ pub fn take_hold(at: Point, is_finger: Bool) -> Bool {
 }
 
 pub fn move_hand(at: Point) {
-  if edit @tank.grip is some(grip) { grip.hand = at }
+  pulses = @tank.battery.pulses
+  @tank.move_hand(at)
+  save_pulses(pulses)
   if @tank.grip is some(grip) and not object_to(grip.part) { note_change() }
 }
 
@@ -319,9 +330,7 @@ fn advance(time: Size) {
   @tank.set_calm(Window.matches_media("(prefers-reduced-motion: reduce)"))
   pulses = @tank.battery.pulses
   @tank.advance(time)
-
-  // A nap ends even in a tab that nobody touches.
-  if @tank.battery.pulses != pulses { saves.save_game(@room, @tank.battery.pulses) }
+  save_pulses(pulses)
   glows = @tank.layout.all(:bulb).map(bulb => (bulb.number, @tank.reading(bulb).glow()))
   sound.chime(@flares.watch(glows))
   if @room.has_goal() { @attempt.watch(@tank, time) }

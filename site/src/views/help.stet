@@ -35,7 +35,9 @@ view Rules() {
     </li>
     <li>
       <b>"Each tickle spends one pulse. "</b>
-      "It adds six seconds to the spark. When all five are gone, the eel has to nap."
+      "It adds six seconds to the spark. When all five are gone, the eel has to nap. "
+      "If the spark is about to fade while you’re dragging something, the eel spends another pulse "
+      "by itself to keep the lights on."
     </li>
     <li>
       <b>"A bulb feels a difference. "</b>
