@@ -6,6 +6,7 @@ import widgets/tabs
 import widgets/tooltips { Tooltips }
 import ./keys
 import ./play
+import ./rules/battery { Battery }
 import ./rules/start { Start }
 import ./rules/tank { Tank }
 import ./saves
@@ -29,6 +30,7 @@ with Speaker = WebAudio {}
 claim never uses Tank.tickle except [play.tickle]
 claim never uses Tank.move_hand except [play.move_hand]
 claim never uses Tank.advance except [play.advance]
+claim never uses Battery.keep_going except [Tank.move_hand, Tank.advance]
 
 // The one spark that no pulse pays for only judges a start.
 claim never uses Tank.imagined except [Start.of]

@@ -25,6 +25,9 @@ pub type Battery {
   claim 0 <= @nap_left <= nap_length
   // There's never more spark than the missing pulses have paid for.
   claim @spark_left <= (capacity - @pulses) * 6000
+  // That goes for the part of it that has passed since the tickle, too.
+  claim @spark_left == 0 or @since_tickle + @spark_left <= (capacity - @pulses) * 6000
+  claim 0 <= @since_tickle <= 30_000
   // An eel has a nap ahead of it just when it's empty, so it can't stay empty for good.
   claim (@pulses == 0) == (@nap_left > 0)
   // Sparking isn't resting, so none of the nap passes until the last spark is over.
@@ -50,15 +53,31 @@ pub fn Battery.tickle(edit self) -> ignorable Bool {
   claim if not result { identical(self, old self) }
 
   if @pulses == 0 { return false }
-  @spend_pulse()
   @since_tickle = 0
+  @spend_pulse()
   true
+}
+
+// There's a spark that will have begun to fade after this time, and a pulse to spend on it.
+pub spec fn Battery.is_due(self, time: Int) -> Bool { 0 < @spark_left < 800 + time and @pulses > 0 }
+
+// How a drag that has lasted this long leaves a spark that was due to fade.
+pub spec fn Battery.is_kept_from(self, before: Battery, time: Int) -> Bool {
+  // The pulses pay for all of it, at six seconds each. When they run out, the whole nap follows.
+  paid_left = before.spark_left + before.pulses * 6000 - time
+  if paid_left <= -5000 { return @spark_left == 0 and @pulses == 5 }
+  if paid_left <= 0 {
+    return @spark_left == 0 and @pulses == 0 and @nap_left == 5000 + paid_left
+  }
+
+  // Only the last pulse's spark fades, and there are never seven seconds of it ahead.
+  @spark_left + @pulses * 6000 == paid_left and min(800, paid_left) <= @spark_left < 7000
 }
 
 // Spends a pulse on a spark that's fading, or that would be after this time. It's no tickle, so the
 // eel doesn't squirm.
 pub fn Battery.keep_going(edit self, time: Size) {
-  spec is_due = 0 < old @spark_left < 800 + time and old @pulses > 0
+  spec is_due = (old self).is_due(time)
   claim if is_due {
     @pulses == old @pulses - 1 and @spark_left == old @spark_left + 6000
   }
@@ -70,7 +89,7 @@ pub fn Battery.keep_going(edit self, time: Size) {
 }
 
 fn Battery.spend_pulse(edit self) {
-  proved require @pulses > 0
+  proved require @pulses > 0 and (@spark_left > 0 or @since_tickle == 0)
 
   @pulses -= 1
   @spark_left += spark_length

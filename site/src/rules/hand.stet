@@ -45,6 +45,14 @@ pub data Grip {
 
 // Whether the hand has begun to carry, bend or turn something that's still in the tank.
 pub fn Grip.is_drag(self, layout: Layout) -> Bool {
+  // Only a maker can drag what's tied, and a bulb that swivels can be turned but not carried.
+  claim result
+    == (@has_moved and match @part {
+      :joint(_) => layout.is_draft or not layout.is_eel_tied
+      :middle(id) => layout.find(id) is some(toy) and (layout.is_draft or toy.tether == :loose)
+      :end(id, _) => layout.find(id) is some(toy) and (layout.is_draft or toy.tether != :tied)
+    })
+
   if @part.toy() is some(id) and layout.find(id) is none { return false }
   @has_moved and @part.objection(layout) is none
 }

@@ -107,6 +107,15 @@ pub fn Tank.is_dragging(self) -> Bool { @grip is some(grip) and grip.is_drag(@la
 // A drag that begins during the fade brings the spark back at once, since a quick one may be over
 // before the next frame.
 pub fn Tank.move_hand(edit self, at: Point) {
+  claim if @is_dragging() and (old @battery).is_due(0) {
+    @battery.pulses == old @battery.pulses - 1
+      and @battery.spark_left == old @battery.spark_left + 6000
+  } else {
+    @battery == old @battery
+  }
+
+  claim @battery.since_tickle == old @battery.since_tickle and identical(@layout, old @layout)
+
   if edit @grip is some(grip) {
     grip.hand = at
     grip.has_moved = true
@@ -144,15 +153,28 @@ pub fn Tank.let_go(edit self) -> Grip? {
 
 // Moves everything on by this many milliseconds. A drag keeps the spark going.
 pub fn Tank.advance(edit self, time: Size) {
-  claim old @is_dragging() or @battery == (old @battery).after(time)
+  // A drag changes nothing in the dark, before the fade, or for an empty eel.
+  claim old @is_dragging() and (old @battery).is_due(time) or @battery == (old @battery).after(time)
+  claim if old @is_dragging() and (old @battery).is_due(time) and time > 0 {
+    @battery.is_kept_from(old @battery, time)
+  }
+
+  // A drag never starts a spark, or sets the eel squirming.
+  claim if old @battery.spark_left == 0 { @battery.spark_left == 0 }
+  claim @battery.since_tickle >= old @battery.since_tickle
   claim old @is_in_makers_hand() or @layout.keeps_ties_of(old @layout)
 
   is_dragging = @is_dragging()
   var left = time
   while left > 0 {
     invariant (@grip is none) == (old @grip is none)
-    invariant 0 <= left <= time
-    invariant is_dragging or @battery == (old @battery).after(time - left)
+    invariant 0 <= left <= time and @battery.since_tickle >= old @battery.since_tickle
+    invariant if is_dragging and (old @battery).is_due(time - left) and left < time {
+      @battery.is_kept_from(old @battery, time - left)
+    } else {
+      @battery == (old @battery).after(time - left)
+    }
+
     invariant old @is_in_makers_hand() or @layout.keeps_ties_of(old @layout)
 
     step = min(left, longest_step)
