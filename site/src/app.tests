@@ -1,17 +1,11 @@
 import test_tabs { BrowserTab, css, open_blank_tab, role, wait }
 import ./helpers {
-  drag, is_head_at, open_page, open_phone_page, pixel, point_at, status, win_the_dam,
+  bar_share, drag, is_head_at, open_page, open_phone_page, pixel, point_at, status, win_the_dam,
   make_the_lone_lemon, open_tab_named, open_with_own_tricks, titles, win_a_try, win_the_lone_lemon,
 }
 import ./rules/tricks { Trick }
 
 with test_tabs
-
-// How much of the timer's track its bar fills.
-fn bar_share(tab: BrowserTab) -> F64 {
-  tab.bounding_box(css(".tickler .timer div")).width
-    / tab.bounding_box(css(".tickler .timer")).width
-}
 
 test "each tickle spends one pulse, and an empty eel has to rest before the next" {
   set_time_limit(120s)

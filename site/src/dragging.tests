@@ -1,7 +1,7 @@
 import test_tabs { BrowserTab, css, role, wait }
 import ./helpers {
-  color_at, drag, glow_of, open_calm_page, open_page, open_phone_page, pixel, point_at, reload,
-  status,
+  bar_share, color_at, drag, glow_of, open_calm_page, open_page, open_phone_page, pixel, point_at,
+  reload, status,
 }
 
 with test_tabs
@@ -201,6 +201,21 @@ test "without reduced motion, the eel doesn't squirm as it keeps the spark going
   level_lemon(tab)
   wait(1s)
   expect_in_every_frame(7, () => glows_about(tab, "Lemon", 82) and body_of(tab) == still)
+}
+
+test "bending the eel keeps a spark going and fills the bar, until the window is left" {
+  set_time_limit(120s)
+  tab = open_trick("Hug")
+  tab.click("Tickle")
+  hold(tab, (520, 300), (600, 230))
+  wait(5s)
+  expect bar_share(tab) < 0.2 and status(tab) == "Sparking! 4 pulses left."
+  wait(400ms)
+  expect bar_share(tab) > 0.9 and status(tab) == "Sparking! 3 pulses left."
+  tab.hide()
+  tab.show()
+  wait(7s)
+  expect status(tab) == "3 pulses left."
 }
 
 test "an empty eel's last spark fades in the middle of a drag, and its nap starts no other" {

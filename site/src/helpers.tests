@@ -24,6 +24,12 @@ pub fn open_phone_page() -> BrowserTab {
 
 pub fn status(tab: BrowserTab) -> Text { tab.texts(css(".tickler p")).join("") }
 
+// How much of the timer's track its bar fills.
+pub fn bar_share(tab: BrowserTab) -> F64 {
+  tab.bounding_box(css(".tickler .timer div")).width
+    / tab.bounding_box(css(".tickler .timer")).width
+}
+
 // The canvas's pixel for a point of the tank, which is 960 by 600.
 pub fn pixel(tab: BrowserTab, x: Int, y: Int) -> (F64, F64) {
   box = tab.bounding_box(css("canvas"))
