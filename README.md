@@ -25,12 +25,14 @@ The ? button lists the keys. On a phone the tank stands upright. The whole tank,
 The proofs are about calls that return, and don't rule out a panic. None says what's painted. Only the ends of the streams, a saved tank's soundness, and the fairness of a try's start are left to a check at run time.
 
 **Each tickle spends exactly one pulse and adds exactly six seconds, and an empty eel must rest.** It stores five, so a spark can reach thirty seconds. Every tickle gets its own giggle and squirm. After the last spark the eel naps for five seconds, and wakes up full. One that isn't empty doesn't recharge. A reload keeps the pulses and ends any spark, and an empty eel then takes its whole nap.
-- Proved: a tickle succeeds just when there's a pulse, takes one, and adds six seconds. There's never more spark than the spent pulses paid for. A refused tickle changes nothing. Waiting never costs a pulse or starts a spark, and pulses come back only after the whole nap, at any frame rate. Moving things, starting over, Undo, changing tricks, or copying, trying or keeping one doesn't refill the eel. An eel that's made with no pulses has five seconds of nap ahead. The page has one way to tickle, which tickles once.
+- Proved: a tickle succeeds just when there's a pulse, takes one, and adds six seconds. There's never more spark than the spent pulses paid for. A refused tickle changes nothing. Waiting never starts a spark, and outside a drag it never costs a pulse. Pulses come back only after the whole nap, at any frame rate. Moving things, starting over, Undo, changing tricks, or copying, trying or keeping one doesn't refill the eel. An eel that's made with no pulses has five seconds of nap ahead. The page has one way to tickle, which tickles once.
 - Only tested: that one tap, click or key press makes one tickle, and that a drag or a right click makes none. That a tap on a toy beside the eel makes none, and that the page's clock runs at the right speed. That the pulses are saved, and read back at a reload, and that Delete leaves them alone. Each tickle's squirm, and the timer bar, which every tickle fills.
 
 **A drag keeps a spark at full strength, for as long as the eel has pulses.** Just as the spark would fade, the eel spends a pulse on six more seconds, with no giggle or squirm. A drag that begins during the fade does that at once. A drag never starts a spark, and one that ends before the fade costs nothing. After the letting go, a spark that was kept going ends within seven seconds, unless the eel is tickled again. An empty eel must still rest, so its last spark fades even during a drag.
 
 A drag is a press that has begun to carry, bend or turn something, until it's let go or canceled. A tap, a press that hasn't moved, a press on empty water, a pull at what's held by its tie, the keys and Swim aren't drags. In the Workshop, moving what's tied is one.
+- Proved: while a drag goes on, only the last pulse's spark fades. Each pulse gives exactly six seconds, and the whole nap follows the last. A spark that's just been kept going has under seven seconds left. A drag that begins in the fade spends one pulse at once, if there is one. A drag does nothing to the spark, the pulses or the nap in the dark, before the fade, or for an empty eel, and it never sets back the clock that times a squirm. A hold is a drag just when it has moved, and has something that its tie lets it move.
+- Only tested: telling a press that has moved from one that hasn't, and all that ends a drag. That the keys and Swim keep nothing going, that the glows and the painted eel hold steady, that a trick is won with the toy in the hand, and that these pulses are saved at once.
 
 **A bulb's brightness follows the voltage difference between its whiskers.** It rises in proportion, and is full at twelve volts. Voltages are read to a tenth of a volt, and fade over the spark's last 0.8 seconds.
 - Proved: a bulb is dark just when its two readings are equal, and a wider difference is never dimmer. The glow is the difference's share of twelve volts, to within one percent. Each reading is the field's voltage at one of the bulb's ends, times the spark's strength, which fades evenly. There's no glow without a spark.
