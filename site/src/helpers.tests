@@ -1,6 +1,9 @@
 import test_tabs { BrowserTab, TestColor, becomes_true, css, open_blank_tab, open_tab, wait }
 import ./rules/helpers { lone_lemon }
+import ./rules/layout { Layout }
 import ./rules/own { OwnTrick }
+import ./rules/plane { Point, point }
+import ./rules/room { Room }
 import ./rules/snapshot
 import ./rules/start { Start }
 import ./rules/tricks { Trick }
@@ -18,6 +21,14 @@ pub fn open_phone_page() -> BrowserTab {
   tab.resize(390, 800)
   tab.visit("/")
   tab.set_frame_rate(10)
+  wait(200ms)
+  tab
+}
+
+pub fn open_calm_phone_page(width: Int, height: Int) -> BrowserTab {
+  tab = open_phone_page()
+  tab.set_reduced_motion(true)
+  tab.resize(width, height)
   wait(200ms)
   tab
 }
@@ -43,6 +54,25 @@ pub fn pixel(tab: BrowserTab, x: Int, y: Int) -> (F64, F64) {
 pub fn point_at(tab: BrowserTab, x: Int, y: Int) {
   (left, top) = pixel(tab, x, y)
   tab.point_at(css("canvas"), left, top)
+}
+
+// Where a point of the tank is in the window.
+pub fn spot_of(tab: BrowserTab, x: Int, y: Int) -> Point {
+  (box, (left, top)) = (tab.bounding_box(css("canvas")), pixel(tab, x, y))
+  point(box.x + left, box.y + top)
+}
+
+// A step first scrolls its target into sight. These two aim at the whole page, which is left as it
+// is, and so they reach whatever is at that spot of the window.
+
+pub fn finger_down_at(tab: BrowserTab, spot: Point) {
+  body = tab.bounding_box(css("body"))
+  tab.finger_down(css("body"), spot.x - body.x, spot.y - body.y)
+}
+
+pub fn finger_move_to(tab: BrowserTab, spot: Point) {
+  body = tab.bounding_box(css("body"))
+  tab.finger_move(css("body"), spot.x - body.x, spot.y - body.y)
 }
 
 pub fn color_at(tab: BrowserTab, x: Int, y: Int) -> TestColor {
@@ -82,7 +112,7 @@ pub fn win_the_dam(tab: BrowserTab) {
   expect becomes_true(3s, () => tab.is_visible("You did it!"))
 }
 
-fn picked(tab: BrowserTab) -> Text { tab.name_of(css(".tray .tools:not([aria-label='Toy box'])")) }
+pub fn picked(tab: BrowserTab) -> Text { tab.name_of(css(".tray .tools:not([aria-label='Toy box'])")) }
 
 // The name of the toy that a press on this point picks, or of the last one if there's none there.
 pub fn pick_at(tab: BrowserTab, x: Int, y: Int) -> Text {
@@ -143,6 +173,21 @@ pub fn toy_names(tab: BrowserTab) -> List<Text> {
     if name == "No toy is picked" or names.has(name) { return names.sorted() }
     names.push(name)
   }
+}
+
+// Undo is then on offer, and would bring back a Workshop that has just a spoon.
+pub fn copy_the_dam(tab: BrowserTab) {
+  for button in ["Workshop", "Add a spoon", "Marble dam", "Copy to Workshop"] { tab.click(button) }
+}
+
+pub fn saved_tank(tab: BrowserTab, room: Room) -> Layout {
+  text = tab.stored(:local, "eel-party-tank-{room.key()}") else ""
+  snapshot.read_back(text, room) else panic("no tank is saved")
+}
+
+// A pointer is placed only to about a pixel.
+pub fn has_marble_at(layout: Layout, x: Int, y: Int) -> Bool {
+  layout.all(:marble).any(marble => marble.center.distance_to(point(F64(x), F64(y))) < 1.0)
 }
 
 // Leaves a tied eel in the Workshop, and a swiveling Lemon bulb with a sun, which is picked.
