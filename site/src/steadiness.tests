@@ -1,7 +1,8 @@
-import test_tabs { BrowserTab, becomes_true, css, wait }
+import test_tabs { BoundingBox, BrowserTab, becomes_true, css, open_blank_tab, wait }
 import ./helpers {
   copy_the_dam, drag, glow_of, has_marble_at, open_calm_page, open_calm_phone_page, picked, pixel,
-  point_at, saved_tank, toy_names, finger_down_at, finger_move_to, spot_of,
+  point_at, saved_tank, toy_names, finger_down_at, finger_move_to, spot_of, open_with_own_tricks,
+  open_tab_named, win_the_dam, win_the_lone_lemon,
 }
 import ./rules/plane { point }
 
@@ -50,4 +51,91 @@ test "a win leaves the tank where it was, and the marble that's in the hand in i
   tab.point_at(tank, x + 1.0, y)
   wait(200ms)
   expect glow_of(tab, "Lemon") <= 1 and (glow_of(tab, "Rose") - 83).abs() <= 1
+}
+
+// There's one for each way that the style sheet lays out the page.
+fn open_each_window() -> BrowserTab {
+  (width, height) =
+    each((320, 740), (390, 800), (700, 900), (375, 553), (568, 320), (844, 390), (1135, 560))
+  open_calm_phone_page(width, height)
+}
+
+// Takes some steps, and looks at the tank both at once and a moment later.
+fn expect_to_stay(tab: BrowserTab, steps: fn()) {
+  before = tab.bounding_box(tank)
+  steps()
+  expect tab.bounding_box(tank) == before
+  wait(200ms)
+  expect tab.bounding_box(tank) == before
+}
+
+test "in any window, scrolled or not, nothing that's picked or moved in the tank moves the tank" {
+  set_time_limit(300s)
+  tab = open_each_window()
+  tab.click("Copy to Workshop")
+
+  // The refusal goes at the first move.
+  tab.click("Try it")
+  for is_scrolled in [false, true] {
+    for key in List.filled(11, "n") + ["h", "up", "l", "n", "up"] {
+      if is_scrolled { scroll_to_the_foot(tab) }
+      expect_to_stay(tab, () => tab.press(key))
+    }
+  }
+}
+
+test "in any window that's scrolled to the foot, a win doesn't move the tank" {
+  set_time_limit(300s)
+  tab = open_each_window()
+  tab.click("Marble dam")
+  drag(tab, (640, 450), (570, 25))
+  drag(tab, (560, 470), (570, 85))
+  scroll_to_the_foot(tab)
+  expect_to_stay(tab, () => {
+    tab.press("t")
+    expect becomes_true(3s, () => tab.is_visible("You did it!"))
+  })
+}
+
+// A star or a lesson takes another line only at some widths, so these are close together.
+fn places_by_width(tab: BrowserTab) -> List<(Int, BoundingBox)> {
+  var places = List<(Int, BoundingBox)>()
+  tab.focus("How it works")
+  for width in 320..1400 by 20 {
+    tab.resize(width, 800)
+    places.push((width, tab.bounding_box(tank)))
+  }
+
+  tab.resize(1280, 800)
+  places
+}
+
+test "at every width, the tank is in the same place after a win as before it" {
+  set_time_limit(300s)
+  (own, title) = ("W".repeat(20), each("Marble dam", "W".repeat(20)))
+  tab = open_blank_tab()
+  open_with_own_tricks(tab, [own])
+  open_tab_named(tab, title)
+  before = places_by_width(tab)
+  if title == own { win_the_lone_lemon(tab) } else { win_the_dam(tab) }
+  for i, place in places_by_width(tab) { expect place == before[i] }
+}
+
+test "if the page is scrolled under a press, what's held still moves only as the hand does" {
+  set_time_limit(120s)
+  (before_scroll, after_scroll) = each((0.0, 1.0), (0.0, 30.0), (30.0, 31.0))
+  tab = open_calm_phone_page(390, 800)
+  copy_the_dam(tab)
+  (box, spot) = (tab.bounding_box(tank), spot_of(tab, 640, 450))
+  finger_down_at(tab, spot)
+  finger_move_to(tab, spot + point(0.0, before_scroll))
+  tab.scroll_by(css(".tickler"), 0.0, 100.0)
+  wait(200ms)
+  expect tab.bounding_box(tank).y == box.y - 100.0
+  finger_move_to(tab, spot + point(0.0, after_scroll))
+  tab.finger_up()
+  is_tap = after_scroll <= 7.0
+  carried = if is_tap { 0.0 } else { after_scroll * 960.0 / box.height }
+  expect has_marble_at(saved_tank(tab, :workshop), 640 + carried.round().to_int_clamped(), 450)
+  expect tab.is_visible("Undo") == is_tap
 }

@@ -122,6 +122,7 @@ fn gap_to_eel(eel: Eel, at: Point) -> F64 {
 // Brings what's held toward the hand, for this many milliseconds.
 pub fn Grip.pull(edit self, edit layout: Layout, time: Size) {
   claim old layout.is_draft or layout.keeps_ties_of(old layout)
+  claim old @has_moved or identical(layout, old layout)
 
   target = @hand + @offset
   match @part {

@@ -127,9 +127,12 @@ pub fn Tank.move_hand(edit self, at: Point) {
 // Only then can anything that's tied be moved.
 spec fn Tank.is_in_makers_hand(self) -> Bool { @layout.is_draft and @grip is not none }
 
+spec fn Tank.has_hand_moved(self) -> Bool { @grip is some(grip) and grip.has_moved }
+
 // Brings what's held as near to the hand as it will come, at once.
 pub fn Tank.catch_up(edit self) {
   claim @battery == old @battery
+  claim old @has_hand_moved() or identical(@layout, old @layout)
   claim old @is_in_makers_hand() or @layout.keeps_ties_of(old @layout)
 
   if @grip is none { return }
@@ -146,6 +149,9 @@ pub fn Tank.catch_up(edit self) {
 pub fn Tank.let_go(edit self) -> Grip? {
   claim @battery == old @battery
   claim old @is_in_makers_hand() or @layout.keeps_ties_of(old @layout)
+
+  // The end of a tap moves nothing.
+  claim old @has_hand_moved() or identical(@layout, old @layout)
 
   @catch_up()
   @grip.take()
