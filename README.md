@@ -38,6 +38,10 @@ A drag is a press that has begun to carry, bend or turn something, until it's le
 - Proved: while a drag goes on, only the last pulse's spark fades. Each pulse gives exactly six seconds, and the whole nap follows the last. A spark that's just been kept going has under seven seconds left. A drag that begins in the fade spends one pulse at once, if there is one. In the dark, before the fade, or with an empty eel, a drag does nothing to the spark, the pulses or the nap. It never restarts a squirm. A press that has moved is a drag just when what it holds is in the tank, and no tie holds that back.
 - Only tested: telling a press that has moved from one that hasn't, and all that ends a drag. That the keys and Swim keep nothing going, that the glows and the painted eel hold steady, that a trick is won with the toy in the hand, and that these pulses are saved at once.
 
+**Picking a toy, dragging or winning never moves or resizes the tank on the screen.** A tap never moves a toy or ends Undo. What's held moves only as the hand does, so if the page is scrolled under a press, it stays where it is in the tank. The page gets no shorter until another tab is opened or the window changes, which can leave some empty room at its foot.
+- Proved: a press that hasn't moved doesn't pull at what it holds, and letting it go leaves everything in the tank just as it lay.
+- Only tested: all the rest, in each of the page's layouts.
+
 **A bulb's brightness follows the voltage difference between its whiskers.** It rises in proportion, and is full at twelve volts. Voltages are read to a tenth of a volt, and fade over the spark's last 0.8 seconds.
 - Proved: a bulb is dark just when its two readings are equal, and a wider difference is never dimmer. The glow is the difference's share of twelve volts, to within one percent. Each reading is the voltage at one of the bulb's ends, and fades evenly with the spark. There's no glow without a spark.
 - Only tested: finding those ends, and blending the field's voltage there from the cells around them. That the meter and the picture show the glow, and that each whisker is painted where it's read.

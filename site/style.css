@@ -18,6 +18,9 @@
 
 html { background: var(--night); color-scheme: dark; }
 
+/* As the page grows, no scroll bar may narrow the tank, and the browser mustn't scroll it. */
+html { overflow-y: scroll; overflow-anchor: none; }
+
 body {
   min-height: 100dvh;
   background: radial-gradient(120% 80% at 30% 0%, #261c57, var(--night) 70%) var(--night);
@@ -48,6 +51,7 @@ h1 span { color: var(--spark); text-shadow: 0 0 18px #ffc933aa; }
   display: grid;
   grid-template-columns: minmax(0, 1fr) var(--side);
   gap: 0.9rem 1.1rem;
+  align-content: start;
   align-items: start;
 }
 
@@ -160,7 +164,7 @@ button.tickle[aria-disabled="true"] {
 [role="tablist"] { gap: 0.15rem; margin: 0; border: 0; box-shadow: none; }
 
 [role="tab"] {
-  gap: 0.3rem;
+  position: relative;
   height: 2.25rem;
   min-height: 0;
   margin: 0;
@@ -186,8 +190,11 @@ button.tickle[aria-disabled="true"] {
 [role="tab"]:hover { color: white; }
 [role="tab"][aria-selected="true"] { background: #6f4fe0; color: white; }
 
+/* A star takes no room, or a win could add a row of tabs above the tank. */
 .star {
-  margin-left: 0.2rem;
+  position: absolute;
+  top: 0;
+  right: 0;
   width: 0.85rem;
   height: 0.85rem;
   color: var(--spark);
@@ -336,7 +343,7 @@ dialog.help { width: min(50rem, 100vw - 2rem); max-width: none; background: var(
 @media (max-width: 62rem) and (orientation: portrait),
   (max-width: 42rem) and (min-height: 32.01rem) {
   /* The tank has the height that the header, the card and the Tickle bar leave. */
-  .page { --tank-height: calc(100svh - 18.5rem); padding: 0 0.6rem; }
+  .page { --tank-height: calc(100svh - 18.5rem); --card-height: 7.2rem; padding: 0 0.6rem; }
   .stage { align-self: center; width: min(100%, var(--tank-height) * 1.6); }
   .page > header { justify-content: space-between; gap: 0.3rem; padding: 0.5rem 0; }
   h1 { flex: 1; font-size: 1.2rem; }
@@ -350,19 +357,20 @@ dialog.help { width: min(50rem, 100vw - 2rem); max-width: none; background: var(
   .tray button:not(.icon) { gap: 0.2rem; padding-inline: 0.5rem; font-size: 0.85rem; }
   .switch { margin-inline: 0.2rem 0; font-size: 0.85rem; }
 
-  /* The card keeps its height when a trick is won, so that the tank doesn't jump under a finger. */
   .trick {
     order: -1;
     grid-template-columns: auto 1fr;
+    grid-template-rows: minmax(0, auto);
     align-content: space-between;
     gap: 0.3rem 0.8rem;
   }
 
-  .trick.has-goal { min-height: 7.2rem; }
+  /* The card is above the tank, so its height is fixed. Words that don't fit can be scrolled. */
+  .trick.has-goal { height: var(--card-height); }
   .trick > :first-child, .trick > button { grid-column: 1 / -1; }
   .trick h2 { display: inline; margin-right: 0.4em; font-size: 0.9rem; }
   .trick p { display: inline; font-size: 0.85rem; }
-  .trick > div:first-child { line-height: 1.15; }
+  .trick > div:first-child { line-height: 1.15; overflow-y: auto; }
   .trick > button { min-height: 2rem; height: 2rem; }
   .wishes { gap: 0.6rem; font-size: 0.72rem; }
   .score { grid-template-columns: none; gap: 0.1rem; }
@@ -372,7 +380,7 @@ dialog.help { width: min(50rem, 100vw - 2rem); max-width: none; background: var(
     position: sticky;
     bottom: 0;
     order: 1;
-    margin: 0 -0.6rem;
+    margin: auto -0.6rem 0;
     border-radius: 18px 18px 0 0;
     grid-template-columns: 1fr 8.5rem;
     align-items: center;
@@ -392,7 +400,7 @@ dialog.help { width: min(50rem, 100vw - 2rem); max-width: none; background: var(
 
 /* On the narrowest, a card takes more lines, and the title and the eel's status mustn't. */
 @media (max-width: 23rem) {
-  .page { --tank-height: calc(100svh - 20.5rem); }
+  .page { --tank-height: calc(100svh - 20.5rem); --card-height: 7.6rem; }
   h1 { font-size: 1.05rem; }
   .tickler { grid-template-columns: 1fr 7.5rem; }
   .charge p { font-size: 0.72rem; }
@@ -401,7 +409,7 @@ dialog.help { width: min(50rem, 100vw - 2rem); max-width: none; background: var(
 
 /* In a short window the card goes under the tank, which needs its room. */
 @media (max-height: 45rem) {
-  .page { --tank-height: calc(100svh - 11rem); }
+  .page { --tank-height: calc(100svh - 11rem); --card-height: auto; }
   .stage { order: -2; }
 }
 

@@ -2,7 +2,6 @@
 import icons
 import site
 import widgets/dialog
-import widgets/tabs
 import widgets/tooltips { Tooltips }
 import ./keys
 import ./play
@@ -15,6 +14,7 @@ import ./speaker { Speaker, WebAudio }
 import ./views/help { Help }
 import ./views/meter { Meter }
 import ./views/notices { Notices }
+import ./views/room_panel { RoomPanel }
 import ./views/stage { Stage }
 import ./views/tickler { Tickler }
 import ./views/tray { Tool, Tray }
@@ -53,10 +53,10 @@ view Page() {
     </header>
     <main>
       <Notices/>
-      <tabs.Panel id="tricks" class="room">
+      <RoomPanel>
         <div class="play"><Stage/><Tray/><Workbench/></div>
         <aside><Tickler/><TrickCard/><Meter/></aside>
-      </tabs.Panel>
+      </RoomPanel>
     </main>
     <dialog.ConfirmDialog/>
     <Tooltips/>

@@ -112,7 +112,9 @@ pub fn win_the_dam(tab: BrowserTab) {
   expect becomes_true(3s, () => tab.is_visible("You did it!"))
 }
 
-pub fn picked(tab: BrowserTab) -> Text { tab.name_of(css(".tray .tools:not([aria-label='Toy box'])")) }
+pub fn picked(tab: BrowserTab) -> Text {
+  tab.name_of(css(".tray .tools:not([aria-label='Toy box'])"))
+}
 
 // The name of the toy that a press on this point picks, or of the last one if there's none there.
 pub fn pick_at(tab: BrowserTab, x: Int, y: Int) -> Text {

@@ -1,4 +1,5 @@
 // The keys that tickle the eel, and that pick things and move them.
+import browser
 import widgets/shortcuts { Command, Listener }
 import ./play
 import ./rules/eel { tail_joint }
@@ -28,7 +29,10 @@ pub fn press(event: KeyEvent) {
   order = @listener.press(event, commands) else return
 
   // If the focus stayed on the row of tricks, the next arrow key would change the trick.
-  if order is :head | :tail | :next_toy { Window.focus("tank") }
+  if order is :head | :tail | :next_toy and document.get_element_by_id("tank") is some(tank) {
+    tank.focus(prevent_scroll: true)
+  }
+
   match order {
     // A key that's held down would otherwise empty the eel in a moment.
     :tickle => if not event.repeat { play.tickle() }

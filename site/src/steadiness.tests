@@ -5,6 +5,7 @@ import ./helpers {
   open_tab_named, win_the_dam, win_the_lone_lemon,
 }
 import ./rules/plane { point }
+import ./rules/tricks { Trick }
 
 with test_tabs
 
@@ -138,4 +139,15 @@ test "if the page is scrolled under a press, what's held still moves only as the
   carried = if is_tap { 0.0 } else { after_scroll * 960.0 / box.height }
   expect has_marble_at(saved_tank(tab, :workshop), 640 + carried.round().to_int_clamped(), 450)
   expect tab.is_visible("Undo") == is_tap
+}
+
+test "a card that's above the tank has room for all its words, even on the narrowest phones" {
+  set_time_limit(120s)
+  tab = open_calm_phone_page(each(320, 369), 800)
+  for step in Trick.all.map(trick => trick.title) + ["Workshop", "Try it", "Marble dam", "win"] {
+    if step == "win" { win_the_dam(tab) } else { tab.click(step) }
+    (room, words) =
+      (tab.bounding_box(css(".trick > div:first-child")), tab.bounding_box(css(".trick p")))
+    expect words.y + words.height <= room.y + room.height
+  }
 }

@@ -14,9 +14,12 @@ pub fn Frame.turned(self, step: Point) -> Point {
   if @is_upright() { -step.quarter_turn() } else { step }
 }
 
+// How far a step on the screen goes in the tank.
+pub fn Frame.step_in_tank(self, step: Point) -> Point { @turned(step) / @scale() }
+
 pub fn Frame.to_tank(self, pixel: Point) -> Point {
   corner = point(0.0, if @is_upright() { tank_height } else { 0.0 })
-  corner + @turned(pixel) / @scale()
+  corner + @step_in_tank(pixel)
 }
 
 expect Frame { width: 480.0, height: 300.0 }.to_tank(point(100.0, 50.0)) == point(200.0, 100.0)

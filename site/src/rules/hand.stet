@@ -124,6 +124,7 @@ pub fn Grip.pull(edit self, edit layout: Layout, time: Size) {
   claim old layout.is_draft or layout.keeps_ties_of(old layout)
   claim old @has_moved or identical(layout, old layout)
 
+  if not @has_moved { return }
   target = @hand + @offset
   match @part {
     :joint(joint) => {

@@ -16,6 +16,7 @@ fn part_at(x: F64, y: F64) -> Part? { grab(layout(), point(x, y))?.part }
 fn dragged(from: Point, to: Point, id: ToyId) -> Toy {
   var moved = layout(), grip = grab(layout(), from) else panic("nothing is there")
   grip.hand = to
+  grip.has_moved = true
   grip.pull(edit moved, 20)
   moved.find(id) else panic("the toy has gone")
 }

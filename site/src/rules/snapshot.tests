@@ -28,7 +28,7 @@ fn take_step(edit tank: Tank, trick: Trick, step: Step, hand: Point) {
     :turn(at) => :end(ids[at % ids.size], false)
   }
 
-  tank.grip = Grip { part, hand, offset: Point {} }
+  tank.grip = Grip { part, hand, offset: Point {}, has_moved: true }
 }
 
 // Nothing comes back with any speed.

@@ -59,7 +59,7 @@ test "however a trick is made and played, what's tied stays put, and the tank st
   for (which, x, y) in pulls {
     id = layout.toys[which % 8].id()
     part = [Part.joint(which % 27), :middle(id), :end(id, false)][which % 3]
-    tank.grip = Grip { part, hand: place_of(x, y), offset: Point {} }
+    tank.grip = Grip { part, hand: place_of(x, y), offset: Point {}, has_moved: true }
     tank.advance(200)
     _ = tank.let_go()
     expect tank.layout.is_sound() and (tank.layout.eel == layout.eel or not is_eel_tied)

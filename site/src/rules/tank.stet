@@ -207,13 +207,17 @@ fn is_free_to_swim(layout: Layout, battery: Battery, grip: Grip?) -> Bool {
   not layout.is_eel_tied and battery.mood() != :napping and grip?.part is not some(:joint(_))
 }
 
-// A toy that's held is lifted clear of everything else.
+// A toy that's held is lifted clear of everything else, and loses its speed.
 fn move_toys(edit layout: Layout, grip: Grip?, wake: Wake, clock: F64, seconds: F64) {
   claim layout.keeps_ties_of(old layout)
 
   for i in 0..layout.toys.size {
     if layout.toys[i].tether != :loose { continue }
-    if grip is some(held) and held.part.toy() == layout.toys[i].id() { continue }
+    if grip is some(held) and held.part.toy() == layout.toys[i].id() {
+      layout.toys[i].come_to_rest()
+      continue
+    }
+
     if layout.toys[i].kind == :bulb { jostle.float(edit layout.toys[i], wake, clock, seconds) }
     jostle.bump(edit layout.toys, i, layout.eel)
   }

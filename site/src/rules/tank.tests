@@ -89,7 +89,7 @@ test "a whisker in the gap between four marbles doesn't light a bulb in calm wat
 // Takes hold of what's at one point, and has the hand at the other by the next frame.
 fn hold(edit tank: Tank, from: Point, to: Point) {
   tank.grip = hand.grab(tank.layout, from)
-  if edit tank.grip is some(grip) { grip.hand = to }
+  tank.move_hand(to)
 }
 
 test "bending the eel during a spark reshapes the current, while it's still held" {
@@ -261,7 +261,7 @@ test "an eel that a wall holds back ignores a tremble and the letting go, but fo
   hold(edit tank, point(490.0, 530.0), point(220.0, 500.0))
   for _ in 0..125 { tank.advance(16) }
   for frame in 0..50 {
-    if edit tank.grip is some(grip) { grip.hand = point(219.0 + F64(frame % 3), 500.0) }
+    tank.move_hand(point(219.0 + F64(frame % 3), 500.0))
     expect jump_in_frame(edit tank, 16) == 0.0
   }
 
@@ -269,7 +269,7 @@ test "an eel that a wall holds back ignores a tremble and the letting go, but fo
   _ = released.let_go()
   expect released.eel() == tank.eel()
 
-  if edit tank.grip is some(grip) { grip.hand = point(400.0, 300.0) }
+  tank.move_hand(point(400.0, 300.0))
   tank.advance(500)
   expect tank.eel().head().distance_to(point(400.0, 300.0)) < 0.1
 }
@@ -278,7 +278,7 @@ test "in open water the eel follows the smallest move, however long it has been 
   var tank = Tank(Layout { eel: straight() })
   hold(edit tank, straight().head(), point(600.0, 200.0))
   tank.advance(5000)
-  if edit tank.grip is some(grip) { grip.hand = point(601.0, 200.0) }
+  tank.move_hand(point(601.0, 200.0))
   tank.advance(16)
   expect tank.eel().head().distance_to(point(601.0, 200.0)) < 0.1
 }
@@ -298,7 +298,7 @@ test "wherever it's held, and at any frame rate, the eel lies still within two s
   for i, joint in [0, 26, middle, 0] {
     // The hand may go beyond the walls.
     hand = point(F64(places[i].0) * 4.2 - 50.0, F64(places[i].1) * 2.8 - 50.0)
-    tank.grip = Grip { part: :joint(joint), hand, offset: Point {} }
+    tank.grip = Grip { part: :joint(joint), hand, offset: Point {}, has_moved: true }
     for _ in 0..2000 / (frames[0] + frames[1]) {
       for frame in frames { tank.advance(frame) }
     }
@@ -317,7 +317,7 @@ fn take_step(edit tank: Tank, step: Step) {
     :drag(from, x, y) => {
       places = [tank.eel().head(), tank.eel().tail()] + tank.layout.toys.map(toy => toy.center)
       tank.grip = hand.grab(tank.layout, places[from % places.size])
-      if edit tank.grip is some(grip) { grip.hand = point(F64(x), F64(y) * 0.7) * 4.5 - 100.0 }
+      tank.move_hand(point(F64(x), F64(y) * 0.7) * 4.5 - 100.0)
     }
     :wait => _ = tank.let_go()
   }

@@ -12,7 +12,7 @@ fn draft(toys: List<Toy>) -> Layout { Layout { eel: straight(), toys, is_draft: 
 fn tied(kind: Kind, x: F64, y: F64) -> Toy { Toy { ..toy_at(kind, x, y), tether: :tied } }
 
 fn pull(edit tank: Tank, part: Part, hand: Point) {
-  tank.grip = Grip { part, hand, offset: Point {} }
+  tank.grip = Grip { part, hand, offset: Point {}, has_moved: true }
   tank.advance(100)
   _ = tank.let_go()
 }

@@ -9,7 +9,7 @@ import ./toy { ToyId }
 fn drag(edit tank: Tank, from: Point, to: Point) {
   tank.grip = hand.grab(tank.layout, from)
   for step in 1..=25 {
-    if edit tank.grip is some(grip) { grip.hand = from + (to - from) * F64(step) / 25.0 }
+    tank.move_hand(from + (to - from) * F64(step) / 25.0)
     tank.advance(20)
   }
 

@@ -14,27 +14,33 @@ const sharpest_ratio = 2.0
 const tap_slack = 7.0
 
 // The one pointer that's holding something. Any other finger is ignored until it's lifted.
-data Press { pointer: Int, start: Point, is_tap: Bool = true }
+// It's followed in the window, from `start` to `last`, so that a page which moves under it moves
+// nothing in the tank. `hand` is where that has brought it, in the tank.
+data Press { pointer: Int, start: Point, last: Point, hand: Point, is_tap: Bool = true }
 
 var press: Press? = none
 var is_over_something = false
 
-fn place_of(event: PointerEvent) -> Point {
-  Frame { width: event.width, height: event.height }.to_tank(point(event.x, event.y))
-}
+fn frame_of(event: PointerEvent) -> Frame { Frame { width: event.width, height: event.height } }
+
+fn place_of(event: PointerEvent) -> Point { frame_of(event).to_tank(point(event.x, event.y)) }
 
 fn begin_press(event: PointerEvent) {
   if event.button != 0 or @press is some(press) and press.pointer != event.id { return }
-  if play.take_hold(place_of(event), event.touch) {
-    @press = Press { pointer: event.id, start: point(event.x, event.y) }
+  (spot, place) = (point(event.client_x, event.client_y), place_of(event))
+  if play.take_hold(place, event.touch) {
+    @press = Press { pointer: event.id, start: spot, last: spot, hand: place }
   }
 }
 
 fn move_pointer(event: PointerEvent) {
   if edit @press is some(press) {
     if press.pointer != event.id { return }
-    if press.start.distance_to(point(event.x, event.y)) > tap_slack { press.is_tap = false }
-    if not press.is_tap { play.move_hand(place_of(event)) }
+    spot = point(event.client_x, event.client_y)
+    press.hand += frame_of(event).step_in_tank(spot - press.last)
+    press.last = spot
+    if press.start.distance_to(spot) > tap_slack { press.is_tap = false }
+    if not press.is_tap { play.move_hand(press.hand) }
   } else {
     @is_over_something = hand.grab(play.tank.layout, place_of(event)) is not none
   }
