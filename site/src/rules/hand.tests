@@ -1,5 +1,6 @@
 import ./helpers { straight, toy_at }
 import ./plane { point, toward }
+import ./toy { Kind, Tether }
 
 fn layout() -> Layout {
   toys: List<Toy> = [
@@ -81,6 +82,54 @@ test "a press gets what it lands on, whatever lies beside that" (
       } else if gap_to_straight_eel(at) > 1.0 and not under.is_empty() {
         expect under.any(toy => part?.toy() == toy.id())
       }
+    }
+  }
+}
+
+// How far a point is from a toy, and for a bulb that's its globe or a bead. It's negative inside.
+fn gap_to_outline(toy: Toy, at: Point) -> F64 {
+  if toy.kind != :bulb {
+    return toy.shapes().map(shape => shape.gap_to(at)).min() else 0.0
+  }
+
+  arm = toward(toy.angle) * 38.0
+  to_bead = min(at.distance_to(toy.center + arm), at.distance_to(toy.center - arm))
+  min(at.distance_to(toy.center) - 17.0, to_bead - 6.0)
+}
+
+test "a bulb that doesn't float gets only the presses that are on it, or nearest to it" (
+  placed: [(Kind, Tether, u8, u8, u8); 2],
+  swivels: Bool,
+  is_draft: Bool,
+  is_finger: Bool,
+) {
+  (x, y) = (placed[0].2, placed[1].3)
+  tether: Tether = if swivels { :swivels } else { :tied }
+  fixed = Toy { ..toy_at(:bulb, 230.0 + 2.0 * F64(x), 236.0 + F64(y) / 2.0, angle: F64(x)), tether }
+  others = List.filled_by(2, i => {
+    (kind, tie, way, distance, angle) = placed[i]
+    center = fixed.center + toward(F64(way)) * (20.0 + F64(distance) / 4.0)
+    drawn = Toy { kind, number: i + 1, center, angle: F64(angle), tether: tie }
+    if drawn.is_well_tied() and (kind != :bulb or tie != :loose) {
+      drawn
+    } else {
+      Toy { ..drawn, tether: :tied }
+    }
+  })
+
+  tank = Layout { eel: straight(), toys: [fixed] + others, is_draft }
+  for ring in 0..12 {
+    for spoke in 0..24 {
+      at = fixed.center + toward(fixed.angle + F64(spoke) * pi / 12.0) * (1.5 + 5.0 * F64(ring))
+      gaps = tank.toys.map(toy => gap_to_outline(toy, at)) + [gap_to_straight_eel(at)]
+      nearest = gaps.min() else 0.0
+      if nearest > 11.0 { continue }
+      part = grab(tank, at, is_finger: is_finger)?.part else panic("a near miss got nothing")
+      got = tank.toys.find_where(toy => part.toy() == toy.id()) else tank.toys.size
+
+      // The eel's outline here is right only to within a unit.
+      expect gaps[got] <= max(0.0, nearest) + 1.0
+      if gaps[0] < 0.0 and tank.hold_on(fixed) != :tied { expect part.toy()?.kind == :bulb }
     }
   }
 }
