@@ -100,7 +100,7 @@ The bending of the eel, its wake and the bulbs' drift are only tested. So is tha
 
 ## Choices where the brief is silent
 
-- A press gets what it lands on, or else the nearest thing. A floating bulb catches a near miss too, even over something else.
+- A press gets what it lands on, or else the nearest thing. A floating bulb catches a near miss too, even over something else. Any other bulb takes a press from a marble, a spoon or the eel only on its globe, or within six units of a bead's middle. In a trick, one that's tied gives way even there.
 - Keeping a spark going through a drag costs pulses. Free light would let a child hold a toy for ever, and the eel would never have to rest. Each such pulse fills the timer bar, as a tickle's does.
 - A press has moved once it's more than seven pixels from where it began. Taking out the toy that's held, starting over, changing tabs or leaving the window ends a drag.
 - If a wall keeps the eel from the hand, it stops trying after 0.8 seconds, until the hand moves more than five units.

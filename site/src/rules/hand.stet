@@ -64,19 +64,24 @@ pub fn grab(layout: Layout, at: Point, is_finger: Bool = false) -> Grip? {
 }
 
 // A floating bulb is small, and lies over everything, so it catches even a near miss. Otherwise a
-// press gets the first thing that it's on, or else the nearest. A toy that's tied comes last, so
-// that it gives way to whatever is under it.
+// press gets the first thing that it's on, or else the nearest. A bulb that can be moved comes
+// first. A toy that's tied comes last, so that it gives way to whatever is under it.
 fn grab_topmost(layout: Layout, at: Point, slack: F64) -> Grip? {
   bulbs = layout.all(:bulb)
-  floating = bulbs.filter(bulb => layout.hold_on(bulb) != :tied).min_by(bulb => gap_to(bulb, at))
-  if floating is some(bulb) and grab_toy(bulb, at, slack) is some(grip) { return grip }
   on_eel = grab_eel(layout.eel, at, slack)
   toys = (layout.all(:marble) + layout.all(:spoon) + bulbs).sorted_by(
     toy => layout.hold_on(toy) == :tied
   )
   nearest = toys.min_by(toy => max(0.0, gap_to(toy, at))) else return on_eel
-  is_eel_nearer = gap_to_eel(layout.eel, at) <= max(0.0, gap_to(nearest, at))
-  if on_eel is not none and is_eel_nearer { return on_eel }
+  eel_gap = gap_to_eel(layout.eel, at)
+  least_gap = max(0.0, min(eel_gap, gap_to(nearest, at)))
+  on_top = bulbs
+    .filter(bulb => {
+      bulb.tether == :loose or layout.hold_on(bulb) != :tied and gap_to(bulb, at) <= least_gap
+    })
+    .min_by(bulb => gap_to(bulb, at))
+  if on_top is some(bulb) and grab_toy(bulb, at, slack) is some(grip) { return grip }
+  if on_eel is not none and eel_gap <= least_gap { return on_eel }
   if grab_toy(nearest, at, slack) is some(grip) { grip } else { on_eel }
 }
 
