@@ -1,5 +1,7 @@
 import test_tabs { BrowserTab, css, role, wait }
-import ./helpers { drag, glow_of, is_head_at, open_page, status }
+import ./helpers {
+  copy_the_dam, drag, glow_of, is_head_at, open_calm_page, open_page, pick_at, status, toy_names,
+}
 import ./rules/tricks { Trick }
 
 with test_tabs
@@ -108,4 +110,18 @@ test "the help lists the keys, which do nothing while it's open" {
   tab.press("t")
   tab.press("escape")
   expect tab.count(role(:dialog)) == 0 and status(tab) == "5 pulses left."
+}
+
+test "Q and E do nothing to a marble, so Undo stays on offer" {
+  set_time_limit(120s)
+  tab = open_calm_page()
+  copy_the_dam(tab)
+  expect pick_at(tab, 640, 450) == "Marble 5"
+  for key in ["q", "q", "e"] {
+    tab.press(key)
+    expect tab.is_visible("Undo")
+  }
+
+  tab.click("Undo")
+  expect toy_names(tab) == ["Spoon 1"]
 }
