@@ -1,7 +1,10 @@
 import test_tabs { BrowserTab, css, role, wait }
 import ./helpers {
   copy_the_dam, drag, glow_of, is_head_at, open_calm_page, open_page, pick_at, status, toy_names,
+  saved_tank,
 }
+import ./rules/layout { Layout }
+import ./rules/toy { Toy }
 import ./rules/tricks { Trick }
 
 with test_tabs
@@ -124,4 +127,30 @@ test "Q and E do nothing to a marble, so Undo stays on offer" {
 
   tab.click("Undo")
   expect toy_names(tab) == ["Spoon 1"]
+}
+
+// A saved tank has no speeds, and a marble looks the same at any angle.
+fn workshop_as_seen(tab: BrowserTab) -> Layout {
+  saved = saved_tank(tab, :workshop)
+  toys = saved.toys.map(toy => if toy.kind == :marble { Toy { ..toy, angle: 0.0 } } else { toy })
+  Layout { ..saved, toys }
+}
+
+test "a key ends the offer of Undo just when it changes something that can be seen" {
+  set_time_limit(300s)
+
+  // Each is put in a corner, where two of the arrows can't move it.
+  (picks, place) = each((0, (480, 190)), (8, (620, 460)), (9, (110, 370)), (-1, (660, 290)))
+  tab = open_calm_page()
+  tab.click("Just lights")
+  drag(tab, place, (0, 600))
+  for key in ["left", "down", "right", "q", "e"] {
+    tab.click("Free play")
+    tab.click("Copy to Workshop")
+    if picks < 0 { tab.press("h") }
+    for _ in 0..picks { tab.press("n") }
+    before = workshop_as_seen(tab)
+    tab.press(key)
+    expect tab.is_visible("Undo") == (workshop_as_seen(tab) == before)
+  }
 }

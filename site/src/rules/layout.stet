@@ -68,6 +68,9 @@ pub fn Layout.move(edit self, id: ToyId, center: Point) {
 pub fn Layout.turn(edit self, id: ToyId, angle: F64) {
   claim old @is_draft or @keeps_ties_of(old self)
 
+  // A marble is round, so there's nothing to turn.
+  claim if id.kind == :marble { identical(self, old self) }
+
   at = @toys.find_where(toy => toy.id() == id) else return
   hold = @hold_on(@toys[at])
   if hold != :tied { @toys[at].angle = angle }
