@@ -84,7 +84,9 @@ A drag is a press that has begun to carry, bend or turn something, until it's le
 
 **No browser tab loses a trick that another kept, or revives one that it deleted.** An own trick that can't be read, or breaks the tank's rules, is left out, and the rest hold. If the browser won't save, Keep it is refused. A tab sees what others have kept or deleted when it reloads, keeps or deletes. Until then it can still play a trick that's been deleted, but saves no tank or star for it. This is only tested.
 
-**Start over and Copy to Workshop can be undone.** Start over resets only the open tank, and pressing it twice running doesn't lose that tank. The offer ends when it's used, or when the child moves, turns, adds or takes out something, changes a wish or a tie, changes tricks or reloads. A tickle doesn't end it. This is only tested.
+**Start over and Copy to Workshop can be undone.** Start over resets only the open tank, and pressing it twice running doesn't lose that tank. The offer ends when it's used, or when the child moves, turns, adds or takes out something, changes a wish or a tie, changes tricks or reloads. A tickle doesn't end it, and nor does Q or E on a marble, which can't be turned.
+- Proved: turning a marble leaves the tank just as it was.
+- Only tested: all the rest.
 
 **With the sound off, nothing plays.**
 - Proved: the page starts no tone while the sound is off. This relies on Stet's experimental model of a page.

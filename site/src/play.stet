@@ -143,6 +143,9 @@ pub fn remove_chosen() {
 
 pub fn turn_chosen(degrees: F64) {
   toy = @chosen_toy else return
+
+  // It isn't even a touch, and no tie is to blame.
+  if not toy.kind.can_turn() { return }
   object_to(:end(toy.id(), false))
   angle = wrapped(toy.angle + degrees.to_radians())
   adjust((edit layout) => layout.turn(toy.id(), angle))

@@ -71,6 +71,7 @@ pub fn Layout.turn(edit self, id: ToyId, angle: F64) {
   // A marble is round, so there's nothing to turn.
   claim if id.kind == :marble { identical(self, old self) }
 
+  if not id.kind.can_turn() { return }
   at = @toys.find_where(toy => toy.id() == id) else return
   hold = @hold_on(@toys[at])
   if hold != :tied { @toys[at].angle = angle }

@@ -37,7 +37,8 @@ test "the maker can move and turn what's tied, and a player can't" {
   for part in [Part.joint(0), :middle(toy.id()), :end(toy.id(), false)] {
     var tank = Tank(first)
     pull(edit tank, part, point(600.0, 200.0))
-    expect (tank.layout != first) == is_draft
+    turns_a_marble = toy.kind == :marble and part is :end(_, _)
+    expect (tank.layout != first) == (is_draft and not turns_a_marble)
     expect (part.objection(first) is none) == is_draft
   }
 }

@@ -13,6 +13,8 @@ pub table Kind | title: Str | reach: F64 | most: Int {
 
 pub Kind is Json
 
+pub fn Kind.can_turn(self) -> Bool { self != :marble }
+
 pub const globe_radius = 17.0
 
 // In a trick, a toy may be tied in place, and a bulb may be tied so that it can only turn.

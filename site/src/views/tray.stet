@@ -49,7 +49,7 @@ view ToyBox() {
 
 view ChosenTools() {
   live can_turn =
-    play.chosen_toy is some(toy) and toy.kind != :marble and play.tank.layout.hold_on(toy) != :tied
+    play.chosen_toy is some(toy) and toy.kind.can_turn() and play.tank.layout.hold_on(toy) != :tied
 
   <div class="tools" role="group" aria-label={play.chosen_toy?.title() else "No toy is picked"}>
     <Tool
