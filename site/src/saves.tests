@@ -1,7 +1,8 @@
 import test_tabs { BrowserTab, css, open_blank_tab, wait }
 import ./helpers {
   count_marbles, drag, has_first_angles, is_head_at, open_page, open_phone_page, open_title,
-  pick_at, point_at, reload, status, win_the_twist,
+  pick_at, point_at, reload, status, win_the_twist, open_calm_page, open_calm_phone_page, starred,
+  win_the_dam,
 }
 import ./rules/plane { point }
 import ./rules/tricks { Trick }
@@ -211,4 +212,42 @@ test "giving way to another tab's tank isn't a failure to save" {
   tab.click("Tickle")
   expect not tab.is_visible(cant_save)
     and tab.stored(:local, "eel-party-tank-party") == "another tab's"
+}
+
+// Chromium has room for this many characters, in all of a site's keys and values.
+const quota = 5 * 1024 * 1024
+
+// Unlike `set_storage_full`, this lets the page replace a text with one that's no longer.
+fn fill_storage(tab: BrowserTab) {
+  used = all_stored(tab).sum(((key, text)) => key.size + (text?.size else 0))
+  tab.store(:local, "filler", "x".repeat(quota - used - "filler".size))
+}
+
+fn has_just_the_warning(tab: BrowserTab) -> Bool {
+  tab.screen().lines().filter(line => line.contains("save")) == [cant_save]
+}
+
+test "with storage full, the warning outlasts a win, and goes once a tickle has saved the star" {
+  set_time_limit(120s)
+  tab = open_calm_page()
+  tab.click("Marble dam")
+  fill_storage(tab)
+  win_the_dam(tab)
+  wait(1s)
+  expect has_just_the_warning(tab)
+  tab.store(:local, "filler", none)
+  tab.click("Tickle")
+  expect not tab.screen().contains("save")
+  reload(tab)
+  expect starred(tab) == ["Marble dam"]
+}
+
+test "with storage full, the sound goes off with one warning, which leaves Tickle clear" {
+  set_time_limit(120s)
+  tab = open_calm_phone_page(320, 568)
+  tab.click("Twist")
+  fill_storage(tab)
+  tab.click("Turn the sound off")
+  expect has_just_the_warning(tab) and tab.is_visible("Turn the sound on")
+  expect not tab.bounding_box(css(".unsaved")).overlaps(tab.bounding_box(css(".tickler")))
 }
