@@ -1,8 +1,9 @@
+import random
 import test_tabs { BrowserTab, css, open_blank_tab, wait }
 import ./helpers {
   count_marbles, drag, has_first_angles, is_head_at, open_page, open_phone_page, open_title,
   pick_at, point_at, reload, status, win_the_twist, open_calm_page, open_calm_phone_page, starred,
-  win_the_dam,
+  win_the_dam, open_tab_named,
 }
 import ./rules/plane { point }
 import ./rules/tricks { Trick }
@@ -250,4 +251,83 @@ test "with storage full, the sound goes off with one warning, which leaves Tickl
   tab.click("Turn the sound off")
   expect has_just_the_warning(tab) and tab.is_visible("Turn the sound on")
   expect not tab.bounding_box(css(".unsaved")).overlaps(tab.bounding_box(css(".tickler")))
+}
+
+// What a child would miss after a reload. The bulbs are the Workshop's.
+data Belongings { stars: List<Text> = [], is_muted: Bool = false, bulbs: Int = 0, pulses: Int = 5 }
+
+fn stored_belongings(tab: BrowserTab) -> Belongings {
+  stars = tab.stored(:local, "eel-party-tricks") else ""
+  workshop = snapshot.read_back(tab.stored(:local, "eel-party-tank-workshop") else "", :workshop)
+  Belongings {
+    stars: ["dam", "hug", "twist"].filter(key => stars.contains(key)).map(key => Text(key)),
+    is_muted: tab.stored(:local, "eel-party-sound") == `{"is_muted":true}`,
+    bulbs: workshop?.all(:bulb).size else 0,
+    pulses: json.try_decode<Game>(tab.stored(:local, "eel-party-game") else "")?.pulses else 5,
+  }
+}
+
+type Deed = win_dam | win_twist | switch_sound | add_bulb | tickle
+
+fn do_deed(tab: BrowserTab, edit own: Belongings, deed: Deed) {
+  match deed {
+    :win_dam => {
+      open_tab_named(tab, "Marble dam")
+      win_the_dam(tab)
+      own.stars.push("dam")
+    }
+    :win_twist => {
+      open_tab_named(tab, "Twist")
+      win_the_twist(tab)
+      own.stars.push("twist")
+    }
+    :switch_sound => {
+      tab.click(if own.is_muted { "Turn the sound on" } else { "Turn the sound off" })
+      own.is_muted = not own.is_muted
+    }
+    :add_bulb => {
+      tab.click("Workshop")
+      tab.click("Add a bulb")
+      own.bulbs += 1
+    }
+    :tickle => tab.click("Tickle")
+  }
+
+  own.stars.sort()
+  own.pulses = tab.count(css(".pulses .stored"))
+}
+
+// A page is too slow for hundreds of generated runs, so this draws one for each first deed.
+test "whatever the browser refuses, the page says so until a tickle or a drag has saved it all" {
+  set_time_limit(300s)
+  first = each(Deed.all)
+  var own = Belongings {}, dice = random.new(u64(Int(first)))
+  var rest = Deed.all.filter(deed => deed != first)
+  dice.shuffle(edit rest)
+  tab = open_calm_page()
+  tab.click("Just lights")
+  if first != :tickle { open_tab_named(tab, "Marble dam") }
+
+  // The child's change to the Workshop is later than this, and so has to replace it.
+  tab.store(:local, "eel-party-tank-workshop", "another tab's")
+  fill_storage(tab)
+  for deed in [first] + rest {
+    do_deed(tab, edit own, deed)
+    expect stored_belongings(tab) != own and has_just_the_warning(tab)
+  }
+
+  tab.click("Free play")
+
+  // Another tab is the first to use the room, and its star mustn't be lost either.
+  tab.store(:local, "filler", none)
+  tab.store(:local, "eel-party-tricks", `{"done":["hug"]}`)
+  own.stars.insert(1, "hug")
+  if Int(first) % 2 == 0 {
+    do_deed(tab, edit own, :tickle)
+  } else {
+    drag(tab, (620, 460), (700, 500))
+  }
+
+  expect stored_belongings(tab) == own and not tab.screen().contains("save")
+  expect starred(tab) == ["Twist", "Hug", "Marble dam"] and tab.is_visible("Turn the sound on")
 }
