@@ -62,10 +62,12 @@ A drag is a press that has begun to carry, bend or turn something, until it's le
 - Proved: a bulb is happy just when the spark is at full strength, and its glow is 60% or more for a sun, or 10% or less for a moon. The count runs while every wish is granted, and starts again at any frame in which one isn't. A trick is won just when the count reaches a second, and nothing that the bulbs do then takes the win away. A tank with no wishes can't be won. Outside the Workshop, neither dragging nor the passing of time moves a toy or an eel that's tied down, takes a swiveling bulb from its place, or changes a wish or a tie.
 - Only tested: that each trick can be won by dragging and in the steps that the keys take, that none is won by a tickle alone, and that a win earns its star. That the keys and buttons respect ties, and that a trick's toys can't be taken out.
 
-**Every tank is kept.** Free play, the Workshop and each unfinished trick stay as they were left, through a change of tricks and through a reload. What floats or swims may come back as it was at the last touch. A reload opens the trick that was open, with Swim off. A trick's count starts again on return, and one that was just won starts afresh, with its star. So does a saved tank that can't be read, or that breaks the tank's rules. If the browser won't save, the page says so, and play goes on.
+**Every tank is kept.** Free play, the Workshop and each unfinished trick stay as they were left, through a change of tricks and through a reload. What floats or swims may come back as it was at the last touch. A reload opens the trick that was open, with Swim off. A trick's count starts again on return, and one that was just won starts afresh, with its star. So does a saved tank that can't be read, or that breaks the tank's rules.
 - Proved: however a trick's saved tank has been damaged, it can't come back with other toys, ties or wishes. Whatever is tied is just where it began, and a bulb that swivels is in its place.
 - Checked on every read: the eel is in the tank, and neither stretched nor kinked. Each toy is in the tank, comes from the toy box, and is there just once. Only a bulb swivels or has a wish, and one that floats has none.
-- Only tested: that any tank which play can make is read back as it was, that tanks from before the Workshop still open, when tanks are saved and brought back, and the notice that the browser can't save.
+- Only tested: that any tank which play can make is read back as it was, that tanks from before the Workshop still open, and when tanks are saved and brought back.
+
+**Whenever the browser has refused something that's still unsaved, the page says so.** Its one warning stays for as long as a star, the sound switch, a tank or the pulses are unsaved, and play goes on. Once there's room, the next tickle or the end of the next drag saves them all. A tank or pulses that another tab has saved since the refusal are later, and stay. This is only tested.
 
 **Open tabs play apart, and a reload takes what was saved last.** So if the same tank is changed in two tabs, only the later one is kept. A tab that nobody touches overwrites no other's work, and nor does tickling or passing through a tank that another tab has changed since. The open trick and the pulses are those of the tab that was touched last. Each tab has its own eel, so with two of them a reload can bring pulses back. This is only tested.
 

@@ -214,13 +214,18 @@ fn first_bulb(room: Room) -> ToyId {
   ToyId { kind: :bulb, number: room.layout().all(:bulb).map(bulb => bulb.number).min() else 0 }
 }
 
-// Each touch saves the game.
+// Whether the browser has refused anything that's still unsaved.
+pub live has_unsaved = saves.has_failed or progress.has_failed or sound.has_failed
+
+// Each touch saves the game, and tries again whatever was refused.
 fn save() {
   claim @tank.battery == old @tank.battery
 
   saves.save_game(@room, @tank.battery.pulses, overwrites_others: true)
   saves.retry_tanks()
   save_tank()
+  progress.save()
+  sound.retry()
 }
 
 // A drag that spends a pulse is a touch, but a nap ends even in a tab that nobody touches.

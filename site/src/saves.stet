@@ -31,6 +31,9 @@ fn Drawer.put(edit self, take text: Text, overwrites_others: Bool) {
   is_refused = not is_saved and (overwrites_others or Storage.get(:local, @key) == @text)
   @unsaved = if is_refused { text } else { none }
   if is_saved { @text = text }
+
+  // The refused text is later than what's there now, so the next try may replace that.
+  if is_refused { @text = Storage.get(:local, @key) }
 }
 
 var game_drawer = Drawer.open("eel-party-game")

@@ -9,10 +9,15 @@ const bulb_notes = [12, 16, 19, 14, 21, 24, 9, 26, 7, 28, 4, 31]
 data Settings { is_muted: Bool = false }
 Settings is Json
 
-live settings = storage.slot("eel-party-sound", Settings {})
+live settings = storage.slot("eel-party-sound", Settings {}, shows_notice: false)
 pub live is_muted = @settings.value.is_muted
+pub live has_failed = @settings.has_failed
 
 pub fn toggle() { @settings.set(Settings { is_muted: not @is_muted }) }
+
+pub fn retry() {
+  if @has_failed { @settings.set(@settings.value) }
+}
 
 // A tune is sent all at once, so some of it may be still to come. Another tab can mute this one.
 task stop_tunes {

@@ -1,12 +1,11 @@
 // Words that lie over the top of the tank, and let touches through.
 import ../play
 import ../rules/room { free_play }
-import ../saves
 
 pub view Notices() {
   <div class="notices">
     <div role="alert">
-      if saves.has_failed { <p class="unsaved">"This browser can’t save."</p> }
+      if play.has_unsaved { <p class="unsaved">"This browser can’t save."</p> }
     </div>
     // This shows only where the card is out of sight. A screen reader has the card.
     <div class="headline" aria-hidden="true">
