@@ -32,6 +32,8 @@ Each rule says which parts of it are proved, which are checked as the page runs,
 - Proved: a tickle succeeds just when there's a pulse, takes one, and adds six seconds. There's never more spark than the spent pulses paid for. A refused tickle changes nothing. Waiting never starts a spark, and outside a drag it never costs a pulse. Until the page is reloaded, pulses come back only after the whole nap. Moving things, starting over, Undo, changing tricks, or copying, trying or keeping one doesn't refill the eel. An eel that starts out empty has the whole nap ahead.
 - Only tested: that one tap, click or key press makes one tickle, and that a drag or a right click makes none. That a tap on a toy beside the eel makes none. That the pulses are saved, and read back at a reload, and that Delete leaves them alone. Each tickle's squirm, and the timer bar, which every tickle fills.
 
+**A double tap on another button spends no pulse.** For half a second after a button is tapped or clicked, the tank and Tickle ignore presses within 50 pixels of that spot. A second tap that's later, or further off, counts as a press of its own. This is only tested.
+
 **A drag keeps a spark at full strength, for as long as the eel has pulses.** Just as the spark would fade, the eel spends a pulse on six more seconds, with no giggle or squirm. A drag that begins during the fade does that at once. A drag never starts a spark, and one that ends before the fade costs nothing. After the letting go, a spark that was kept going ends within seven seconds, unless the eel is tickled again. An empty eel must still rest, so its last spark fades even during a drag.
 
 A drag is a press that has begun to carry, bend or turn something, until it's let go or canceled. A tap, a press that hasn't moved, a press on empty water, a pull at what's held by its tie, the keys and Swim aren't drags. In the Workshop, moving what's tied is one.

@@ -39,9 +39,11 @@ test "a double tap on a button that scrolls the eel under the finger spends noth
     scroll_to(tab, button, 276.0)
     double_tap(tab, middle_of(tab, button))
     expect tab.is_visible(next) and status(tab) == "5 pulses left."
+
+    // Any sooner, the next tap would count as the third of the same run.
+    wait(1s)
   }
 
-  wait(1s)
   tap_at(tab, spot_of(tab, 480, 300))
   expect status(tab) == "Sparking! 4 pulses left."
 }

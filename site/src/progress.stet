@@ -31,7 +31,8 @@ pub fn forget(deleted: Room) {
 // A slot that has been refused hears no other tab, so this starts from the text that's stored.
 pub fn save() {
   if @unsaved.is_empty() { return }
-  var progress = json.try_decode<Progress>(Storage.get(:local, storage_key) else "") else Progress {}
+  var progress = json.try_decode<Progress>(Storage.get(:local, storage_key) else "")
+    else Progress {}
   for room in @unsaved {
     progress.done.retain(key => key != room.key())
     if not saves.is_deleted(room) { progress.done.push(room.key()) }

@@ -1,5 +1,6 @@
 // The canvas that shows the tank.
 import browser
+import ../double_tap
 import ../paint/scene { Easel, Look }
 import ../play
 import ../rules/frame { Frame }
@@ -27,6 +28,7 @@ fn place_of(event: PointerEvent) -> Point { frame_of(event).to_tank(point(event.
 
 fn begin_press(event: PointerEvent) {
   if event.button != 0 or @press is some(press) and press.pointer != event.id { return }
+  if double_tap.is_second_half(event) { return }
   (spot, place) = (point(event.client_x, event.client_y), place_of(event))
   if play.take_hold(place, event.touch) {
     @press = Press { pointer: event.id, start: spot, last: spot, hand: place }

@@ -1,5 +1,6 @@
 // The eel's stored pulses, and the button that spends one.
 import icons { Icon }
+import ../double_tap
 import ../play
 import ../rules/battery { Battery, capacity, nap_length }
 
@@ -24,7 +25,7 @@ pub view Tickler() {
       id="tickle"
       class="primary tickle"
       aria-disabled={@pulses == 0}
-      on.click={play.tickle()}
+      on.click={if not double_tap.is_second_half(event) { play.tickle() }}
       on.keydown={if event.key == "Enter" and event.repeat { event.prevent_default() }}
     >
       <Icon name={icons.feather}/>
