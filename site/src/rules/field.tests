@@ -1,3 +1,4 @@
+import math
 import ./circuit { Contact }
 import ./material { Material }
 import ./plane { Capsule, disc }
@@ -213,5 +214,21 @@ test "current flows just when there's a way from one pole to the other, and only
 
     expect carriers.is_empty() == not from_head[38]
     expect carriers.all(cell => from_head[cell] and from_tail[cell])
+  }
+}
+
+test "after every change, each cell of glass or skin has the mean of its neighbors' voltages" (
+  changes: List<(Cell, Material)>,
+) {
+  var circuit = small_tank()
+  var field = solved(circuit)
+  for (changed, material) in changes {
+    circuit.materials[changed] = material
+    field.follow(circuit)
+    for cell in 0..48 {
+      if circuit.materials[cell].conductivity > 0 { continue }
+      around = circuit.grid.neighbors(cell).map(other => field.volts_of(other))
+      expect field.volts_of(cell).is_near(math.sum(around) / F64(around.size), 0.001)
+    }
   }
 }
