@@ -52,6 +52,8 @@ A drag is a press that has begun to carry, bend or turn something, until it's le
 - Proved: all through a spark, the grid matches the eel and the toys as they lie now, however they were moved. The battery touches it only under the head, with +60 V, and under the tail, with −60 V.
 - Only tested: that the voltages, and so the glows, keep up with the grid. They're compared with a circuit that was worked out by hand, with the balance of currents in generated tanks, and with a tank that's solved afresh. Which cells are the eel's skin, that its poles do touch the water, and that it's painted where it lies are tested too.
 
+**A tank and its mirror images glow alike,** to within one point, also over glass and skin and in walled-in water. That's the tank as it lies, since a squirm or a drift isn't mirrored. This is only tested.
+
 **Current goes around glass, and favors metal.**
 - Proved, for toys that are in the tank: the grid has glass just where a marble is, out to 3 units beyond its rim. Elsewhere it has metal just where a spoon is. No current enters or leaves glass. In water and metal, it runs from the higher voltage to the lower. It passes into metal more easily than into water, and metal conducts 300 times as well as water.
 - Only tested: that marbles and spoons change the bulbs' glows as they should, and that the streams bend round marbles and crowd into spoons. That the toys stay in the tank, and are painted where they lie. A spoon's outline and the measuring of distances, which are compared with a plain model.
@@ -79,7 +81,7 @@ A drag is a press that has begun to carry, bend or turn something, until it's le
 
 **Try it plays the Workshop's tank as a trick, starting just as it lies.** It's refused if no bulb has a wish, or if a full spark with the eel still would already grant them all. It costs no pulse, and starts no spark. Start over returns to the try's start. Back to Workshop, changing tabs or reloading ends the try, and leaves the Workshop as it was.
 - Proved: a try's start has the eel, toys, ties and wishes of the tank that it's made from, each just where it lay, and its ties hold.
-- Checked on every try, and on every read of an own trick: some bulb has a wish, and a full spark, worked out unseen, doesn't grant them all. It's proved that no start skips that check, and that none which passes it is refused.
+- Checked on every try, and on every read of an own trick: some bulb has a wish, and a full spark, worked out unseen, doesn't grant them all. So an own trick that was kept under older readings is left out if a tickle alone now wins it. It's proved that no start skips that check, and that none which passes it is refused.
 - Only tested: that the unseen spark gives the same verdict as a real one, and all that ends a try or starts it over.
 
 **Every kept trick was won by its maker from exactly the start that's kept.** Keep it takes a name of up to 20 characters, trimmed, that no tab has, ignoring case. A blank one becomes the lowest free "My trick N". There's room for eight. Own tricks follow every rule of the six, and Next leads through them after Finale. Delete asks first, and removes a trick with its star and tank.

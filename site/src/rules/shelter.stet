@@ -1,8 +1,15 @@
 // The places that the eel's current can't reach: glass, skin, and any water that they cut off.
 import ./circuit { Circuit }
 
-// Enough to carry a voltage from a marble's rim to its middle.
-const smoothing_sweeps = 20
+// The blending ends when no patch is further than this many volts from the mean around it. Until
+// then, the voltages lean the way that the sweeps go.
+const tolerance = 1e-5
+
+// A patch is moved this many times as far as the mean, which settles them all much sooner.
+const overshoot = 1.7
+
+// A heap of marbles takes a few hundred, so this only guards against a frame that never ends.
+const most_sweeps = 5000
 
 // Cells that share one voltage: a cell of glass or skin, or a whole pool of walled-in water.
 data Patch { cells: List<Int>, shore: List<Int> }
@@ -13,7 +20,8 @@ pub fn blend_sheltered(circuit: Circuit, edit volts: [F64]) {
   var is_known = List.filled(volts.size, false)
   flood_from_poles(circuit, edit volts, edit is_known)
   patches = patches_of(circuit, is_known)
-  for _ in 0..smoothing_sweeps {
+  for _ in 0..most_sweeps {
+    var is_settled = true
     for patch in patches {
       var sum = 0.0, count = 0.0
       for neighbor in patch.shore {
@@ -24,11 +32,16 @@ pub fn blend_sheltered(circuit: Circuit, edit volts: [F64]) {
 
       // With glass over both of the eel's ends, no voltage is known anywhere.
       mean = if count > 0.0 { sum / count } else { 0.0 }
+      (before, was_known) = (volts[patch.cells[0]], is_known[patch.cells[0]])
+      if count > 0.0 and not (was_known and before.is_near(mean, tolerance)) { is_settled = false }
+      after = if was_known { before + overshoot * (mean - before) } else { mean }
       for cell in patch.cells {
-        volts[cell] = mean
+        volts[cell] = after
         is_known[cell] = count > 0.0
       }
     }
+
+    if is_settled { return }
   }
 }
 

@@ -78,16 +78,18 @@ pub fn Toy.shapes(self) -> List<Capsule> {
   }
 }
 
+// A cell's center often lies on the very edge of a spoon that the keys have placed. Both radii are
+// a hair short, so that rounding can't take it in at one angle, and leave it out in the mirror.
 pub fn Toy.bowl(self) -> Capsule {
   along = toward(@angle)
-  Capsule { from: @center - along * 68.0, to: @center - along * 50.0, radius: 20.0 }
+  Capsule { from: @center - along * 68.0, to: @center - along * 50.0, radius: 20.0 - rounding }
 }
 
 // A spoon's handle is always two cells wide or more, or it would conduct much worse in some places
 // than in others.
 pub fn Toy.handle(self) -> Capsule {
   along = toward(@angle)
-  Capsule { from: @center - along * 50.0, to: @center + along * 80.0, radius: 8.5 }
+  Capsule { from: @center - along * 50.0, to: @center + along * 80.0, radius: 8.5 - rounding }
 }
 
 // This is true of any toy that's in the tank, or anywhere near it.
