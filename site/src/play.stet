@@ -75,7 +75,7 @@ pub fn tickle() {
     sound.snore()
   }
 
-  save()
+  save_all()
 }
 
 pub fn look_through(lens: Lens) { @lens = lens }
@@ -217,13 +217,18 @@ fn first_bulb(room: Room) -> ToyId {
 // Whether the browser has refused anything that's still unsaved.
 pub live has_unsaved = saves.has_failed or progress.has_failed or sound.has_failed
 
-// Each touch saves the game, and tries again whatever was refused.
+// Each touch saves the game.
 fn save() {
   claim @tank.battery == old @tank.battery
 
   saves.save_game(@room, @tank.battery.pulses, overwrites_others: true)
   saves.retry_tanks()
   save_tank()
+}
+
+// A tickle or a drag also tries again with any star or sound switch that was refused.
+fn save_all() {
+  save()
   progress.save()
   sound.retry()
 }
@@ -331,7 +336,7 @@ fn object_to(part: Part) -> ignorable Bool {
 // A tap on the eel tickles it.
 pub fn let_go(is_tap: Bool) {
   grip = @tank.let_go() else return
-  if is_tap and grip.part is :joint(_) { tickle() } else { save() }
+  if is_tap and grip.part is :joint(_) { tickle() } else { save_all() }
 }
 
 fn advance(time: Size) {
