@@ -130,3 +130,28 @@ test "a friend's keys and meter begin on a bulb that's there, if the maker took 
   tab.click("Try it")
   expect tab.texts(css(".meter h2")) == ["Rose bulb"] and tab.is_enabled("Turn left")
 }
+
+test "a name that would read as another tab's is refused" {
+  set_time_limit(120s)
+  tab = open_calm_page()
+  make_the_lone_lemon(tab)
+  tab.click("Try it")
+  drag(tab, (480, 198), (540, 160))
+  tab.click("Tickle")
+  wait(1200ms)
+  for name in ["Free  play", "Twist\u{200b}"] {
+    keep_as(tab, name)
+    expect own_titles(tab).is_empty()
+    expect tab.has_text(role(:dialog), "A tab already has that name. Try another.")
+  }
+
+  keep_as(tab, "Freeplay")
+  expect own_titles(tab) == ["Freeplay"]
+}
+
+test "a trick that's already kept under such a name stays" {
+  set_time_limit(120s)
+  tab = open_blank_tab()
+  open_with_own_tricks(tab, ["Free  play", "Ann", "Ann\u{200b}"])
+  expect own_titles(tab).size == 3
+}
