@@ -41,3 +41,47 @@ test "there's room for eight, and a new trick goes last, even after one is delet
   last = after(kept, "")
   expect last.name == "My trick 2" and last.order > kept[6].order
 }
+
+// Each mark shows as itself, though some look much alike. The last is a Cyrillic a.
+type Mark = Int where 0 <= it < 6
+const marks: List<Text> = ["a", "á", "b", "-", "ａ", "\u{430}"]
+
+const spaces: List<Text> = [" ", "  ", "\u{a0}", " \u{200b} ", "\u{3000} "]
+
+const unseen: List<Text> = [
+  "",
+  "",
+  "\u{200b}",
+  "\u{ad}",
+  "\u{2060}\u{feff}",
+  "\u{200d}",
+  "\u{202e}",
+]
+
+// Types the marks in any case, with any spaces where there's a gap, and unseen characters anywhere.
+fn typed_as(reading: [(Mark, Bool)], habits: [u8]) -> Text {
+  var typed = ""
+  for i, (mark, has_gap_after) in reading {
+    habit = Int(habits[i])
+    typed.add(unseen[habit % unseen.size])
+    typed.add(if habit % 2 == 0 { marks[mark] } else { unicode.upper(marks[mark]) })
+    if has_gap_after { typed.add(spaces[habit % spaces.size]) }
+    typed.add(unseen[habit / 7 % unseen.size])
+  }
+
+  typed
+}
+
+test "a name is taken just when it reads the same as a tab's, however each was typed" (
+  reading: [(Mark, Bool); 3],
+  change: (Mark, Bool)?,
+  habits: [[u8; 3]; 2],
+) {
+  other = [reading[0], change else reading[1], reading[2]]
+  (titles, typed) = ([typed_as(reading, habits[0])], typed_as(other, habits[1]))
+  if other == reading {
+    expect name_from(typed, titles) fails Refusal.name_taken
+  } else {
+    expect name_from(typed, titles) == unicode.trim(typed)
+  }
+}
