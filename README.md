@@ -84,9 +84,9 @@ A drag is a press that has begun to carry, bend or turn something, until it's le
 - Checked on every try, and on every read of an own trick: some bulb has a wish, and a full spark, worked out unseen, doesn't grant them all. So an own trick that was kept under older readings is left out if a tickle alone now wins it. It's proved that no start skips that check, and that none which passes it is refused.
 - Only tested: that the unseen spark gives the same verdict as a real one, and all that ends a try or starts it over.
 
-**Every kept trick was won by its maker from exactly the start that's kept.** Keep it takes a name of up to 20 characters, trimmed, that no tab has, ignoring case. A blank one becomes the lowest free "My trick N". There's room for eight. Own tricks follow every rule of the six, and Next leads through them after Finale. Delete asks first, and removes a trick with its star and tank.
+**Every kept trick was won by its maker from exactly the start that's kept.** Keep it takes a name of up to 20 characters, trimmed, that no tab has. Names are the same if they differ only in case, in the length of a run of spaces, or in characters that show nothing. A trick that's already kept under such a name stays. A blank one becomes the lowest free "My trick N". There's room for eight. Own tricks follow every rule of the six, and Next leads through them after Finale. Delete asks first, and removes a trick with its star and tank.
 - Proved: a trick can be kept only in a try that counts as won, and it's that try's start that's sent to be saved. Given the tricks that are already kept, a new one goes last, has a name that no tab has, and is refused if there are eight.
-- Only tested: that each try is played from its start, with no win left over from before, and that the start is saved and read back exactly. Finding the tricks that are already kept. Trimming and counting a name, the blank one's number, and that a good name is accepted. That typing works no keys, the cards, Next and Delete.
+- Only tested: that each try is played from its start, with no win left over from before, and that the start is saved and read back exactly. Finding the tricks that are already kept. Which names are the same, trimming and counting a name, the blank one's number, and that a good name is accepted. That typing works no keys, the cards, Next and Delete.
 
 **No browser tab loses a trick that another kept, or revives one that it deleted.** An own trick that can't be read, or breaks the tank's rules, is left out, and the rest hold. If the browser won't save, Keep it is refused. A tab sees what others have kept or deleted when it reloads, keeps or deletes. Until then it can still play a trick that's been deleted, but saves no tank or star for it. This is only tested.
 
@@ -118,6 +118,7 @@ The bending of the eel, its wake and the bulbs' drift are only tested. So is tha
 - Try it and Back to Workshop end the offer, as changing tricks does. Start over after Copy to Workshop doesn't, so Undo still brings back what the copy replaced.
 - A bulb that swivels needs room for a whole turn, so the Workshop keeps it 42 units from the walls.
 - Pressing the Workshop's tab during a try does nothing, since it's the open one.
+- Any kind of space counts as a space in a name. The characters that show nothing are those that Unicode calls ignorable, which include the joiners inside an emoji. Letters that only look alike differ.
 - A name's characters are counted as they're seen, and one that shows nothing is blank. A longer name is refused, and not cut short.
 - Own tricks' tabs come after the Workshop's. If two browser tabs fill the last place within a few milliseconds, both tricks stay.
 - Time stands still while the tab is hidden, so a spark or a nap waits.

@@ -33,7 +33,7 @@ pub fn OwnTrick.after(
   }
 
   claim if succeeds {
-    every title in titles { unicode.name_key(title) != unicode.name_key(result.name) }
+    every title in titles { as_read(title) != as_read(result.name) }
   }
 
   if kept.size >= most_tricks { fail Refusal.no_room }
@@ -59,7 +59,13 @@ fn first_free_name(titles: [Text]) -> Text {
 }
 
 fn is_taken(name: Str, titles: [Text]) -> Bool {
-  titles.any(title => unicode.name_key(title) == unicode.name_key(name))
+  titles.any(title => as_read(title) == as_read(name))
+}
+
+// A name without its case, the lengths of its runs of spaces, or the characters that show nothing.
+fn as_read(name: Str) -> Text {
+  shown = unicode.split_where(name, unicode.is_default_ignorable).join("")
+  unicode.name_key(unicode.words(shown).join(" "))
 }
 
 // Characters are counted as they're seen, so a flag or an accented letter is one.
@@ -67,6 +73,4 @@ pub fn is_name(text: Str) -> Bool {
   not is_blank(text) and unicode.grapheme_count(text) <= longest_name
 }
 
-fn is_blank(text: Str) -> Bool {
-  unicode.trim_where(text, c => c.is_space() or unicode.is_default_ignorable(c)).is_empty()
-}
+fn is_blank(text: Str) -> Bool { as_read(text).is_empty() }

@@ -78,10 +78,5 @@ test "a name is taken just when it reads the same as a tab's, however each was t
   habits: [[u8; 3]; 2],
 ) {
   other = [reading[0], change else reading[1], reading[2]]
-  (titles, typed) = ([typed_as(reading, habits[0])], typed_as(other, habits[1]))
-  if other == reading {
-    expect name_from(typed, titles) fails Refusal.name_taken
-  } else {
-    expect name_from(typed, titles) == unicode.trim(typed)
-  }
+  expect is_taken(typed_as(other, habits[1]), [typed_as(reading, habits[0])]) == (other == reading)
 }
