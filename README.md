@@ -22,7 +22,7 @@ The ? button lists the keys. On a phone the tank stands upright. The whole tank,
 
 ## The rules that it keeps
 
-Each rule says which parts of it are proved, which are checked as the page runs, and which are only tested. REVIEWS.md lists the known bugs. The proofs don't rule out a panic. They all leave out three things, which are only tested:
+Each rule says which parts of it are proved, which are checked as the page runs, and which are only tested. The proofs don't rule out a panic. They all leave out three things, which are only tested:
 
 - **The controls and the picture.** The proofs say what a tickle, a drag or a moment of time does to a tank. They don't say that a touch, a key or a button does the right thing, that the clock runs at the right speed, or that what's painted is right.
 - **Which tank is in play.** They don't say that the right tank is saved, tried, or brought back by its tab or by Undo.
@@ -40,9 +40,9 @@ A drag is a press that has begun to carry, bend or turn something, until it's le
 - Proved: while a drag goes on, only the last pulse's spark fades. Each pulse gives exactly six seconds, and the whole nap follows the last. A spark that's just been kept going has under seven seconds left. A drag that begins in the fade spends one pulse at once, if there is one. In the dark, before the fade, or with an empty eel, a drag does nothing to the spark, the pulses or the nap. It never restarts a squirm. A press that has moved is a drag just when what it holds is in the tank, and no tie holds that back.
 - Only tested: telling a press that has moved from one that hasn't, and all that ends a drag. That the keys and Swim keep nothing going, that the glows and the painted eel hold steady, that a trick is won with the toy in the hand, and that these pulses are saved at once.
 
-**Picking a toy, dragging or winning never moves or resizes the tank on the screen.** A tap never moves a toy or ends Undo. What's held moves only as the hand does, so if the page is scrolled under a press, it stays where it is in the tank. The page gets no shorter until another tab is opened or the window changes, which can leave some empty room at its foot.
+**Picking a toy, dragging or winning never moves or resizes the tank on the screen.** A tap never moves a toy or ends Undo. What's held moves only as the hand does, so if the page is scrolled under a press, it stays where it is in the tank. The page gets no shorter until another trick is opened or the window changes, which can leave some empty room at its foot.
 - Proved: a press that hasn't moved doesn't pull at what it holds, and letting it go leaves everything in the tank just as it lay.
-- Only tested: all the rest, in each of the page's layouts.
+- Only tested: all the rest, in each of the page's layouts. That includes telling a tap from a drag.
 
 **A bulb's brightness follows the voltage difference between its whiskers.** It rises in proportion, and is full at twelve volts. Voltages are read to a tenth of a volt, and fade over the spark's last 0.8 seconds.
 - Proved: a bulb is dark just when its two readings are equal, and a wider difference is never dimmer. The glow is the difference's share of twelve volts, to within one percent. Each reading is the voltage at one of the bulb's ends, and fades evenly with the spark. There's no glow without a spark.
@@ -106,11 +106,25 @@ A drag is a press that has begun to carry, bend or turn something, until it's le
 
 The bending of the eel, its wake and the bulbs' drift are only tested. So is that a held eel lies still within two seconds, that a swimming eel gets out of corners, and that squeezed toys settle.
 
+## Limits
+
+These are known, and are meant to stay.
+
+- Keeping a spark going costs pulses, and the last one fades in the hand.
+- Copy to Workshop doesn't ask before it replaces what's there. A ninth trick has to be won again, since getting to Delete ends the try.
+- Browser tabs play apart, even where that skips a nap. Copy to Workshop and Undo count as changes, so they replace what another tab saved.
+- A second finger may not be able to tickle.
+- Very large text or zoom may push Tickle out of sight.
+- Time runs slow under ten frames a second.
+- The page needs WebAssembly, and is blank without it.
+- A drag whose toy was taken out may catch one that's added before it's let go.
+
 ## Choices where the brief is silent
 
 - A press gets what it lands on, or else the nearest thing. A floating bulb catches a near miss too, even over something else. Any other bulb takes a press from a marble, a spoon or the eel only on its globe, or within six units of a bead's middle. In a trick, one that's tied gives way even there.
 - Keeping a spark going through a drag costs pulses. Free light would let a child hold a toy for ever, and the eel would never have to rest. Each such pulse fills the timer bar, as a tickle's does.
 - A press has moved once it's more than seven pixels from where it began. Taking out the toy that's held, starting over, changing tabs or leaving the window ends a drag.
+- Where the trick's card is above the tank, its height is fixed. With large text, its words scroll.
 - If a wall keeps the eel from the hand, it stops trying after 0.8 seconds, until the hand moves more than five units.
 - The eel's skin insulates, so its curves steer the current. Spoons lie flat, and carry current under it.
 - Bulbs draw no current, so they don't dim each other. A whisker that's over glass or skin reads a blend of the water around it, and so does one in water that they wall in.
@@ -132,9 +146,9 @@ All of it is in site/src, apart from the one script in site/test.
 | rules/ | The physics and the tricks, with no vars or views. Start at tank.stet. solver.stet and shelter.stet run as Wasm |
 | rules/room.stet | What a tab opens. start.stet judges a try's start, and own.stet names a kept one |
 | play.stet | The page's state, and its frame loop |
-| saves.stet | What a reload goes on from, and the own tricks. rules/snapshot.stet writes and checks each |
+| saves.stet | What a reload goes on from, and the own tricks. rules/snapshot.stet writes and checks each. progress.stet has the stars |
 | sound.stet | The tunes, which go out through the port in speaker.stet |
 | paint/ | The canvas's pictures. Start at scene.stet |
-| views/ | The markup, and the pointer's handlers |
+| views/ | The markup, and the pointer's handlers. They ask double_tap.stet which presses to ignore |
 
 The page uses Stet's look, icons, tabs, dialog, tooltips and shortcuts. It leaves out extra/gestures, which merges all fingers into one pan or zoom, where here one finger holds one thing. It leaves out toasts too, since the eel speaks for itself, a trick's lesson should stay until it's been read, Undo has a place of its own, and what lies over the tank mustn't catch a touch. It leaves out extra/undo, which keeps a history of every change, where here there's one offer that any change ends. The tanks and the pulses aren't in a `storage.slot`, which would keep all the open tabs the same. The own tricks aren't in `storage.records`, which saves a moment later, since Keep it has to know at once whether the browser refused.

@@ -1,5 +1,7 @@
 # Reviews
 
+Nothing below is still open. Each bug and question has been mended, or is now among README.md's limits.
+
 ## 2027-01-09, of 72e5697
 
 I played the built page in Chromium, with a mouse, the keys and emulated touch. Places are in the tank's units.
