@@ -1,6 +1,6 @@
 import ./eel { tail_joint }
-import ./hand { Grip, Part }
-import ./helpers { lone_lemon }
+import ./hand { Part }
+import ./helpers { lone_lemon, moved_grip, place_of }
 import ./plane { point }
 import ./tank { Tank }
 import ./toy { ToyId }
@@ -28,7 +28,7 @@ fn take_step(edit tank: Tank, trick: Trick, step: Step, hand: Point) {
     :turn(at) => :end(ids[at % ids.size], false)
   }
 
-  tank.grip = Grip { part, hand, offset: Point {}, has_moved: true }
+  tank.grip = moved_grip(part, hand)
 }
 
 // Nothing comes back with any speed.
@@ -44,7 +44,7 @@ test "whatever play leaves in a tank is read back just as it was" (
   var tank = Tank(trick.layout())
   expect read_back(write(tank.layout), :given(trick)) == trick.layout()
   for (step, x, y) in steps {
-    take_step(edit tank, trick, step, point(F64(x) * 4.2 - 50.0, F64(y) * 2.8 - 50.0))
+    take_step(edit tank, trick, step, place_of(x, y))
     for time in [0, 16, 600] {
       tank.advance(time)
       expect read_back(write(tank.layout), :given(trick)) == at_rest(tank.layout)
@@ -62,7 +62,7 @@ test "whatever a maker leaves in the Workshop is read back with its ties and wis
   var tank = Tank(Layout { ..trick.layout(), is_draft: true })
   for (step, x, y, tether, wish) in steps {
     id = (tank.layout.toys.get(x % 5) else tank.layout.toys.first() else return).id()
-    take_step(edit tank, :party, step, point(F64(x) * 4.2 - 50.0, F64(y) * 2.8 - 50.0))
+    take_step(edit tank, :party, step, place_of(x, y))
     tank.advance(100)
     _ = tank.let_go()
     tank.adjust((edit layout) => {

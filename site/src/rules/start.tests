@@ -1,7 +1,6 @@
-import ./hand { Grip, Part }
-import ./helpers { lone_lemon }
+import ./hand { Part }
+import ./helpers { lone_lemon, moved_grip, place_of }
 import ./judge { Attempt }
-import ./plane { point }
 import ./toy { Tether, Wish }
 import ./tricks { Trick }
 
@@ -40,8 +39,6 @@ test "the card counts the suns and the moons" {
     == "4 bulbs want to shine. 1 bulb wants to stay dark."
 }
 
-fn place_of(x: u8, y: u8) -> Point { point(F64(x) * 4.2 - 50.0, F64(y) * 2.8 - 50.0) }
-
 test "however a trick is made and played, what's tied stays put, and the tank stays sound" (
   made: [(Tether, u8, u8); 8],
   is_eel_tied: Bool,
@@ -59,7 +56,7 @@ test "however a trick is made and played, what's tied stays put, and the tank st
   for (which, x, y) in pulls {
     id = layout.toys[which % 8].id()
     part = [Part.joint(which % 27), :middle(id), :end(id, false)][which % 3]
-    tank.grip = Grip { part, hand: place_of(x, y), offset: Point {}, has_moved: true }
+    tank.grip = moved_grip(part, place_of(x, y))
     tank.advance(200)
     _ = tank.let_go()
     expect tank.layout.is_sound() and (tank.layout.eel == layout.eel or not is_eel_tied)

@@ -1,5 +1,5 @@
 import math { pi }
-import ./helpers { sparking, straight, toy_at }
+import ./helpers { moved_grip, place_of, sparking, straight, toy_at }
 import ./party
 import ./plane { point }
 import ./streams
@@ -296,9 +296,7 @@ test "wherever it's held, and at any frame rate, the eel lies still within two s
   var tank = Tank(Layout { eel: Trick.finale.layout().eel })
   tank.is_swimming = is_swimming
   for i, joint in [0, 26, middle, 0] {
-    // The hand may go beyond the walls.
-    hand = point(F64(places[i].0) * 4.2 - 50.0, F64(places[i].1) * 2.8 - 50.0)
-    tank.grip = Grip { part: :joint(joint), hand, offset: Point {}, has_moved: true }
+    tank.grip = moved_grip(:joint(joint), place_of(places[i].0, places[i].1))
     for _ in 0..2000 / (frames[0] + frames[1]) {
       for frame in frames { tank.advance(frame) }
     }

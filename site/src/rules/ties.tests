@@ -1,5 +1,5 @@
-import ./hand { Grip, Part }
-import ./helpers { straight, toy_at }
+import ./hand { Part }
+import ./helpers { moved_grip, straight, toy_at }
 import ./layout { Layout }
 import ./plane { Point, point }
 import ./tank { Tank }
@@ -12,7 +12,7 @@ fn draft(toys: List<Toy>) -> Layout { Layout { eel: straight(), toys, is_draft: 
 fn tied(kind: Kind, x: F64, y: F64) -> Toy { Toy { ..toy_at(kind, x, y), tether: :tied } }
 
 fn pull(edit tank: Tank, part: Part, hand: Point) {
-  tank.grip = Grip { part, hand, offset: Point {}, has_moved: true }
+  tank.grip = moved_grip(part, hand)
   tank.advance(100)
   _ = tank.let_go()
 }
