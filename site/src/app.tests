@@ -1,7 +1,7 @@
-import test_tabs { BrowserTab, css, open_blank_tab, role, wait }
+import test_tabs { BrowserTab, css, role, wait }
 import ./helpers {
-  bar_share, drag, is_head_at, open_page, open_phone_page, pixel, point_at, status, win_the_dam,
-  make_the_lone_lemon, open_tab_named, open_with_own_tricks, titles, win_a_try, win_the_lone_lemon,
+  Device, bar_share, desktop, drag, go_to, hold, is_head_at, make_the_lone_lemon, open_page, phone,
+  pixel, point_at, status, titles, win_a_try, win_the_dam, win_the_lone_lemon,
 }
 import ./rules/tricks { Trick }
 
@@ -56,9 +56,7 @@ test "even at one frame a second, a held eel has caught up with the hand in two"
   set_time_limit(120s)
   tab = open_page()
   tab.set_frame_rate(1)
-  point_at(tab, 660, 290)
-  tab.pointer_down()
-  point_at(tab, 100, 100)
+  hold(tab, (660, 290), (100, 100))
   wait(2s)
   expect is_head_at(tab, 100, 100)
 }
@@ -75,9 +73,7 @@ test "a tap on a marble that lies beside the tail picks it, and spends nothing" 
 test "a drag that comes back to where it began isn't a tap" {
   set_time_limit(120s)
   tab = open_page()
-  point_at(tab, 660, 290)
-  tab.pointer_down()
-  point_at(tab, 600, 330)
+  hold(tab, (660, 290), (600, 330))
   point_at(tab, 660, 290)
   tab.pointer_up()
   expect status(tab) == "5 pulses left."
@@ -172,7 +168,7 @@ test "the sound stays off after a reload" {
 
 test "on a phone the tank stands upright, and the pointer and the arrows still go the right way" {
   set_time_limit(120s)
-  tab = open_phone_page()
+  tab = open_page(device: phone)
   (tank, button) = (tab.bounding_box(css("canvas")), tab.bounding_box("Tickle"))
   expect tank.height > tank.width and not tab.overflows_horizontally(css("html"))
   expect button.y + button.height < 800.0 and not button.overlaps(tank)
@@ -202,7 +198,7 @@ fn expect_to_fit(tab: BrowserTab, width: Int, height: Int) {
 test "on a small phone the whole tank, the pulses and Tickle show together, in every trick" {
   set_time_limit(120s)
   (width, height) = each((568, 320), (320, 568), (375, 553))
-  tab = open_phone_page()
+  tab = open_page(device: phone)
   tab.resize(width, height)
   for trick in Trick.all {
     tab.click(trick.title)
@@ -231,7 +227,7 @@ test "they show together in every window from a small phone's up, before a win a
   is_won = each(false, true)
 
   // A touch screen has larger buttons.
-  tab = if each("mouse", "touch") == "mouse" { open_page() } else { open_phone_page() }
+  tab = open_page(device: each(desktop, phone))
   tab.click("Marble dam")
   if is_won { win_the_dam(tab) }
   for width in [320, 369, 375, 430, 568, 608, 609, 667, 673, 768, 900, 992, 993, 1280, 1920] {
@@ -256,10 +252,12 @@ test "on a small phone, going on to the next trick brings the whole tank back in
 
 // No letter is wider than W.
 fn open_with_eight_long_names() -> BrowserTab {
-  tab = open_blank_tab()
-  if each("mouse", "touch") == "touch" { tab.add_touch_screen() }
-  open_with_own_tricks(tab, List.filled_by(8, i => "{"W".repeat(19)}{i}"))
-  tab
+  device = Device { ..desktop, has_touch: each(false, true) }
+  open_page(
+    device: device,
+    is_calm: true,
+    own_tricks: List.filled_by(8, i => "{"W".repeat(19)}{i}"),
+  )
 }
 
 test "with eight long names every tab can be reached, and the Workshop, a try and an own trick fit" {
@@ -270,7 +268,7 @@ test "with eight long names every tab can be reached, and the Workshop, a try an
   tab.resize(width, height)
   expect titles(tab).size == 16
   for title in titles(tab) {
-    open_tab_named(tab, title)
+    go_to(tab, title)
     (row, open) = (
       tab.bounding_box(css("[role=tablist]")),
       tab.bounding_box(css("[role=tab][aria-selected=true]")),
@@ -286,7 +284,7 @@ test "with eight long names every tab can be reached, and the Workshop, a try an
     expect_to_fit(tab, width, height)
   }
 
-  open_tab_named(tab, titles(tab)[8])
+  go_to(tab, titles(tab)[8])
   win_the_lone_lemon(tab)
   expect not tab.overflows_horizontally(css("html, .trick"))
   tab.click(css(".trick button"))
@@ -300,7 +298,7 @@ test "with eight long names, the Workshop, a try and an own trick fit in every w
   tab.click("Finale")
   tab.click("Copy to Workshop")
   if room == "try" { tab.click("Try it") }
-  if room == "own" { open_tab_named(tab, titles(tab)[8]) }
+  if room == "own" { go_to(tab, titles(tab)[8]) }
   for width in [320, 369, 568, 609, 673, 992, 993, 1280, 1920] {
     for height in [320, 513, 568, 720, 721, 800] {
       if max(width, height) < 568 { continue }

@@ -1,13 +1,13 @@
-import test_tabs { BrowserTab, css, open_blank_tab, role }
+import test_tabs { BrowserTab, role }
 import ./helpers {
-  glow_of, keep_as, make_the_lone_lemon, open_calm_page, open_tab_named, open_title,
-  open_with_own_tricks, own_titles, reload, starred, status, win_a_try, win_the_lone_lemon,
+  go_to, keep_as, make_the_lone_lemon, open_page, own_titles, reload, selected_title, starred,
+  status, win_a_try, win_the_lone_lemon,
 }
 
 with test_tabs
 
 fn delete(tab: BrowserTab, title: Str) {
-  open_tab_named(tab, title)
+  go_to(tab, title)
   tab.click("Delete")
   tab.click("Delete it")
 }
@@ -19,17 +19,16 @@ fn own_keys(tab: BrowserTab) -> List<Text> {
 
 test "Delete asks first, removes the trick with its star and tank, and opens the Workshop" {
   set_time_limit(120s)
-  tab = open_blank_tab()
-  open_with_own_tricks(tab, ["Ann", "Bo"])
+  tab = open_page(is_calm: true, own_tricks: ["Ann", "Bo"])
   tab.click("Twist")
   expect not tab.is_visible("Delete")
   tab.click("Ann")
   win_the_lone_lemon(tab)
   tab.click("Delete")
   tab.click("Cancel")
-  expect open_title(tab) == "Ann" and starred(tab) == ["Ann"] and tab.is_visible("You did it!")
+  expect selected_title(tab) == "Ann" and starred(tab) == ["Ann"] and tab.is_visible("You did it!")
   delete(tab, "Ann")
-  expect open_title(tab) == "Workshop" and own_titles(tab) == ["Bo"]
+  expect selected_title(tab) == "Workshop" and own_titles(tab) == ["Bo"]
   expect status(tab) == "Sparking! 4 pulses left."
   reload(tab)
   expect own_keys(tab) == ["eel-party-own-1"]
@@ -38,7 +37,7 @@ test "Delete asks first, removes the trick with its star and tank, and opens the
 
 test "there's room for eight, and a deleted trick's name comes back last, with no star" {
   set_time_limit(300s)
-  tab = open_calm_page()
+  tab = open_page(is_calm: true)
   tab.set_frame_rate(4)
   tab.click("Just lights")
   make_the_lone_lemon(tab)
@@ -66,12 +65,12 @@ test "there's room for eight, and a deleted trick's name comes back last, with n
   keep_as(tab, "")
   reload(tab)
   expect own_titles(tab) == [1, 3, 4, 5, 6, 7, 8, 2].map(number => "My trick {number}")
-  expect open_title(tab) == "My trick 2" and starred(tab).is_empty()
+  expect selected_title(tab) == "My trick 2" and starred(tab).is_empty()
 }
 
 test "no browser tab loses a trick that another kept, or revives one that it deleted" {
   set_time_limit(300s)
-  (first, second) = (open_calm_page(), open_calm_page())
+  (first, second) = (open_page(is_calm: true), open_page(is_calm: true))
   for (tab, name) in [(first, "Ann"), (second, "Bo")] {
     tab.set_frame_rate(4)
     make_the_lone_lemon(tab)
@@ -103,10 +102,9 @@ test "no browser tab loses a trick that another kept, or revives one that it del
 test "of two browser tabs that are both asking for a name, only one gets it, or the last place" {
   set_time_limit(300s)
   (kept, name, reason) = each((1, "ANN", "already has that name"), (7, "Bo", "room for only 8"))
-  first = open_blank_tab()
-  open_with_own_tricks(first, List.filled_by(kept, i => "Old {i}"))
+  first = open_page(is_calm: true, own_tricks: List.filled_by(kept, i => "Old {i}"))
   make_the_lone_lemon(first)
-  second = open_calm_page()
+  second = open_page(is_calm: true)
   for tab in [first, second] {
     tab.set_frame_rate(4)
     win_a_try(tab)
@@ -122,7 +120,7 @@ test "of two browser tabs that are both asking for a name, only one gets it, or 
 
 test "playing a try doesn't save over the Workshop that another browser tab has changed" {
   set_time_limit(120s)
-  tab = open_calm_page()
+  tab = open_page(is_calm: true)
   make_the_lone_lemon(tab)
   tab.store(:local, "eel-party-tank-workshop", "another tab's")
   win_a_try(tab)

@@ -1,7 +1,6 @@
-import test_tabs { BrowserTab, css, open_blank_tab, wait }
+import test_tabs { BrowserTab, css, wait }
 import ./helpers {
-  finger_down_at, open_calm_phone_page, spot_of, status, open_tab_named, open_with_own_tricks,
-  win_the_lone_lemon, win_a_try,
+  desktop, finger_down_at, go_to, open_page, phone, spot_of, status, win_a_try, win_the_lone_lemon,
 }
 import ./rules/plane { Point, point }
 
@@ -31,7 +30,7 @@ fn double_tap(tab: BrowserTab, spot: Point) {
 
 test "a double tap on a button that scrolls the eel under the finger spends nothing" {
   set_time_limit(120s)
-  tab = open_calm_phone_page(375, 553)
+  tab = open_page(device: phone.sized(375, 553), is_calm: true)
   tab.click("Twist")
   for (button, next) in [
     ("Copy to Workshop", "Try it"), ("Try it", "Back to Workshop"), ("Back to Workshop", "Try it"),
@@ -56,7 +55,7 @@ const vanishing_buttons: List<Text> = [
 
 // The tricks Ann and Bo are both the lone Lemon, whose eel lies across the middle of the tank.
 fn bring_up(tab: BrowserTab, button: Str) {
-  open_tab_named(tab, "Ann")
+  go_to(tab, "Ann")
   match button {
     "Try it" => tab.click("Workshop")
     "Back to Workshop" => for step in ["Workshop", "Try it"] { tab.click(step) }
@@ -77,9 +76,7 @@ test "no double click on a button spends a pulse, whatever comes under the point
   // On a phone's side, Tickle is to the right of the tank, and scrolls with it.
   (width, height, across, y) =
     each((375, 553, 0.5, 276.0), (568, 320, 0.5, 175.0), (568, 320, 0.9, 220.0))
-  tab = open_blank_tab()
-  tab.resize(width, height)
-  open_with_own_tricks(tab, ["Ann", "Bo"])
+  tab = open_page(device: desktop.sized(width, height), is_calm: true, own_tricks: ["Ann", "Bo"])
   for button in vanishing_buttons {
     bring_up(tab, button)
     wait(200ms)
@@ -98,7 +95,7 @@ test "no double click on a button spends a pulse, whatever comes under the point
 
 test "two quick taps on the eel or on Tickle are two tickles, even just after another button" {
   set_time_limit(120s)
-  tab = open_calm_phone_page(390, 800)
+  tab = open_page(device: phone, is_calm: true)
   tap_at(tab, middle_of(tab, "Twist"))
   double_tap(tab, each(spot_of(tab, 480, 300), middle_of(tab, "Tickle")))
   expect status(tab) == "Sparking! 3 pulses left."

@@ -1,23 +1,10 @@
 import test_tabs { BrowserTab, css, role, wait }
 import ./helpers {
-  bar_share, color_at, drag, glow_of, open_calm_page, open_page, open_phone_page, pixel, point_at,
-  reload, status,
+  bar_share, begin_the_dam, color_at, desktop, drag, frame_rate, glow_of, glows, hold, open_page,
+  open_trick, phone, pixel, point_at, reload, status,
 }
 
 with test_tabs
-
-fn open_trick(title: Str) -> BrowserTab {
-  tab = open_calm_page()
-  tab.click(title)
-  wait(200ms)
-  tab
-}
-
-fn hold(tab: BrowserTab, from: (Int, Int), to: (Int, Int)) {
-  point_at(tab, from.0, from.1)
-  tab.pointer_down()
-  point_at(tab, to.0, to.1)
-}
 
 // In Twist, this turns the Lemon bulb along the current, and goes on holding it.
 fn level_lemon(tab: BrowserTab) { hold(tab, (480, 198), (540, 160)) }
@@ -28,20 +15,15 @@ fn level_lemon_by_finger(tab: BrowserTab) {
   tab.finger_move(css("canvas"), to.0, to.1)
 }
 
-fn glows_about(tab: BrowserTab, color: Str, percent: Int) -> Bool {
-  (glow_of(tab, color) - percent).abs() <= 1
-}
-
 fn is_dark(tab: BrowserTab) -> Bool {
   lamps = tab.texts(css(".lamp"))
   not lamps.is_empty() and lamps.all(lamp => lamp == "0%")
 }
 
-// These pages have ten frames a second.
 fn expect_in_every_frame(seconds: Int, holds: fn() -> Bool) {
-  for _ in 0..seconds * 10 {
+  for _ in 0..seconds * frame_rate {
     expect holds()
-    wait(100ms)
+    wait(1s / frame_rate)
   }
 
   expect holds()
@@ -50,14 +32,12 @@ fn expect_in_every_frame(seconds: Int, holds: fn() -> Bool) {
 test "a drag that's held still keeps the glow steady, and the spark ends after it" {
   set_time_limit(120s)
   hand = each("mouse", "finger", "interrupted finger")
-  tab = if hand == "mouse" { open_page() } else { open_phone_page() }
-  tab.set_reduced_motion(true)
-  tab.click("Twist")
+  tab = open_trick("Twist", device: if hand == "mouse" { desktop } else { phone }, is_calm: true)
   tab.click("Tickle")
   wait(1s)
   if hand == "mouse" { level_lemon(tab) } else { level_lemon_by_finger(tab) }
   wait(1s)
-  expect_in_every_frame(8, () => glows_about(tab, "Lemon", 82))
+  expect_in_every_frame(8, () => glows(tab, "Lemon", 82))
   expect status(tab) == "Sparking! 3 pulses left."
   match hand {
     "mouse" => tab.pointer_up()
@@ -66,7 +46,7 @@ test "a drag that's held still keeps the glow steady, and the spark ends after i
   }
 
   wait(100ms)
-  expect glows_about(tab, "Lemon", 82)
+  expect glows(tab, "Lemon", 82)
   wait(1500ms)
   expect 30 < glow_of(tab, "Lemon") < 55
   wait(600ms)
@@ -75,14 +55,14 @@ test "a drag that's held still keeps the glow steady, and the spark ends after i
 
 test "a drag that ends before the fade leaves the spark and the pulses as they were" {
   set_time_limit(120s)
-  tab = open_trick("Twist")
+  tab = open_trick("Twist", is_calm: true)
   tab.click("Tickle")
   wait(1s)
   level_lemon(tab)
   wait(2s)
   tab.pointer_up()
   wait(2s)
-  expect glows_about(tab, "Lemon", 82)
+  expect glows(tab, "Lemon", 82)
   wait(600ms)
   expect 30 < glow_of(tab, "Lemon") < 55
   wait(600ms)
@@ -92,7 +72,7 @@ test "a drag that ends before the fade leaves the spark and the pulses as they w
 test "a drag never starts a spark, before a tickle or after its spark" {
   set_time_limit(120s)
   is_tickled = each(false, true)
-  tab = open_trick("Twist")
+  tab = open_trick("Twist", is_calm: true)
   if is_tickled {
     tab.click("Tickle")
     wait(7s)
@@ -105,16 +85,16 @@ test "a drag never starts a spark, before a tickle or after its spark" {
 
 test "Marble dam is won with the marble still in the hand, as the spark would have faded" {
   set_time_limit(120s)
-  tab = open_trick("Marble dam")
-  drag(tab, (640, 450), (570, 25))
+  tab = open_trick("Marble dam", is_calm: true)
+  begin_the_dam(tab)
   tab.click("Tickle")
   wait(1s)
   hold(tab, (560, 470), (560, 400))
   wait(3700ms)
-  expect glows_about(tab, "Lemon", 100) and glows_about(tab, "Rose", 80)
+  expect glows(tab, "Lemon", 100) and glows(tab, "Rose", 80)
   point_at(tab, 570, 85)
   wait(500ms)
-  expect glows_about(tab, "Lemon", 0) and glows_about(tab, "Rose", 83)
+  expect glows(tab, "Lemon", 0) and glows(tab, "Rose", 83)
   expect not tab.is_visible("You did it!")
   wait(800ms)
   expect tab.is_visible("You did it!")
@@ -122,21 +102,21 @@ test "Marble dam is won with the marble still in the hand, as the spark would ha
 
 test "a drag that begins during the fade brings back the full strength, even if it's a flick" {
   set_time_limit(120s)
-  tab = open_trick("Twist")
+  tab = open_trick("Twist", is_calm: true)
   tab.click("Tickle")
   wait(5600ms)
   level_lemon(tab)
   if each("held", "flicked") == "flicked" { tab.pointer_up() }
   wait(400ms)
-  expect glows_about(tab, "Lemon", 82)
+  expect glows(tab, "Lemon", 82)
   wait(3s)
-  expect glows_about(tab, "Lemon", 82) and status(tab) == "Sparking! 3 pulses left."
+  expect glows(tab, "Lemon", 82) and status(tab) == "Sparking! 3 pulses left."
 }
 
 test "what isn't a drag lets the spark fade, and spends nothing" {
   set_time_limit(180s)
   doing = each("tied eel", "globe", "water", "press", "tremble", "tap", "keys", "swim")
-  tab = open_trick(if doing == "swim" { "Free play" } else { "Twist" })
+  tab = open_trick(if doing == "swim" { "Free play" } else { "Twist" }, is_calm: true)
   tab.click("Tickle")
   wait(1s)
   match doing {
@@ -166,7 +146,7 @@ test "moving a tied bulb is a drag in the Workshop, but in a try only a loose ma
     (true, (480, 270), (480, 300), false),
     (true, (560, 470), (560, 400), true),
   )
-  tab = open_trick("Marble dam")
+  tab = open_trick("Marble dam", is_calm: true)
   tab.click("Copy to Workshop")
   if is_try { tab.click("Try it") }
   tab.click("Tickle")
@@ -200,12 +180,12 @@ test "without reduced motion, the eel doesn't squirm as it keeps the spark going
   wait(1500ms)
   level_lemon(tab)
   wait(1s)
-  expect_in_every_frame(7, () => glows_about(tab, "Lemon", 82) and body_of(tab) == still)
+  expect_in_every_frame(7, () => glows(tab, "Lemon", 82) and body_of(tab) == still)
 }
 
 test "bending the eel keeps a spark going and fills the bar, until the window is left" {
   set_time_limit(120s)
-  tab = open_trick("Hug")
+  tab = open_trick("Hug", is_calm: true)
   tab.click("Tickle")
   hold(tab, (520, 300), (600, 230))
   wait(5s)
@@ -220,13 +200,13 @@ test "bending the eel keeps a spark going and fills the bar, until the window is
 
 test "an empty eel's last spark fades in the middle of a drag, and its nap starts no other" {
   set_time_limit(120s)
-  tab = open_trick("Twist")
+  tab = open_trick("Twist", is_calm: true)
   for _ in 0..4 { tab.click("Tickle") }
   reload(tab)
   tab.click("Tickle")
   level_lemon(tab)
   wait(5s)
-  expect glows_about(tab, "Lemon", 82) and status(tab) == "Last spark! Then a nap."
+  expect glows(tab, "Lemon", 82) and status(tab) == "Last spark! Then a nap."
   wait(1200ms)
   expect is_dark(tab) and status(tab) == "Empty. The eel must rest."
   wait(6s)
@@ -237,7 +217,7 @@ test "an empty eel's last spark fades in the middle of a drag, and its nap start
 test "a pulse that a drag spends is saved at once, even if another tab has saved since the tickle" {
   set_time_limit(120s)
   (before, after) = each((1s, 4500ms), (5500ms, 0s))
-  tab = open_trick("Twist")
+  tab = open_trick("Twist", is_calm: true)
   tab.click("Tickle")
   tab.store(:local, "eel-party-game", `{"trick":"hug","pulses":5}`)
   wait(before)

@@ -1,7 +1,6 @@
 import test_tabs { BrowserTab, css, role, wait }
 import ./helpers {
-  copy_the_dam, drag, glow_of, is_head_at, open_calm_page, open_page, pick_at, status, toy_names,
-  saved_tank,
+  copy_the_dam, drag, glow_of, is_head_at, open_page, pick_at, saved_tank, status, toy_names,
 }
 import ./rules/layout { Layout }
 import ./rules/toy { Toy }
@@ -117,7 +116,7 @@ test "the help lists the keys, which do nothing while it's open" {
 
 test "Q and E do nothing to a marble, so Undo stays on offer" {
   set_time_limit(120s)
-  tab = open_calm_page()
+  tab = open_page(is_calm: true)
   copy_the_dam(tab)
   expect pick_at(tab, 640, 450) == "Marble 5"
   for key in ["q", "q", "e"] {
@@ -141,7 +140,7 @@ test "a key ends the offer of Undo just when it changes something that can be se
 
   // Each is put in a corner, where two of the arrows can't move it.
   (picks, place) = each((0, (480, 190)), (8, (620, 460)), (9, (110, 370)), (-1, (660, 290)))
-  tab = open_calm_page()
+  tab = open_page(is_calm: true)
   tab.click("Just lights")
   drag(tab, place, (0, 600))
   for key in ["left", "down", "right", "q", "e"] {

@@ -1,9 +1,8 @@
 import random
 import test_tabs { BrowserTab, css, open_blank_tab, wait }
 import ./helpers {
-  count_marbles, drag, has_first_angles, is_head_at, open_page, open_phone_page, open_title,
-  pick_at, point_at, reload, status, win_the_twist, open_calm_page, open_calm_phone_page, starred,
-  win_the_dam, open_tab_named,
+  count_marbles, drag, frame_rate, go_to, has_first_angles, hold, is_head_at, open_page, phone,
+  pick_at, reload, saved_tank, selected_title, starred, status, win_the_dam, win_the_twist,
 }
 import ./rules/plane { point }
 import ./rules/tricks { Trick }
@@ -20,7 +19,7 @@ test "a reload opens the trick that was open, and every tank is as it was left" 
   tab.click("Spoon bridge")
   expect pick_at(tab, 400, 180) == "Spoon 1"
   reload(tab)
-  expect open_title(tab) == "Spoon bridge"
+  expect selected_title(tab) == "Spoon bridge"
   expect pick_at(tab, 150, 545) == "Lemon bulb" and pick_at(tab, 400, 180) == "Spoon 1"
   tab.click("Free play")
   expect count_marbles(tab) == 3
@@ -31,15 +30,11 @@ test "a reload opens the trick that was open, and every tank is as it was left" 
 
 test "on a phone, the tab of the trick that a reload opens is in sight" {
   set_time_limit(120s)
-  tab = open_phone_page()
+  tab = open_page(device: phone)
   tab.click("Finale")
   reload(tab)
   box = tab.bounding_box(css("[role=tab][aria-selected=true]"))
-  expect open_title(tab) == "Finale" and box.x >= 0.0 and box.x + box.width <= 390.0
-}
-
-fn saved_party(tab: BrowserTab) -> Layout? {
-  snapshot.read_back(try tab.stored(:local, "eel-party-tank-party"), free_play)
+  expect selected_title(tab) == "Finale" and box.x >= 0.0 and box.x + box.width <= 390.0
 }
 
 // A browser that's killed gives no warning, so this looks before the page is left.
@@ -47,23 +42,20 @@ test "each way of changing the tank is saved at once" {
   set_time_limit(120s)
   tab = open_page()
   drag(tab, (620, 460), (700, 500))
-  expect saved_party(tab) is some(left)
-    and left.toys[8].center.distance_to(point(700.0, 500.0)) < 1.0
+  expect saved_tank(tab, free_play).toys[8].center.distance_to(point(700.0, 500.0)) < 1.0
   for change in ["up", "e", "Turn left", "Take it out", "Add a spoon", "Start over"] {
-    before = saved_party(tab)?.all(:spoon)
+    before = saved_tank(tab, free_play).all(:spoon)
     if change.size <= 2 { tab.press(change) } else { tab.click(change) }
-    expect saved_party(tab)?.all(:spoon) != before
+    expect saved_tank(tab, free_play).all(:spoon) != before
   }
 
-  expect saved_party(tab) == Trick.party.layout()
+  expect saved_tank(tab, free_play) == Trick.party.layout()
 }
 
 test "an eel comes back as it was bent, even if it was still in the hand" {
   set_time_limit(120s)
   tab = open_page()
-  point_at(tab, 660, 290)
-  tab.pointer_down()
-  point_at(tab, 500, 330)
+  hold(tab, (660, 290), (500, 330))
   wait(300ms)
   if each("held", "let go") == "let go" { tab.pointer_up() }
   reload(tab)
@@ -78,7 +70,7 @@ test "an eel that swam off comes back where it had got to, with Swim off" {
   wait(2s)
   reload(tab)
   wait(1s)
-  head = (saved_party(tab) else panic("nothing was saved")).eel.head()
+  head = saved_tank(tab, free_play).eel.head()
   expect head.distance_to(point(660.0, 290.0)) > 50.0 and not tab.is_checked("Swim")
   expect is_head_at(tab, head.x.round().to_int_clamped(), head.y.round().to_int_clamped())
 }
@@ -92,7 +84,7 @@ test "a trick that was just won starts afresh after a reload, and keeps its star
   if each("played on", "left alone") == "played on" { tab.click("Turn left") }
   reload(tab)
   expect has_first_angles(tab, :twist) and tab.has_text(css(".trick"), "These bulbs want to shine")
-  expect tab.texts(css("[role=tab]:has(.star)")) == ["Twist"]
+  expect starred(tab) == ["Twist"]
 }
 
 test "open tabs play apart, and a reload takes the tanks that each saved last" {
@@ -142,7 +134,7 @@ test "a tab that nobody touches overwrites nothing, as it swims, wakes, hides or
   idle.show()
   reload(idle)
   expect all_stored(busy) == saved
-    and open_title(idle) == "Hug"
+    and selected_title(idle) == "Hug"
     and status(idle) == "4 pulses left."
 }
 
@@ -159,10 +151,10 @@ test "a damaged tank starts afresh, and the other tanks, the pulses, stars and s
   tab.store(:local, "eel-party-tricks", `{"done":["dam"]}`)
   tab.store(:local, "eel-party-sound", `{"is_muted":true}`)
   tab.visit("/")
-  tab.set_frame_rate(10)
+  tab.set_frame_rate(frame_rate)
   expect count_marbles(tab) == 3 and status(tab) == "2 pulses left."
   expect tab.is_visible("Turn the sound on")
-  expect tab.texts(css("[role=tab]:has(.star)")) == ["Marble dam"]
+  expect starred(tab) == ["Marble dam"]
   tab.click("Hug")
   expect has_first_angles(tab, :hug) and is_head_at(tab, 520, 300)
 }
@@ -172,7 +164,7 @@ test "a count of pulses that no eel could have gives a new game" {
   tab = open_blank_tab()
   tab.store(:local, "eel-party-game", each("oops", `{"pulses":6}`, `{"pulses":-1}`))
   tab.visit("/")
-  expect status(tab) == "5 pulses left." and open_title(tab) == "Free play"
+  expect status(tab) == "5 pulses left." and selected_title(tab) == "Free play"
 }
 
 const cant_save = "This browser can’t save."
@@ -203,7 +195,7 @@ test "the notice goes only once a tank that was left unsaved has been saved too"
   expect tab.is_visible(cant_save)
   tab.set_storage_full(false)
   tab.click("Turn left")
-  expect not tab.is_visible(cant_save) and saved_party(tab)?.all(:marble).size == 3
+  expect not tab.is_visible(cant_save) and saved_tank(tab, free_play).all(:marble).size == 3
 }
 
 test "giving way to another tab's tank isn't a failure to save" {
@@ -230,7 +222,7 @@ fn has_just_the_warning(tab: BrowserTab) -> Bool {
 
 test "with storage full, the warning outlasts a win, and goes once a tickle has saved the star" {
   set_time_limit(120s)
-  tab = open_calm_page()
+  tab = open_page(is_calm: true)
   tab.click("Marble dam")
   fill_storage(tab)
   win_the_dam(tab)
@@ -245,7 +237,7 @@ test "with storage full, the warning outlasts a win, and goes once a tickle has 
 
 test "with storage full, the sound goes off with one warning, which leaves Tickle clear" {
   set_time_limit(120s)
-  tab = open_calm_phone_page(320, 568)
+  tab = open_page(device: phone.sized(320, 568), is_calm: true)
   tab.click("Twist")
   fill_storage(tab)
   tab.click("Turn the sound off")
@@ -272,12 +264,12 @@ type Deed = win_dam | win_twist | switch_sound | add_bulb | tickle
 fn do_deed(tab: BrowserTab, edit own: Belongings, deed: Deed) {
   match deed {
     :win_dam => {
-      open_tab_named(tab, "Marble dam")
+      go_to(tab, "Marble dam")
       win_the_dam(tab)
       own.stars.push("dam")
     }
     :win_twist => {
-      open_tab_named(tab, "Twist")
+      go_to(tab, "Twist")
       win_the_twist(tab)
       own.stars.push("twist")
     }
@@ -304,9 +296,9 @@ test "whatever the browser refuses, the page says so until a tickle or a drag ha
   var own = Belongings {}, dice = random.new(u64(Int(first)))
   var rest = Deed.all.filter(deed => deed != first)
   dice.shuffle(edit rest)
-  tab = open_calm_page()
+  tab = open_page(is_calm: true)
   tab.click("Just lights")
-  if first != :tickle { open_tab_named(tab, "Marble dam") }
+  if first != :tickle { go_to(tab, "Marble dam") }
 
   // The child's change to the Workshop is later than this, and so has to replace it.
   tab.store(:local, "eel-party-tank-workshop", "another tab's")

@@ -1,5 +1,5 @@
 import test_tabs { wait }
-import ./helpers { open_page, win_the_dam }
+import ./helpers { open_page, reload, win_the_dam }
 import ./rules/toy { Kind }
 
 type Listener {}
@@ -74,8 +74,7 @@ test "with the sound off nothing plays, even after a reload, until it's turned o
   var ear = Ear {}
   tab = open_page()
   tab.click("Turn the sound off")
-  tab.reload()
-  tab.set_frame_rate(10)
+  reload(tab)
   tab.click("Marble dam")
   win_the_dam(tab)
   for _ in 0..5 { tab.press("t") }

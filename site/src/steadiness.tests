@@ -1,8 +1,8 @@
-import test_tabs { BoundingBox, BrowserTab, becomes_true, css, open_blank_tab, wait }
+import test_tabs { BoundingBox, BrowserTab, css, wait }
 import ./helpers {
-  copy_the_dam, drag, glow_of, has_marble_at, open_calm_page, open_calm_phone_page, picked, pixel,
-  point_at, saved_tank, toy_names, finger_down_at, finger_move_to, spot_of, open_with_own_tricks,
-  open_tab_named, win_the_dam, win_the_lone_lemon,
+  begin_the_dam, copy_the_dam, dam_the_channel, expect_a_win, finger_down_at, finger_move_to, glows,
+  go_to, has_marble_at, open_page, phone, picked, pixel, point_at, saved_tank, spot_of, toy_names,
+  win_the_dam, win_the_lone_lemon,
 }
 import ./rules/plane { point }
 import ./rules/tricks { Trick }
@@ -19,7 +19,7 @@ fn scroll_to_the_foot(tab: BrowserTab) {
 test "on a phone that's scrolled to the foot, a tap that slips by a pixel only picks a marble" {
   set_time_limit(120s)
   (width, height) = each((390, 800), (412, 915))
-  tab = open_calm_phone_page(width, height)
+  tab = open_page(device: phone.sized(width, height), is_calm: true)
   copy_the_dam(tab)
   scroll_to_the_foot(tab)
   (before, spot) = (tab.bounding_box(tank), spot_of(tab, 640, 450))
@@ -38,27 +38,27 @@ test "on a phone that's scrolled to the foot, a tap that slips by a pixel only p
 
 test "a win leaves the tank where it was, and the marble that's in the hand in its dam" {
   set_time_limit(120s)
-  tab = open_calm_page()
+  tab = open_page(is_calm: true)
   tab.resize(1135, 800)
   tab.click("Marble dam")
-  drag(tab, (640, 450), (570, 25))
+  begin_the_dam(tab)
   tab.click("Tickle")
   (before, (x, y)) = (tab.bounding_box(tank), pixel(tab, 570, 85))
   point_at(tab, 560, 470)
   tab.pointer_down()
   tab.point_at(tank, x, y)
-  expect becomes_true(3s, () => tab.is_visible("You did it!"))
+  expect_a_win(tab)
   expect tab.bounding_box(tank) == before
   tab.point_at(tank, x + 1.0, y)
   wait(200ms)
-  expect glow_of(tab, "Lemon") <= 1 and (glow_of(tab, "Rose") - 83).abs() <= 1
+  expect glows(tab, "Lemon", 0) and glows(tab, "Rose", 83)
 }
 
 // There's one for each way that the style sheet lays out the page.
 fn open_each_window() -> BrowserTab {
   (width, height) =
     each((320, 740), (390, 800), (700, 900), (375, 553), (568, 320), (844, 390), (1135, 560))
-  open_calm_phone_page(width, height)
+  open_page(device: phone.sized(width, height), is_calm: true)
 }
 
 // Takes some steps, and looks at the tank both at once and a moment later.
@@ -89,12 +89,11 @@ test "in any window that's scrolled to the foot, a win doesn't move the tank" {
   set_time_limit(300s)
   tab = open_each_window()
   tab.click("Marble dam")
-  drag(tab, (640, 450), (570, 25))
-  drag(tab, (560, 470), (570, 85))
+  dam_the_channel(tab)
   scroll_to_the_foot(tab)
   expect_to_stay(tab, () => {
     tab.press("t")
-    expect becomes_true(3s, () => tab.is_visible("You did it!"))
+    expect_a_win(tab)
   })
 }
 
@@ -114,9 +113,8 @@ fn places_by_width(tab: BrowserTab) -> List<(Int, BoundingBox)> {
 test "at every width, the tank is in the same place after a win as before it" {
   set_time_limit(300s)
   (own, title) = ("W".repeat(20), each("Marble dam", "W".repeat(20)))
-  tab = open_blank_tab()
-  open_with_own_tricks(tab, [own])
-  open_tab_named(tab, title)
+  tab = open_page(is_calm: true, own_tricks: [own])
+  go_to(tab, title)
   before = places_by_width(tab)
   if title == own { win_the_lone_lemon(tab) } else { win_the_dam(tab) }
   for i, place in places_by_width(tab) { expect place == before[i] }
@@ -125,7 +123,7 @@ test "at every width, the tank is in the same place after a win as before it" {
 test "if the page is scrolled under a press, what's held still moves only as the hand does" {
   set_time_limit(120s)
   (before_scroll, after_scroll) = each((0.0, 1.0), (0.0, 30.0), (30.0, 31.0))
-  tab = open_calm_phone_page(390, 800)
+  tab = open_page(device: phone, is_calm: true)
   copy_the_dam(tab)
   (box, spot) = (tab.bounding_box(tank), spot_of(tab, 640, 450))
   finger_down_at(tab, spot)
@@ -143,7 +141,7 @@ test "if the page is scrolled under a press, what's held still moves only as the
 
 test "a card that's above the tank has room for all its words, even on the narrowest phones" {
   set_time_limit(120s)
-  tab = open_calm_phone_page(each(320, 369), 800)
+  tab = open_page(device: phone.sized(each(320, 369), 800), is_calm: true)
   for step in Trick.all.map(trick => trick.title) + ["Workshop", "Try it", "Marble dam", "win"] {
     if step == "win" { win_the_dam(tab) } else { tab.click(step) }
     (room, words) =

@@ -1,7 +1,7 @@
 import test_tabs { BrowserTab, css, wait }
 import ./helpers {
-  drag, glow_of, make_the_lone_lemon, open_calm_page, open_title, pick_at, reload, starred, status,
-  toy_names, win_the_lone_lemon,
+  begin_the_dam, drag, finish_the_dam, glow_of, glows, make_the_lone_lemon, open_page, pick_at,
+  reload, selected_title, starred, status, toy_names, win_the_lone_lemon,
 }
 
 with test_tabs
@@ -11,13 +11,9 @@ fn is_refused(tab: BrowserTab, reason: Str) -> Bool {
   not tab.is_visible("Back to Workshop") and tab.has_text(css(".trick"), reason)
 }
 
-fn glows(tab: BrowserTab, color: Str, percent: Int) -> Bool {
-  (glow_of(tab, color) - percent).abs() <= 1
-}
-
 test "Try it is refused while no bulb has a wish" {
   set_time_limit(120s)
-  tab = open_calm_page()
+  tab = open_page(is_calm: true)
   tab.click("Workshop")
   tab.click("Add a bulb")
   expect is_refused(tab, "No bulb has a wish")
@@ -29,7 +25,7 @@ test "Try it is refused while no bulb has a wish" {
 
 test "Try it is refused if a tickle would already grant every wish, and costs nothing" {
   set_time_limit(120s)
-  tab = open_calm_page()
+  tab = open_page(is_calm: true)
   make_the_lone_lemon(tab)
   for _ in 0..8 { tab.click("Turn left") }
   expect is_refused(tab, "already grant every wish")
@@ -46,15 +42,15 @@ test "Try it is refused if a tickle would already grant every wish, and costs no
   tab.click("Try it")
   expect tab.is_visible("Back to Workshop")
     and tab.has_text(css(".trick"), "1 bulb wants to shine.")
-  expect open_title(tab) == "Workshop" and status(tab) == "Sparking! 4 pulses left."
+  expect selected_title(tab) == "Workshop" and status(tab) == "Sparking! 4 pulses left."
 }
 
 test "a try holds its ties, and however it ends, the Workshop is as it was before it" {
   set_time_limit(120s)
-  tab = open_calm_page()
+  tab = open_page(is_calm: true)
   tab.click("Marble dam")
   tab.click("Copy to Workshop")
-  drag(tab, (640, 450), (570, 25))
+  begin_the_dam(tab)
   tab.click("Tied")
   tab.click("Try it")
   expect status(tab) == "5 pulses left." and tab.texts(css(".lamp")) == ["0%", "0%"]
@@ -64,7 +60,7 @@ test "a try holds its ties, and however it ends, the Workshop is as it was befor
   expect tab.texts(css(".speech")) == ["That marble is tied down!"] and not tab.is_visible("Tied")
   for _ in 0..2 { tab.click("Tickle") }
   expect glows(tab, "Lemon", 100) and glows(tab, "Rose", 79)
-  drag(tab, (560, 470), (570, 85))
+  finish_the_dam(tab)
   expect glows(tab, "Lemon", 0) and glows(tab, "Rose", 83)
   wait(1200ms)
   expect tab.is_visible("You did it!")
@@ -86,7 +82,7 @@ test "a try holds its ties, and however it ends, the Workshop is as it was befor
 
 test "Start over returns to the try's start, and Undo never crosses between a try and the Workshop" {
   set_time_limit(120s)
-  tab = open_calm_page()
+  tab = open_page(is_calm: true)
   tab.click("Hug")
   tab.click("Copy to Workshop")
   tab.click("Try it")

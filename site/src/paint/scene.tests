@@ -1,6 +1,8 @@
 // Each thing has to be painted where the rules have it, so these tests ask the rules where to look.
-import test_tabs { BrowserTab, TestColor, becomes_true, css, wait }
-import ../helpers { color_at, drag, glow_of, is_head_at, open_page, open_phone_page, point_at }
+import test_tabs { BrowserTab, TestColor, css, wait }
+import ../helpers {
+  color_at, desktop, drag, glow_of, hold, is_head_at, open_page, open_trick, phone, win_the_dam,
+}
 import ../rules/plane { Point, toward }
 import ../rules/tank { Tank }
 import ../rules/tricks { Trick }
@@ -8,10 +10,7 @@ import ../rules/tricks { Trick }
 with test_tabs
 
 fn open_on_each_screen(trick: Trick) -> BrowserTab {
-  tab = if each("wide", "upright") == "wide" { open_page() } else { open_phone_page() }
-  tab.click(trick.title)
-  wait(200ms)
-  tab
+  open_trick(trick.title, device: each(desktop, phone))
 }
 
 fn color_of(tab: BrowserTab, at: Point) -> TestColor {
@@ -180,10 +179,7 @@ test "with reduced motion a trick is won without confetti, and the eel still swi
   tab.set_reduced_motion(is_reduced)
   tab.click("Marble dam")
   tab.click("Just lights")
-  drag(tab, (640, 450), (570, 25))
-  drag(tab, (560, 470), (570, 85))
-  tab.click("Tickle")
-  expect becomes_true(3s, () => tab.is_visible("You did it!"))
+  win_the_dam(tab)
   wait(300ms)
   has_confetti = [340, 360, 380].any(y => row_of(tab, 380, 580, y).any(color => color.a == 255))
   expect has_confetti == not is_reduced
@@ -198,9 +194,7 @@ test "with reduced motion a trick is won without confetti, and the eel still swi
 
 // The marble dam, with nothing in the picture that moves by itself.
 fn open_still_dam(lens: Str) -> BrowserTab {
-  tab = open_page()
-  tab.set_reduced_motion(true)
-  tab.click("Marble dam")
+  tab = open_trick("Marble dam", is_calm: true)
   tab.click(lens)
   wait(200ms)
   tab
@@ -288,9 +282,7 @@ test "a dragged eel leaves painted ripples, but not with reduced motion" {
   tab = open_page()
   tab.set_reduced_motion(is_reduced)
   tab.click("Hug")
-  point_at(tab, 310, 300)
-  tab.pointer_down()
-  point_at(tab, 310, 100)
+  hold(tab, (310, 300), (310, 100))
   wait(300ms)
 
   // The eel has left this row. The shimmer and the sand are fainter than a fresh ripple.
@@ -299,10 +291,7 @@ test "a dragged eel leaves painted ripples, but not with reduced motion" {
 
 test "a bulb bobs in the eel's wake, and settles again" {
   set_time_limit(120s)
-  tab = open_page()
-  tab.set_reduced_motion(true)
-  tab.click("Hug")
-  wait(200ms)
+  tab = open_trick("Hug", is_calm: true)
 
   // This bulb is tied down, so its globe changes only as it rises and falls.
   calm = row_of(tab, 684, 694, 300)

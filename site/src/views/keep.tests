@@ -1,15 +1,14 @@
-import test_tabs { css, open_blank_tab, role, wait }
+import test_tabs { css, role, wait }
 import ../helpers {
-  drag, glow_of, keep_as, make_the_lone_lemon, open_calm_page, open_tab_named, open_title,
-  open_with_own_tricks, own_titles, pick_at, reload, starred, status, toy_names, win_a_try,
-  win_the_lone_lemon, win_the_dam,
+  drag, glow_of, keep_as, make_the_lone_lemon, open_page, own_titles, pick_at, reload,
+  selected_title, starred, status, win_a_try, win_the_dam, win_the_lone_lemon,
 }
 
 with test_tabs
 
 test "a won try's start is kept as the last tab, which has a star only once it's won itself" {
   set_time_limit(120s)
-  tab = open_calm_page()
+  tab = open_page(is_calm: true)
   make_the_lone_lemon(tab)
   tab.click("Try it")
   for _ in 0..2 { tab.click("Tickle") }
@@ -19,19 +18,21 @@ test "a won try's start is kept as the last tab, which has a star only once it's
 
   // If typing worked the keys, these letters would tickle, pick and turn.
   keep_as(tab, "  the hat  ")
-  expect open_title(tab) == "the hat" and own_titles(tab) == ["the hat"] and starred(tab).is_empty()
+  expect selected_title(tab) == "the hat"
+    and own_titles(tab) == ["the hat"]
+    and starred(tab).is_empty()
   expect glow_of(tab, "Lemon") == 10 and status(tab) == "Sparking! 3 pulses left."
   expect tab.has_text(css(".trick"), "1 bulb wants to shine.") and tab.is_focused("The tank")
   for _ in 0..8 { tab.click("Turn left") }
   wait(1100ms)
   expect starred(tab) == ["the hat"] and not tab.is_visible("Keep it")
   tab.click("Next: Free play")
-  expect open_title(tab) == "Free play"
+  expect selected_title(tab) == "Free play"
 }
 
 test "an own trick keeps its ties and its tank, and later work in the Workshop never changes it" {
   set_time_limit(120s)
-  tab = open_calm_page()
+  tab = open_page(is_calm: true)
   tab.click("Marble dam")
   tab.click("Copy to Workshop")
   drag(tab, (320, 450), (100, 500))
@@ -46,7 +47,7 @@ test "an own trick keeps its ties and its tank, and later work in the Workshop n
   tab.click("Start over")
   tab.click("Dam")
   reload(tab)
-  expect open_title(tab) == "Dam"
+  expect selected_title(tab) == "Dam"
   expect pick_at(tab, 100, 500) == "Marble 1" and pick_at(tab, 800, 500) == "Marble 5"
   tab.click("Start over")
   expect pick_at(tab, 100, 500) == "Marble 1" and pick_at(tab, 640, 450) == "Marble 5"
@@ -56,8 +57,7 @@ test "an own trick keeps its ties and its tank, and later work in the Workshop n
 
 test "Next leads through the own tricks in order, and a won one starts afresh with its star" {
   set_time_limit(120s)
-  tab = open_blank_tab()
-  open_with_own_tricks(tab, ["Zoe", "Ann"])
+  tab = open_page(is_calm: true, own_tricks: ["Zoe", "Ann"])
   tab.click("Zoe")
   win_the_lone_lemon(tab)
   tab.click("Next: Ann")
@@ -70,7 +70,7 @@ test "Next leads through the own tricks in order, and a won one starts afresh wi
 
 test "a refused name leaves the try won, and so does giving up" {
   set_time_limit(120s)
-  tab = open_calm_page()
+  tab = open_page(is_calm: true)
   make_the_lone_lemon(tab)
   win_a_try(tab)
   for (name, reason) in [
@@ -87,13 +87,12 @@ test "a refused name leaves the try won, and so does giving up" {
   expect tab.is_visible("You did it!") and own_titles(tab).is_empty()
   tab.click("Keep it")
   tab.press("enter")
-  expect open_title(tab) == "My trick 1"
+  expect selected_title(tab) == "My trick 1"
 }
 
 test "an own trick that can't be read is left out, and the rest hold" {
   set_time_limit(120s)
-  tab = open_blank_tab()
-  open_with_own_tricks(tab, ["Ann", "Bo", "Cy", "Di"])
+  tab = open_page(is_calm: true, own_tricks: ["Ann", "Bo", "Cy", "Di"])
   tab.click("Bo")
   tab.store(:local, "eel-party-own-1", "\{oops")
   tab.store(
@@ -102,12 +101,12 @@ test "an own trick that can't be read is left out, and the rest hold" {
     tab.stored(:local, "eel-party-own-2")?.replace("swivels", "loose"),
   )
   reload(tab)
-  expect own_titles(tab) == ["Ann", "Di"] and open_title(tab) == "Free play"
+  expect own_titles(tab) == ["Ann", "Di"] and selected_title(tab) == "Free play"
 }
 
 test "if the browser won't save, Keep it is refused, and the try stays won until it can" {
   set_time_limit(120s)
-  tab = open_calm_page()
+  tab = open_page(is_calm: true)
   make_the_lone_lemon(tab)
   tab.set_storage_full(true)
   win_a_try(tab)
@@ -123,7 +122,7 @@ test "if the browser won't save, Keep it is refused, and the try stays won until
 
 test "a friend's keys and meter begin on a bulb that's there, if the maker took Lemon out" {
   set_time_limit(120s)
-  tab = open_calm_page()
+  tab = open_page(is_calm: true)
   tab.click("Twist")
   tab.click("Copy to Workshop")
   tab.click("Take it out")
@@ -133,7 +132,7 @@ test "a friend's keys and meter begin on a bulb that's there, if the maker took 
 
 test "a name that would read as another tab's is refused" {
   set_time_limit(120s)
-  tab = open_calm_page()
+  tab = open_page(is_calm: true)
   make_the_lone_lemon(tab)
   tab.click("Try it")
   drag(tab, (480, 198), (540, 160))
@@ -151,7 +150,6 @@ test "a name that would read as another tab's is refused" {
 
 test "a trick that's already kept under such a name stays" {
   set_time_limit(120s)
-  tab = open_blank_tab()
-  open_with_own_tricks(tab, ["Free  play", "Ann", "Ann\u{200b}"])
+  tab = open_page(is_calm: true, own_tricks: ["Free  play", "Ann", "Ann\u{200b}"])
   expect own_titles(tab).size == 3
 }

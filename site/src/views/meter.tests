@@ -1,5 +1,5 @@
 import test_tabs { BrowserTab, TestColor, css, wait }
-import ../helpers { color_at, drag, glow_of, open_page, point_at }
+import ../helpers { color_at, drag, glow_of, hold, open_page }
 
 with test_tabs
 
@@ -47,9 +47,7 @@ test "a bulb that's turned across the current fades, in the meter and in the pic
   tab.click("Tickle")
   expect glow_of(tab, "Peach") > 70 and color_at(tab, 470, 465).b > 160
 
-  point_at(tab, 507, 462)
-  tab.pointer_down()
-  point_at(tab, 480, 570)
+  hold(tab, (507, 462), (480, 570))
   wait(1500ms)
   expect glow_of(tab, "Peach") < 25 and color_at(tab, 475, 470).b < 70
 }

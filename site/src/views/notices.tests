@@ -1,5 +1,5 @@
-import test_tabs { BoundingBox, BrowserTab, css, wait }
-import ../helpers { drag, open_phone_page, pick_at, pixel, win_the_dam }
+import test_tabs { BoundingBox, css, wait }
+import ../helpers { drag, open_page, phone, pick_at, pixel, win_the_dam }
 
 with test_tabs
 
@@ -15,7 +15,7 @@ fn is_within(box: BoundingBox, width: Int, height: Int) -> Bool {
 test "on a small phone the task shows until the first touch, and the win when it comes" {
   set_time_limit(120s)
   (width, height) = each((375, 553), (320, 568), (568, 320))
-  tab = open_phone_page()
+  tab = open_page(device: phone)
   tab.resize(width, height)
   expect tab.count(css(headline)) == 0
   tab.click("Marble dam")
@@ -39,7 +39,7 @@ test "on a small phone the task shows until the first touch, and the win when it
 
 test "a touch goes through the task and the win, to what's under them" {
   set_time_limit(120s)
-  tab = open_phone_page()
+  tab = open_page(device: phone)
   tab.resize(375, 553)
   tab.click("Marble dam")
   drag(tab, (320, 450), (30, 300))
@@ -53,7 +53,7 @@ test "a touch goes through the task and the win, to what's under them" {
 
 test "in every window, either the card's words or the headline is in sight" {
   set_time_limit(300s)
-  tab = open_phone_page()
+  tab = open_page(device: phone)
   tab.click("Marble dam")
   for width in [320, 375, 568, 609, 672, 673, 844, 992, 993, 1280] {
     for height in [320, 416, 417, 512, 513, 568, 720, 721, 1000] {

@@ -1,11 +1,11 @@
 import test_tabs { BrowserTab, css }
-import ../helpers { drag, has_marble_at, make_the_lone_lemon, open_calm_page, saved_tank, pick_at }
+import ../helpers { drag, has_marble_at, make_the_lone_lemon, open_page, pick_at, saved_tank }
 
 with test_tabs
 
 // Lemon is at (480, 160), and has a bead at (480, 122).
 fn open_lemon_with_a_marble() -> (BrowserTab, (Int, Int)) {
-  tab = open_calm_page()
+  tab = open_page(is_calm: true)
   make_the_lone_lemon(tab)
   tab.click("Add a marble")
   center = saved_tank(tab, :workshop).all(:marble)[0].center

@@ -1,7 +1,7 @@
 import test_tabs { css, wait }
 import ../helpers {
-  count_marbles, drag, glow_of, has_first_angles, is_head_at, open_page, open_phone_page, point_at,
-  reload, status, win_the_twist,
+  count_marbles, drag, glow_of, has_first_angles, hold, is_head_at, open_page, phone, reload,
+  status, win_the_twist,
 }
 
 with test_tabs
@@ -61,9 +61,7 @@ test "a spoon dims a bulb as it's slid under it during a spark, until it's taken
   for _ in 0..2 { tab.click("Turn right") }
   tab.click("Tickle")
   expect glow_of(tab, "Peach") > 60
-  point_at(tab, 820, 520)
-  tab.pointer_down()
-  point_at(tab, 420, 440)
+  hold(tab, (820, 520), (420, 440))
   wait(200ms)
   expect glow_of(tab, "Peach") < 15
   tab.pointer_up()
@@ -183,7 +181,7 @@ test "Undo brings back a win, and that trick still starts afresh once it's left"
 test "Undo has a place of its own, so no other control moves as it appears" {
   set_time_limit(120s)
   (width, height) = each((1280, 800), (390, 800), (320, 568), (568, 320))
-  tab = open_phone_page()
+  tab = open_page(device: phone)
   tab.resize(width, height)
   for title in ["Free play", "Twist"] {
     tab.click(title)

@@ -1,20 +1,10 @@
-import test_tabs { BrowserTab, css, wait }
+import test_tabs { css, wait }
 import ../helpers {
-  color_at, drag, glow_of, has_first_angles, is_head_at, open_page, pick_at, status, win_the_twist,
+  color_at, dam_the_channel, drag, glow_of, go_to, has_first_angles, is_head_at, open_page,
+  open_trick, pick_at, starred, status, win_the_twist,
 }
 
 with test_tabs
-
-fn open_trick(title: Str) -> BrowserTab {
-  tab = open_page()
-  tab.click(title)
-  tab
-}
-
-fn dam_the_channel(tab: BrowserTab) {
-  drag(tab, (640, 450), (570, 25))
-  drag(tab, (560, 470), (570, 85))
-}
 
 test "the score counts the bulbs whose wishes are granted, and their badges turn green" {
   set_time_limit(120s)
@@ -40,7 +30,7 @@ test "a trick that's won explains itself, leads to the next and is remembered" {
   tab.click("Next: Finale")
   expect tab.texts(css(".trick h2")) == ["Finale"] and tab.is_focused("Tickle")
   tab.reload()
-  expect tab.texts(css("[role=tab]:has(.star)")) == ["Marble dam"]
+  expect starred(tab) == ["Marble dam"]
 }
 
 test "a trick isn't won until its wishes have held for a second" {
@@ -135,7 +125,7 @@ test "a trick that was just won starts afresh once it's left, and keeps its star
   win_the_twist(tab)
   expect not has_first_angles(tab, :twist)
   tab.click("Hug")
-  tab.click(css("[role=tab]", showing: "Twist"))
+  go_to(tab, "Twist")
   expect has_first_angles(tab, :twist) and tab.has_text(css(".trick"), "These bulbs want to shine")
-  expect tab.texts(css("[role=tab]:has(.star)")) == ["Twist"]
+  expect starred(tab) == ["Twist"]
 }

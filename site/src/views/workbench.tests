@@ -1,7 +1,7 @@
 import test_tabs { BrowserTab, TestColor, css, wait }
 import ../helpers {
-  color_at, drag, is_head_at, open_calm_page, open_title, pick_at, reload, status, toy_names,
-  has_first_angles, win_the_twist,
+  color_at, drag, has_first_angles, is_head_at, open_page, pick_at, reload, selected_title, starred,
+  status, toy_names, win_the_twist,
 }
 import ../rules/room { Room }
 import ../rules/tricks { Trick }
@@ -10,7 +10,7 @@ with test_tabs
 
 test "the Workshop begins with only a loose eel, has the toy box and no Swim, and is kept" {
   set_time_limit(120s)
-  tab = open_calm_page()
+  tab = open_page(is_calm: true)
   expect tab.is_visible("Swim")
   tab.click("Workshop")
   expect toy_names(tab).is_empty() and not tab.is_visible("Swim")
@@ -22,7 +22,7 @@ test "the Workshop begins with only a loose eel, has the toy box and no Swim, an
   expect toy_names(tab) == ["Marble 1", "Spoon 1"]
   reload(tab)
   wait(200ms)
-  expect open_title(tab) == "Workshop" and is_head_at(tab, 750, 200)
+  expect selected_title(tab) == "Workshop" and is_head_at(tab, 750, 200)
   expect toy_names(tab) == ["Marble 1", "Spoon 1"]
   tab.click("Start over")
   expect toy_names(tab).is_empty()
@@ -30,7 +30,7 @@ test "the Workshop begins with only a loose eel, has the toy box and no Swim, an
 
 test "Copy to Workshop replaces what was there, and Undo brings that back, even after Start over" {
   set_time_limit(120s)
-  tab = open_calm_page()
+  tab = open_page(is_calm: true)
   tab.click("Workshop")
   expect not tab.is_visible("Copy to Workshop")
   for _ in 0..3 { tab.click("Add a spoon") }
@@ -39,7 +39,7 @@ test "Copy to Workshop replaces what was there, and Undo brings that back, even 
   tab.click("Tickle")
   tab.click("Copy to Workshop")
   wait(200ms)
-  expect open_title(tab) == "Workshop" and is_head_at(tab, 600, 150)
+  expect selected_title(tab) == "Workshop" and is_head_at(tab, 600, 150)
   expect toy_names(tab) == ["Lemon bulb", "Mint bulb", "Rose bulb"]
   if each("undone at once", "started over") == "started over" { tab.click("Start over") }
   tab.click("Undo")
@@ -49,18 +49,18 @@ test "Copy to Workshop replaces what was there, and Undo brings that back, even 
 
 test "a won trick is copied as it lies, and nothing is won in the Workshop" {
   set_time_limit(120s)
-  tab = open_calm_page()
+  tab = open_page(is_calm: true)
   tab.click("Twist")
   win_the_twist(tab)
   tab.click("Copy to Workshop")
   wait(3s)
   expect not has_first_angles(tab, :twist) and not tab.is_visible("You did it!")
-  expect tab.texts(css("[role=tab]:has(.star)")) == ["Twist"]
+  expect starred(tab) == ["Twist"]
 }
 
 test "the maker can drag and turn what's tied in a copy, and the trick itself stays as it was" {
   set_time_limit(120s)
-  tab = open_calm_page()
+  tab = open_page(is_calm: true)
   tab.click("Marble dam")
   tab.click("Copy to Workshop")
   expect tab.is_enabled("Turn left")
@@ -76,7 +76,7 @@ fn pressed(tab: BrowserTab) -> List<Text> { tab.texts(css(".workbench [aria-pres
 
 test "a wish ties a floating bulb, which can still be dragged, and floating removes its wish" {
   set_time_limit(120s)
-  tab = open_calm_page()
+  tab = open_page(is_calm: true)
   tab.click("Workshop")
   tab.click("Add a bulb")
   expect pressed(tab) == ["Float", "No wish"]
@@ -107,7 +107,7 @@ fn has_bow_at(tab: BrowserTab, x: Int, y: Int) -> Bool {
 test "a spoon or a marble can be tied or loose, and its tie shows" {
   set_time_limit(120s)
   (x, y) = each((620, 460), (110, 370))
-  tab = open_calm_page()
+  tab = open_page(is_calm: true)
   tab.click("Copy to Workshop")
   _ = pick_at(tab, x, y)
   expect tab.texts(css(".workbench button")) == ["Loose", "Tied"] and not has_bow_at(tab, x, y)
@@ -119,7 +119,7 @@ test "a spoon or a marble can be tied or loose, and its tie shows" {
 
 test "changing a wish or a tie ends Undo's offer, but pressing what's already set doesn't" {
   set_time_limit(120s)
-  tab = open_calm_page()
+  tab = open_page(is_calm: true)
   for change in ["Moon", "No wish", "Swivel", "Float", "Tie the eel"] {
     tab.click("Hug")
     tab.click("Copy to Workshop")
