@@ -253,6 +253,13 @@ pub fn make_the_lone_lemon(tab: BrowserTab) {
   tab.click("Lemon bulb")
 }
 
+// Drags Lemon's bead until it lies along the current, and spends one pulse.
+pub fn win_by_the_bead(tab: BrowserTab) {
+  drag(tab, (480, 198), (540, 160))
+  tab.click("Tickle")
+  expect_a_win(tab)
+}
+
 // Turns the Lemon bulb along the current. It tickles the eel only if there's no spark to spare.
 pub fn win_the_lone_lemon(tab: BrowserTab) {
   for _ in 0..8 { tab.click("Turn left") }

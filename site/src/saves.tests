@@ -1,8 +1,9 @@
 import random
 import test_tabs { BrowserTab, css, open_blank_tab, wait }
 import ./helpers {
-  count_marbles, drag, frame_rate, go_to, has_first_angles, hold, is_head_at, open_page, phone,
-  pick_at, reload, saved_tank, selected_title, starred, status, win_the_dam, win_the_twist,
+  count_marbles, drag, frame_rate, glows, go_to, has_first_angles, hold, is_head_at, keep_as,
+  make_the_lone_lemon, open_page, own_titles, phone, pick_at, reload, saved_tank, selected_title,
+  starred, status, toy_names, win_by_the_bead, win_the_dam, win_the_twist,
 }
 import ./rules/plane { point }
 import ./rules/tricks { Trick }
@@ -322,4 +323,58 @@ test "whatever the browser refuses, the page says so until a tickle or a drag ha
 
   expect stored_belongings(tab) == own and not tab.screen().contains("save")
   expect starred(tab) == ["Twist", "Hug", "Marble dam"] and tab.is_visible("Turn the sound on")
+}
+
+test "a trick that's deleted while its star is unsaved leaves nothing behind, whichever tab did it" {
+  set_time_limit(120s)
+  tab = open_page(is_calm: true)
+  make_the_lone_lemon(tab)
+  tab.click("Try it")
+  win_by_the_bead(tab)
+  keep_as(tab, "Ann")
+  fill_storage(tab)
+  wait(600ms)
+  win_by_the_bead(tab)
+  expect starred(tab) == ["Ann"] and has_just_the_warning(tab)
+  if each("this tab", "another tab") == "this tab" {
+    for button in ["Delete", "Delete it"] { tab.click(button) }
+  } else {
+    for key in tab.stored_keys(:local) {
+      if key.contains("own-") { tab.store(:local, key, none) }
+    }
+  }
+
+  tab.store(:local, "filler", none)
+  tab.press("t")
+  expect not tab.is_visible(cant_save)
+  reload(tab)
+  expect own_titles(tab).is_empty()
+  expect not tab.stored_keys(:local).any(key => key.contains("own-"))
+  expect tab.stored(:local, "eel-party-tricks") == `{"done":[]}`
+}
+
+// Each line is a key and its text, just as an earlier version of the page left them. It had kept
+// and won the lone Lemon as Ann, turned the sound off, and begun the dam.
+const old_storage: [u8] = embed "old_storage.txt"
+
+test "all that an earlier version of the page saved still opens" {
+  set_time_limit(120s)
+  tab = open_blank_tab()
+  for line in old_storage.utf8_lossy().lines() {
+    (key, text) = line.cut('=')
+    tab.store(:local, key, text)
+  }
+
+  tab.set_reduced_motion(true)
+  tab.visit("/")
+  tab.set_frame_rate(frame_rate)
+  expect selected_title(tab) == "Marble dam" and pick_at(tab, 570, 25) == "Marble 5"
+  expect status(tab) == "3 pulses left." and tab.is_visible("Turn the sound on")
+  expect starred(tab) == ["Ann"]
+  go_to(tab, "Ann")
+  tab.click("Tickle")
+  expect glows(tab, "Lemon", 10)
+  tab.click("Workshop")
+  expect toy_names(tab) == ["Lemon bulb"] and tab.is_checked("Tie the eel")
+  expect tab.texts(css(".workbench [aria-pressed=true]")) == ["Swivel", "Sun"]
 }

@@ -393,3 +393,14 @@ test "a spoon from the head to the tail is a short circuit, which dims the bulbs
   expect shorted.reading(bulb).difference() * 2 < open.reading(bulb).difference()
   expect_sound_field(shorted)
 }
+
+test "a whisker in walled-in water, or over a marble, reads a blend of the water around it" {
+  (places, percent): (List<(F64, F64)>, Int) = each(
+    ([(272.0, 352.0), (272.0, 408.0), (328.0, 352.0), (328.0, 408.0)], 81),
+    ([(300.0, 380.0)], 53),
+  )
+  bulb = Toy { ..toy_at(:bulb, 338.0, 380.0), tether: :tied }
+  marbles = places.map(((x, y)) => toy_at(:marble, x, y))
+  glow = glow_of(bulb, eel: Eel.posed(point(272.0, 120.0), 0.0), toys: [bulb] + marbles)
+  expect (glow - percent).abs() <= 1
+}

@@ -1,5 +1,7 @@
 import test_tabs { BrowserTab, TestColor, css, wait }
-import ../helpers { color_at, drag, glow_of, hold, open_page }
+import ../helpers {
+  color_at, dam_the_channel, drag, glow_of, glows, hold, open_page, open_trick, picked,
+}
 
 with test_tabs
 
@@ -104,4 +106,38 @@ test "the current is drawn only during a spark, and only through its own lens" {
   tab.click("Just lights")
   wait(200ms)
   expect count_streams(tab) == 0
+}
+
+fn picked_and_metered(tab: BrowserTab) -> (Text, Text) {
+  (picked(tab), tab.texts(css(".meter h2")).join(""))
+}
+
+test "the meter stays on its bulb while the eel is picked, and is empty once that bulb is gone" {
+  set_time_limit(120s)
+  tab = open_page(is_calm: true)
+  tab.click("Rose bulb")
+  tab.press("h")
+  expect picked_and_metered(tab) == ("No toy is picked", "Rose bulb")
+  tab.press("n")
+  expect picked_and_metered(tab) == ("Lemon bulb", "Lemon bulb")
+  tab.click("Take it out")
+  expect picked_and_metered(tab) == ("No toy is picked", "")
+  expect tab.is_visible("Pick a bulb to see the voltage at each of its whiskers.")
+  tab.press("n")
+  expect picked_and_metered(tab) == ("Rose bulb", "Rose bulb")
+}
+
+test "the meter says in words why a bulb is dim, glowing, blazing or dark" {
+  set_time_limit(120s)
+  tab = open_trick("Twist", is_calm: true)
+  for _ in 0..2 { tab.click("Tickle") }
+  expect glows(tab, "Lemon", 10) and tab.is_visible("A small difference: it’s dim.")
+  for _ in 0..4 { tab.click("Turn left") }
+  expect glows(tab, "Lemon", 45) and tab.is_visible("A bigger difference: it glows.")
+  for _ in 0..4 { tab.click("Turn left") }
+  expect glows(tab, "Lemon", 79) and tab.is_visible("A big difference: it blazes!")
+  tab.click("Marble dam")
+  tab.click("Tickle")
+  dam_the_channel(tab)
+  expect glows(tab, "Lemon", 0) and tab.is_visible("Equal voltages leave it dark.")
 }

@@ -1,5 +1,8 @@
 import test_tabs { BoundingBox, css, wait }
-import ../helpers { drag, open_page, phone, pick_at, pixel, win_the_dam }
+import ../helpers {
+  drag, keep_as, make_the_lone_lemon, open_page, phone, pick_at, pixel, win_by_the_bead,
+  win_the_dam,
+}
 
 with test_tabs
 
@@ -65,4 +68,22 @@ test "in every window, either the card's words or the headline is in sight" {
         and not words.overlaps(tab.bounding_box(css(".tickler")))
     }
   }
+}
+
+test "on a small phone a try says to keep it, and an own trick's win doesn't" {
+  set_time_limit(120s)
+  tab = open_page(device: phone.sized(375, 553), is_calm: true)
+  make_the_lone_lemon(tab)
+  tab.click("Try it")
+  expect tab.texts(css(headline)) == ["1 bulb wants to shine. Win it to keep it."]
+  win_by_the_bead(tab)
+  expect tab.texts(css(headline)) == ["You did it! Keep it below."]
+  expect tab.texts(css(".trick p")) == ["Your trick can be done, so it’s ready for a friend."]
+  keep_as(tab, "Ann")
+
+  // Any sooner, a press near Keep would be the second half of a double tap.
+  wait(600ms)
+  win_by_the_bead(tab)
+  expect tab.texts(css(headline)) == ["You did it!"]
+  expect tab.texts(css(".trick p")) == ["Every bulb got its wish."]
 }

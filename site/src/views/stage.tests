@@ -37,3 +37,15 @@ test "in a try, a marble can be dragged out from under a bulb that swivels" {
   // A try isn't saved, so this finds the marble by pressing on it.
   expect pick_at(tab, 480, 160) == "Lemon bulb" and pick_at(tab, 680, 160) == "Marble 1"
 }
+
+test "a press on a marble that just misses a bulb gets the bulb only if it floats" {
+  set_time_limit(120s)
+  (tab, marble) = open_lemon_with_a_marble()
+  drag(tab, marble, (530, 160))
+  for (tie, got) in [("Swivel", "Marble 1"), ("Tied", "Marble 1"), ("Float", "Lemon bulb")] {
+    tab.click("Lemon bulb")
+    tab.click(tie)
+    tab.press("h")
+    expect pick_at(tab, 506, 160) == got
+  }
+}

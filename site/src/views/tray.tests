@@ -193,3 +193,14 @@ test "Undo has a place of its own, so no other control moves as it appears" {
     expect tab.bounding_boxes(others) == places
   }
 }
+
+test "changing tricks, Start over and Undo each switch Swim off, and Swim doesn't end the offer" {
+  set_time_limit(120s)
+  tab = open_page(is_calm: true)
+  for control in ["Swim", "Twist", "Free play"] { tab.click(control) }
+  expect not tab.is_checked("Swim")
+  for control in ["Swim", "Start over", "Swim"] { tab.click(control) }
+  expect tab.is_checked("Swim") and tab.is_visible("Undo")
+  tab.click("Undo")
+  expect not tab.is_checked("Swim")
+}
