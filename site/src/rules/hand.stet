@@ -3,7 +3,7 @@ import math { pi }
 import ./eel { Eel, near_enough, tail_joint }
 import ./layout { Layout }
 import ./plane { Point, wrapped }
-import ./toy { Toy, ToyId }
+import ./toy { Kind, Toy, ToyId }
 
 // How far from a thing a press may land and still catch it.
 const pointer_slack = 12.0
@@ -11,6 +11,16 @@ const finger_slack = 32.0
 
 // The size of a whisker's bead, or of the tip of a spoon's handle.
 const tip_radius = 6.0
+
+// The eel has two sizes. Its reach from a joint says whether a press can catch it at all. That's
+// generous, so that the thin tail, the hat and the fins are easy to catch in open water.
+const body_reach = 20.0
+const end_reach = 34.0
+
+// Its outline says whether it's nearer than a toy. That's just the solid body, and the head and the
+// tail as they're painted, so that a toy which lies beside it keeps its own presses.
+const head_radius = 28.0
+const tail_radius = 16.0
 
 // The eel is rubbery and a little heavy, so it follows a hand at this many units a second.
 const eel_speed = 1500.0
@@ -57,40 +67,79 @@ pub fn Grip.is_drag(self, layout: Layout) -> Bool {
   @has_moved and @part.objection(layout) is none
 }
 
+// What a press may be meant for.
+type Thing = eel | toy(Toy)
+
 // Takes hold of what's at a point. A finger is blunt, so if it misses, it gets what's nearby.
 pub fn grab(layout: Layout, at: Point, is_finger: Bool = false) -> Grip? {
-  if grab_topmost(layout, at, pointer_slack) is some(grip) { return grip }
-  if is_finger { grab_topmost(layout, at, finger_slack) } else { none }
+  things = topmost_first(layout, at)
+  if grab_first(layout, things, at, pointer_slack) is some(grip) { return grip }
+  if is_finger { grab_first(layout, things, at, finger_slack) } else { none }
 }
 
-// A floating bulb is small, and lies over everything, so it catches even a near miss. Otherwise a
-// press gets the first thing that it's on, or else the nearest. A bulb that can be moved comes
-// first. A toy that's tied comes last, so that it gives way to whatever is under it.
-fn grab_topmost(layout: Layout, at: Point, slack: F64) -> Grip? {
-  bulbs = layout.all(:bulb)
-  on_eel = grab_eel(layout.eel, at, slack)
-  toys = (layout.all(:marble) + layout.all(:spoon) + bulbs).sorted_by(
-    toy => layout.hold_on(toy) == :tied
-  )
-  nearest = toys.min_by(toy => max(0.0, gap_to(toy, at))) else return on_eel
-  eel_gap = gap_to_eel(layout.eel, at)
-  least_gap = max(0.0, min(eel_gap, gap_to(nearest, at)))
-  on_top = bulbs
-    .filter(bulb => {
-      bulb.tether == :loose or layout.hold_on(bulb) != :tied and gap_to(bulb, at) <= least_gap
-    })
-    .min_by(bulb => gap_to(bulb, at))
-  if on_top is some(bulb) and grab_toy(bulb, at, slack) is some(grip) { return grip }
-  if on_eel is not none and eel_gap <= least_gap { return on_eel }
-  if grab_toy(nearest, at, slack) is some(grip) { grip } else { on_eel }
+fn grab_first(layout: Layout, things: [Thing], at: Point, slack: F64) -> Grip? {
+  for thing in things {
+    grip = match thing {
+      :eel => grab_eel(layout.eel, at, slack)
+      :toy(toy) => grab_toy(toy, at, slack)
+    }
+
+    if grip is not none { return grip }
+  }
+
+  none
 }
+
+// A press goes to the first of these that it can reach: the bulb that's on top, the nearer of the
+// eel and the nearest toy, and then the other of those. If it's on both, the eel comes first.
+fn topmost_first(layout: Layout, at: Point) -> List<Thing> {
+  toy = nearest_toy(layout, at) else return [:eel]
+  (eel_miss, toy_miss) = (miss_of(gap_to_eel(layout.eel, at)), miss_of(gap_to(toy, at)))
+  var things: List<Thing> = if eel_miss <= toy_miss { [:eel, :toy(toy)] } else { [:toy(toy), :eel] }
+  if top_bulb(layout, at, min(eel_miss, toy_miss)) is some(bulb) { things.insert(0, :toy(bulb)) }
+  things
+}
+
+// A gap is negative inside a thing, but a press that's on it has missed by nothing, however deep.
+fn miss_of(gap: F64) -> F64 { max(0.0, gap) }
+
+// Of toys that are as near as each other, one that's tied gives way to one that can be moved. Then
+// it goes by their kinds, and last by their order in the tank.
+fn nearest_toy(layout: Layout, at: Point) -> Toy? {
+  nearest = try indexes_of(layout.toys).min_by(index => {
+    toy = layout.toys[index]
+    (miss_of(gap_to(toy, at)), layout.hold_on(toy) == :tied, rank_of(toy.kind), index)
+  })
+
+  layout.toys[nearest]
+}
+
+// A marble lies on a spoon. A bulb is last, since `top_bulb` gives it its own chance.
+table rank_of(kind: Kind) -> Int {
+  :marble => 0
+  :spoon  => 1
+  :bulb   => 2
+}
+
+// A floating bulb is small, and lies over everything, so it counts even if something else is
+// nearer. Any other counts only if it can be moved, and the press misses nothing by less. Of those
+// that count, this is the nearest, and then the first in the tank.
+fn top_bulb(layout: Layout, at: Point, least_miss: F64) -> Toy? {
+  bulbs = layout.all(:bulb).filter(bulb => {
+    bulb.tether == :loose or layout.hold_on(bulb) != :tied and gap_to(bulb, at) <= least_miss
+  })
+
+  bulbs[try indexes_of(bulbs).min_by(index => (gap_to(bulbs[index], at), index))]
+}
+
+fn indexes_of(toys: [Toy]) -> List<Int> { List.filled_by(toys.size, index => index) }
 
 fn grab_eel(eel: Eel, at: Point, slack: F64) -> Grip? {
   nearest = eel.nearest_joint(at)
 
-  // A press near an end is meant for that end, whose hat or fin sticks out.
+  // A press near an end is meant for that end.
   joint = if nearest <= 2 { 0 } else if nearest >= tail_joint - 2 { tail_joint } else { nearest }
-  reach = if 0 < joint < tail_joint { 20.0 } else { 34.0 }
+  reach = if 0 < joint < tail_joint { body_reach } else { end_reach }
   if eel.joints[nearest].distance_to(at) > reach + slack { return none }
   Grip { part: :joint(joint), hand: at, offset: eel.joints[joint] - at }
 }
@@ -119,9 +168,10 @@ fn gap_to(toy: Toy, at: Point) -> F64 {
   gap
 }
 
-// The head and the tail are painted wider than the body is there.
 fn gap_to_eel(eel: Eel, at: Point) -> F64 {
-  min(eel.gap_to(at), min(eel.head().distance_to(at) - 28.0, eel.tail().distance_to(at) - 16.0))
+  to_head = eel.head().distance_to(at) - head_radius
+  to_tail = eel.tail().distance_to(at) - tail_radius
+  min(eel.gap_to(at), min(to_head, to_tail))
 }
 
 // Brings what's held toward the hand, for this many milliseconds.

@@ -1,6 +1,6 @@
 import ./helpers { straight, toy_at }
 import ./plane { point, toward }
-import ./toy { Kind, Tether }
+import ./toy { Tether }
 
 fn layout() -> Layout {
   toys: List<Toy> = [
@@ -43,6 +43,24 @@ test "either whisker swings round to the hand, and the bulb stays where it is" {
   expect by_first.ends().0.distance_to(point(480.0, 138.0)) < 0.001
   by_second = dragged(point(518.0, 100.0), point(480.0, 200.0), bulb)
   expect by_second.ends().1.distance_to(point(480.0, 138.0)) < 0.001
+}
+
+// Each toy is on the point that's pressed, and its number is its place in the tank.
+fn winner_of(toys: [(Kind, Tether)]) -> Int? {
+  heap = List.filled_by(toys.size, number => {
+    Toy { ..toy_at(toys[number].0, 480.0, 100.0), number, tether: toys[number].1 }
+  })
+
+  grab(Layout { eel: straight(), toys: heap }, point(480.0, 100.0))?.part.toy()?.number
+}
+
+test "of toys in a heap, a press gets what can be moved, then goes by kind, then takes the first" {
+  expect winner_of([(:spoon, :loose), (:marble, :loose), (:bulb, :swivels)]) == 2
+  expect winner_of([(:bulb, :tied), (:spoon, :loose), (:marble, :loose)]) == 2
+  expect winner_of([(:bulb, :tied), (:marble, :tied), (:spoon, :loose)]) == 2
+  expect winner_of([(:bulb, :tied), (:spoon, :tied), (:marble, :tied)]) == 2
+  expect winner_of([(:bulb, :tied), (:spoon, :tied)]) == 1
+  for kind in Kind.all { expect winner_of([(kind, :loose), (kind, :loose)]) == 0 }
 }
 
 // The straight eel's outline, from its measurements. It's negative inside.
