@@ -1,5 +1,5 @@
 // A tank as it's saved. Its ties and wishes count for the Workshop, and for an own trick's start.
-// A trick that's in play always takes them from the trick itself.
+// Free play has none, and a trick that's in play always takes them from the trick itself.
 import json { Json }
 import ./eel { Eel, joint_count }
 import ./layout { Layout }
@@ -35,8 +35,9 @@ pub fn write_trick(trick: OwnTrick) -> Text {
 // Returns none if the text can't be read, or if nobody could have kept such a trick.
 pub fn read_trick(id: Str, text: Str) -> OwnTrick? {
   kept = try json.try_decode<Kept>(text)
-  if not is_name(kept.name) { return none }
-  start = Start.of(try with_own_ties(kept.start)) catch _ { return none }
+  layout = try layout_of(kept.start)
+  if not (is_name(kept.name) and layout.is_sound()) { return none }
+  start = Start.of(layout) catch _ { return none }
   OwnTrick { id, name: kept.name, order: kept.order, start }
 }
 
@@ -55,28 +56,8 @@ fn snapshot_of(layout: Layout) -> Snapshot {
   Snapshot { joints: layout.eel.joints, toys, is_eel_tied: layout.is_eel_tied }
 }
 
-// Returns none if the text can't be read, or if no play could have left this room's tank so.
-pub fn read_back(text: Str, room: Room) -> Layout? {
-  claim if result is some(layout) and room.has_goal() { layout.keeps_ties_of(room.layout()) }
-
-  // No saved text can make a trick's ties give way.
-  claim if result is some(layout) { layout.is_draft == (room is :workshop) }
-
-  snapshot = try json.try_decode<Snapshot>(text)
-  if room == :workshop {
-    return Layout { ..try with_own_ties(snapshot), is_draft: true }
-  }
-
-  var layout = room.layout()
-  if not room.has_goal() {
-    layout.toys =
-      snapshot.toys.map(toy => Toy { kind: toy.kind, number: toy.number, center: toy.center })
-  }
-
-  if put_back(edit layout, snapshot) and layout.is_sound() { layout } else { none }
-}
-
-fn with_own_ties(snapshot: Snapshot) -> Layout? {
+// Just what the snapshot says, which may not be a sound tank. Returns none if it has no whole eel.
+fn layout_of(snapshot: Snapshot) -> Layout? {
   if snapshot.joints.size != joint_count { return none }
   toys = snapshot.toys.map(toy => {
     Toy {
@@ -89,29 +70,51 @@ fn with_own_ties(snapshot: Snapshot) -> Layout? {
     }
   })
 
-  layout = Layout { eel: Eel { joints: snapshot.joints }, toys, is_eel_tied: snapshot.is_eel_tied }
+  Layout { eel: Eel { joints: snapshot.joints }, toys, is_eel_tied: snapshot.is_eel_tied }
+}
+
+// Returns none if the text can't be read, or if no play could have left this room's tank so.
+pub fn read_back(text: Str, room: Room) -> Layout? {
+  claim if result is some(layout) and room.has_goal() { layout.keeps_ties_of(room.layout()) }
+
+  // No saved text can make a trick's ties give way.
+  claim if result is some(layout) { layout.is_draft == (room is :workshop) }
+
+  saved = try layout_of(try json.try_decode<Snapshot>(text))
+  layout = match room {
+    :workshop => Layout { ..saved, is_draft: true }
+    :given(:party) => untied(saved)
+    else => try moved_to_match(room.layout(), saved)
+  }
+
   if layout.is_sound() { layout } else { none }
 }
 
-// Moves whatever is free to move. Returns false if that doesn't make the tank that was saved.
-fn put_back(edit layout: Layout, snapshot: Snapshot) -> Bool {
-  claim layout.keeps_ties_of(old layout)
+fn untied(layout: Layout) -> Layout {
+  toys = layout.toys.map(toy => Toy { ..toy, tether: :loose, wish: none })
+  Layout { eel: layout.eel, toys }
+}
 
-  if snapshot.joints.size != joint_count or snapshot.toys.size != layout.toys.size { return false }
-  if not layout.is_eel_tied { layout.eel = Eel { joints: snapshot.joints } }
-  for i, joint in snapshot.joints {
-    if not joint.is_near(layout.eel.joints[i]) { return false }
+// Moves whatever a trick leaves free to move. Returns none if that doesn't make the saved tank.
+fn moved_to_match(start: Layout, saved: Layout) -> Layout? {
+  claim if result is some(layout) { layout.keeps_ties_of(start) }
+
+  if saved.toys.size != start.toys.size { return none }
+  var layout = start
+  if not layout.is_eel_tied { layout.eel = saved.eel }
+  for i, joint in saved.eel.joints {
+    if not joint.is_near(layout.eel.joints[i]) { return none }
   }
 
-  for i, saved in snapshot.toys {
+  for i, wanted in saved.toys {
     edit toy = layout.toys[i]
-    if toy.tether == :loose { toy.center = saved.center }
-    if toy.tether != :tied { toy.angle = saved.angle }
-    if toy.kind != saved.kind or toy.number != saved.number { return false }
-    if not (toy.center.is_near(saved.center) and toy.angle.is_near(saved.angle, rounding)) {
-      return false
+    if toy.tether == :loose { toy.center = wanted.center }
+    if toy.tether != :tied { toy.angle = wanted.angle }
+    if toy.id() != wanted.id() { return none }
+    if not (toy.center.is_near(wanted.center) and toy.angle.is_near(wanted.angle, rounding)) {
+      return none
     }
   }
 
-  true
+  layout
 }
