@@ -366,7 +366,7 @@ dialog.help { width: min(50rem, 100vw - 2rem); max-width: none; background: var(
   }
 
   /* The card is above the tank, so its height is fixed. Words that don't fit can be scrolled. */
-  .trick.has-goal { height: var(--card-height); }
+  .trick.words-change { height: var(--card-height); }
   .trick > :first-child, .trick > button { grid-column: 1 / -1; }
   .trick h2 { display: inline; margin-right: 0.4em; font-size: 0.9rem; }
   .trick p { display: inline; font-size: 0.85rem; }

@@ -1,12 +1,9 @@
 // What can be open: free play or one of the six tricks, the Workshop, a try of its tank, or a trick
 // of the child's own.
-import math { pi }
-import ./eel { Eel }
 import ./layout { Layout }
 import ./own { OwnTrick }
-import ./plane { point }
 import ./start { Start }
-import ./tricks { Trick, lesson_of, task_of }
+import ./tricks { Trick, lesson_of, level_eel, task_of }
 
 pub type Room = given(Trick) | workshop | trial(Start) | own(OwnTrick)
 
@@ -68,7 +65,7 @@ pub fn Room.layout(self) -> Layout {
 
   match self {
     :given(trick) => trick.layout()
-    :workshop => Layout { eel: Eel.posed(point(683.0, 300.0), pi, wave: 0.3), is_draft: true }
+    :workshop => Layout { eel: level_eel(), is_draft: true }
     :trial(start) => start.layout
     :own(trick) => trick.start.layout
   }

@@ -84,7 +84,8 @@ pub fn Trick.layout(self) -> Layout {
   }
 }
 
-fn level_eel() -> Eel { Eel.posed(point(683.0, 300.0), pi, wave: 0.3) }
+// It lies across the middle of the tank, with its head to the right.
+pub fn level_eel() -> Eel { Eel.posed(point(683.0, 300.0), pi, wave: 0.3) }
 
 fn bulb(wish: Wish, tether: Tether, x: F64, y: F64, degrees: F64) -> Toy {
   Toy { kind: :bulb, center: point(x, y), angle: degrees.to_radians(), tether, wish }

@@ -34,12 +34,13 @@ pub view TrickTabs() {
   </div>
 }
 
+// Its words can change at a win, or in the Workshop at a refusal. Only Free play's never do.
 pub view TrickCard() {
   live is_won = play.attempt.is_won()
 
   <section
     class="panel trick"
-    class.has-goal={play.room != free_play}
+    class.words-change={play.room != free_play}
     class.won={@is_won}
     aria-label="What to do"
   >
