@@ -163,19 +163,14 @@ pub fn begin(room: Room) {
   claim @tank.battery == old @tank.battery
 
   if room == @room { return }
-  if @room is not :trial(_) { @shelf[@room.key()] = layout_to_keep() }
+  if @room.is_remembered() { @shelf[@room.key()] = layout_to_keep() }
   save_tank()
   @room = room
   @is_touched = false
   @before = none
-  lay_out(layout_to_open(room))
+  lay_out(@shelf.get(room.key()) else saves.layout_of(room))
   @lens = first_lens(room)
   save()
-}
-
-fn layout_to_open(room: Room) -> Layout {
-  if room is :trial(start) { return start.layout }
-  @shelf.get(room.key()) else saves.layout_of(room)
 }
 
 pub fn begin_try() {
@@ -215,21 +210,21 @@ fn first_bulb(room: Room) -> ToyId {
 }
 
 // Whether the browser has refused anything that's still unsaved.
-pub live has_unsaved = saves.has_failed or progress.has_failed or sound.has_failed
+pub live has_unsaved = saves.has_unsaved or progress.has_unsaved or sound.has_unsaved
 
 // Each touch saves the game.
 fn save() {
   claim @tank.battery == old @tank.battery
 
-  saves.save_game(@room, @tank.battery.pulses, overwrites_others: true)
-  saves.retry_tanks()
+  saves.save_game(@room, @tank.battery.pulses, :overwrite)
+  saves.retry()
   save_tank()
 }
 
 // A tickle or a drag also tries again with any star or sound switch that was refused.
 fn save_all() {
   save()
-  progress.save()
+  progress.retry()
   sound.retry()
 }
 
@@ -237,18 +232,14 @@ fn save_all() {
 fn save_pulses(earlier: Pulses) {
   pulses = @tank.battery.pulses
   if pulses != earlier {
-    saves.save_game(@room, pulses, overwrites_others: pulses < earlier)
+    saves.save_game(@room, pulses, if pulses < earlier { :overwrite } else { :give_way })
   }
 }
 
-// A try isn't saved, so the Workshop stays as it was before it.
 fn save_tank() {
   claim @tank.battery == old @tank.battery
 
-  if @room is not :trial(_) {
-    saves.save_tank(@room, layout_to_keep(), overwrites_others: @work == :changed)
-  }
-
+  saves.save_tank(@room, layout_to_keep(), if @work == :changed { :overwrite } else { :give_way })
   @work = :saved
 }
 
@@ -349,7 +340,7 @@ fn advance(time: Size) {
   if @room.has_goal() { @attempt.watch(@tank, time) }
   if @attempt.is_won() and @won_at is none {
     @won_at = @tank.seconds
-    if @room is not :trial(_) and not saves.is_deleted(@room) { progress.mark_done(@room) }
+    progress.mark_done(@room)
     save_tank()
     sound.fanfare()
   }

@@ -2,6 +2,7 @@
 // tricks are read again, as one is kept or deleted.
 import json { Json }
 import page
+import ./drawer { Clash, Drawer }
 import ./rules/battery { Pulses, capacity }
 import ./rules/layout { Layout }
 import ./rules/own { OwnTrick, Refusal }
@@ -12,29 +13,6 @@ import ./rules/start { Start }
 // The open trick is saved by name, so that dropping one wouldn't refill the eel.
 data Game { trick: Text = "party", pulses: Pulses = capacity }
 Game is Json { is_saved = true }
-
-// One key of the browser's storage, and the text that this tab last read or wrote there.
-// `unsaved` is a later text, which the browser refused.
-data Drawer { key: Text, text: Text?, unsaved: Text? = none }
-
-fn Drawer.open(take key: Text) -> Drawer { Drawer { text: Storage.get(:local, key), key } }
-
-// If the browser won't save, play goes on.
-fn Drawer.put(edit self, take text: Text, overwrites_others: Bool) {
-  is_saved = if overwrites_others {
-    Storage.set(:local, @key, text)
-  } else {
-    Storage.set_if_unchanged(:local, @key, @text, text)
-  }
-
-  // Giving way to another tab isn't a failure.
-  is_refused = not is_saved and (overwrites_others or Storage.get(:local, @key) == @text)
-  @unsaved = if is_refused { text } else { none }
-  if is_saved { @text = text }
-
-  // The refused text is later than what's there now, so the next try may replace that.
-  if is_refused { @text = Storage.get(:local, @key) }
-}
 
 var game_drawer = Drawer.open("eel-party-game")
 
@@ -59,8 +37,8 @@ var tank_drawers = Map.of(@tabs, tab => (tab.key(), Drawer.open(tank_key(tab))))
 
 fn tank_key(room: Room) -> Text { "eel-party-tank-{room.key()}" }
 
-pub live has_failed =
-  @game_drawer.unsaved is not none or @tank_drawers.any((_, drawer) => drawer.unsaved is not none)
+pub live has_unsaved =
+  @game_drawer.has_unsaved() or @tank_drawers.any((_, drawer) => drawer.has_unsaved())
 
 fn game() -> Game {
   json.try_decode<Game>(@game_drawer.text else "") else Game {}
@@ -72,25 +50,37 @@ pub fn open_room() -> Room {
   @tabs.first_where(tab => tab.key() == game().trick) else free_play
 }
 
+// A room with no tank that can be read starts afresh.
 pub fn layout_of(room: Room) -> Layout {
-  snapshot.read_back(@tank_drawers[room.key()].text else "", room) else room.layout()
+  snapshot.read_back(@tank_drawers.get(room.key())?.text else "", room) else room.layout()
 }
 
-pub fn save_game(room: Room, pulses: Pulses, overwrites_others: Bool = false) {
-  @game_drawer.put(json.encode(Game { trick: room.key(), pulses }), overwrites_others)
+// Whether a tank or a star may be saved for this room. A trick that another tab has deleted can
+// still be played here, but nothing more of it is saved.
+pub fn may_save(room: Room) -> Bool {
+  if room is :own(trick) {
+    Storage.get(:local, trick_key(trick)) is not none
+  } else {
+    room.is_remembered()
+  }
 }
 
-pub fn save_tank(room: Room, layout: Layout, overwrites_others: Bool = false) {
-  if is_deleted(room) { return }
-  @tank_drawers[room.key()].put(snapshot.write(layout), overwrites_others)
+pub fn save_game(room: Room, pulses: Pulses, clash: Clash) {
+  @game_drawer.put(json.encode(Game { trick: room.tab().key(), pulses }), clash)
 }
 
-pub fn retry_tanks() { retry(edit @tank_drawers, @tabs) }
+pub fn save_tank(room: Room, layout: Layout, clash: Clash) {
+  if may_save(room) { @tank_drawers[room.key()].put(snapshot.write(layout), clash) }
+}
 
-fn retry(edit drawers: Map<Text, Drawer>, tabs: [Room]) {
+// Only the tanks need this, since every touch saves the game afresh.
+pub fn retry() { retry_each(edit @tank_drawers, @tabs) }
+
+fn retry_each(edit drawers: Map<Text, Drawer>, tabs: [Room]) {
   for tab in tabs {
     edit drawer = drawers[tab.key()]
-    if drawer.unsaved.take() is some(text) and not is_deleted(tab) { drawer.put(text, false) }
+    if not drawer.has_unsaved() { continue }
+    if may_save(tab) { drawer.retry() } else { drawer.drop_unsaved() }
   }
 }
 
@@ -112,11 +102,6 @@ pub fn delete(trick: OwnTrick) -> Bool {
   if is_gone { _ = Storage.set(:local, tank_key(:own(trick)), none) }
   look_again()
   is_gone
-}
-
-// Another tab may have deleted it. It can still be played here, but nothing more of it is saved.
-pub fn is_deleted(room: Room) -> Bool {
-  room is :own(trick) and Storage.get(:local, trick_key(trick)) is none
 }
 
 pub fn look_again() { list(read_own_tricks()) }

@@ -11,12 +11,12 @@ Settings is Json
 
 live settings = storage.slot("eel-party-sound", Settings {}, shows_notice: false)
 pub live is_muted = @settings.value.is_muted
-pub live has_failed = @settings.has_failed
+pub live has_unsaved = @settings.has_failed
 
 pub fn toggle() { @settings.set(Settings { is_muted: not @is_muted }) }
 
 pub fn retry() {
-  if @has_failed { @settings.set(@settings.value) }
+  if @has_unsaved { @settings.set(@settings.value) }
 }
 
 // A tune is sent all at once, so some of it may be still to come. Another tab can mute this one.

@@ -18,11 +18,17 @@ pub fn Room.tab(self) -> Room {
   if self is :trial(_) { :workshop } else { self }
 }
 
-// What its tank and its star are saved under.
+// Whether its tank and its star outlast the visit. A try leaves nothing behind, so the next one
+// begins from its own start, and the Workshop stays as it was.
+pub fn Room.is_remembered(self) -> Bool { self is not :trial(_) }
+
+// What its tank and its star are kept under. No two tabs share one, and a try shares none with a
+// tab.
 pub fn Room.key(self) -> Text {
   match self {
     :given(trick) => trick.name
-    :workshop | :trial(_) => "workshop"
+    :workshop => "workshop"
+    :trial(_) => "try"
     :own(trick) => "own-{trick.id}"
   }
 }

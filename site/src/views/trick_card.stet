@@ -15,7 +15,7 @@ pub view TrickTabs() {
   task show_open_trick {
     restart on play.room
 
-    Window.scroll_into_view("trick-{play.room.key()}")
+    Window.scroll_into_view("trick-{play.room.tab().key()}")
   }
 
   <div class="tricks" on.keydown={if event.key.starts_with("Arrow") { event.stop_propagation() }}>
