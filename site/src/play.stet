@@ -24,9 +24,6 @@ pub var room = saves.open_room()
 pub var tank = Tank(saves.layout_of(@room), pulses: saves.pulses())
 pub var attempt = Attempt()
 
-// When the trick was won, on the tank's clock.
-pub var won_at: F64? = none
-
 var flares = Flares {}
 
 // The tank of each room that has been left, by the room's key.
@@ -37,7 +34,7 @@ type Work = untouched | saved | changed
 var work = Work.untouched
 
 // The tank as it was before Start over or Copy to Workshop, for as long as Undo is on offer.
-data Before { layout: Layout, attempt: Attempt, won_at: F64? }
+data Before { layout: Layout, attempt: Attempt }
 var before: Before? = none
 pub live can_undo = @before is not none
 
@@ -267,9 +264,7 @@ fn replace_tank(take layout: Layout) {
   claim @tank.battery == old @tank.battery
 
   // While the offer stands, nothing has been changed, so there's no newer work to keep.
-  if @before is none {
-    @before = Before { layout: @tank.layout, attempt: @attempt, won_at: @won_at }
-  }
+  if @before is none { @before = Before { layout: @tank.layout, attempt: @attempt } }
 
   lay_out(layout)
   @work = :changed
@@ -283,10 +278,7 @@ pub fn undo() {
   lay_out(back.layout)
 
   // A win comes back with its tank, but a count that was under way starts again.
-  if back.attempt.is_won() {
-    @attempt = back.attempt
-    @won_at = back.won_at
-  }
+  if back.attempt.is_won() { @attempt = back.attempt }
 
   @work = :changed
   save()
@@ -297,7 +289,6 @@ fn lay_out(take layout: Layout) {
 
   @tank.rearrange(layout)
   @attempt = Attempt()
-  @won_at = none
   @flaw = none
   choose(first_bulb(@room))
 }
@@ -337,9 +328,9 @@ fn advance(time: Size) {
   save_pulses(pulses)
   glows = @tank.layout.all(:bulb).map(bulb => (bulb.number, @tank.reading(bulb).glow()))
   sound.chime(@flares.watch(glows))
+  was_won = @attempt.is_won()
   if @room.has_goal() { @attempt.watch(@tank, time) }
-  if @attempt.is_won() and @won_at is none {
-    @won_at = @tank.seconds
+  if @attempt.is_won() and not was_won {
     progress.mark_done(@room)
     save_tank()
     sound.fanfare()

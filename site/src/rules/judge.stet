@@ -29,8 +29,10 @@ pub fn is_happy(tank: Tank, bulb: Toy) -> Bool {
 
 pub fn wishers(tank: Tank) -> List<Toy> { tank.layout.toys.filter(toy => toy.wish is not none) }
 
-pub type Attempt { pub readonly held: Int = 0 }
+// `held` is how long every wish has been granted, and `won_at` is a time on the tank's clock.
+pub type Attempt { pub readonly held: Int = 0, pub readonly won_at: F64? = none }
   claim 0 <= @held <= hold_length
+  claim (@won_at is not none) == (@held == hold_length)
 
 pub fn Attempt.new() -> Attempt {
   claim result.held == 0
@@ -61,4 +63,5 @@ pub fn Attempt.watch(edit self, tank: Tank, time: Size) {
   bulbs = wishers(tank)
   are_all_happy = not bulbs.is_empty() and bulbs.all(bulb => is_happy(tank, bulb))
   @held = if are_all_happy { min(@held + time, hold_length) } else { 0 }
+  if @held == hold_length { @won_at = tank.seconds }
 }

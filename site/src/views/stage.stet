@@ -100,7 +100,7 @@ fn look() -> Look {
     chosen: play.chosen_toy,
     metered: play.metered_bulb,
     chosen_joint: play.chosen_joint,
-    won_at: play.won_at,
+    won_at: play.attempt.won_at,
     speech: speech.words,
   }
 }
