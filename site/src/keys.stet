@@ -1,6 +1,7 @@
 // The keys that tickle the eel, and that pick things and move them.
 import browser
 import widgets/shortcuts { Command, Listener }
+import ./picking
 import ./play
 import ./rules/eel { tail_joint }
 import ./rules/plane { Point, point }
@@ -36,10 +37,10 @@ pub fn press(event: KeyEvent) {
   match order {
     // A key that's held down would otherwise empty the eel in a moment.
     :tickle => if not event.repeat { play.tickle() }
-    :head => play.choose_joint(0)
-    :tail => play.choose_joint(tail_joint)
-    :next_toy => play.choose_next_toy()
-    :move(step) => play.move_chosen(play.frame.turned(step))
-    :turn(degrees) => play.turn_chosen(degrees)
+    :head => picking.pick_joint(0)
+    :tail => picking.pick_joint(tail_joint)
+    :next_toy => picking.pick_next_toy()
+    :move(step) => play.move_picked(play.frame.turned(step))
+    :turn(degrees) => play.turn_picked(degrees)
   }
 }

@@ -1,5 +1,6 @@
 // What the page knows, and the ways in which it changes.
 import ./paint/electricity { Lens }
+import ./picking
 import ./progress
 import ./rules/battery { Pulses }
 import ./rules/flares { Flares }
@@ -49,17 +50,6 @@ pub var lens = first_lens(@room)
 // The canvas's size, in its own pixels.
 pub var frame = Frame { width: 0.0, height: 0.0 }
 
-// The toy that was touched last, which the buttons and the keys act on.
-pub var chosen: ToyId? = first_bulb(@room)
-pub live chosen_toy = if @chosen is some(id) { @tank.layout.find(id) } else { none }
-
-// The bulb that was touched last. The meter stays on it while a spoon or a marble is moved.
-var metered = first_bulb(@room)
-pub live metered_bulb = @tank.layout.find(@metered)
-
-// The keys can pick one of the eel's joints in place of a toy.
-pub var chosen_joint: Int? = none
-
 pub fn tickle() {
   claim Tank.tickle.calls.size == 1
 
@@ -84,24 +74,6 @@ pub fn set_swimming(is_swimming: Bool) {
 
 pub fn resize(frame: Frame) { @frame = frame }
 
-pub fn choose(id: ToyId) {
-  @chosen = id
-  if id.kind == :bulb { @metered = id }
-  @chosen_joint = none
-}
-
-pub fn choose_joint(joint: Int) {
-  @chosen_joint = joint
-  @chosen = none
-}
-
-pub fn choose_next_toy() {
-  ids = @tank.layout.toys.map(toy => toy.id())
-  if ids.is_empty() { return }
-  last = ids.find_where(id => @chosen == id) else -1
-  choose(ids[(last + 1) % ids.size])
-}
-
 fn adjust(change: fn(edit Layout)) {
   @is_touched = true
   layout = @tank.layout
@@ -117,12 +89,12 @@ fn note_change() {
   @flaw = none
 }
 
-pub fn move_chosen(step: Point) {
-  if @chosen_joint is some(joint) {
+pub fn move_picked(step: Point) {
+  if picking.pick is some(:joint(joint)) {
     object_to(:joint(joint))
     target = @tank.layout.eel.joints[joint] + step
     adjust((edit layout) => layout.pull_eel(joint, target, step.length()))
-  } else if @chosen_toy is some(toy) {
+  } else if picking.toy is some(toy) {
     object_to(:middle(toy.id()))
     adjust((edit layout) => layout.move(toy.id(), toy.center + step))
   }
@@ -131,15 +103,17 @@ pub fn move_chosen(step: Point) {
 pub fn add_toy(kind: Kind) {
   var added: ToyId? = none
   adjust((edit layout) => added = layout.add(kind))
-  if added is some(id) { choose(id) }
+  if added is some(id) { picking.pick_toy(id) }
 }
 
-pub fn remove_chosen() {
-  if @chosen.take() is some(id) { adjust((edit layout) => layout.remove(id)) }
+pub fn remove_picked() {
+  some(:toy(id)) = picking.pick else return
+  picking.pick_nothing()
+  adjust((edit layout) => layout.remove(id))
 }
 
-pub fn turn_chosen(degrees: F64) {
-  toy = @chosen_toy else return
+pub fn turn_picked(degrees: F64) {
+  toy = picking.toy else return
 
   // It isn't even a touch, and no tie is to blame.
   if not toy.kind.can_turn() { return }
@@ -199,11 +173,6 @@ pub fn delete(trick: OwnTrick) {
 // The lullaby is easiest with the lines of equal voltage in sight.
 fn first_lens(room: Room) -> Lens {
   if room == :given(:lullaby) { :voltage } else { :current }
-}
-
-// That's Lemon, unless a trick's maker took it out.
-fn first_bulb(room: Room) -> ToyId {
-  ToyId { kind: :bulb, number: room.layout().all(:bulb).map(bulb => bulb.number).min() else 0 }
 }
 
 // Whether the browser has refused anything that's still unsaved.
@@ -290,7 +259,7 @@ fn lay_out(take layout: Layout) {
   @tank.rearrange(layout)
   @attempt = Attempt()
   @flaw = none
-  choose(first_bulb(@room))
+  picking.pick_first_bulb()
 }
 
 // Returns false if there's nothing there to hold.
@@ -298,7 +267,7 @@ pub fn take_hold(at: Point, is_finger: Bool) -> Bool {
   @is_touched = true
   @tank.grip = hand.grab(@tank.layout, at, is_finger: is_finger)
   grip = @tank.grip else return false
-  if grip.part.toy() is some(id) { choose(id) }
+  if grip.part.toy() is some(id) { picking.pick_toy(id) }
   true
 }
 

@@ -8,7 +8,7 @@ import ../rules/toy { Toy }
 import ../rules/wording
 import ./brush { Pen, ink, minus_color, plus_color }
 
-// Rings the chosen toy, and the ends by which it can be turned.
+// Rings the picked toy, and the ends by which it can be turned.
 pub fn draw_handles(pen: Pen, toy: Toy) {
   (first, second) = toy.ends()
   match toy.kind {

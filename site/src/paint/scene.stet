@@ -1,6 +1,7 @@
 // Paints a whole frame, from the bottom of the tank up to the surface.
 import browser
 import ../rules/frame { Frame }
+import ../rules/hand { Pick }
 import ../rules/judge
 import ../rules/layout { tank_grid }
 import ../rules/plane { point }
@@ -25,8 +26,7 @@ pub fn Easel.new(pen: Pen) -> Easel {
 pub data Look {
   frame: Frame,
   lens: Lens,
-  chosen: Toy?,
-  chosen_joint: Int?,
+  pick: Pick?,
   metered: Toy?,
   won_at: F64?,
   speech: Text?,
@@ -78,12 +78,7 @@ fn draw_labels(pen: Pen, tank: Tank, look: Look) {
     party_favors.draw_wish(pen, look.frame, bulb, wish, judge.is_happy(tank, bulb))
   }
 
-  if look.chosen_joint is some(joint) {
-    labels.draw_ring(pen, tank.eel().joints[joint], 38.0)
-  } else if look.chosen is some(toy) and tank.layout.hold_on(toy) != :tied {
-    labels.draw_handles(pen, toy)
-  }
-
+  if look.pick is some(pick) { draw_pick(pen, tank, pick) }
   if look.metered is some(bulb) and tank.battery.spark_left > 0 and look.lens != :lights {
     labels.draw_voltages(pen, look.frame, bulb, tank.reading(bulb), tank.layout.toys)
   }
@@ -91,5 +86,15 @@ fn draw_labels(pen: Pen, tank: Tank, look: Look) {
   if look.speech is some(words) {
     above = look.frame.turned(point(78.0, -84.0))
     labels.draw_speech(pen, look.frame, words, tank.eel().head() + above)
+  }
+}
+
+fn draw_pick(pen: Pen, tank: Tank, pick: Pick) {
+  match pick {
+    :joint(joint) => labels.draw_ring(pen, tank.eel().joints[joint], 38.0)
+    :toy(id) => {
+      toy = tank.layout.find(id) else return
+      if tank.layout.hold_on(toy) != :tied { labels.draw_handles(pen, toy) }
+    }
   }
 }

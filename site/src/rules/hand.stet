@@ -42,6 +42,9 @@ pub fn Part.toy(self) -> ToyId? {
   }
 }
 
+// What the buttons and the keys act on. Only the keys can pick one of the eel's joints.
+pub type Pick = toy(ToyId) | joint(Int)
+
 // `offset` is from the hand to the part, so that nothing jumps as it's picked up.
 // `strain` is how long the eel has fallen short of the hand, since the hand came to `spot`.
 pub data Grip {

@@ -1,4 +1,5 @@
 // How brightly each bulb is glowing, and why.
+import ../picking
 import ../play
 import ../rules/glow { Reading }
 import ../rules/toy { Toy }
@@ -11,7 +12,7 @@ pub view Meter() {
     <ul class="lamps">
       for bulb in @bulbs key bulb.number { <li><Lamp bulb={bulb}/></li> }
     </ul>
-    if play.metered_bulb is some(bulb) {
+    if picking.metered_bulb is some(bulb) {
       <Whiskers title={bulb.title()} reading={play.tank.reading(bulb)}/>
     } else if @bulbs.is_empty() {
       <p>"There are no bulbs in the tank. Drop one in!"</p>
@@ -27,10 +28,10 @@ view Lamp(bulb: Toy) {
   <button
     class="plain lamp"
     aria-label={bulb.title()}
-    aria-pressed={play.metered_bulb?.id() == bulb.id()}
+    aria-pressed={picking.metered_bulb?.id() == bulb.id()}
     style.--hue={bulb.tint().hue}
     style.--glow={F64(@glow) / 100.0}
-    on.click={play.choose(bulb.id())}
+    on.click={picking.pick_toy(bulb.id())}
   >
     <i></i>
     "{@glow}%"

@@ -2,6 +2,7 @@
 import browser
 import ../double_tap
 import ../paint/scene { Easel, Look }
+import ../picking
 import ../play
 import ../rules/frame { Frame }
 import ../rules/hand
@@ -97,9 +98,8 @@ fn look() -> Look {
   Look {
     frame: play.frame,
     lens: play.lens,
-    chosen: play.chosen_toy,
-    metered: play.metered_bulb,
-    chosen_joint: play.chosen_joint,
+    pick: picking.pick,
+    metered: picking.metered_bulb,
     won_at: play.attempt.won_at,
     speech: speech.words,
   }

@@ -1,6 +1,7 @@
 // The controls under the tank.
 import icons { Icon }
 import ../paint/electricity { Lens }
+import ../picking
 import ../play
 import ../rules/room { free_play }
 import ../rules/toy { Kind }
@@ -10,7 +11,7 @@ const degrees_a_click = 10.0
 pub view Tray() {
   <div class="tray">
     if not play.room.has_goal() { <ToyBox/> }
-    <ChosenTools/>
+    <PickedTools/>
     <div class="segmented" role="group" aria-label="What to show">
       for lens in Lens.all {
         <button aria-pressed={play.lens == lens} on.click={play.look_through(lens)}>
@@ -47,29 +48,29 @@ view ToyBox() {
   </div>
 }
 
-view ChosenTools() {
+view PickedTools() {
   live can_turn =
-    play.chosen_toy is some(toy) and toy.kind.can_turn() and play.tank.layout.hold_on(toy) != :tied
+    picking.toy is some(toy) and toy.kind.can_turn() and play.tank.layout.hold_on(toy) != :tied
 
-  <div class="tools" role="group" aria-label={play.chosen_toy?.title() else "No toy is picked"}>
+  <div class="tools" role="group" aria-label={picking.toy?.title() else "No toy is picked"}>
     <Tool
       label="Turn left"
       icon={icons.rotate_ccw}
       disabled={not @can_turn}
-      on.click={play.turn_chosen(-degrees_a_click)}
+      on.click={play.turn_picked(-degrees_a_click)}
     />
     <Tool
       label="Turn right"
       icon={icons.rotate_cw}
       disabled={not @can_turn}
-      on.click={play.turn_chosen(degrees_a_click)}
+      on.click={play.turn_picked(degrees_a_click)}
     />
     if not play.room.has_goal() {
       <Tool
         label="Take it out"
         icon={icons.trash_2}
-        disabled={play.chosen_toy is none}
-        on.click={play.remove_chosen()}
+        disabled={picking.toy is none}
+        on.click={play.remove_picked()}
       />
     }
     <button on.click={play.start_over()}>"Start over"</button>

@@ -1,6 +1,7 @@
 // The controls for making a trick, which are under the tray.
 import icons { Icon }
 import widgets/dialog
+import ../picking
 import ../play
 import ../rules/own { OwnTrick }
 import ../rules/toy { Kind, Tether, Toy, Wish }
@@ -30,7 +31,7 @@ view Ties() {
     />
     "Tie the eel"
   </label>
-  if play.chosen_toy is some(toy) {
+  if picking.toy is some(toy) {
     <div class="picked">
       <span>"{toy.title()}:"</span>
       <div class="segmented" role="group" aria-label="Tie of {toy.title()}">
