@@ -3,14 +3,16 @@ import icons
 import site
 import widgets/dialog
 import widgets/tooltips { Tooltips }
+import ./frame_loop
 import ./keys
-import ./play
+import ./rooms
 import ./rules/battery { Battery }
 import ./rules/start { Start }
 import ./rules/tank { Tank }
 import ./saves
 import ./sound
 import ./speaker { Speaker, WebAudio }
+import ./touches
 import ./views/help { Help }
 import ./views/meter { Meter }
 import ./views/notices { Notices }
@@ -27,16 +29,16 @@ const config = site.Config { base: "./", wasm: ["site/src/rules/solver"] }
 with Speaker = WebAudio {}
 
 // Only a tickle or a drag spends a pulse, and only the frames' clock moves a nap along.
-claim never uses Tank.tickle except [play.tickle]
-claim never uses Tank.move_hand except [play.move_hand]
-claim never uses Tank.advance except [play.advance]
+claim never uses Tank.tickle except [touches.tickle]
+claim never uses Tank.move_hand except [touches.move_hand]
+claim never uses Tank.advance except [frame_loop.advance]
 claim never uses Battery.keep_going except [Tank.move_hand, Tank.advance]
 
 // The one spark that no pulse pays for only judges a start.
 claim never uses Tank.imagined except [Start.of]
 
 // Only a try that's been won is kept.
-claim never uses saves.keep except [play.keep]
+claim never uses saves.keep except [rooms.keep]
 
 // The one way to delete a trick is the one that asks.
 claim never uses saves.delete except [workbench.ask_to_delete]

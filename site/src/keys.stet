@@ -2,9 +2,10 @@
 import browser
 import widgets/shortcuts { Command, Listener }
 import ./picking
-import ./play
 import ./rules/eel { tail_joint }
 import ./rules/plane { Point, point }
+import ./screen
+import ./touches
 
 // How far one press of an arrow key moves something, in the tank's units.
 const stride = 10.0
@@ -36,11 +37,11 @@ pub fn press(event: KeyEvent) {
 
   match order {
     // A key that's held down would otherwise empty the eel in a moment.
-    :tickle => if not event.repeat { play.tickle() }
+    :tickle => if not event.repeat { touches.tickle() }
     :head => picking.pick_joint(0)
     :tail => picking.pick_joint(tail_joint)
     :next_toy => picking.pick_next_toy()
-    :move(step) => play.move_picked(play.frame.turned(step))
-    :turn(degrees) => play.turn_picked(degrees)
+    :move(step) => touches.move_picked(screen.frame.turned(step))
+    :turn(degrees) => touches.turn_picked(degrees)
   }
 }

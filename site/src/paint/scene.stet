@@ -23,14 +23,7 @@ pub fn Easel.new(pen: Pen) -> Easel {
 }
 
 // How the tank is to be shown.
-pub data Look {
-  frame: Frame,
-  lens: Lens,
-  pick: Pick?,
-  metered: Toy?,
-  won_at: F64?,
-  speech: Text?,
-}
+pub data Look { frame: Frame, lens: Lens, pick: Pick?, metered: Toy?, won_at: F64?, speech: Text? }
 
 pub fn Easel.draw(self, tank: Tank, look: Look) {
   // For someone who has asked for less motion, whatever is only decoration holds still.

@@ -1,7 +1,7 @@
 // Keep it, and the dialog that asks for the trick's name.
 import icons { Icon }
 import widgets/dialog { Dialog }
-import ../play
+import ../rooms
 import ../rules/own { Refusal, longest_name, most_tricks }
 import ../saves
 
@@ -37,7 +37,7 @@ view NameForm(on.cancel) {
   var refusal: Refusal? = none
 
   fn keep() {
-    play.keep(@name) catch why {
+    rooms.keep(@name) catch why {
       @refusal = why
       return
     }

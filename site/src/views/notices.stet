@@ -1,11 +1,12 @@
 // Words that lie over the top of the tank, and let touches through.
+import ../autosave
 import ../play
 import ../rules/room { free_play }
 
 pub view Notices() {
   <div class="notices">
     <div role="alert">
-      if play.has_unsaved { <p class="unsaved">"This browser can’t save."</p> }
+      if autosave.has_unsaved { <p class="unsaved">"This browser can’t save."</p> }
     </div>
     // This shows only where the card is out of sight. A screen reader has the card.
     <div class="headline" aria-hidden="true">

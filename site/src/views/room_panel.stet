@@ -2,6 +2,7 @@
 import page
 import widgets/tabs
 import ../play
+import ../screen
 
 // If a page that's scrolled to its foot gets shorter, the browser scrolls it back, and the tank
 // jumps. So this keeps the most height that it has had, until the room or the window changes.
@@ -9,7 +10,7 @@ pub view RoomPanel(children: view()) {
   var tallest = 0.0
 
   task keep_height {
-    restart on play.room, play.frame
+    restart on play.room, screen.frame
 
     @tallest = 0.0
     loop {

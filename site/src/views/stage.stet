@@ -7,7 +7,9 @@ import ../play
 import ../rules/frame { Frame }
 import ../rules/hand
 import ../rules/plane { Point, point }
+import ../screen
 import ../speech
+import ../touches
 
 // More pixels than this cost time, and can't be seen.
 const sharpest_ratio = 2.0
@@ -31,7 +33,7 @@ fn begin_press(event: PointerEvent) {
   if event.button != 0 or @press is some(press) and press.pointer != event.id { return }
   if double_tap.is_second_half(event) { return }
   (spot, place) = (point(event.client_x, event.client_y), place_of(event))
-  if play.take_hold(place, event.touch) {
+  if touches.take_hold(place, event.touch) {
     @press = Press { pointer: event.id, start: spot, last: spot, hand: place }
   }
 }
@@ -43,7 +45,7 @@ fn move_pointer(event: PointerEvent) {
     press.hand += frame_of(event).step_in_tank(spot - press.last)
     press.last = spot
     if press.start.distance_to(spot) > tap_slack { press.is_tap = false }
-    if not press.is_tap { play.move_hand(press.hand) }
+    if not press.is_tap { touches.move_hand(press.hand) }
   } else {
     @is_over_something = hand.grab(play.tank.layout, place_of(event)) is not none
   }
@@ -51,7 +53,7 @@ fn move_pointer(event: PointerEvent) {
 
 fn end_press(event: PointerEvent, is_canceled: Bool) {
   if @press is some(press) and press.pointer == event.id {
-    play.let_go(press.is_tap and not is_canceled)
+    touches.let_go(press.is_tap and not is_canceled)
     @press = none
   }
 }
@@ -60,7 +62,7 @@ fn end_press(event: PointerEvent, is_canceled: Bool) {
 task let_go_on_leaving {
   loop {
     await Window.wait_for(["blur"])
-    play.let_go(false)
+    touches.let_go(false)
     @press = none
   }
 }
@@ -96,8 +98,8 @@ fn paint(canvas: HTMLCanvasElement) {
 
 fn look() -> Look {
   Look {
-    frame: play.frame,
-    lens: play.lens,
+    frame: screen.frame,
+    lens: screen.lens,
     pick: picking.pick,
     metered: picking.metered_bulb,
     won_at: play.attempt.won_at,
@@ -112,5 +114,5 @@ fn fit(canvas: HTMLCanvasElement) {
   if canvas.width == width and canvas.height == height { return }
   canvas.width = width
   canvas.height = height
-  play.resize(Frame { width: F64(width), height: F64(height) })
+  screen.resize(Frame { width: F64(width), height: F64(height) })
 }

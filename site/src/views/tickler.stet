@@ -3,6 +3,7 @@ import icons { Icon }
 import ../double_tap
 import ../play
 import ../rules/battery { Battery, capacity, nap_length }
+import ../touches
 
 pub view Tickler() {
   live store = play.tank.battery
@@ -25,7 +26,7 @@ pub view Tickler() {
       id="tickle"
       class="primary tickle"
       aria-disabled={@pulses == 0}
-      on.click={if not double_tap.is_second_half(event) { play.tickle() }}
+      on.click={if not double_tap.is_second_half(event) { touches.tickle() }}
       on.keydown={if event.key == "Enter" and event.repeat { event.prevent_default() }}
     >
       <Icon name={icons.feather}/>

@@ -5,6 +5,9 @@ import ../picking
 import ../play
 import ../rules/room { free_play }
 import ../rules/toy { Kind }
+import ../screen
+import ../touches
+import ../undo
 
 const degrees_a_click = 10.0
 
@@ -14,7 +17,7 @@ pub view Tray() {
     <PickedTools/>
     <div class="segmented" role="group" aria-label="What to show">
       for lens in Lens.all {
-        <button aria-pressed={play.lens == lens} on.click={play.look_through(lens)}>
+        <button aria-pressed={screen.lens == lens} on.click={screen.look_through(lens)}>
           {lens.title}
         </button>
       }
@@ -28,7 +31,7 @@ view ToyBox() {
       <button
         aria-label="Add a {kind.name}"
         disabled={play.tank.layout.all(kind).size >= kind.most}
-        on.click={play.add_toy(kind)}
+        on.click={touches.add_toy(kind)}
       >
         <Icon name={icons.plus}/>
         {kind.title}
@@ -40,7 +43,7 @@ view ToyBox() {
           type="checkbox"
           role="switch"
           checked={play.tank.is_swimming}
-          on.change={play.set_swimming(checked)}
+          on.change={touches.set_swimming(checked)}
         />
         "Swim"
       </label>
@@ -57,33 +60,33 @@ view PickedTools() {
       label="Turn left"
       icon={icons.rotate_ccw}
       disabled={not @can_turn}
-      on.click={play.turn_picked(-degrees_a_click)}
+      on.click={touches.turn_picked(-degrees_a_click)}
     />
     <Tool
       label="Turn right"
       icon={icons.rotate_cw}
       disabled={not @can_turn}
-      on.click={play.turn_picked(degrees_a_click)}
+      on.click={touches.turn_picked(degrees_a_click)}
     />
     if not play.room.has_goal() {
       <Tool
         label="Take it out"
         icon={icons.trash_2}
         disabled={picking.toy is none}
-        on.click={play.remove_picked()}
+        on.click={touches.remove_picked()}
       />
     }
-    <button on.click={play.start_over()}>"Start over"</button>
+    <button on.click={undo.start_over()}>"Start over"</button>
     // Its place is kept free, so nothing moves under a finger as it comes and goes.
     <span id="undo" class="undo" tabindex="-1">
-      if play.can_undo { <button on.click={undo()}>"Undo"</button> }
+      if undo.is_on_offer { <button on.click={take_offer()}>"Undo"</button> }
     </span>
   </div>
 }
 
 // The button is about to go, so its place takes the focus. There, a second press does nothing.
-fn undo() {
-  play.undo()
+fn take_offer() {
+  undo.bring_back()
   Window.focus("undo")
 }
 

@@ -3,6 +3,7 @@ import icons { Icon }
 import widgets/tabs { Tabs }
 import ../play
 import ../progress
+import ../rooms
 import ../rules/judge { bright_enough, dark_enough, hold_length }
 import ../rules/room { Room, free_play }
 import ../rules/start { reason_for }
@@ -24,7 +25,7 @@ pub view TrickTabs() {
       aria-label="Party tricks"
       items={saves.tabs}
       selected={play.room.tab()}
-      on.select={if value != play.room.tab() { play.begin(value) }}
+      on.select={if value != play.room.tab() { rooms.begin(value) }}
     >
       view label(trick) {
         <span id="trick-{trick.key()}">{trick.title()}</span>
@@ -75,13 +76,13 @@ fn next_room() -> Room { play.room.next(saves.tabs) }
 
 // The button that was pressed is about to go, so the focus moves to the one that's needed next.
 fn go_on() {
-  play.begin(next_room())
+  rooms.begin(next_room())
   Window.focus("tickle")
 }
 
 // The tank takes the focus, and not Tickle, where a second press would cost a pulse.
 fn try_it() {
-  play.begin_try()
+  rooms.begin_try()
   if play.flaw is none { Window.focus("tank") }
 }
 

@@ -3,8 +3,10 @@ import icons { Icon }
 import widgets/dialog
 import ../picking
 import ../play
+import ../rooms
 import ../rules/own { OwnTrick }
 import ../rules/toy { Kind, Tether, Toy, Wish }
+import ../touches
 
 pub view Workbench() {
   <div class="tray workbench">
@@ -27,7 +29,7 @@ view Ties() {
       type="checkbox"
       role="switch"
       checked={play.tank.layout.is_eel_tied}
-      on.change={play.set_eel_tied(checked)}
+      on.change={touches.set_eel_tied(checked)}
     />
     "Tie the eel"
   </label>
@@ -37,7 +39,10 @@ view Ties() {
       <div class="segmented" role="group" aria-label="Tie of {toy.title()}">
         for tether in Tether.all {
           title = title_of(toy.kind, tether) else continue
-          <button aria-pressed={toy.tether == tether} on.click={play.set_tether(toy.id(), tether)}>
+          <button
+            aria-pressed={toy.tether == tether}
+            on.click={touches.set_tether(toy.id(), tether)}
+          >
             {title}
           </button>
         }
@@ -54,7 +59,7 @@ view Ties() {
 }
 
 view WishButton(bulb: Toy, wish: Wish?, children: view()) {
-  <button aria-pressed={bulb.wish == wish} on.click={play.set_wish(bulb.id(), wish)}>
+  <button aria-pressed={bulb.wish == wish} on.click={touches.set_wish(bulb.id(), wish)}>
     children()
   </button>
 }
@@ -69,12 +74,12 @@ table title_of(kind: Kind, tether: Tether) -> Str? {
 
 // The button is about to go, so the tank takes the focus. There, a second press does nothing.
 fn copy_to_workshop() {
-  play.copy_to_workshop()
+  rooms.copy_to_workshop()
   Window.focus("tank")
 }
 
 fn end_try() {
-  play.begin(:workshop)
+  rooms.begin(:workshop)
   Window.focus("tank")
 }
 
@@ -88,7 +93,7 @@ pub action ask_to_delete(trick: OwnTrick) {
     is_destructive: true,
   )
   if is_sure {
-    play.delete(trick)
+    rooms.delete(trick)
     Window.focus("tank")
   }
 }
